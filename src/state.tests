@@ -1,0 +1,30 @@
+// These tests break each rule in `State.rules` on purpose. The routes never do, so nothing else
+// would notice if a rule were weakened or removed.
+import ./joint { Joint }
+
+const wing = Joint { name: "wing", min: 0, max: 90, max_speed: 10, park: 0 }
+
+fn park() -> State {
+  var state = State {}
+  state.figures.put("parrot", Figure { joints: [wing] })
+  state
+}
+
+// Returns whether the rules let `user_id` make this edit to `park()`.
+fn is_allowed(user_id: Str, make_edit: fn(edit State)) -> Bool {
+  before = park()
+  var after = copy before, tx = saved_state.fake_tx(user_id, Moment.epoch())
+  make_edit(edit after)
+  saved_state.run_rules(before, after, edit tx)
+  tx.broken_rule is none
+}
+
+fn set_wing(edit state: State, joint: Joint) {
+  expect state.figures.update("parrot", figure => { figure.joints = [joint] })
+}
+
+test "a figure keeps its joints" {
+  expect is_allowed("tess", state => set_wing(edit state, Joint { ..wing, max: 80 }))
+  expect not is_allowed("tess", state => set_wing(edit state, Joint { ..wing, name: "tail" }))
+  expect not is_allowed("tess", state => state.figures.remove("parrot"))
+}
