@@ -1,21 +1,24 @@
-// Signing up, and logging in and out.
-import server/http { Anyone, NoLimit, Request, Response, SignedIn }
+// Logging in, and the admin's routes for people and their jobs. Nobody joins by themselves.
+import error
+import json { Json }
+import server/account
+import server/http { Anyone, Created, NoLimit, Reply, Request, Response, SignedIn, Staff }
 import server/members
 import server/verbs { Verbs }
-import ./state { database }
+import ./state { database, Job, Jobs }
 
 pub fn add_routes(edit router: http.Router<Text>) {
   router.write("POST /logout", log_out)
+  router.read("GET /people/:person", show_person)
+  router.write("PUT /people/:person/jobs", set_jobs)
+  router.write("DELETE /people/:person", remove_person)
 
   // These hash a password, so they get a longer time limit.
   router.with(members.slow, group => {
-    group.write("POST /join", join)
     group.write("POST /login", log_in)
+    group.write("POST /password", change_password)
+    group.write("POST /people", add_person)
   })
-}
-
-fn join(_: Anyone<NoLimit>, request: Request) -> Response {
-  members.sign_up_by_name(request, database)
 }
 
 // server/members limits guessing itself.
@@ -25,4 +28,54 @@ fn log_in(_: Anyone<NoLimit>, request: Request) -> Response {
 
 fn log_out(caller: SignedIn<Text>, request: Request) -> Response {
   members.log_out(request, caller, database)
+}
+
+data PasswordChange is Json { old_password: account.Password, password: account.Password }
+
+fn change_password(caller: SignedIn<Text>, request: Request, change: PasswordChange) -> Response {
+  members.new_password(
+    request,
+    caller,
+    change.old_password,
+    change.password,
+    database,
+    (_, member) => { member.to_response() },
+  )
+}
+
+data NewPerson is Json { name: Text, password: Text, jobs: Jobs }
+data Person is Json { name: Text, jobs: List<Job> }
+data NewJobs is Json { jobs: Jobs }
+
+fn add_person(admin: Staff<Text>, request: Request, new: NewPerson) -> Response {
+  password = members.hash_password(new.password, database)
+  database.write(request, admin, (state, tx) => {
+    member = members.add_account(edit tx, new.name, password, database)
+    state.jobs.put(member.id, new.jobs)
+    Created(Person { name: member.name, jobs: new.jobs }).respond()
+  })
+}
+
+fn show_person(_: Staff<Text>, person: Str) -> Person {
+  member = error.found(database.members().by_name(person))
+  Person { name: member.name, jobs: database.state().jobs.get(member.id) else [] }
+}
+
+fn set_jobs(admin: Staff<Text>, request: Request, person: Str, new: NewJobs) -> Response {
+  database.write(request, admin, (state, tx) => {
+    member = error.found(tx.members.by_name(person))
+    tx.allow_when_full()
+    state.jobs.put(member.id, new.jobs)
+    http.json_of(200, Person { name: member.name, jobs: new.jobs })
+  })
+}
+
+fn remove_person(admin: Staff<Text>, request: Request, person: Str) -> Response {
+  database.write(request, admin, (state, tx) => {
+    member = error.found(tx.members.by_name(person))
+    if member.id == tx.user_id { fail error.conflict("an admin can't remove themselves") }
+    members.remove_account(edit tx, member.id, members.as_staff(admin), database)
+    state.jobs.remove(member.id)
+    http.empty(204)
+  })
 }

@@ -3,6 +3,7 @@ import error
 import json { Json }
 import server/http { Created, Reply, Request, Response, SignedIn }
 import server/verbs { Verbs }
+import ./access
 import ./joint { Joints }
 import ./names { Name }
 import ./state { database, Figure }
@@ -15,7 +16,8 @@ pub fn add_routes(edit router: http.Router<Text>) {
 data FigureBody is Json { name: Name, joints: Joints }
 
 fn add(caller: SignedIn<Text>, request: Request, new: FigureBody) -> Response {
-  database.write(request, caller, (state, _) => {
+  database.write(request, caller, (state, tx) => {
+    access.require_job(state, tx, :technician)
     if state.figures.has(new.name) { fail error.conflict("that name is in use", code: "taken") }
     state.figures.insert(new.name, Figure { joints: new.joints })
     Created(new).respond()

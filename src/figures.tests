@@ -1,11 +1,11 @@
 import server/scenarios { anonymous, kill, start }
-import ./scenes { parrot, sign_up, with_server }
+import ./scenes { hire, parrot, with_server }
 
 with scenarios
 
 test "a figure is saved once, and survives a crash" {
   with_server(() => {
-    tess = sign_up("tess")
+    tess = hire("tess", "technician")
     expect tess.post("/figures", parrot).status() == 201
     expect tess.post("/figures", parrot).text_at("error") == "taken"
 
@@ -19,7 +19,7 @@ test "a figure is saved once, and survives a crash" {
 
 test "limits that make no sense are refused" {
   with_server(() => {
-    tess = sign_up("tess")
+    tess = hire("tess", "technician")
     for (good, bad) in [
       (`"park":0`, `"park":91`),
       (`"min":0`, `"min":1`),

@@ -1,11 +1,21 @@
 // What the scenes share. A scene runs the real server on a simulated network, disk and clock.
+import json
 import server/scenarios { TestClient, anonymous, as_user }
 import ./main
 
-pub fn with_server(scene: fn()) { scenarios.run(main.main, scene) }
+pub fn with_server(scene: fn()) {
+  scenarios.run(main.main, settings: ["ADMIN_NAME=root", "ADMIN_PASSWORD=root password"], scene)
+}
 
-pub fn sign_up(name: Str) -> TestClient {
-  as_user(name).with_login(anonymous().post("/join", "name={name}&password={name}+password", :form))
+pub fn signed_in(name: Str) -> TestClient {
+  as_user(name)
+    .with_login(anonymous().post("/login", "name={name}&password={name}+password", :form))
+}
+
+pub fn hire(name: Str, job: Str) -> TestClient {
+  person = json.object().put("name", name).put("password", "{name} password").put("jobs", [job])
+  expect signed_in("root").post("/people", person.finish()).status() == 201
+  signed_in(name)
 }
 
 pub const parrot = `

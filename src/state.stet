@@ -1,11 +1,22 @@
 // The stored data, and the rules that every change to it has to pass.
+import json { Json }
 import server/saved_state { Tx }
 import server/store
 import ./joint { Joints }
 
+// The role in server/members of those who manage people. It brings no job with it.
+pub const admin_role = 1
+
+// An operator is whoever, or whatever, plays the tracks on a figure.
+pub type Job = animator | technician | supervisor | operator
+pub Job is Json
+
+pub type Jobs = List<Job> where Set.of(it).size == it.size, "must not repeat a job"
+
 pub data Figure { joints: Joints }
 
 pub type State {
+  pub jobs: store.Table<Text, Jobs> = store.Table(),       // by member id
   pub figures: store.Table<Text, Figure> = store.Table(),  // by name
 }
 
@@ -13,12 +24,24 @@ pub State is store.Tables
 
 pub const database = saved_state.Database<State>.new()
 
+pub fn State.has_job(self, member: Str, job: Job) -> Bool {
+  @jobs.get(member) is some(jobs) and jobs.has(job)
+}
+
 pub State is saved_state.Stored {
   keeps_members = true
 
   fn rules(before: State, after: State, edit tx: Tx) {
     // A new table won't compile until it's listed here.
-    State { figures } = after
+    State { jobs, figures } = after
+
+    by_admin = jobs.all_changes(before.jobs, (_, _, _) => tx.role >= admin_role)
+    tx.guard_rule("only an admin gives out jobs", by_admin)
+
+    by_technician =
+      figures.all_changes(before.figures, (_, _, _) => before.has_job(tx.user_id, :technician))
+
+    tx.guard_rule("only a technician sets limits", by_technician)
 
     // Shows and tracks refer to a figure's joints by name and by position.
     same_joints = figures.all_changes(before.figures, (_, was, now) => {

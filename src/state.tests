@@ -6,6 +6,9 @@ const wing = Joint { name: "wing", min: 0, max: 90, max_speed: 10, park: 0 }
 
 fn park() -> State {
   var state = State {}
+  state.jobs.put("ann", [:animator])
+  state.jobs.put("tess", [:technician])
+  state.jobs.put("sue", [:supervisor])
   state.figures.put("parrot", Figure { joints: [wing] })
   state
 }
@@ -27,4 +30,14 @@ test "a figure keeps its joints" {
   expect is_allowed("tess", state => set_wing(edit state, Joint { ..wing, max: 80 }))
   expect not is_allowed("tess", state => set_wing(edit state, Joint { ..wing, name: "tail" }))
   expect not is_allowed("tess", state => state.figures.remove("parrot"))
+}
+
+test "only an admin gives out jobs" {
+  expect not is_allowed("sue", state => state.jobs.put("sue", [:supervisor, :technician]))
+}
+
+test "only a technician sets limits" {
+  user = each("ann", "sue", "")
+  expect not is_allowed(user, state => set_wing(edit state, Joint { ..wing, max: 100 }))
+  expect not is_allowed(user, state => state.figures.put("toucan", Figure { joints: [wing] }))
 }

@@ -1,0 +1,45 @@
+import server/scenarios { anonymous, as_user }
+import ./scenes { hire, signed_in, parrot, with_server }
+
+with scenarios
+
+test "only an admin manages people" {
+  with_server(() => {
+    sue = hire("sue", "supervisor")
+    eve = `{"name":"eve","password":"eve password","jobs":["technician"]}`
+    expect anonymous().post("/people", eve).status() == 401
+    expect sue.post("/people", eve).status() == 403
+    expect sue.put("/people/sue/jobs", `{"jobs":["technician"]}`).status() == 403
+    expect sue.delete("/people/root").status() == 403
+    expect signed_in("root").get("/people/sue").json_at("jobs") == `["supervisor"]`
+  })
+}
+
+test "a change of jobs applies to a session that's already open" {
+  with_server(() => {
+    (root, ann) = (signed_in("root"), hire("ann", "animator"))
+    expect ann.post("/figures", parrot).text_at("error") == "not_your_job"
+    expect root.post("/figures", parrot).text_at("error") == "not_your_job"
+    expect root.put("/people/ann/jobs", `{"jobs":["animator","technician"]}`).status() == 200
+    expect ann.post("/figures", parrot).status() == 201
+  })
+}
+
+test "someone who is removed is signed out, and the admin can't be the one" {
+  with_server(() => {
+    (root, ann) = (signed_in("root"), hire("ann", "animator"))
+    expect root.delete("/people/ann").status() == 204
+    expect ann.get("/figures/parrot").status() == 401
+    expect root.delete("/people/root").status() == 409
+  })
+}
+
+test "a new password replaces the one that the admin chose" {
+  with_server(() => {
+    ann = hire("ann", "animator")
+    reply = ann.post("/password", `{"old_password":"ann password","password":"only ann knows"}`)
+    expect as_user("ann").with_login(reply).post("/logout", "").status() == 204
+    expect anonymous().post("/login", "name=ann&password=ann+password", :form).status() == 401
+    expect anonymous().post("/login", "name=ann&password=only+ann+knows", :form).status() == 200
+  })
+}
