@@ -5,11 +5,13 @@ import server/http { Created, Reply, Request, Response, SignedIn }
 import server/verbs { Verbs }
 import ./access
 import ./joint { Joints }
+import ./lists { Names, Wanted }
 import ./names { Name }
 import ./state { database, Figure }
 
 pub fn add_routes(edit router: http.Router<Text>) {
   router.write("POST /figures", add)
+  router.read("GET /figures", list)
   router.read("GET /figures/:figure", show)
 }
 
@@ -22,6 +24,10 @@ fn add(caller: SignedIn<Text>, request: Request, new: FigureBody) -> Response {
     state.figures.insert(new.name, Figure { joints: new.joints })
     Created(new).respond()
   })
+}
+
+fn list(_: SignedIn<Text>, request: Request, wanted: Wanted) -> Names {
+  database.read(request, state => lists.names(state.figures, wanted))
 }
 
 fn show(_: SignedIn<Text>, request: Request, figure: Name) -> FigureBody {

@@ -12,6 +12,7 @@ test "a figure is saved once, and survives a crash" {
     kill()
     start([])
     expect tess.get("/figures/parrot").int_at("joints.1.max_speed") == 5
+    expect tess.get("/figures").json_at("names") == `["parrot"]`
     expect tess.get("/figures/toucan").status() == 404
     expect anonymous().get("/figures/parrot").status() == 401
   })

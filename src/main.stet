@@ -10,12 +10,14 @@ import server/http
 import server/members
 import server/saved_state
 import ./accounts
+import ./drafts
 import ./figures
 import ./state { admin_role, database }
 
 fn add_routes(edit router: http.Router<Text>) {
   accounts.add_routes(edit router)
   figures.add_routes(edit router)
+  drafts.add_routes(edit router)
   router.health("/healthz", () => true)
 }
 
@@ -30,7 +32,7 @@ pub fn main() {
   http_config = http.Config {
     max_body: 65_536,
     staff_role: admin_role,
-    logged_params: ["person", "figure"],
+    logged_params: ["person", "figure", "gesture"],
   }
 
   // Check the settings first, since opening the data may upgrade it, and that can't be undone.

@@ -22,8 +22,7 @@ pub spec fn is_safe_loop(joint: Joint, path: [Int]) -> Bool {
 
 // Every joint has a safe loop, and they're all the same length.
 pub spec fn is_safe_track(joints: [Joint], lanes: [List<Int>]) -> Bool {
-  lanes.size == joints.size
-    and every at in 0..joints.size {
-      lanes[at].size == lanes[0].size and is_safe_loop(joints[at], lanes[at])
-    }
+  lanes.size == joints.size and every at in 0..joints.size {
+    lanes[at].size == lanes[0].size and is_safe_loop(joints[at], lanes[at])
+  }
 }

@@ -23,3 +23,11 @@ pub const parrot = `
     {"name":"wing","min":0,"max":90,"max_speed":10,"park":0},
     {"name":"neck","min":-40,"max":40,"max_speed":5,"park":5}]}
   `
+
+// A gesture that lifts the wing for `rise` ticks, and lowers it for as many.
+pub fn wave(height: Int, rise: Int) -> Text {
+  `{"offsets":{"wing":[{"tick":0,"position":0},{"tick":RISE,"position":HEIGHT},{"tick":END,"position":0}]}}`
+    .replace("RISE", "{rise}")
+    .replace("HEIGHT", "{height}")
+    .replace("END", "{2 * rise}")
+}

@@ -2,6 +2,7 @@
 import json { Json }
 import server/saved_state { Tx }
 import server/store
+import ./gesture { Gesture }
 import ./joint { Joints }
 
 // The role in server/members of those who manage people. It brings no job with it.
@@ -16,8 +17,10 @@ pub type Jobs = List<Job> where Set.of(it).size == it.size, "must not repeat a j
 pub data Figure { joints: Joints }
 
 pub type State {
-  pub jobs: store.Table<Text, Jobs> = store.Table(),       // by member id
-  pub figures: store.Table<Text, Figure> = store.Table(),  // by name
+  pub jobs: store.Table<Text, Jobs> = store.Table(),         // by member id
+  pub figures: store.Table<Text, Figure> = store.Table(),    // by name
+  pub gestures: store.Table<Text, Gesture> = store.Table(),  // by name
+  last_revision: Int = 0,
 }
 
 pub State is store.Tables
@@ -28,12 +31,18 @@ pub fn State.has_job(self, member: Str, job: Job) -> Bool {
   @jobs.get(member) is some(jobs) and jobs.has(job)
 }
 
+// All drafts share one count, so a revision isn't used again after its draft is deleted.
+pub fn State.next_revision(edit self) -> Int {
+  @last_revision += 1
+  @last_revision
+}
+
 pub State is saved_state.Stored {
   keeps_members = true
 
   fn rules(before: State, after: State, edit tx: Tx) {
     // A new table won't compile until it's listed here.
-    State { jobs, figures } = after
+    State { jobs, figures, gestures, last_revision: _ } = after
 
     by_admin = jobs.all_changes(before.jobs, (_, _, _) => tx.role >= admin_role)
     tx.guard_rule("only an admin gives out jobs", by_admin)
@@ -42,6 +51,10 @@ pub State is saved_state.Stored {
       figures.all_changes(before.figures, (_, _, _) => before.has_job(tx.user_id, :technician))
 
     tx.guard_rule("only a technician sets limits", by_technician)
+
+    is_animator = before.has_job(tx.user_id, :animator)
+    by_animator = gestures.all_changes(before.gestures, (_, _, _) => is_animator)
+    tx.guard_rule("only an animator changes drafts", by_animator)
 
     // Shows and tracks refer to a figure's joints by name and by position.
     same_joints = figures.all_changes(before.figures, (_, was, now) => {

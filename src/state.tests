@@ -1,8 +1,16 @@
 // These tests break each rule in `State.rules` on purpose. The routes never do, so nothing else
 // would notice if a rule were weakened or removed.
+import ./curve { Key }
 import ./joint { Joint }
 
 const wing = Joint { name: "wing", min: 0, max: 90, max_speed: 10, park: 0 }
+
+fn lift() -> Gesture {
+  Gesture {
+    revision: 1,
+    offsets: Frozen.of(Map.of_pairs([("wing", [Key { tick: 0, position: 5 }])])),
+  }
+}
 
 fn park() -> State {
   var state = State {}
@@ -40,4 +48,9 @@ test "only a technician sets limits" {
   user = each("ann", "sue", "")
   expect not is_allowed(user, state => set_wing(edit state, Joint { ..wing, max: 100 }))
   expect not is_allowed(user, state => state.figures.put("toucan", Figure { joints: [wing] }))
+}
+
+test "only an animator changes drafts" {
+  user = each("ann", "tess", "sue", "")
+  expect is_allowed(user, state => state.gestures.put("lift", lift())) == (user == "ann")
 }

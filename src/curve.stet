@@ -1,0 +1,56 @@
+// Timed joint positions, and the straight lines between them.
+import json { Json }
+import ./joint { Position }
+import ./names { Name }
+
+// The longest show, which is ten minutes at 50 ticks a second.
+pub const max_ticks = 30_000
+
+pub type Tick = Int where 0 <= it < max_ticks
+
+pub data Key { tick: Tick, position: Position }
+
+pub type Curve = List<Key>
+  where it.size > 0 and every at in 1..it.size { it[at - 1].tick < it[at].tick },
+    "must be one or more keys in rising order of tick"
+
+// A curve for each joint that moves, by the joint's name.
+pub type Curves = Map<Name, Curve> where it.size <= 64, "must have at most 64 joints"
+
+pub Key is Json
+
+// Returns the position after `step` of `steps` equal steps, to the nearest whole number.
+pub fn between(from: Int, to: Int, step: Int, steps: Int) -> Int {
+  require steps > 0
+
+  from + ((to - from) * step + steps / 2).floor_div(steps)
+}
+
+// Returns the position at each tick. It holds still before the first key and after the last.
+pub fn sample(curve: Curve, ticks: Size) -> List<Int> {
+  claim result.size == ticks
+
+  var positions = List<Int>(), next = 0
+  for tick in 0..ticks {
+    while next < curve.size and curve[next].tick <= tick { next += 1 }
+    positions.push(
+      if next == 0 {
+        curve[0].position
+      } else if next == curve.size {
+        curve[next - 1].position
+      } else {
+        (from, to) = (curve[next - 1], curve[next])
+        between(from.position, to.position, tick - from.tick, to.tick - from.tick)
+      }
+    )
+  }
+
+  positions
+}
+
+// Returns the number of ticks up to and including the last key.
+pub fn length(curves: Curves) -> Size {
+  var ticks: Size = 0
+  for _, curve in curves { ticks = max(ticks, curve[curve.size - 1].tick + 1) }
+  ticks
+}

@@ -1,0 +1,53 @@
+import tasks
+import server/scenarios { kill, start }
+import ./scenes { hire, wave, with_server }
+
+with scenarios
+
+test "an animator saves, lists and deletes gestures" {
+  with_server(() => {
+    ann = hire("ann", "animator")
+    expect hire("tess", "technician").put("/gestures/wave", wave(30, 4)).status() == 403
+    expect ann.put("/gestures/wave", wave(30, 4)).int_at("revision") == 1
+    expect ann.put("/gestures/flap", wave(10, 1)).int_at("revision") == 2
+
+    kill()
+    start([])
+    expect ann.get("/gestures/wave").int_at("ticks") == 9
+    first = ann.get("/gestures?limit=1")
+    expect first.json_at("names") == `["flap"]`
+    expect ann.get("/gestures?from={first.text_at("next")}").body
+      == `{"names":["wave"],"next":null}`
+
+    expect ann.delete("/gestures/wave").text_at("error") == "stale"
+    expect ann.delete("/gestures/wave?revision=1").status() == 204
+    expect ann.get("/gestures/wave").status() == 404
+
+    // An edit of the deleted gesture can't replace a new one of the same name.
+    expect ann.put("/gestures/wave", wave(20, 4)).status() == 200
+    expect ann.put("/gestures/wave?revision=1", wave(30, 5)).text_at("error") == "stale"
+  })
+}
+
+test "a gesture needs keys, in order and not too late" {
+  with_server(() => {
+    ann = hire("ann", "animator")
+    for body in [`{"offsets":{}}`, `{"offsets":{"wing":[]}}`, wave(30, 0), wave(30, 1500)] {
+      expect ann.put("/gestures/wave", body).status() == 400
+    }
+  })
+}
+
+test "when two animators edit one revision, one wins and the other is told" {
+  with_server(() => {
+    animators = [hire("ann", "animator"), hire("al", "animator")]
+    _ = animators[0].put("/gestures/wave", wave(30, 4))
+    statuses = simulate(only: [], () => tasks.map_index(2, at => {
+      animators[at].put("/gestures/wave?revision=1", wave(at, 4)).status()
+    }))
+
+    expect statuses.sorted() == [200, 409]
+    expect statuses.find(200)
+      == animators[0].get("/gestures/wave").int_at("offsets.wing.1.position")
+  })
+}

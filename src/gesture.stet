@@ -1,0 +1,13 @@
+// A gesture is a clip that any show may use, on any figure that has its joints.
+import ./curve { Curves }
+
+pub const max_gesture_ticks = 3_000
+
+// A gesture's positions are offsets, which are added to whatever else the joint is doing.
+pub type Offsets = Curves
+  where 1 <= curve.length(it) <= max_gesture_ticks, "must have keys, all before tick 3000"
+
+// `offsets` is shared, since a show reads it for each of its cues.
+pub data Gesture { revision: Int, offsets: Frozen<Offsets> }
+
+pub fn Gesture.length(self) -> Size { curve.length(@offsets.value) }

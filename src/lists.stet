@@ -1,0 +1,17 @@
+// What the routes that list things have in common.
+import json { Json }
+import server/http
+import server/store
+
+pub type PageSize = Int where 1 <= it <= 200
+pub data Wanted { from: Text = "", limit: PageSize = 50 }
+pub Wanted is http.Query
+
+// `next` is the `from` of the following page.
+pub data Names { names: List<Text>, next: Text? }
+pub Names is Json { writes_null = true }
+
+pub fn names<Row: Copy + Owned>(rows: store.Table<Text, Row>, wanted: Wanted) -> Names {
+  page = rows.all().page<Text>(wanted.from, wanted.limit, (name, _) => name)
+  Names { names: page.items, next: page.next }
+}
