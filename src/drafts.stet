@@ -7,14 +7,19 @@ import ./access
 import ./gesture { Gesture, Offsets }
 import ./lists { Names, Wanted }
 import ./names { Name }
-import ./state { database }
+import ./show { Show }
+import ./state { database, Draft, State }
 
 pub fn add_routes(edit router: http.Router<Text>) {
   router.read("GET /gestures", list_gestures)
   router.read("GET /gestures/:gesture", get_gesture)
   router.write("DELETE /gestures/:gesture", delete_gesture)
+  router.read("GET /shows", list_shows)
+  router.read("GET /shows/:show", get_show)
+  router.write("DELETE /shows/:show", delete_show)
   router.with(http.Options { max_body: 8 << 20, cpu: 2s }, group => {
     group.write("PUT /gestures/:gesture", put_gesture)
+    group.write("PUT /shows/:show", put_show)
   })
 }
 
@@ -68,7 +73,64 @@ fn delete_gesture(
   database.write(request, caller, (state, tx) => {
     access.require_job(state, tx, :animator)
     check_revision(error.found(state.gestures.get(gesture)).revision, replaces)
+    if state.is_gesture_used(gesture) { fail error.conflict("a show uses it", code: "in_use") }
     state.gestures.remove(gesture)
+    http.empty(204)
+  })
+}
+
+data ShowReply is Json { revision: Int, show: Show }
+
+fn list_shows(_: SignedIn<Text>, request: Request, wanted: Wanted) -> Names {
+  database.read(request, state => lists.names(state.shows, wanted))
+}
+
+fn get_show(_: SignedIn<Text>, request: Request, show: Name) -> ShowReply {
+  database.read(request, state => {
+    draft = error.found(state.shows.get(show))
+    ShowReply { revision: draft.revision, show: draft.show.value }
+  })
+}
+
+// A draft may break the figure's limits. Only publishing needs it to be safe.
+fn put_show(
+  caller: SignedIn<Text>,
+  request: Request,
+  show: Name,
+  replaces: Replaces,
+  new: Show,
+) -> Response {
+  database.write(request, caller, (state, tx) => {
+    access.require_job(state, tx, :animator)
+    check_revision(state.shows.get(show)?.revision, replaces)
+    check_references(state, new)
+    revision = state.next_revision()
+    state.shows.put(show, Draft { revision, show: Frozen.of(new) })
+    http.json_of(200, Saved { revision })
+  })
+}
+
+fn check_references(state: State, show: Show) {
+  figure = state.figures.get(show.figure) else fail names.unknown("figure", show.figure)
+  for joint, _ in show.positions {
+    if not figure.has_joint(joint) { fail names.unknown("joint", joint) }
+  }
+
+  for name in show.gesture_names() {
+    if not state.gestures.has(name) { fail names.unknown("gesture", name) }
+  }
+}
+
+fn delete_show(
+  caller: SignedIn<Text>,
+  request: Request,
+  show: Name,
+  replaces: Replaces,
+) -> Response {
+  database.write(request, caller, (state, tx) => {
+    access.require_job(state, tx, :animator)
+    check_revision(error.found(state.shows.get(show)).revision, replaces)
+    state.shows.remove(show)
     http.empty(204)
   })
 }

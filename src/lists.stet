@@ -11,7 +11,10 @@ pub Wanted is http.Query
 pub data Names { names: List<Text>, next: Text? }
 pub Names is Json { writes_null = true }
 
-pub fn names<Row: Copy + Owned>(rows: store.Table<Text, Row>, wanted: Wanted) -> Names {
+pub fn names<Row: Copy + Owned, By: store.Indexes<Text, Row>>(
+  rows: store.Table<Text, Row, store.InMemory, By>,
+  wanted: Wanted,
+) -> Names {
   page = rows.all().page<Text>(wanted.from, wanted.limit, (name, _) => name)
   Names { names: page.items, next: page.next }
 }

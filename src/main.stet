@@ -32,7 +32,7 @@ pub fn main() {
   http_config = http.Config {
     max_body: 65_536,
     staff_role: admin_role,
-    logged_params: ["person", "figure", "gesture"],
+    logged_params: ["person", "figure", "gesture", "show"],
   }
 
   // Check the settings first, since opening the data may upgrade it, and that can't be undone.

@@ -1,4 +1,5 @@
-// The names that people give to figures, joints, gestures, shows, layers and cues.
+// The names that people give to figures, joints, gestures, shows, layers and soundtracks.
+import error
 
 // A name can go in a URL as it is, and has only one spelling.
 pub type Name = Text where is_name(it), "must be 1 to 64 lower-case letters, digits, - or _"
@@ -8,6 +9,11 @@ fn is_name(text: Str) -> Bool {
 }
 
 pub fn are_distinct(names: [Name]) -> Bool { Set.of(names).size == names.size }
+
+// The refusal for a request that refers to something that isn't there.
+pub fn unknown(kind: Literal, name: Str) -> error.Error {
+  error.with_field(error.new(422, "there's no such {kind}", code: "unknown_{kind}"), name)
+}
 
 expect Name.of("left_wing-2") is not none
 expect Name.of(each("", "Wing", "left wing", "a/b", "..")) is none

@@ -31,3 +31,30 @@ pub fn wave(height: Int, rise: Int) -> Text {
     .replace("HEIGHT", "{height}")
     .replace("END", "{2 * rise}")
 }
+
+// A show for the parrot, which turns its neck and waves twice. At Halloween it also flaps.
+pub const greeting = `
+  {"figure":"parrot","soundtrack":"hello","ticks":24,
+    "positions":{"neck":[{"tick":0,"position":5},{"tick":6,"position":35},{"tick":18,"position":5}]},
+    "layers":{
+      "everyday":[{"gesture":"wave","start":{"after":1}},{"gesture":"wave","start":{"pinned":14}}],
+      "halloween":[{"gesture":"flap","start":{"pinned":4}},{"gesture":"flap","start":{"after":0}}]}}
+  `
+
+pub data Crew { ann: TestClient, tess: TestClient, sue: TestClient, otto: TestClient }
+
+// Hires one person for each job, and drafts the greeting, whose revision is then 3.
+pub fn open_park() -> Crew {
+  crew = Crew {
+    ann: hire("ann", "animator"),
+    tess: hire("tess", "technician"),
+    sue: hire("sue", "supervisor"),
+    otto: hire("otto", "operator"),
+  }
+
+  expect crew.tess.post("/figures", parrot).status() == 201
+  expect crew.ann.put("/gestures/wave", wave(24, 4)).status() == 200
+  expect crew.ann.put("/gestures/flap", wave(4, 1)).status() == 200
+  expect crew.ann.put("/shows/greeting", greeting).int_at("revision") == 3
+  crew
+}

@@ -4,6 +4,7 @@ import server/saved_state { Tx }
 import server/store
 import ./gesture { Gesture }
 import ./joint { Joints }
+import ./show { Show }
 
 // The role in server/members of those who manage people. It brings no job with it.
 pub const admin_role = 1
@@ -16,10 +17,22 @@ pub type Jobs = List<Job> where Set.of(it).size == it.size, "must not repeat a j
 
 pub data Figure { joints: Joints }
 
+pub fn Figure.has_joint(self, name: Str) -> Bool { @joints.any(joint => joint.name == name) }
+
+pub data Draft { revision: Int, show: Frozen<Show> }
+pub data DraftIndexes { gesture: store.Index<Text> }
+
+pub DraftIndexes is store.Indexes<Text, Draft> {
+  fn add_keys(edit self, _name: Text, draft: Draft) {
+    for name in draft.show.gesture_names() { @gesture.add(name) }
+  }
+}
+
 pub type State {
-  pub jobs: store.Table<Text, Jobs> = store.Table(),         // by member id
-  pub figures: store.Table<Text, Figure> = store.Table(),    // by name
+  pub jobs: store.Table<Text, Jobs> = store.Table(),  // by member id
+  pub figures: store.Table<Text, Figure> = store.Table(),  // by name
   pub gestures: store.Table<Text, Gesture> = store.Table(),  // by name
+  pub shows: store.Table<Text, Draft, store.InMemory, DraftIndexes> = store.Table(),  // by name
   last_revision: Int = 0,
 }
 
@@ -29,6 +42,10 @@ pub const database = saved_state.Database<State>.new()
 
 pub fn State.has_job(self, member: Str, job: Job) -> Bool {
   @jobs.get(member) is some(jobs) and jobs.has(job)
+}
+
+pub fn State.is_gesture_used(self, name: Str) -> Bool {
+  @shows.count_by(it => it.gesture, name) > 0
 }
 
 // All drafts share one count, so a revision isn't used again after its draft is deleted.
@@ -42,7 +59,7 @@ pub State is saved_state.Stored {
 
   fn rules(before: State, after: State, edit tx: Tx) {
     // A new table won't compile until it's listed here.
-    State { jobs, figures, gestures, last_revision: _ } = after
+    State { jobs, figures, gestures, shows, last_revision: _ } = after
 
     by_admin = jobs.all_changes(before.jobs, (_, _, _) => tx.role >= admin_role)
     tx.guard_rule("only an admin gives out jobs", by_admin)
@@ -54,6 +71,7 @@ pub State is saved_state.Stored {
 
     is_animator = before.has_job(tx.user_id, :animator)
     by_animator = gestures.all_changes(before.gestures, (_, _, _) => is_animator)
+      and shows.all_changes(before.shows, (_, _, _) => is_animator)
     tx.guard_rule("only an animator changes drafts", by_animator)
 
     // Shows and tracks refer to a figure's joints by name and by position.
@@ -62,6 +80,17 @@ pub State is saved_state.Stored {
     })
 
     tx.guard_rule("a figure keeps its joints", same_joints)
+
+    shows_are_whole = shows.all_changes(before.shows, (_, _, now) => {
+      some(draft) = now else return true
+      figures.has(draft.show.figure) and draft.show.gesture_names().all(name => gestures.has(name))
+    })
+
+    none_is_missed = gestures.all_changes(before.gestures, (name, _, now) => {
+      now is not none or not after.is_gesture_used(name)
+    })
+
+    tx.guard_rule("a show's figure and gestures exist", shows_are_whole and none_is_missed)
   }
 }
 

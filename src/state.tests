@@ -2,6 +2,7 @@
 // would notice if a rule were weakened or removed.
 import ./curve { Key }
 import ./joint { Joint }
+import ./show { Cue, Layers }
 
 const wing = Joint { name: "wing", min: 0, max: 90, max_speed: 10, park: 0 }
 
@@ -12,12 +13,19 @@ fn lift() -> Gesture {
   }
 }
 
+fn draft(figure: Text, gesture: Text) -> Draft {
+  layers: Layers = Map.of_pairs([("everyday", [Cue { gesture, start: :pinned(0) }])])
+  Draft { revision: 2, show: Frozen.of(Show { figure, soundtrack: "hello", ticks: 9, layers }) }
+}
+
 fn park() -> State {
   var state = State {}
   state.jobs.put("ann", [:animator])
   state.jobs.put("tess", [:technician])
   state.jobs.put("sue", [:supervisor])
   state.figures.put("parrot", Figure { joints: [wing] })
+  state.gestures.put("lift", lift())
+  state.shows.put("greeting", draft("parrot", "lift"))
   state
 }
 
@@ -52,5 +60,13 @@ test "only a technician sets limits" {
 
 test "only an animator changes drafts" {
   user = each("ann", "tess", "sue", "")
-  expect is_allowed(user, state => state.gestures.put("lift", lift())) == (user == "ann")
+  expect is_allowed(user, state => state.gestures.put("raise", lift())) == (user == "ann")
+  expect is_allowed(user, state => state.shows.remove("greeting")) == (user == "ann")
+}
+
+test "a show's figure and gestures exist" {
+  expect is_allowed("ann", state => state.shows.put("new", draft("parrot", "lift")))
+  expect not is_allowed("ann", state => state.shows.put("new", draft("toucan", "lift")))
+  expect not is_allowed("ann", state => state.shows.put("new", draft("parrot", "bow")))
+  expect not is_allowed("ann", state => state.gestures.remove("lift"))
 }
