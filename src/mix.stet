@@ -1,0 +1,86 @@
+// Combines a show's positions and gestures into one track. It doesn't look at any limit.
+import json { Json }
+import ./curve
+import ./gesture { Gesture }
+import ./joint { Joint }
+import ./show { Cue, Show }
+
+// It has every gesture that the show uses.
+pub type Gestures = Map<Text, Gesture>
+
+// A cue, with the ticks that it takes up.
+pub data Placed { layer: Text, gesture: Text, first_tick: Size, ticks: Size, pinned: Bool }
+pub Placed is Json
+
+pub fn Placed.end(self) -> Int { @first_tick + @ticks }
+
+// Works out when each of a layer's cues plays. A pinned cue doesn't wait for the one before it, so
+// the two may overlap.
+pub fn place(layer: Str, cues: [Cue], gestures: Gestures) -> List<Placed> {
+  claim result.size == cues.size
+  claim every at in 0..cues.size { is_in_place(result, at, cues[at]) }
+
+  var placed = List<Placed>()
+  for at, cue in cues {
+    invariant placed.size == at and every done in 0..at { is_in_place(placed, done, cues[done]) }
+
+    first_tick = match cue.start {
+      :pinned(tick) => tick
+      :after(gap) => gap + (placed.last()?.end() else 0)
+    }
+
+    ticks = gesture_of(gestures, cue.gesture).length()
+    placed.push(Placed {
+      layer,
+      gesture: cue.gesture,
+      first_tick,
+      ticks,
+      pinned: cue.start is :pinned(_),
+    })
+  }
+
+  placed
+}
+
+// A pinned cue starts at its own tick, whatever the gestures are.
+spec fn is_in_place(placed: [Placed], at: Int, cue: Cue) -> Bool {
+  0 <= at < placed.size and placed[at].gesture == cue.gesture and match cue.start {
+    :pinned(tick) => placed[at].first_tick == tick
+    :after(gap) => placed[at].first_tick
+      == gap + if at == 0 { 0 } else { placed[at - 1].first_tick + placed[at - 1].ticks }
+  }
+}
+
+pub fn gesture_of(gestures: Gestures, name: Str) -> Gesture {
+  gestures.get(name) else panic("a show's gestures exist")
+}
+
+// Returns the joint's position at each tick of the show.
+pub fn lane(show: Show, cues: [Placed], gestures: Gestures, joint: Joint) -> List<Int> {
+  claim result.size == show.ticks
+
+  var positions = match show.positions.get(joint.name) {
+    some(keys) => curve.sample(keys, show.ticks)
+    none => List.filled(show.ticks, Int(joint.park))
+  }
+
+  for cue in cues {
+    gesture = gesture_of(gestures, cue.gesture)
+    if gesture.offsets.value.get(joint.name) is some(keys) {
+      add_from(edit positions, cue.first_tick, curve.sample(keys, cue.ticks))
+    }
+  }
+
+  positions
+}
+
+// Offsets past the end of the show are left out. A draft that has any can't be published.
+fn add_from(edit positions: [Int], start: Size, offsets: [Int]) {
+  claim every tick in 0..positions.size {
+    positions[tick] == (old positions)[tick] + (offsets.get(tick - start) else 0)
+  }
+
+  for tick in start..min(start + offsets.size, positions.size) {
+    positions[tick] += offsets[tick - start]
+  }
+}
