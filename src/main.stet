@@ -12,12 +12,14 @@ import server/saved_state
 import ./accounts
 import ./drafts
 import ./figures
+import ./releases
 import ./state { admin_role, database }
 
 fn add_routes(edit router: http.Router<Text>) {
   accounts.add_routes(edit router)
   figures.add_routes(edit router)
   drafts.add_routes(edit router)
+  releases.add_routes(edit router)
   router.health("/healthz", () => true)
 }
 

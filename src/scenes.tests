@@ -41,6 +41,11 @@ pub const greeting = `
       "halloween":[{"gesture":"flap","start":{"pinned":4}},{"gesture":"flap","start":{"after":0}}]}}
   `
 
+// Editions of the greeting.
+pub const everyday = `{"layers":["everyday"]}`
+pub const halloween = `{"layers":["everyday","halloween"]}`
+pub const without_neck = `{"layers":["everyday"],"without":["neck"]}`
+
 pub data Crew { ann: TestClient, tess: TestClient, sue: TestClient, otto: TestClient }
 
 // Hires one person for each job, and drafts the greeting, whose revision is then 3.

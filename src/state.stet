@@ -19,6 +19,17 @@ pub data Figure { joints: Joints }
 
 pub fn Figure.has_joint(self, name: Str) -> Bool { @joints.any(joint => joint.name == name) }
 
+// Positions as they're sent out, by the joint's name.
+pub type Lanes = Map<Text, List<Int>>
+
+pub fn Figure.name_lanes(self, take lanes: List<List<Int>>) -> Lanes {
+  require lanes.size == @joints.size
+
+  var named = Lanes()
+  for at, lane in take lanes { named[@joints[at].name] = lane }
+  named
+}
+
 pub data Draft { revision: Int, show: Frozen<Show> }
 pub data DraftIndexes { gesture: store.Index<Text> }
 

@@ -1,0 +1,83 @@
+import server/scenarios { TestClient }
+import ./scenes { everyday, halloween, open_park, wave, with_server, without_neck }
+
+with scenarios
+
+test "a preview has every joint's position at every tick, for the layers that were chosen" {
+  with_server(() => {
+    ann = open_park().ann
+    plain = ann.post("/shows/greeting/preview", everyday)
+    expect plain.json_at("publishable") == "true"
+    expect plain.json_at("positions.wing")
+      == "[0,0,6,12,18,24,18,12,6,0,0,0,0,0,0,6,12,18,24,18,12,6,0,0]"
+    expect plain.json_at("positions.neck")
+      == "[5,10,15,20,25,30,35,33,30,28,25,23,20,18,15,13,10,8,5,5,5,5,5,5]"
+
+    spooky = ann.post("/shows/greeting/preview", halloween)
+    expect spooky.json_at("positions.wing").starts_with("[0,0,6,12,18,28,18,12,10,0,0,")
+    expect spooky.text_at("fingerprint") != plain.text_at("fingerprint")
+
+    expect ann.post("/shows/greeting/preview", `{"layers":["easter"]}`).text_at("error")
+      == "unknown_layer"
+    expect ann.post("/shows/greeting/preview", `{"layers":[],"without":["tail"]}`).text_at("error")
+      == "unknown_joint"
+    expect ann.post("/shows/farewell/preview", everyday).status() == 404
+  })
+}
+
+test "layers that are safe by themselves can be too fast together" {
+  with_server(() => {
+    ann = open_park().ann
+    expect ann.put("/gestures/flap?revision=2", wave(5, 1)).status() == 200
+    for alone in [everyday, `{"layers":["halloween"]}`] {
+      expect ann.post("/shows/greeting/preview", alone).json_at("publishable") == "true"
+    }
+
+    both = ann.post("/shows/greeting/preview", halloween)
+    expect both.json_at("publishable") == "false"
+    expect both.json_at("problems.violations.0")
+      == `{"joint":"wing","fault":"too_fast","first_tick":5,"last_tick":6,"worst_excess":1}`
+  })
+}
+
+fn cue_starts(client: TestClient) -> List<Int> {
+  reply = client.post("/shows/greeting/preview", halloween)
+  List.filled_by(reply.int_at("cues.size"), at => reply.int_at("cues.{at}.first_tick"))
+}
+
+test "a gesture that grows moves the cue after it, leaves a pinned one, and may overrun the show" {
+  with_server(() => {
+    ann = open_park().ann
+    expect cue_starts(ann) == [1, 14, 4, 7]
+    expect ann.put("/gestures/flap?revision=2", wave(4, 2)).status() == 200
+    expect ann.put("/gestures/wave?revision=1", wave(24, 5)).status() == 200
+    expect cue_starts(ann) == [1, 14, 4, 9]
+
+    reply = ann.post("/shows/greeting/preview", everyday)
+    expect reply.json_at("publishable") == "false"
+    expect reply.json_at("problems.overruns")
+      == `[{"layer":"everyday","gesture":"wave","first_tick":14,"ticks":11,"pinned":true}]`
+  })
+}
+
+test "a gesture for a joint that the figure lacks is a problem" {
+  with_server(() => {
+    ann = open_park().ann
+    expect ann.put("/gestures/flap?revision=2", wave(4, 1).replace("wing", "tail")).status() == 200
+    expect ann.post("/shows/greeting/preview", everyday).json_at("publishable") == "true"
+    reply = ann.post("/shows/greeting/preview", halloween)
+    expect reply.json_at("publishable") == "false"
+    expect reply.json_at("problems.missing_joints") == `["tail"]`
+  })
+}
+
+test "a reduced edition parks the joint that it leaves out, and changes nothing else" {
+  with_server(() => {
+    ann = open_park().ann
+    full = ann.post("/shows/greeting/preview", everyday)
+    reduced = ann.post("/shows/greeting/preview", without_neck)
+    expect reduced.json_at("positions.neck") == json.encode(List.filled(24, 5))
+    expect reduced.json_at("positions.wing") == full.json_at("positions.wing")
+    expect reduced.json_at("cues") == full.json_at("cues")
+  })
+}
