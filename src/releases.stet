@@ -1,17 +1,28 @@
 // The routes that turn a draft into a motion track.
 import error
+import format
 import json { Json }
-import server/http { Request, SignedIn }
+import server/http { Created, Reply, Request, Response, SignedIn }
 import server/verbs { Verbs }
-import ./edition { Edition, Problems, Rendering }
+import ./access
+import ./edition { Edition, NameList, Problems, Rendering }
+import ./lists { Wanted }
 import ./mix { Gestures, Placed }
 import ./names { Name }
+import ./release { About, Release }
 import ./show { Show }
 import ./state { database, Figure, Lanes, State }
 
 pub fn add_routes(edit router: http.Router<Text>) {
+  router.write("DELETE /figures/:figure/releases/:release", delete)
+
+  // These go through every tick of a track.
   router.with(http.Options { cpu: 5s }, group => {
     group.read("POST /shows/:show/preview", preview)
+    group.write("POST /shows/:show/releases", publish)
+    group.read("GET /figures/:figure/releases", list)
+    group.read("GET /figures/:figure/releases/:release", get)
+    group.read("GET /figures/:figure/releases/:release/track", get_track)
   })
 }
 
@@ -46,7 +57,7 @@ data Preview is Json {
   positions: Lanes,
 }
 
-fn preview(_: SignedIn<Text>, request: Request, show: Name, wanted: Edition) -> http.Response {
+fn preview(_: SignedIn<Text>, request: Request, show: Name, wanted: Edition) -> Response {
   database.read(request, state => {
     Rehearsal { figure, rendering, problems, fingerprint, .. } = rehearse(state, show, wanted)
     http.json_of(200, Preview {
@@ -56,5 +67,119 @@ fn preview(_: SignedIn<Text>, request: Request, show: Name, wanted: Edition) -> 
       cues: rendering.cues,
       positions: figure.name_lanes(rendering.lanes),
     })
+  })
+}
+
+data ReleaseReply is Json { id: Text, figure: Text, suspended: Bool, about: format.Flat<About> }
+
+fn describe(name: Str, figure: Figure, id: Str, release: Release) -> ReleaseReply {
+  suspended = release.track_for(figure.joints) is none
+  ReleaseReply { id, figure: name, suspended, about: format.Flat(release.about) }
+}
+
+// With a `fingerprint`, it's published only if it's still what that preview showed.
+data NewRelease is Json { layers: NameList, without: NameList = [], fingerprint: Text? }
+
+type Prepared = ready(Rehearsal) | refused(error.Error)
+
+fn publish(caller: SignedIn<Text>, request: Request, show: Name, new: NewRelease) -> Response {
+  // Mixing is too slow to do while other writers wait. A refusal is held back until the write, so
+  // that a repeated request gets its first answer even if the draft has changed since.
+  wanted = Edition { layers: new.layers, without: new.without }
+  prepared = Prepared.ready(
+    database.read(request, state => rehearse(state, show, wanted))
+  ) catch e {
+    Prepared.refused(e)
+  }
+
+  database.write(request, caller, (state, tx) => {
+    access.require_job(state, tx, :supervisor)
+    rehearsal = match prepared {
+      :ready(rehearsal) => rehearsal
+      :refused(e) => fail e
+    }
+
+    check_publishable(rehearsal, new.fingerprint)
+    about = About {
+      show,
+      soundtrack: rehearsal.show.soundtrack,
+      ticks: rehearsal.show.ticks,
+      edition: wanted,
+      fingerprint: rehearsal.fingerprint,
+      published_by: (tx.members.get(tx.user_id) else panic("the caller is a member")).name,
+      published_at: tx.now,
+    }
+
+    release = Release(about, rehearsal.rendering.cues, Frozen.of(rehearsal.rendering.lanes))
+    (name, id) = (rehearsal.show.figure, tx.new_id())
+    reply = describe(name, error.found(state.figures.get(name)), id, release)
+    if reply.suspended {
+      fail error.conflict("the limits have just changed", code: "stale")
+    }
+
+    state.releases.insert((name, id), release)
+    Created(reply).respond()
+  })
+}
+
+fn check_publishable(rehearsal: Rehearsal, previewed: Text?) {
+  if previewed is some(fingerprint) and fingerprint != rehearsal.fingerprint {
+    fail error.conflict("the track has changed since that preview", code: "stale")
+  }
+
+  if not rehearsal.problems.is_empty() {
+    fail error.new(422, "its preview lists the problems", code: "not_publishable")
+  }
+}
+
+data Releases { releases: List<ReleaseReply>, next: Text? }
+Releases is Json { writes_null = true }
+
+fn list(_: SignedIn<Text>, request: Request, figure: Name, wanted: Wanted) -> Releases {
+  database.read(request, state => {
+    found = error.found(state.figures.get(figure))
+    rows = state.releases.all().under(figure)
+    page = rows.page(
+      wanted.from,
+      wanted.limit,
+      ((_, id), release) => describe(figure, found, id, release),
+    )
+    Releases { releases: page.items, next: page.next }
+  })
+}
+
+fn get(_: SignedIn<Text>, request: Request, figure: Name, release: Str) -> ReleaseReply {
+  database.read(request, state => {
+    found = error.found(state.releases.get((figure, release)))
+    describe(figure, error.found(state.figures.get(figure)), release, found)
+  })
+}
+
+data TrackReply is Json { soundtrack: Text, ticks: Int, cues: List<Placed>, positions: Lanes }
+
+fn get_track(_: SignedIn<Text>, request: Request, figure: Name, release: Str) -> Response {
+  database.read(request, state => {
+    found = error.found(state.releases.get((figure, release)))
+    limited = error.found(state.figures.get(figure))
+    track = found.track_for(limited.joints) else fail suspended()
+    http.json_of(200, TrackReply {
+      soundtrack: found.about.soundtrack,
+      ticks: found.about.ticks,
+      cues: found.cues,
+      positions: limited.name_lanes(track.value),
+    })
+  })
+}
+
+fn suspended() -> error.Error {
+  error.conflict("that release doesn't obey the figure's current limits", code: "suspended")
+}
+
+fn delete(caller: SignedIn<Text>, request: Request, figure: Name, release: Str) -> Response {
+  database.write(request, caller, (state, tx) => {
+    access.require_job(state, tx, :supervisor)
+    if not state.releases.has((figure, release)) { fail error.not_found() }
+    state.releases.remove((figure, release))
+    http.empty(204)
   })
 }

@@ -1,5 +1,6 @@
-import server/scenarios { TestClient }
-import ./scenes { everyday, halloween, open_park, wave, with_server, without_neck }
+import tasks
+import server/scenarios { TestClient, power_loss, start }
+import ./scenes { Crew, everyday, halloween, open_park, wave, with_server, without_neck }
 
 with scenarios
 
@@ -79,5 +80,81 @@ test "a reduced edition parks the joint that it leaves out, and changes nothing 
     expect reduced.json_at("positions.neck") == json.encode(List.filled(24, 5))
     expect reduced.json_at("positions.wing") == full.json_at("positions.wing")
     expect reduced.json_at("cues") == full.json_at("cues")
+  })
+}
+
+test "a release has the previewed track, whatever happens to the drafts" {
+  with_server(() => {
+    crew = open_park()
+    previewed = crew.sue.post("/shows/greeting/preview", halloween)
+    expect crew.ann.post("/shows/greeting/releases", halloween).status() == 403
+    path = "/figures/parrot/releases/{crew.publish(halloween)}"
+    expect crew.ann.put("/gestures/wave?revision=1", wave(8, 2)).status() == 200
+    expect crew.ann.delete("/shows/greeting?revision=3").status() == 204
+
+    power_loss()
+    start([])
+    track = crew.otto.get("{path}/track")
+    expect track.json_at("positions") == previewed.json_at("positions")
+    expect track.json_at("cues") == previewed.json_at("cues")
+    expect crew.otto.get(path).text_at("published_by") == "sue"
+    expect crew.otto.get("/figures/parrot/releases").json_at("releases.0")
+      == crew.otto.get(path).body
+
+    expect crew.ann.delete(path).status() == 403
+    expect crew.sue.delete(path).status() == 204
+    expect crew.otto.get("{path}/track").status() == 404
+  })
+}
+
+test "an edition with any problem isn't published" {
+  with_server(() => {
+    Crew { ann, sue, .. } = open_park()
+    gesture = each(wave(44, 4), wave(-1, 4), wave(24, 5), wave(24, 4).replace("wing", "tail"))
+    expect ann.put("/gestures/wave?revision=1", gesture).status() == 200
+    expect sue.post("/shows/greeting/releases", everyday).text_at("error") == "not_publishable"
+    expect sue.get("/figures/parrot/releases").int_at("releases.size") == 0
+  })
+}
+
+test "a fingerprint stops an edit that came after the preview from being published" {
+  with_server(() => {
+    Crew { ann, sue, .. } = open_park()
+    fingerprint = sue.post("/shows/greeting/preview", everyday).text_at("fingerprint")
+    seen = json.object().put("layers", ["everyday"]).put("fingerprint", fingerprint).finish()
+    expect sue.post("/shows/greeting/releases", seen).status() == 201
+    expect ann.put("/gestures/wave?revision=1", wave(20, 4)).status() == 200
+    expect sue.post("/shows/greeting/releases", seen).text_at("error") == "stale"
+  })
+}
+
+test "a repeated request gets its release, even once the draft is gone" {
+  with_server(() => {
+    crew = open_park()
+    sue = crew.sue.with_header("idempotency-key", "k")
+    id = sue.post("/shows/greeting/releases", everyday).text_at("id")
+    expect crew.ann.delete("/shows/greeting?revision=3").status() == 204
+    expect sue.post("/shows/greeting/releases", everyday).text_at("id") == id
+  })
+}
+
+test "whatever fails, an acknowledged release is kept, and a retry doesn't publish it twice" {
+  with_server(() => {
+    sue = open_park().sue
+    clients = ["a", "b"].map(key => sue.with_header("idempotency-key", key))
+    replies = simulate(
+      () => tasks.map(clients, client => client.post("/shows/greeting/releases", everyday))
+    )
+    for reply in replies {
+      if reply.end is :status(201) {
+        expect sue.get("/figures/parrot/releases/{reply.text_at("id")}/track").status() == 200
+      }
+    }
+
+    for client in clients {
+      expect client.post("/shows/greeting/releases", everyday).status() == 201
+    }
+
+    expect sue.get("/figures/parrot/releases").int_at("releases.size") == 2
   })
 }

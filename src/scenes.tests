@@ -63,3 +63,8 @@ pub fn open_park() -> Crew {
   expect crew.ann.put("/shows/greeting", greeting).int_at("revision") == 3
   crew
 }
+
+// Returns the new release's id.
+pub fn Crew.publish(self, edition: Str, show: Str = "greeting") -> Text {
+  @sue.post("/shows/{show}/releases", edition).text_at("id")
+}

@@ -4,6 +4,7 @@ import server/saved_state { Tx }
 import server/store
 import ./gesture { Gesture }
 import ./joint { Joints }
+import ./release { Release }
 import ./show { Show }
 
 // The role in server/members of those who manage people. It brings no job with it.
@@ -44,6 +45,7 @@ pub type State {
   pub figures: store.Table<Text, Figure> = store.Table(),  // by name
   pub gestures: store.Table<Text, Gesture> = store.Table(),  // by name
   pub shows: store.Table<Text, Draft, store.InMemory, DraftIndexes> = store.Table(),  // by name
+  pub releases: store.Table<(Text, Text), Release> = store.Table(),  // by figure and id
   last_revision: Int = 0,
 }
 
@@ -70,7 +72,7 @@ pub State is saved_state.Stored {
 
   fn rules(before: State, after: State, edit tx: Tx) {
     // A new table won't compile until it's listed here.
-    State { jobs, figures, gestures, shows, last_revision: _ } = after
+    State { jobs, figures, gestures, shows, releases, last_revision: _ } = after
 
     by_admin = jobs.all_changes(before.jobs, (_, _, _) => tx.role >= admin_role)
     tx.guard_rule("only an admin gives out jobs", by_admin)
@@ -84,6 +86,21 @@ pub State is saved_state.Stored {
     by_animator = gestures.all_changes(before.gestures, (_, _, _) => is_animator)
       and shows.all_changes(before.shows, (_, _, _) => is_animator)
     tx.guard_rule("only an animator changes drafts", by_animator)
+
+    is_supervisor = before.has_job(tx.user_id, :supervisor)
+    by_supervisor = releases.all_changes(before.releases, (_, _, _) => is_supervisor)
+    tx.guard_rule("only a supervisor publishes", by_supervisor)
+
+    never_edited =
+      releases.all_changes(before.releases, (_, was, now) => was is none or now is none)
+    tx.guard_rule("a release never changes", never_edited)
+
+    published_safe = releases.all_changes(before.releases, ((name, _), _, now) => {
+      some(release) = now else return true
+      figures.get(name) is some(figure) and release.track_for(figure.joints) is not none
+    })
+
+    tx.guard_rule("a release is safe when it's published", published_safe)
 
     // Shows and tracks refer to a figure's joints by name and by position.
     same_joints = figures.all_changes(before.figures, (_, was, now) => {

@@ -1,7 +1,9 @@
 // These tests break each rule in `State.rules` on purpose. The routes never do, so nothing else
 // would notice if a rule were weakened or removed.
 import ./curve { Key }
+import ./edition { Edition }
 import ./joint { Joint }
+import ./release { About }
 import ./show { Cue, Layers }
 
 const wing = Joint { name: "wing", min: 0, max: 90, max_speed: 10, park: 0 }
@@ -18,6 +20,20 @@ fn draft(figure: Text, gesture: Text) -> Draft {
   Draft { revision: 2, show: Frozen.of(Show { figure, soundtrack: "hello", ticks: 9, layers }) }
 }
 
+fn wing_release(lane: [Int]) -> Release {
+  about = About {
+    show: "greeting",
+    soundtrack: "hello",
+    ticks: lane.size,
+    edition: Edition { layers: [] },
+    fingerprint: "",
+    published_by: "sue",
+    published_at: Moment.epoch(),
+  }
+
+  Release(about, [], Frozen.of([copy lane]))
+}
+
 fn park() -> State {
   var state = State {}
   state.jobs.put("ann", [:animator])
@@ -26,6 +42,7 @@ fn park() -> State {
   state.figures.put("parrot", Figure { joints: [wing] })
   state.gestures.put("lift", lift())
   state.shows.put("greeting", draft("parrot", "lift"))
+  state.releases.put(("parrot", "first"), wing_release([0, 10, 20, 10]))
   state
 }
 
@@ -69,4 +86,22 @@ test "a show's figure and gestures exist" {
   expect not is_allowed("ann", state => state.shows.put("new", draft("toucan", "lift")))
   expect not is_allowed("ann", state => state.shows.put("new", draft("parrot", "bow")))
   expect not is_allowed("ann", state => state.gestures.remove("lift"))
+}
+
+test "only a supervisor publishes" {
+  user = each("ann", "tess", "sue", "")
+  expect is_allowed(user, state => state.releases.put(("parrot", "new"), wing_release([5])))
+    == (user == "sue")
+  expect is_allowed(user, state => state.releases.remove(("parrot", "first"))) == (user == "sue")
+}
+
+test "a release never changes" {
+  expect not is_allowed("sue", state => state.releases.put(("parrot", "first"), wing_release([5])))
+}
+
+test "a release is safe when it's published" {
+  expect not is_allowed("sue", state => state.releases.put(("parrot", "new"), wing_release([
+    0, 11,
+  ])))
+  expect not is_allowed("sue", state => state.releases.put(("toucan", "new"), wing_release([5])))
 }
