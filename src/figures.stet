@@ -4,7 +4,7 @@ import json { Json }
 import server/http { Created, Reply, Request, Response, SignedIn }
 import server/verbs { Verbs }
 import ./access
-import ./joint { Joints }
+import ./joint { Joint, Joints }
 import ./lists { Names, Wanted }
 import ./names { Name }
 import ./state { database, Figure }
@@ -13,6 +13,7 @@ pub fn add_routes(edit router: http.Router<Text>) {
   router.write("POST /figures", add)
   router.read("GET /figures", list)
   router.read("GET /figures/:figure", show)
+  router.write("PATCH /figures/:figure/joints/:joint", adjust)
 }
 
 data FigureBody is Json { name: Name, joints: Joints }
@@ -33,5 +34,27 @@ fn list(_: SignedIn<Text>, request: Request, wanted: Wanted) -> Names {
 fn show(_: SignedIn<Text>, request: Request, figure: Name) -> FigureBody {
   database.read(request, state => {
     FigureBody { name: figure, joints: error.found(state.figures.get(figure)).joints }
+  })
+}
+
+// A technician's word is final, so no release stands in the way of this. Those that it makes unsafe
+// are suspended.
+fn adjust(
+  caller: SignedIn<Text>,
+  request: Request,
+  figure: Name,
+  joint: Name,
+  patch: http.Patch<Joint>,
+) -> Response {
+  database.write(request, caller, (state, tx) => {
+    access.require_job(state, tx, :technician)
+    tx.allow_when_full()
+    var changed = error.found(state.figures.get(figure))
+    at = error.found(changed.joints.find_where(each => each.name == joint))
+    adjusted = patch.applied_to(changed.joints[at])
+    error.check(adjusted.name == joint, "a joint can't be renamed")
+    changed.joints[at] = adjusted
+    state.figures.put(figure, changed)
+    http.json_of(200, adjusted)
   })
 }

@@ -1,5 +1,6 @@
+import tasks
 import server/scenarios { anonymous, kill, start }
-import ./scenes { hire, parrot, with_server }
+import ./scenes { Crew, everyday, hire, open_park, parrot, with_server, without_neck }
 
 with scenarios
 
@@ -32,5 +33,82 @@ test "limits that make no sense are refused" {
     }
 
     expect tess.post("/figures", `{"name":"rock","joints":[]}`).status() == 400
+  })
+}
+
+test "a technician changes some of a joint's limits, and the rest stay" {
+  with_server(() => {
+    Crew { sue, tess, .. } = open_park()
+    neck = "/figures/parrot/joints/neck"
+    expect sue.patch(neck, `{"max":50}`).status() == 403
+    expect tess.patch(neck, `{"in_service":false}`).status() == 200
+    expect tess.patch(neck, `{"max":50}`).body
+      == `{"name":"neck","min":-40,"max":50,"max_speed":5,"park":5,"in_service":false}`
+
+    for bad in [`{"max":4}`, `{"max_speed":0}`, `{"name":"wing"}`, `{"name":"head"}`] {
+      expect tess.patch(neck, bad).status() == 400
+    }
+
+    expect tess.patch("/figures/parrot/joints/tail", "\{}").status() == 404
+  })
+}
+
+test "a release is suspended for as long as it breaks a new limit" {
+  with_server(() => {
+    crew = open_park()
+    path = "/figures/parrot/releases/{crew.publish(everyday)}"
+    crew.adjust("neck", `{"min":5,"max":35}`)
+    expect crew.otto.get("{path}/track").status() == 200
+
+    crew.adjust(
+      "neck",
+      each(`{"max":34}`, `{"min":6,"park":6}`, `{"max_speed":4}`, `{"in_service":false}`),
+    )
+    expect crew.otto.get("{path}/track").text_at("error") == "suspended"
+    expect crew.otto.get(path).json_at("suspended") == "true"
+
+    crew.adjust("neck", `{"min":5,"max":35,"park":5,"max_speed":5,"in_service":true}`)
+    expect crew.otto.get("{path}/track").status() == 200
+  })
+}
+
+test "with a joint out of service, only a reduced edition can be published" {
+  with_server(() => {
+    crew = open_park()
+    crew.adjust("neck", `{"in_service":false}`)
+    expect crew.sue.post("/shows/greeting/preview", everyday).text_at("problems.violations.0.fault")
+      == "not_parked"
+    expect crew.sue.post("/shows/greeting/releases", everyday).status() == 422
+    expect crew.otto.get("/figures/parrot/releases/{crew.publish(without_neck)}/track").status()
+      == 200
+  })
+}
+
+test "a reduced edition is suspended if its joint is to be parked somewhere else" {
+  with_server(() => {
+    crew = open_park()
+    track = "/figures/parrot/releases/{crew.publish(without_neck)}/track"
+    crew.adjust("neck", `{"park":6}`)
+    expect crew.otto.get(track).text_at("error") == "suspended"
+  })
+}
+
+test "a release that races with a tighter limit is refused or suspended" {
+  with_server(() => {
+    crew = open_park()
+    (reply, _) = simulate(
+      only: [],
+      () => tasks.all(
+        () => crew.sue.post("/shows/greeting/releases", everyday),
+        () => crew.adjust("wing", `{"max":20}`),
+      ),
+    )
+
+    if reply.status() == 201 {
+      expect crew.otto.get("/figures/parrot/releases/{reply.text_at("id")}/track").status() == 409
+    } else {
+      expect reply.text_at("error") is "stale" | "not_publishable"
+      expect crew.otto.get("/figures/parrot/releases").int_at("releases.size") == 0
+    }
   })
 }

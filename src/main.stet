@@ -34,7 +34,7 @@ pub fn main() {
   http_config = http.Config {
     max_body: 65_536,
     staff_role: admin_role,
-    logged_params: ["person", "figure", "gesture", "show", "release"],
+    logged_params: ["person", "figure", "joint", "gesture", "show", "release"],
   }
 
   // Check the settings first, since opening the data may upgrade it, and that can't be undone.

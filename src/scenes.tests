@@ -68,3 +68,7 @@ pub fn open_park() -> Crew {
 pub fn Crew.publish(self, edition: Str, show: Str = "greeting") -> Text {
   @sue.post("/shows/{show}/releases", edition).text_at("id")
 }
+
+pub fn Crew.adjust(self, joint: Str, patch: Str) {
+  expect @tess.patch("/figures/parrot/joints/{joint}", patch).status() == 200
+}
