@@ -26,3 +26,50 @@ pub spec fn is_safe_track(joints: [Joint], lanes: [List<Int>]) -> Bool {
     lanes[at].size == lanes[0].size and is_safe_loop(joints[at], lanes[at])
   }
 }
+
+// The joint goes from `start`, through the bridge's positions, to `end`.
+pub spec fn is_safe_switch(joint: Joint, start: Int, bridge: [Int], end: Int) -> Bool {
+  is_safe_path(joint, bridge)
+    and if bridge.is_empty() {
+      may_step(joint, start, end)
+    } else {
+      may_step(joint, start, bridge[0]) and may_step(joint, bridge[bridge.size - 1], end)
+    }
+}
+
+// Where a joint is, `time` ticks after it leaves the old show. Before that it was looping through
+// the old show, and after the bridge it loops through the new one for ever.
+spec fn played(
+  from: [Int],
+  leave_at: Int,
+  bridge: [Int],
+  to: [Int],
+  enter_at: Int,
+  time: Int,
+) -> Int {
+  if from.is_empty() or to.is_empty() { return 0 }
+  if time <= 0 { return from[(leave_at + time).floor_mod(from.size)] }
+  if time <= bridge.size { return bridge[time - 1] }
+  to[(enter_at + time - bridge.size - 1).floor_mod(to.size)]
+}
+
+// The harm that the definitions above are meant to rule out: a tick, at any time before, during or
+// after a switch, at which the figure itself is out of range or moves too fast.
+pub proof fn every_played_tick_is_safe(
+  joint: Joint,
+  from: [Int],
+  leave_at: Int,
+  bridge: [Int],
+  to: [Int],
+  enter_at: Int,
+  time: Int,
+) {
+  require 0 <= leave_at < from.size and 0 <= enter_at < to.size
+  require is_safe_loop(joint, from) and is_safe_loop(joint, to)
+  require is_safe_switch(joint, from[leave_at], bridge, to[enter_at])
+
+  spec now = played(from, leave_at, bridge, to, enter_at, time)
+  spec next = played(from, leave_at, bridge, to, enter_at, time + 1)
+  claim joint.min <= now <= joint.max and (next - now).abs() <= joint.max_speed
+  claim if not joint.in_service { now == joint.park }
+}
