@@ -7,6 +7,7 @@ import ./access
 import ./joint { Joint, Joints }
 import ./lists { Names, Wanted }
 import ./names { Name }
+import ./stage { Stage }
 import ./state { database, Figure }
 
 pub fn add_routes(edit router: http.Router<Text>) {
@@ -22,7 +23,9 @@ fn add(caller: SignedIn<Text>, request: Request, new: FigureBody) -> Response {
   database.write(request, caller, (state, tx) => {
     access.require_job(state, tx, :technician)
     if state.figures.has(new.name) { fail error.conflict("that name is in use", code: "taken") }
-    state.figures.insert(new.name, Figure { joints: new.joints })
+    figure = Figure { joints: new.joints }
+    state.stages.insert(new.name, Stage { version: 1, phase: :performing(figure.parked()) })
+    state.figures.insert(new.name, figure)
     Created(new).respond()
   })
 }
@@ -38,7 +41,7 @@ fn show(_: SignedIn<Text>, request: Request, figure: Name) -> FigureBody {
 }
 
 // A technician's word is final, so no release stands in the way of this. Those that it makes unsafe
-// are suspended.
+// are suspended, and the figure is halted if it was relying on one.
 fn adjust(
   caller: SignedIn<Text>,
   request: Request,
@@ -55,6 +58,14 @@ fn adjust(
     error.check(adjusted.name == joint, "a joint can't be renamed")
     changed.joints[at] = adjusted
     state.figures.put(figure, changed)
+
+    // A halted figure gets a new version too, so that it isn't reported parked by old limits.
+    var stage = error.found(state.stages.get(figure))
+    if stage.phase is :halted or not state.is_stage_safe(figure) {
+      stage.enter(:halted)
+      state.stages.put(figure, stage)
+    }
+
     http.json_of(200, adjusted)
   })
 }

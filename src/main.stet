@@ -12,6 +12,7 @@ import server/saved_state
 import ./accounts
 import ./drafts
 import ./figures
+import ./live
 import ./releases
 import ./state { admin_role, database }
 
@@ -20,6 +21,7 @@ fn add_routes(edit router: http.Router<Text>) {
   figures.add_routes(edit router)
   drafts.add_routes(edit router)
   releases.add_routes(edit router)
+  live.add_routes(edit router)
   router.health("/healthz", () => true)
 }
 

@@ -3,9 +3,12 @@ import json { Json }
 import server/saved_state { Tx }
 import server/store
 import ./gesture { Gesture }
-import ./joint { Joints }
-import ./release { Release }
+import ./joint { Joint, Joints }
+import ./limits
+import ./release { Release, Track }
+import ./safety { is_safe_track }
 import ./show { Show }
+import ./stage { Act, Stage }
 
 // The role in server/members of those who manage people. It brings no job with it.
 pub const admin_role = 1
@@ -19,6 +22,8 @@ pub type Jobs = List<Job> where Set.of(it).size == it.size, "must not repeat a j
 pub data Figure { joints: Joints }
 
 pub fn Figure.has_joint(self, name: Str) -> Bool { @joints.any(joint => joint.name == name) }
+
+pub fn Figure.parked(self) -> Act { :parked(@joints.map(joint => Int(joint.park))) }
 
 // Positions as they're sent out, by the joint's name.
 pub type Lanes = Map<Text, List<Int>>
@@ -46,6 +51,7 @@ pub type State {
   pub gestures: store.Table<Text, Gesture> = store.Table(),  // by name
   pub shows: store.Table<Text, Draft, store.InMemory, DraftIndexes> = store.Table(),  // by name
   pub releases: store.Table<(Text, Text), Release> = store.Table(),  // by figure and id
+  pub stages: store.Table<Text, Stage> = store.Table(),  // by figure
   last_revision: Int = 0,
 }
 
@@ -61,6 +67,29 @@ pub fn State.is_gesture_used(self, name: Str) -> Bool {
   @shows.count_by(it => it.gesture, name) > 0
 }
 
+// Returns none unless the figure can safely perform this act, with these joints.
+pub fn State.track_of(self, figure: Str, joints: [Joint], act: Act) -> Track? {
+  claim if result is some(track) { is_safe_track(joints, track.value) }
+
+  match act {
+    :release(id) => (try @releases.get((figure, id))).track_for(joints)
+    :parked(pose) => {
+      lanes = pose.map(position => List.filled(1, position))
+      is_parked = pose == joints.map(joint => Int(joint.park))
+      if is_parked and limits.allows(joints, lanes) { Frozen.of(lanes) } else { none }
+    }
+  }
+}
+
+// Returns whether what the figure has been told to do obeys its current limits.
+pub fn State.is_stage_safe(self, figure: Str) -> Bool {
+  joints = (@figures.get(figure) else return false).joints
+  match (@stages.get(figure) else return false).phase {
+    :performing(act) => @track_of(figure, joints, act) is not none
+    :halted => true
+  }
+}
+
 // All drafts share one count, so a revision isn't used again after its draft is deleted.
 pub fn State.next_revision(edit self) -> Int {
   @last_revision += 1
@@ -72,7 +101,7 @@ pub State is saved_state.Stored {
 
   fn rules(before: State, after: State, edit tx: Tx) {
     // A new table won't compile until it's listed here.
-    State { jobs, figures, gestures, shows, releases, last_revision: _ } = after
+    State { jobs, figures, gestures, shows, releases, stages, last_revision: _ } = after
 
     by_admin = jobs.all_changes(before.jobs, (_, _, _) => tx.role >= admin_role)
     tx.guard_rule("only an admin gives out jobs", by_admin)
@@ -102,6 +131,20 @@ pub State is saved_state.Stored {
 
     tx.guard_rule("a release is safe when it's published", published_safe)
 
+    stage_is_safe = figures.all_changes(before.figures, (name, _, _) => after.is_stage_safe(name))
+      and stages.all_changes(before.stages, (name, _, _) => after.is_stage_safe(name))
+      and releases.all_changes(before.releases, ((name, _), _, _) => after.is_stage_safe(name))
+
+    tx.guard_rule("a figure is only told to do what's safe", stage_is_safe)
+
+    in_turn = stages.all_changes(before.stages, (_, was, now) => {
+      some(stage) = now else return false
+      job = job_to_move(was, stage) else return false
+      before.has_job(tx.user_id, job)
+    })
+
+    tx.guard_rule("a stage moves one step at a time, each by the right person", in_turn)
+
     // Shows and tracks refer to a figure's joints by name and by position.
     same_joints = figures.all_changes(before.figures, (_, was, now) => {
       was is none or was.map(joint_names) == now.map(joint_names)
@@ -123,3 +166,12 @@ pub State is saved_state.Stored {
 }
 
 fn joint_names(figure: Figure) -> List<Text> { figure.joints.map(joint => joint.name) }
+
+// Returns who may take a stage from `was` to `now`, or none if nobody may.
+fn job_to_move(was: Stage?, now: Stage) -> Job? {
+  if now.version != (was?.version else 0) + 1 { return none }
+  match now.phase {
+    :halted | :performing(:parked(_)) => :technician
+    :performing(:release(_)) => none
+  }
+}

@@ -4,6 +4,7 @@ import ./curve { Key }
 import ./edition { Edition }
 import ./joint { Joint }
 import ./release { About }
+import ./stage { Phase }
 import ./show { Cue, Layers }
 
 const wing = Joint { name: "wing", min: 0, max: 90, max_speed: 10, park: 0 }
@@ -43,6 +44,7 @@ fn park() -> State {
   state.gestures.put("lift", lift())
   state.shows.put("greeting", draft("parrot", "lift"))
   state.releases.put(("parrot", "first"), wing_release([0, 10, 20, 10]))
+  state.stages.put("parrot", Stage { version: 1, phase: :performing(:parked([0])) })
   state
 }
 
@@ -59,6 +61,10 @@ fn set_wing(edit state: State, joint: Joint) {
   expect state.figures.update("parrot", figure => { figure.joints = [joint] })
 }
 
+fn enter(edit state: State, take phase: Phase) {
+  expect state.stages.update("parrot", stage => stage.enter(phase))
+}
+
 test "a figure keeps its joints" {
   expect is_allowed("tess", state => set_wing(edit state, Joint { ..wing, max: 80 }))
   expect not is_allowed("tess", state => set_wing(edit state, Joint { ..wing, name: "tail" }))
@@ -72,7 +78,6 @@ test "only an admin gives out jobs" {
 test "only a technician sets limits" {
   user = each("ann", "sue", "")
   expect not is_allowed(user, state => set_wing(edit state, Joint { ..wing, max: 100 }))
-  expect not is_allowed(user, state => state.figures.put("toucan", Figure { joints: [wing] }))
 }
 
 test "only an animator changes drafts" {
@@ -104,4 +109,24 @@ test "a release is safe when it's published" {
     0, 11,
   ])))
   expect not is_allowed("sue", state => state.releases.put(("toucan", "new"), wing_release([5])))
+}
+
+test "a figure is only told to do what's safe" {
+  expect not is_allowed("tess", state => set_wing(edit state, Joint { ..wing, park: 1 }))
+  expect not is_allowed("tess", state => enter(edit state, :performing(:parked([1]))))
+  expect not is_allowed("tess", state => state.figures.put("toucan", Figure { joints: [wing] }))
+  expect is_allowed("tess", state => {
+    set_wing(edit state, Joint { ..wing, park: 1 })
+    enter(edit state, :halted)
+  })
+}
+
+test "a stage moves one step at a time, each by the right person" {
+  user = each("ann", "tess", "sue", "")
+  expect is_allowed(user, state => enter(edit state, :halted)) == (user == "tess")
+  expect not is_allowed(user, state => enter(edit state, :performing(:release("first"))))
+  expect not is_allowed(user, state => state.stages.put("parrot", Stage {
+    version: 1,
+    phase: :halted,
+  }))
 }

@@ -1,0 +1,16 @@
+// What a figure is doing, as far as the service knows.
+
+// Standing parked is a track of one tick. It keeps its pose, since the figure doesn't move just
+// because a technician chooses another parked position.
+pub type Act = parked(List<Int>) | release(Text)
+
+// A figure is halted when what it was doing is no longer safe. Its pose is then unknown.
+pub type Phase = performing(Act) | halted
+
+// A request that changes the phase names the version that it saw.
+pub data Stage { version: Int, phase: Phase }
+
+pub fn Stage.enter(edit self, take phase: Phase) {
+  @version += 1
+  @phase = phase
+}
