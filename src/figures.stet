@@ -14,7 +14,11 @@ pub fn add_routes(edit router: http.Router<Text>) {
   router.write("POST /figures", add)
   router.read("GET /figures", list)
   router.read("GET /figures/:figure", show)
-  router.write("PATCH /figures/:figure/joints/:joint", adjust)
+
+  // This checks every tick of what's on stage.
+  router.with(http.Options { cpu: 5s }, group => {
+    group.write("PATCH /figures/:figure/joints/:joint", adjust)
+  })
 }
 
 data FigureBody is Json { name: Name, joints: Joints }

@@ -1,32 +1,134 @@
-// The routes for what a figure is doing now.
+// The routes for what a figure is doing now, and for switching it to something else.
 import error
 import json { Json }
 import server/http { Request, Response, SignedIn }
 import server/verbs { Verbs }
 import ./access
+import ./curve { Tick, max_ticks }
+import ./joint { Joints }
 import ./names { Name }
-import ./stage { Stage }
-import ./state { database, State }
+import ./release { Track }
+import ./releases
+import ./stage { Act, Stage, Switch }
+import ./state { database, Lanes, State }
+import ./transition { Crossing, Entry }
 
 pub fn add_routes(edit router: http.Router<Text>) {
-  router.read("GET /figures/:figure/stage", get_stage)
-  router.write("POST /figures/:figure/stage/parked", confirm_parked)
+  // These go through every tick of the tracks that are on stage.
+  router.with(http.Options { cpu: 5s }, group => {
+    group.read("GET /figures/:figure/stage", get_stage)
+    group.read("GET /figures/:figure/moments", list_moments)
+    group.write("POST /figures/:figure/stage/switch", begin_switch)
+    group.write("POST /figures/:figure/stage/switched", confirm_switched)
+    group.write("POST /figures/:figure/stage/parked", confirm_parked)
+  })
 }
 
-type Status = parked | playing | halted
-data StageReply is Json { version: Int, status: Status, release: Text? = none }
+// Requests and replies name an act by its release's id, or by this.
+const parked_name = "parked"
 
-fn describe(stage: Stage) -> StageReply {
-  version = stage.version
-  match stage.phase {
-    :performing(:parked(_)) => StageReply { version, status: :parked }
-    :performing(:release(id)) => StageReply { version, status: :playing, release: id }
-    :halted => StageReply { version, status: :halted }
+fn name_of(act: Act) -> Text {
+  match act {
+    :parked(_) => parked_name
+    :release(id) => id
   }
 }
 
-fn get_stage(_: SignedIn<Text>, request: Request, figure: Name) -> StageReply {
-  database.read(request, state => describe(error.found(state.stages.get(figure))))
+type Status = parked | playing | switching | halted
+data SwitchReply { from: Text, to: Text, crossing: Crossing, bridge: Lanes }
+
+data StageReply is Json {
+  version: Int,
+  status: Status,
+  release: Text? = none,
+  switch: SwitchReply? = none,
+}
+
+fn describe(state: State, figure: Str) -> Response {
+  Stage { version, phase } = error.found(state.stages.get(figure))
+  http.json_of(200, match phase {
+    :performing(:parked(_)) => StageReply { version, status: :parked }
+    :performing(:release(id)) => StageReply { version, status: :playing, release: id }
+    :switching(switch) => StageReply {
+      version,
+      status: :switching,
+      switch: describe_switch(state, figure, switch),
+    }
+    :halted => StageReply { version, status: :halted }
+  })
+}
+
+fn describe_switch(state: State, name: Str, switch: Switch) -> SwitchReply {
+  figure = error.found(state.figures.get(name))
+  bridges = state.bridges_of(name, figure.joints, switch) else panic("what's on stage is safe")
+  SwitchReply {
+    from: name_of(switch.from),
+    to: name_of(switch.to),
+    crossing: switch.crossing,
+    bridge: figure.name_lanes(bridges),
+  }
+}
+
+fn get_stage(_: SignedIn<Text>, request: Request, figure: Name) -> Response {
+  database.read(request, state => describe(state, figure))
+}
+
+// The two ends of a switch whose moment hasn't been chosen yet.
+data Ends { joints: Joints, from: Act, to: Act, from_track: Track, to_track: Track, entry: Entry }
+
+fn find_ends(state: State, name: Str, target: Str) -> Ends {
+  figure = error.found(state.figures.get(name))
+  from = match error.found(state.stages.get(name)).phase {
+    :performing(act) => act
+    :switching(_) => fail error.conflict("the last switch isn't confirmed yet", code: "switching")
+    :halted => fail error.conflict("a technician has to park it first", code: "halted")
+  }
+
+  to = if target == parked_name { figure.parked() } else { Act.release(target) }
+  if to is :release(id) and not state.releases.has((name, id)) { fail names.unknown("release", id) }
+  Ends {
+    joints: figure.joints,
+    from,
+    to,
+    from_track: state.track_of(name, figure.joints, from) else panic("what's on stage is safe"),
+    to_track: state.track_of(name, figure.joints, to) else fail releases.suspended(),
+    entry: entry_between(state, name, from, to),
+  }
+}
+
+// Two releases of one soundtrack and length keep time with it, so it needn't stop.
+fn entry_between(state: State, figure: Str, from: Act, to: Act) -> Entry {
+  (:release(old_id), :release(new_id)) = (from, to) else return :from_the_top
+  was = error.found(state.releases.get((figure, old_id))).about
+  next = error.found(state.releases.get((figure, new_id))).about
+  if was.soundtrack == next.soundtrack and was.ticks == next.ticks {
+    :in_step
+  } else {
+    :from_the_top
+  }
+}
+
+fn Ends.moments(self) -> List<Crossing> {
+  transition.moments(@joints, @from_track.value, @to_track.value, @entry)
+}
+
+data MomentsWanted is http.Query { to: Text, max_bridge: Tick = max_ticks - 1 }
+data Moments is Json { version: Int, entry: Entry, moments: List<Crossing> }
+
+fn list_moments(
+  _: SignedIn<Text>,
+  request: Request,
+  figure: Name,
+  wanted: MomentsWanted,
+) -> Moments {
+  database.read(request, state => {
+    ends = find_ends(state, figure, wanted.to)
+    Moments {
+      version: error.found(state.stages.get(figure)).version,
+      entry: ends.entry,
+      moments: ends.moments().filter(crossing => crossing.bridge_ticks <= wanted.max_bridge),
+    }
+  })
 }
 
 fn stage_at(state: State, figure: Str, version: Int) -> Stage {
@@ -38,7 +140,50 @@ fn stage_at(state: State, figure: Str, version: Int) -> Stage {
   stage
 }
 
+// With no `leave_at`, it takes the earliest of the moments that have the shortest bridge.
+data NewSwitch is Json { version: Int, to: Text, leave_at: Tick? }
+
+fn begin_switch(
+  caller: SignedIn<Text>,
+  request: Request,
+  figure: Name,
+  new: NewSwitch,
+) -> Response {
+  database.write(request, caller, (state, tx) => {
+    access.require_job(state, tx, :supervisor)
+    var stage = stage_at(state, figure, new.version)
+    ends = find_ends(state, figure, new.to)
+    crossing = ends.moments()
+        .filter(moment => new.leave_at is none or new.leave_at == moment.leave_at)
+        .min_by(moment => moment.bridge_ticks)
+      else fail error.new(422, "no bridge can join the two from there", code: "no_safe_moment")
+
+    stage.enter(:switching(Switch { from: ends.from, to: ends.to, crossing }))
+    state.stages.put(figure, stage)
+    describe(state, figure)
+  })
+}
+
 data Seen is Json { version: Int }
+
+// The operator reports that the figure has crossed the bridge.
+fn confirm_switched(
+  caller: SignedIn<Text>,
+  request: Request,
+  figure: Name,
+  seen: Seen,
+) -> Response {
+  database.write(request, caller, (state, tx) => {
+    access.require_job(state, tx, :operator)
+    tx.allow_when_full()
+    var stage = stage_at(state, figure, seen.version)
+    :switching(switch) =
+      stage.phase else fail error.conflict("no switch is under way", code: "not_switching")
+    stage.enter(:performing(switch.to))
+    state.stages.put(figure, stage)
+    describe(state, figure)
+  })
+}
 
 // A technician vouches that the figure has stopped, and stands in its parked pose.
 fn confirm_parked(caller: SignedIn<Text>, request: Request, figure: Name, seen: Seen) -> Response {
@@ -48,6 +193,6 @@ fn confirm_parked(caller: SignedIn<Text>, request: Request, figure: Name, seen: 
     var stage = stage_at(state, figure, seen.version)
     stage.enter(:performing(error.found(state.figures.get(figure)).parked()))
     state.stages.put(figure, stage)
-    http.json_of(200, describe(stage))
+    describe(state, figure)
   })
 }

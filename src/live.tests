@@ -1,9 +1,8 @@
-import server/scenarios
-import ./scenes { open_park, with_server }
+import tasks
+import server/scenarios { power_loss, start }
+import ./scenes { everyday, halloween, open_park, stage_path, with_server, without_neck }
 
 with scenarios
-
-const stage_path = "/figures/parrot/stage"
 
 test "a new parked position halts a parked figure, until a technician has moved it there" {
   with_server(() => {
@@ -21,5 +20,106 @@ test "a new parked position halts a parked figure, until a technician has moved 
     expect crew.tess.post("{stage_path}/parked", `{"version":3}`).body
       == `{"version":4,"status":"parked"}`
     expect crew.otto.get("/figures/toucan/stage").status() == 404
+  })
+}
+
+test "a figure goes from parked to a show, once the operator confirms it" {
+  with_server(() => {
+    crew = open_park()
+    id = crew.publish(everyday)
+    expect crew.confirm().text_at("error") == "not_switching"
+    expect crew.switch("nothing").text_at("error") == "unknown_release"
+    expect crew.otto.post("{stage_path}/switch", `{"version":1,"to":"parked"}`).status() == 403
+    begun = crew.switch(id)
+    expect begun.text_at("switch.from") == "parked" and begun.text_at("switch.to") == id
+    expect begun.json_at("switch.crossing") == `{"leave_at":0,"bridge_ticks":0,"enter_at":0}`
+
+    power_loss()
+    start([])
+    expect crew.otto.get(stage_path).body == begun.body
+    expect crew.switch("parked").text_at("error") == "switching"
+    expect crew.sue.post("{stage_path}/switched", `{"version":2}`).status() == 403
+    expect crew.confirm().text_at("release") == id
+    expect crew.sue.delete("/figures/parrot/releases/{id}").text_at("error") == "in_use"
+
+    crew.play("parked")
+    expect crew.sue.delete("/figures/parrot/releases/{id}").status() == 204
+  })
+}
+
+test "editions of one soundtrack switch in step, at a moment that the supervisor picks" {
+  with_server(() => {
+    crew = open_park()
+    crew.play(crew.publish(halloween))
+    reduced = crew.publish(without_neck)
+    cuts = crew.sue.get("/figures/parrot/moments?to={reduced}&max_bridge=0")
+    expect cuts.text_at("entry") == "in_step"
+    expect json.decode<Moments>(cuts.body).moments.map(cut => Int(cut.leave_at))
+      == [0, 1, 16, 17, 18, 19, 20, 21, 22, 23]
+
+    reply = crew.sue.post(
+      "{stage_path}/switch",
+      crew.at_version().put("to", reduced).put("leave_at", 6).finish(),
+    )
+    expect reply.json_at("switch.crossing") == `{"leave_at":6,"bridge_ticks":5,"enter_at":12}`
+    expect reply.json_at("switch.bridge") == `{"wing":[15,12,9,6,3],"neck":[30,25,20,15,10]}`
+  })
+}
+
+test "a show with another soundtrack starts from the top, where the bridge is shortest" {
+  with_server(() => {
+    crew = open_park()
+    crew.play(crew.publish(everyday))
+    stare = `{"figure":"parrot","soundtrack":"hush","ticks":24,"positions":{"neck":[{"tick":0,"position":40}]}}`
+    expect crew.ann.put("/shows/stare", stare).status() == 200
+    id = crew.publish(`{"layers":[]}`, "stare")
+    past_the_end = crew.at_version().put("to", id).put("leave_at", 24).finish()
+    expect crew.sue.post("{stage_path}/switch", past_the_end).text_at("error") == "no_safe_moment"
+    expect crew.switch(id).json_at("switch.crossing")
+      == `{"leave_at":6,"bridge_ticks":1,"enter_at":0}`
+  })
+}
+
+test "a joint that fails halts the full show, and the reduced edition takes over from parked" {
+  with_server(() => {
+    crew = open_park()
+    (full, reduced) = (crew.publish(everyday), crew.publish(without_neck))
+    crew.play(full)
+    crew.adjust("neck", `{"in_service":false}`)
+    expect crew.switch(reduced).text_at("error") == "halted"
+    expect crew.tess.post("{stage_path}/parked", crew.at_version().finish()).status() == 200
+    expect crew.switch(full).text_at("error") == "suspended"
+    crew.play(reduced)
+
+    crew.adjust("neck", `{"in_service":true}`)
+    crew.play(full)
+  })
+}
+
+test "a lower speed limit halts a switch whose bridge is now too fast" {
+  with_server(() => {
+    crew = open_park()
+    salute = `{"figure":"parrot","soundtrack":"hush","ticks":1,"positions":{"wing":[{"tick":0,"position":27}]}}`
+    expect crew.ann.put("/shows/salute", salute).status() == 200
+    expect crew.switch(crew.publish(`{"layers":[]}`, "salute")).json_at("switch.bridge.wing")
+      == "[9,18]"
+    crew.adjust("wing", `{"max_speed":9}`)
+    expect crew.status() == "switching"
+    crew.adjust("wing", `{"max_speed":8}`)
+    expect crew.status() == "halted" and crew.confirm().status() == 409
+  })
+}
+
+test "of two switches at once, only one begins" {
+  with_server(() => {
+    crew = open_park()
+    ids = [crew.publish(everyday), crew.publish(halloween)]
+    statuses = simulate(only: [], () => tasks.map(ids, id => {
+      crew.sue.post("{stage_path}/switch", json.object().put("version", 1).put("to", id).finish())
+        .status()
+    }))
+
+    expect statuses.sorted() == [200, 409]
+    expect statuses.find(200) == ids.find(crew.otto.get(stage_path).text_at("switch.to"))
   })
 }

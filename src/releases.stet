@@ -14,8 +14,6 @@ import ./show { Show }
 import ./state { database, Figure, Lanes, State }
 
 pub fn add_routes(edit router: http.Router<Text>) {
-  router.write("DELETE /figures/:figure/releases/:release", delete)
-
   // These go through every tick of a track.
   router.with(http.Options { cpu: 5s }, group => {
     group.read("POST /shows/:show/preview", preview)
@@ -23,6 +21,7 @@ pub fn add_routes(edit router: http.Router<Text>) {
     group.read("GET /figures/:figure/releases", list)
     group.read("GET /figures/:figure/releases/:release", get)
     group.read("GET /figures/:figure/releases/:release/track", get_track)
+    group.write("DELETE /figures/:figure/releases/:release", delete)
   })
 }
 
@@ -171,7 +170,7 @@ fn get_track(_: SignedIn<Text>, request: Request, figure: Name, release: Str) ->
   })
 }
 
-fn suspended() -> error.Error {
+pub fn suspended() -> error.Error {
   error.conflict("that release doesn't obey the figure's current limits", code: "suspended")
 }
 
@@ -180,6 +179,7 @@ fn delete(caller: SignedIn<Text>, request: Request, figure: Name, release: Str) 
     access.require_job(state, tx, :supervisor)
     if not state.releases.has((figure, release)) { fail error.not_found() }
     state.releases.remove((figure, release))
+    if not state.is_stage_safe(figure) { fail error.conflict("it's on stage", code: "in_use") }
     http.empty(204)
   })
 }

@@ -1,6 +1,6 @@
 // What the scenes share. A scene runs the real server on a simulated network, disk and clock.
 import json
-import server/scenarios { TestClient, anonymous, as_user }
+import server/scenarios { Reply, TestClient, anonymous, as_user }
 import ./main
 
 pub fn with_server(scene: fn()) {
@@ -72,3 +72,22 @@ pub fn Crew.publish(self, edition: Str, show: Str = "greeting") -> Text {
 pub fn Crew.adjust(self, joint: Str, patch: Str) {
   expect @tess.patch("/figures/parrot/joints/{joint}", patch).status() == 200
 }
+
+pub const stage_path = "/figures/parrot/stage"
+
+// A request's body, begun with the stage's current version.
+pub fn Crew.at_version(self) -> json.Writer {
+  json.object().put("version", @otto.get(stage_path).int_at("version"))
+}
+
+pub fn Crew.switch(self, to: Str) -> Reply {
+  @sue.post("{stage_path}/switch", @at_version().put("to", to).finish())
+}
+
+pub fn Crew.confirm(self) -> Reply { @otto.post("{stage_path}/switched", @at_version().finish()) }
+
+pub fn Crew.play(self, to: Str) {
+  expect @switch(to).status() == 200 and @confirm().status() == 200
+}
+
+pub fn Crew.status(self) -> Text { @otto.get(stage_path).text_at("status") }

@@ -1,11 +1,16 @@
 // What a figure is doing, as far as the service knows.
+import ./transition { Crossing }
 
 // Standing parked is a track of one tick. It keeps its pose, since the figure doesn't move just
 // because a technician chooses another parked position.
 pub type Act = parked(List<Int>) | release(Text)
 
+// A switch can't be called off or replaced, since the operator may have begun it. It ends when they
+// confirm it.
+pub data Switch { from: Act, to: Act, crossing: Crossing }
+
 // A figure is halted when what it was doing is no longer safe. Its pose is then unknown.
-pub type Phase = performing(Act) | halted
+pub type Phase = performing(Act) | switching(Switch) | halted
 
 // A request that changes the phase names the version that it saw.
 pub data Stage { version: Int, phase: Phase }

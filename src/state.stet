@@ -6,9 +6,10 @@ import ./gesture { Gesture }
 import ./joint { Joint, Joints }
 import ./limits
 import ./release { Release, Track }
-import ./safety { is_safe_track }
+import ./safety { is_safe_switch, is_safe_track }
 import ./show { Show }
-import ./stage { Act, Stage }
+import ./stage { Act, Stage, Switch }
+import ./transition
 
 // The role in server/members of those who manage people. It brings no job with it.
 pub const admin_role = 1
@@ -81,11 +82,31 @@ pub fn State.track_of(self, figure: Str, joints: [Joint], act: Act) -> Track? {
   }
 }
 
+// Returns each joint's positions on the switch's bridge, or none unless all of the switch is safe.
+pub fn State.bridges_of(self, figure: Str, joints: [Joint], switch: Switch) -> List<List<Int>>? {
+  claim if result is some(bridges) {
+    @track_of(figure, joints, switch.from) is some(from)
+      and @track_of(figure, joints, switch.to) is some(to)
+      and bridges.size == joints.size
+      and every at in 0..joints.size {
+        from.value[at].get(switch.crossing.leave_at) is some(start)
+          and to.value[at].get(switch.crossing.enter_at) is some(end)
+          and is_safe_switch(joints[at], start, bridges[at], end)
+      }
+  }
+
+  from = try @track_of(figure, joints, switch.from)
+  to = try @track_of(figure, joints, switch.to)
+  if not transition.can_cross(joints, from.value, to.value, switch.crossing) { return none }
+  transition.bridges(joints, from.value, to.value, switch.crossing)
+}
+
 // Returns whether what the figure has been told to do obeys its current limits.
 pub fn State.is_stage_safe(self, figure: Str) -> Bool {
   joints = (@figures.get(figure) else return false).joints
   match (@stages.get(figure) else return false).phase {
     :performing(act) => @track_of(figure, joints, act) is not none
+    :switching(switch) => @bridges_of(figure, joints, switch) is not none
     :halted => true
   }
 }
@@ -139,8 +160,7 @@ pub State is saved_state.Stored {
 
     in_turn = stages.all_changes(before.stages, (_, was, now) => {
       some(stage) = now else return false
-      job = job_to_move(was, stage) else return false
-      before.has_job(tx.user_id, job)
+      jobs_to_move(was, stage).any(job => before.has_job(tx.user_id, job))
     })
 
     tx.guard_rule("a stage moves one step at a time, each by the right person", in_turn)
@@ -167,11 +187,16 @@ pub State is saved_state.Stored {
 
 fn joint_names(figure: Figure) -> List<Text> { figure.joints.map(joint => joint.name) }
 
-// Returns who may take a stage from `was` to `now`, or none if nobody may.
-fn job_to_move(was: Stage?, now: Stage) -> Job? {
-  if now.version != (was?.version else 0) + 1 { return none }
-  match now.phase {
-    :halted | :performing(:parked(_)) => :technician
-    :performing(:release(_)) => none
+// Returns the jobs that may take a stage from `was` to `now`.
+fn jobs_to_move(was: Stage?, now: Stage) -> List<Job> {
+  if now.version != (was?.version else 0) + 1 { return [] }
+  var jobs = List<Job>()
+  match (was?.phase, now.phase) {
+    (some(:performing(act)), :switching(switch)) if switch.from == act => jobs.push(:supervisor)
+    (some(:switching(switch)), :performing(act)) if switch.to == act => jobs.push(:operator)
+    else => {}
   }
+
+  if now.phase is :halted | :performing(:parked(_)) { jobs.push(:technician) }
+  jobs
 }

@@ -5,6 +5,7 @@ import ./edition { Edition }
 import ./joint { Joint }
 import ./release { About }
 import ./stage { Phase }
+import ./transition { Crossing }
 import ./show { Cue, Layers }
 
 const wing = Joint { name: "wing", min: 0, max: 90, max_speed: 10, park: 0 }
@@ -40,6 +41,7 @@ fn park() -> State {
   state.jobs.put("ann", [:animator])
   state.jobs.put("tess", [:technician])
   state.jobs.put("sue", [:supervisor])
+  state.jobs.put("otto", [:operator])
   state.figures.put("parrot", Figure { joints: [wing] })
   state.gestures.put("lift", lift())
   state.shows.put("greeting", draft("parrot", "lift"))
@@ -50,7 +52,10 @@ fn park() -> State {
 
 // Returns whether the rules let `user_id` make this edit to `park()`.
 fn is_allowed(user_id: Str, make_edit: fn(edit State)) -> Bool {
-  before = park()
+  is_allowed_from(park(), user_id, make_edit)
+}
+
+fn is_allowed_from(before: State, user_id: Str, make_edit: fn(edit State)) -> Bool {
   var after = copy before, tx = saved_state.fake_tx(user_id, Moment.epoch())
   make_edit(edit after)
   saved_state.run_rules(before, after, edit tx)
@@ -129,4 +134,31 @@ test "a stage moves one step at a time, each by the right person" {
     version: 1,
     phase: :halted,
   }))
+}
+
+fn switch_to_first(from: Act, enter_at: Int) -> Phase {
+  crossing = Crossing { leave_at: 0, bridge_ticks: 0, enter_at }
+  :switching(Switch { from, to: :release("first"), crossing })
+}
+
+test "a supervisor begins a safe switch from what's on stage, and an operator ends it" {
+  user = each("ann", "tess", "sue", "otto")
+  begun = switch_to_first(:parked([0]), 1)
+  expect is_allowed(user, state => enter(edit state, begun)) == (user == "sue")
+  expect not is_allowed(user, state => enter(edit state, switch_to_first(:parked([0]), 2)))
+  expect not is_allowed(user, state => enter(edit state, switch_to_first(:release("first"), 1)))
+
+  var switching = park()
+  enter(edit switching, begun)
+  expect is_allowed_from(
+    switching,
+    user,
+    state => enter(edit state, :performing(:release("first"))),
+  ) == (user == "otto")
+  expect not is_allowed_from(
+    switching,
+    user,
+    state => enter(edit state, switch_to_first(:parked([0]), 0)),
+  )
+  expect not is_allowed_from(switching, user, state => state.releases.remove(("parrot", "first")))
 }
