@@ -15,7 +15,7 @@ import ./state { database, Figure, Lanes, State }
 
 pub fn add_routes(edit router: http.Router<Text>) {
   // These go through every tick of a track.
-  router.with(http.Options { cpu: 5s }, group => {
+  router.with(http.Options { cpu: 10s }, group => {
     group.read("POST /shows/:show/preview", preview)
     group.write("POST /shows/:show/releases", publish)
     group.read("GET /figures/:figure/releases", list)

@@ -1,0 +1,88 @@
+#!/usr/bin/env python3
+"""Runs the largest figure, gesture, show and bridge through the built server, and prints the times."""
+import json
+import os
+import subprocess
+import time
+import urllib.request
+
+JOINTS = [f"joint-{n}" for n in range(64)]
+TICKS, GESTURE_TICKS, CUES = 30_000, 3_000, 1_000
+SPEED = 60
+token = ""
+
+
+def start():
+    admin = {"ADMIN_NAME": "root", "ADMIN_PASSWORD": "a long password"}
+    server = subprocess.Popen([os.environ["PROGRAM"]], env=os.environ | admin, stdout=subprocess.PIPE)
+    assert server.stdout.readline(), "the server didn't start"
+    return server
+
+
+def call(method, path, body=None):
+    data = None if body is None else json.dumps(body, separators=(",", ":")).encode()
+    headers = {"content-type": "application/json"} | ({"authorization": f"Bearer {token}"} if token else {})
+    began = time.monotonic()
+    with urllib.request.urlopen(urllib.request.Request(os.environ["URL"] + path, data, headers, method=method)) as reply:
+        text = reply.read()
+    print(f"{time.monotonic() - began:5.2f} s  {len(data or ''):>8} bytes in  {len(text):>8} out  {method} {path}")
+    return json.loads(text) if text else None
+
+
+def curves(ticks, position_at):
+    return {joint: [{"tick": tick, "position": position_at(tick)} for tick in ticks] for joint in JOINTS}
+
+
+def publish(name, level):
+    """Publishes a show of the greatest length near `level`, with the most cues of the longest gesture."""
+    cues = [{"gesture": "sway", "start": {"pinned": 27 * n}} for n in range(CUES)]
+    layers = {f"layer-{n}": cues[n::64] for n in range(64)}
+    positions = curves(range(0, TICKS, 9), lambda tick: level + tick % 2)
+    call("PUT", f"/shows/{name}", {"figure": "dragon", "soundtrack": "roar", "ticks": TICKS, "positions": positions, "layers": layers})
+    preview = call("POST", f"/shows/{name}/preview", {"layers": list(layers)})
+    assert preview["publishable"], preview["problems"]
+    release = call("POST", f"/shows/{name}/releases", {"layers": list(layers), "fingerprint": preview["fingerprint"]})
+    return release["id"], preview["positions"]
+
+
+def run_through():
+    global token
+    token = call("POST", "/login", {"name": "root", "password": "a long password"})["token"]
+    call("PUT", "/people/root/jobs", {"jobs": ["animator", "technician", "supervisor", "operator"]})
+
+    # Only the last joint is slow, so the search for a bridge has to look at them all.
+    joints = [{"name": name, "min": -10**6, "max": 10**6, "max_speed": 1000, "park": 0} for name in JOINTS]
+    joints[-1]["max_speed"] = SPEED
+    call("POST", "/figures", {"name": "dragon", "joints": joints})
+    call("PUT", "/gestures/sway", {"offsets": curves(range(GESTURE_TICKS), lambda tick: tick % 2)})
+    call("GET", "/gestures/sway")
+    (low, low_track), (high, high_track) = publish("low", -890_000), publish("high", 890_000)
+    call("GET", "/shows/low")
+
+    call("POST", "/figures/dragon/stage/switch", {"version": 1, "to": low})
+    call("POST", "/figures/dragon/stage/switched", {"version": 2})
+    assert len(call("GET", f"/figures/dragon/moments?to={high}")["moments"]) == TICKS
+    stage = call("POST", "/figures/dragon/stage/switch", {"version": 3, "to": high})
+    crossing, slow = stage["switch"]["crossing"], JOINTS[-1]
+    path = [low_track[slow][crossing["leave_at"]], *stage["switch"]["bridge"][slow], high_track[slow][crossing["enter_at"]]]
+    assert len(path) > 29_000 and all(abs(b - a) <= SPEED for a, b in zip(path, path[1:]))
+    call("PATCH", "/figures/dragon/joints/joint-0", {"max_speed": 999})
+    call("GET", "/figures/dragon/releases")
+    return stage, high, high_track
+
+
+server = start()
+try:
+    stage, release, track = run_through()
+
+    # It's all really on the disk.
+    server.kill()
+    server.wait()
+    server = start()
+    assert call("GET", "/figures/dragon/stage") == stage
+    assert call("GET", f"/figures/dragon/releases/{release}/track")["positions"] == track
+
+    server.terminate()
+    assert server.wait(20) == 0, "the server didn't stop cleanly"
+finally:
+    server.kill()
