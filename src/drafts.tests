@@ -32,7 +32,8 @@ test "an animator saves, lists and deletes gestures" {
 test "a gesture needs keys, in order and not too late" {
   with_server(() => {
     ann = hire("ann", "animator")
-    for body in [`{"offsets":{}}`, `{"offsets":{"wing":[]}}`, wave(30, 0), wave(30, 1500)] {
+    twice = `{"offsets":{"wing":[{"tick":0,"position":1}],"wing":[{"tick":0,"position":2}]}}`
+    for body in [twice, `{"offsets":{}}`, `{"offsets":{"wing":[]}}`, wave(30, 0), wave(30, 1500)] {
       expect ann.put("/gestures/wave", body).status() == 400
     }
   })

@@ -158,6 +158,8 @@ fn begin_switch(
         .min_by(moment => moment.bridge_ticks)
       else fail error.new(422, "no bridge can join the two from there", code: "no_safe_moment")
 
+    // A repeat mustn't be sent this bridge, which may have become unsafe by then.
+    tx.mark_response_secret()
     stage.enter(:switching(Switch { from: ends.from, to: ends.to, crossing }))
     state.stages.put(figure, stage)
     describe(state, figure)

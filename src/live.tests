@@ -123,3 +123,14 @@ test "of two switches at once, only one begins" {
     expect statuses.find(200) == ids.find(crew.otto.get(stage_path).text_at("switch.to"))
   })
 }
+
+test "a repeated switch isn't sent a bridge that has become unsafe" {
+  with_server(() => {
+    crew = open_park()
+    sue = crew.sue.with_header("idempotency-key", "k")
+    body = crew.at_version().put("to", crew.publish(everyday)).finish()
+    expect sue.post("{stage_path}/switch", body).status() == 200
+    crew.adjust("neck", `{"in_service":false}`)
+    expect sue.post("{stage_path}/switch", body).text_at("error") == "already_done"
+  })
+}
