@@ -125,37 +125,45 @@ pub State is saved_state.Stored {
     State { jobs, figures, gestures, shows, releases, stages, last_revision: _ } = after
 
     by_admin = jobs.all_changes(before.jobs, (_, _, _) => tx.role >= admin_role)
-    tx.guard_rule("only an admin gives out jobs", by_admin)
+    kept_by_admin = tx.keeps_rule("only an admin gives out jobs", by_admin)
+    proved require kept_by_admin
 
     by_technician =
       figures.all_changes(before.figures, (_, _, _) => before.has_job(tx.user_id, :technician))
 
-    tx.guard_rule("only a technician sets limits", by_technician)
+    kept_by_technician = tx.keeps_rule("only a technician sets limits", by_technician)
+    proved require kept_by_technician
 
     is_animator = before.has_job(tx.user_id, :animator)
     by_animator = gestures.all_changes(before.gestures, (_, _, _) => is_animator)
       and shows.all_changes(before.shows, (_, _, _) => is_animator)
-    tx.guard_rule("only an animator changes drafts", by_animator)
+    kept_by_animator = tx.keeps_rule("only an animator changes drafts", by_animator)
+    proved require kept_by_animator
 
     is_supervisor = before.has_job(tx.user_id, :supervisor)
     by_supervisor = releases.all_changes(before.releases, (_, _, _) => is_supervisor)
-    tx.guard_rule("only a supervisor publishes", by_supervisor)
+    kept_by_supervisor = tx.keeps_rule("only a supervisor publishes", by_supervisor)
+    proved require kept_by_supervisor
 
     never_edited =
       releases.all_changes(before.releases, (_, was, now) => was is none or now is none)
-    tx.guard_rule("a release never changes", never_edited)
+    kept_never_edited = tx.keeps_rule("a release never changes", never_edited)
+    proved require kept_never_edited
 
     published_safe = releases.all_changes(before.releases, ((name, _), _, now) => {
       some(release) = now else return true
       figures.get(name) is some(figure) and release.track_for(figure.joints) is not none
     })
 
-    tx.guard_rule("a release is safe when it's published", published_safe)
+    kept_published_safe = tx.keeps_rule("a release is safe when it's published", published_safe)
+    proved require kept_published_safe
 
     stage_is_safe = figures.all_changes(before.figures, (name, _, _) => after.is_stage_safe(name))
       and stages.all_changes(before.stages, (name, _, _) => after.is_stage_safe(name))
       and releases.all_changes(before.releases, ((name, _), _, _) => after.is_stage_safe(name))
 
+    // This rests on the rows that were already stored, so it's checked on each change and not
+    // proved.
     tx.guard_rule("a figure is only told to do what's safe", stage_is_safe)
 
     in_turn = stages.all_changes(before.stages, (_, was, now) => {
@@ -163,14 +171,17 @@ pub State is saved_state.Stored {
       jobs_to_move(was, stage).any(job => before.has_job(tx.user_id, job))
     })
 
-    tx.guard_rule("a stage moves one step at a time, each by the right person", in_turn)
+    kept_in_turn =
+      tx.keeps_rule("a stage moves one step at a time, each by the right person", in_turn)
+    proved require kept_in_turn
 
     // Shows and tracks refer to a figure's joints by name and by position.
     same_joints = figures.all_changes(before.figures, (_, was, now) => {
       was is none or was.map(joint_names) == now.map(joint_names)
     })
 
-    tx.guard_rule("a figure keeps its joints", same_joints)
+    kept_same_joints = tx.keeps_rule("a figure keeps its joints", same_joints)
+    proved require kept_same_joints
 
     shows_are_whole = shows.all_changes(before.shows, (_, _, now) => {
       some(draft) = now else return true
@@ -181,7 +192,9 @@ pub State is saved_state.Stored {
       now is not none or not after.is_gesture_used(name)
     })
 
-    tx.guard_rule("a show's figure and gestures exist", shows_are_whole and none_is_missed)
+    kept_references =
+      tx.keeps_rule("a show's figure and gestures exist", shows_are_whole and none_is_missed)
+    proved require kept_references
   }
 }
 

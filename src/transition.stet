@@ -113,6 +113,14 @@ pub fn bridges(
       )
   }
 
+  // So a joint that both editions leave out stays parked, even if it's in service.
+  claim every at in 0..joints.size {
+    start = from[at][crossing.leave_at]
+    if start == to[at][crossing.enter_at] {
+      every position in result[at] { position == start }
+    }
+  }
+
   List.filled_by(joints.size, at => {
     bridge(
       joints[at],
@@ -131,7 +139,6 @@ fn bridge(joint: Joint, start: Int, end: Int, ticks: Tick) -> List<Int> {
     is_safe_switch(joint, start, result, end)
   }
 
-  // So a joint that both editions leave out stays parked, even if it's in service.
   claim if start == end {
     every position in result { position == start }
   }
