@@ -16,7 +16,7 @@ SPEC.md is a short brief. These are the guesses that most need the owner's eye.
    number out of service, and a reduced edition can leave out any number.
 
 ## Rules that must always hold
-1. No track that's handed out takes a joint past its travel or speed limits, as they are today, at
+1. No released track that's handed out takes a joint past its travel or speed limits, as they are today, at
    any tick, including where the show loops.
 2. A switch between shows is as safe as the shows: leaving one, crossing over and joining the other.
 3. A joint that's out of service, or left out of a reduced edition, stays at its parked position.
@@ -24,3 +24,22 @@ SPEC.md is a short brief. These are the guesses that most need the owner's eye.
 5. What a supervisor published never changes, whatever happens to the drafts.
 6. Only technicians set limits, only animators change drafts, and only supervisors publish or switch.
 7. A change that was acknowledged is never lost, and nobody overwrites work that they haven't seen.
+
+## Other rules
+- Only the admin who's named in the settings manages people. They have no job until they give
+  themselves one, and can't remove themselves.
+- A figure's joints, and their names, are fixed once it's added, and a figure can't be deleted. A
+  rebuilt figure is added under a new name.
+- A new figure is taken to be standing parked.
+- Positions between keys are rounded to the nearest whole number, and halves go up.
+- A gesture takes up its last key's tick too, and adds nothing once it's over. One that doesn't
+  begin and end at 0 makes the joint jump, which is checked like any other step.
+- A pinned cue doesn't wait for the cue before it. If they overlap, both play.
+- A reduced edition's joint is parked where it was to be parked at publishing. If a technician
+  changes that position, the release is suspended, and has to be published again.
+- A change of limits during a switch halts the figure if it makes the old show, the bridge or the
+  new show unsafe, since the service doesn't know which is playing. Undoing the change doesn't lift
+  a halt.
+- A technician may report a figure parked at any time, which ends its show or its switch.
+- The cues that fall on a bridge aren't performed.
+- A switch that's repeated under one idempotency key gets 409 `already_done`, and not its bridge.
