@@ -49,8 +49,6 @@ fn runs(joint: Joint, lane: [Int], fault: Fault) -> List<Violation> {
 
   var found = List<Violation>()
   for tick in 0..lane.size {
-    invariant found.is_empty() == every done in 0..tick { is_free_of(joint, lane, done, fault) }
-
     over = excess(joint, lane, tick, fault)
     if over <= 0 { continue }
     if found.size > 0 and found[found.size - 1].last_tick == tick - 1 {

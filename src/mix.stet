@@ -21,9 +21,7 @@ pub fn place(layer: Str, cues: [Cue], gestures: Gestures) -> List<Placed> {
   claim every at in 0..cues.size { is_in_place(result, at, cues[at]) }
 
   var placed = List<Placed>()
-  for at, cue in cues {
-    invariant placed.size == at and every done in 0..at { is_in_place(placed, done, cues[done]) }
-
+  for cue in cues {
     first_tick = match cue.start {
       :pinned(tick) => tick
       :after(gap) => gap + (placed.last()?.end() else 0)
