@@ -26,10 +26,16 @@ pub fn Release.new(take about: About, take cues: List<Placed>, take track: Track
   Release { about, cues, track }
 }
 
+// What was published. Only a claim can read it without the check below.
+pub spec fn Release.lanes(self) -> [List<Int>] { @track.value }
+
+pub spec fn Release.obeys(self, joints: [Joint]) -> Bool {
+  is_safe_track(joints, @track.value) and parks(joints, @track.value, @about.edition)
+}
+
 // Returns none if the release is suspended, because it doesn't obey these limits.
 pub fn Release.track_for(self, joints: [Joint]) -> Track? {
-  claim (result is not none)
-    == (is_safe_track(joints, @track.value) and parks(joints, @track.value, @about.edition))
+  claim (result is not none) == @obeys(joints)
   claim if result is some(track) { track == @track }
 
   // The harm: a joint that's broken, or that the supervisor left out, is told to move.

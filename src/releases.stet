@@ -10,6 +10,7 @@ import ./lists { Wanted }
 import ./mix { Gestures, Placed }
 import ./names { Name }
 import ./release { About, Release }
+import ./safety { is_safe_loop }
 import ./show { Show }
 import ./state { database, Figure, Lanes, State }
 
@@ -157,17 +158,41 @@ fn get(_: SignedIn<Text>, request: Request, figure: Name, release: Str) -> Relea
 data TrackReply is Json { soundtrack: Text, ticks: Int, cues: List<Placed>, positions: Lanes }
 
 fn get_track(_: SignedIn<Text>, request: Request, figure: Name, release: Str) -> Response {
-  database.read(request, state => {
-    found = error.found(state.releases.get((figure, release)))
-    limited = error.found(state.figures.get(figure))
-    track = found.track_for(limited.joints) else fail suspended()
-    http.json_of(200, TrackReply {
-      soundtrack: found.about.soundtrack,
-      ticks: found.about.ticks,
-      cues: found.cues,
-      positions: limited.name_lanes(track.value),
-    })
-  })
+  database.read(request, state => http.json_of(200, describe_track(state, figure, release)))
+}
+
+fn describe_track(state: State, name: Str, id: Str) -> TrackReply {
+  // A track is withheld only if it doesn't obey the limits that are stored now.
+  claim succeeds
+    == (state.figures.row(name) is some(figure)
+      and state.releases.row((name, id)) is some(release)
+      and release.obeys(figure.joints))
+
+  // Each joint is sent the lane that was published for it.
+  claim if succeeds
+      and state.figures.row(name) is some(figure)
+      and state.releases.row((name, id)) is some(release) {
+    result.positions.size == figure.joints.size and every at, joint in figure.joints {
+      result.positions.get(joint.name) is some(lane) and lane == release.lanes()[at]
+    }
+  }
+
+  // The harm: a joint looks up its own name in the reply, and is sent past its limits.
+  claim if succeeds and state.figures.row(name) is some(figure) {
+    every joint in figure.joints {
+      result.positions.get(joint.name) is some(lane) and is_safe_loop(joint, lane)
+    }
+  }
+
+  release = error.found(state.releases.get((name, id)))
+  figure = error.found(state.figures.get(name))
+  track = release.track_for(figure.joints) else fail suspended()
+  TrackReply {
+    soundtrack: release.about.soundtrack,
+    ticks: release.about.ticks,
+    cues: release.cues,
+    positions: figure.name_lanes(track.value),
+  }
 }
 
 pub fn suspended() -> error.Error {

@@ -32,8 +32,18 @@ pub type Lanes = Map<Text, List<Int>>
 pub fn Figure.name_lanes(self, take lanes: List<List<Int>>) -> Lanes {
   require lanes.size == @joints.size
 
+  // Each lane goes out under its own joint's name, and nothing else goes out.
+  claim result.size == @joints.size
+  claim every at, joint in @joints { result.get(joint.name) == lanes[at] }
+
   var named = Lanes()
-  for at, lane in take lanes { named[@joints[at].name] = lane }
+  for at, lane in take lanes {
+    invariant named.size == at
+    invariant every later in at..@joints.size { not named.has(@joints[later].name) }
+
+    named[@joints[at].name] = lane
+  }
+
   named
 }
 
