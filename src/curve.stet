@@ -19,9 +19,34 @@ pub type Curves = Map<Name, Curve> where it.size <= 64, "must have at most 64 jo
 
 pub Key is Json
 
+// The whole number that's nearest to the straight line, `step` of `steps` along it. Halves go up.
+pub spec fn on_line(from: Int, to: Int, step: Int, steps: Int) -> Int {
+  claim if steps > 0 {
+    -steps < 2 * (result * steps - (from * (steps - step) + to * step)) <= steps
+  }
+
+  if steps <= 0 { return from }
+  (2 * (from * (steps - step) + to * step) + steps).floor_div(2 * steps)
+}
+
+// Where a curve is at any tick.
+pub spec fn position_at(keys: [Key], tick: Int) -> Int {
+  next = keys.find_where(key => key.tick > tick) else return (keys.last()?.position else 0)
+  if next == 0 { return keys[0].position }
+  (from, to) = (keys[next - 1], keys[next])
+  on_line(from.position, to.position, tick - from.tick, to.tick - from.tick)
+}
+
+// The harm: a pose that the animator keyed is reached early, late or not at all.
+pub proof fn every_key_is_hit(curve: Curve, at: Int) {
+  require 0 <= at < curve.size
+  claim position_at(curve, curve[at].tick) == curve[at].position
+}
+
 // Returns the position after `step` of `steps` equal steps, to the nearest whole number.
 pub fn between(from: Int, to: Int, step: Int, steps: Int) -> Int {
   require steps > 0
+  claim result == on_line(from, to, step, steps)
 
   from + ((to - from) * step + steps / 2).floor_div(steps)
 }
@@ -29,9 +54,12 @@ pub fn between(from: Int, to: Int, step: Int, steps: Int) -> Int {
 // Returns the position at each tick. It holds still before the first key and after the last.
 pub fn sample(curve: Curve, ticks: Size) -> List<Int> {
   claim result.size == ticks
+  claim every tick in 0..ticks { result[tick] == position_at(curve, tick) }
 
   var positions = List<Int>(), next = 0
   for tick in 0..ticks {
+    invariant every passed in 0..next { curve[passed].tick <= tick }
+
     while next < curve.size and curve[next].tick <= tick { next += 1 }
     positions.push(
       if next == 0 {
@@ -50,6 +78,9 @@ pub fn sample(curve: Curve, ticks: Size) -> List<Int> {
 
 // Returns the number of ticks up to and including the last key.
 pub fn length(curves: Curves) -> Size {
+  claim every _, curve in curves { curve[curve.size - 1].tick < result }
+  claim result == 0 or any _, curve in curves { curve[curve.size - 1].tick == result - 1 }
+
   var ticks: Size = 0
   for _, curve in curves { ticks = max(ticks, curve[curve.size - 1].tick + 1) }
   ticks

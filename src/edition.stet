@@ -6,6 +6,7 @@ import ./joint { Joint }
 import ./limits { Violation }
 import ./mix { Gestures, Placed }
 import ./names { Name }
+import ./score
 import ./show { Show }
 
 pub type NameList = List<Name>
@@ -17,12 +18,32 @@ pub Edition is Json
 pub data Rendering { cues: List<Placed>, lanes: List<List<Int>> }
 
 pub fn render(show: Show, gestures: Gestures, joints: [Joint], edition: Edition) -> Rendering {
+  claim succeeds
+    == ((every name in edition.layers { show.layers.has(name) }) and every name in edition.without {
+      any joint in joints { joint.name == name }
+    })
+
+  // Each joint is where the draft says at every tick, so a pinned cue's motion starts on its tick.
+  claim if succeeds {
+    result.lanes.size == joints.size
+      and every at, joint in joints { is_lane_of(result.lanes[at], show, gestures, joint, edition) }
+  }
+
   for name in edition.without {
     if not joints.any(joint => joint.name == name) { fail names.unknown("joint", name) }
   }
 
   var cues = List<Placed>()
-  for name in edition.layers {
+  for done, name in edition.layers {
+    invariant every cue in cues { mix.has_its_length(cue, gestures) }
+    invariant every joint in joints {
+      every tick in 0..show.ticks {
+        mix.total_offset(cues, gestures, joint.name, tick) == edition.layers[..done].sum(
+          each => score.layer_offset(show, each, gestures, joint.name, tick)
+        )
+      }
+    }
+
     layer = show.layers.get(name) else fail names.unknown("layer", name)
     cues.append(mix.place(name, layer, gestures))
   }
@@ -33,6 +54,23 @@ pub fn render(show: Show, gestures: Gestures, joints: [Joint], edition: Edition)
   })
 
   Rendering { cues, lanes }
+}
+
+pub spec fn is_lane_of(
+  lane: [Int],
+  show: Show,
+  gestures: Gestures,
+  joint: Joint,
+  edition: Edition,
+) -> Bool {
+  lane.size == show.ticks and every tick in 0..lane.size {
+    lane[tick]
+      == if edition.without.has(joint.name) {
+        joint.park
+      } else {
+        score.position(show, edition.layers, gestures, joint, tick)
+      }
+  }
 }
 
 // Changes whenever the motion or its soundtrack does, so a supervisor can publish exactly what they

@@ -3,6 +3,7 @@ import json { Json }
 import ./curve
 import ./gesture { Gesture }
 import ./joint { Joint }
+import ./score
 import ./show { Cue, Show }
 
 // It has every gesture that the show uses.
@@ -19,6 +20,12 @@ pub fn Placed.end(self) -> Int { @first_tick + @ticks }
 pub fn place(layer: Str, cues: [Cue], gestures: Gestures) -> List<Placed> {
   claim result.size == cues.size
   claim every at in 0..cues.size { is_in_place(result, at, cues[at]) }
+  claim every at in 0..cues.size {
+    result[at].layer == layer
+      and result[at].pinned == (cues[at].start is :pinned(_))
+      and result[at].first_tick == score.start_of(cues, at, gestures)
+      and result[at].ticks == score.ticks_of(gestures, cues[at].gesture)
+  }
 
   var placed = List<Placed>()
   for cue in cues {
@@ -53,16 +60,40 @@ pub fn gesture_of(gestures: Gestures, name: Str) -> Gesture {
   gestures.get(name) else panic("a show's gestures exist")
 }
 
+pub spec fn has_its_length(cue: Placed, gestures: Gestures) -> Bool {
+  cue.ticks == score.ticks_of(gestures, cue.gesture)
+}
+
+pub spec fn offset_of(cue: Placed, gestures: Gestures, joint: Str, tick: Int) -> Int {
+  score.gesture_offset(gestures, cue.gesture, joint, tick - cue.first_tick)
+}
+
+// What these cues add to a joint at this tick.
+pub spec fn total_offset(cues: [Placed], gestures: Gestures, joint: Str, tick: Int) -> Int {
+  cues.sum(cue => offset_of(cue, gestures, joint, tick))
+}
+
 // Returns the joint's position at each tick of the show.
 pub fn lane(show: Show, cues: [Placed], gestures: Gestures, joint: Joint) -> List<Int> {
+  proved require every cue in cues { has_its_length(cue, gestures) }
   claim result.size == show.ticks
+  claim every tick in 0..show.ticks {
+    result[tick]
+      == score.own_position(show, joint, tick) + total_offset(cues, gestures, joint.name, tick)
+  }
 
   var positions = match show.positions.get(joint.name) {
     some(keys) => curve.sample(keys, show.ticks)
     none => List.filled(show.ticks, Int(joint.park))
   }
 
-  for cue in cues {
+  for at, cue in cues {
+    invariant every tick in 0..show.ticks {
+      positions[tick]
+        == score.own_position(show, joint, tick)
+          + total_offset(cues[..at], gestures, joint.name, tick)
+    }
+
     gesture = gesture_of(gestures, cue.gesture)
     if gesture.offsets.value.get(joint.name) is some(keys) {
       add_from(edit positions, cue.first_tick, curve.sample(keys, cue.ticks))
