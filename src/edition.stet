@@ -6,6 +6,7 @@ import ./joint { Joint }
 import ./limits { Violation }
 import ./mix { Gestures, Placed }
 import ./names { Name }
+import ./safety { is_safe_loop }
 import ./score
 import ./show { Show }
 
@@ -29,6 +30,17 @@ pub fn render(show: Show, gestures: Gestures, joints: [Joint], edition: Edition)
       and every at, joint in joints { is_lane_of(result.lanes[at], show, gestures, joint, edition) }
   }
 
+  // It lists the cues of these layers, each with the ticks at which it's mixed in, and no others.
+  claim if succeeds {
+    every name in edition.layers { lists_layer(result.cues, show, name, gestures) }
+  }
+
+  claim if succeeds {
+    every cue in result.cues {
+      edition.layers.has(cue.layer) and is_in_draft(cue, show, gestures)
+    }
+  }
+
   for name in edition.without {
     if not joints.any(joint => joint.name == name) { fail names.unknown("joint", name) }
   }
@@ -36,6 +48,14 @@ pub fn render(show: Show, gestures: Gestures, joints: [Joint], edition: Edition)
   var cues = List<Placed>()
   for done, name in edition.layers {
     invariant every cue in cues { mix.has_its_length(cue, gestures) }
+    invariant every earlier in 0..done {
+      lists_layer(cues, show, edition.layers[earlier], gestures)
+    }
+
+    invariant every cue in cues {
+      edition.layers.has(cue.layer) and is_in_draft(cue, show, gestures)
+    }
+
     invariant every joint in joints {
       every tick in 0..show.ticks {
         mix.total_offset(cues, gestures, joint.name, tick) == edition.layers[..done].sum(
@@ -73,6 +93,17 @@ pub spec fn is_lane_of(
   }
 }
 
+spec fn lists_layer(listed: [Placed], show: Show, layer: Str, gestures: Gestures) -> Bool {
+  show.layers.get(layer) is some(cues) and every at in 0..cues.size {
+    any cue in listed { mix.describes(cue, layer, cues, at, gestures) }
+  }
+}
+
+spec fn is_in_draft(cue: Placed, show: Show, gestures: Gestures) -> Bool {
+  show.layers.get(cue.layer) is some(cues)
+    and any at in 0..cues.size { mix.describes(cue, cue.layer, cues, at, gestures) }
+}
+
 // Changes whenever the motion or its soundtrack does, so a supervisor can publish exactly what they
 // previewed.
 pub fn fingerprint(show: Show, rendering: Rendering) -> Text {
@@ -95,19 +126,51 @@ pub fn Problems.is_empty(self) -> Bool {
   @violations.is_empty() and @overruns.is_empty() and @missing_joints.is_empty()
 }
 
+// Every joint is safe, and no part of any cue is left out of the track.
+pub spec fn is_publishable(
+  show: Show,
+  gestures: Gestures,
+  joints: [Joint],
+  rendering: Rendering,
+) -> Bool {
+  (every at, joint in joints {
+    rendering.lanes.get(at) is some(lane) and is_safe_loop(joint, lane)
+  })
+    and (every cue in rendering.cues { cue.first_tick + cue.ticks <= show.ticks })
+    and every cue in rendering.cues {
+      every name: Text {
+        if score.moves(gestures, cue.gesture, name) {
+          any joint in joints { joint.name == name }
+        }
+      }
+    }
+}
+
 pub fn problems(show: Show, gestures: Gestures, joints: [Joint], rendering: Rendering) -> Problems {
-  var violations = List<Violation>(), moved = Set<Text>()
+  claim result.is_empty() == is_publishable(show, gestures, joints, rendering)
+
+  var violations = List<Violation>()
   for at, joint in joints {
     violations.append(limits.violations(joint, rendering.lanes[at]))
   }
 
-  for cue in rendering.cues {
-    for name, _ in mix.gesture_of(gestures, cue.gesture).offsets.value { moved.add(name) }
-  }
-
+  moved = moved_joints(rendering.cues, gestures)
   Problems {
     violations,
     overruns: rendering.cues.filter(cue => cue.end() > show.ticks),
     missing_joints: moved.difference(Set.of(joints.map<Text>(joint => joint.name))).keys(),
   }
+}
+
+fn moved_joints(cues: [Placed], gestures: Gestures) -> Set<Text> {
+  claim every name: Text {
+    result.has(name) == any cue in cues { score.moves(gestures, cue.gesture, name) }
+  }
+
+  var moved = Set<Text>()
+  for cue in cues {
+    for name, _ in mix.gesture_of(gestures, cue.gesture).offsets.value { moved.add(name) }
+  }
+
+  moved
 }

@@ -20,12 +20,7 @@ pub fn Placed.end(self) -> Int { @first_tick + @ticks }
 pub fn place(layer: Str, cues: [Cue], gestures: Gestures) -> List<Placed> {
   claim result.size == cues.size
   claim every at in 0..cues.size { is_in_place(result, at, cues[at]) }
-  claim every at in 0..cues.size {
-    result[at].layer == layer
-      and result[at].pinned == (cues[at].start is :pinned(_))
-      and result[at].first_tick == score.start_of(cues, at, gestures)
-      and result[at].ticks == score.ticks_of(gestures, cues[at].gesture)
-  }
+  claim every at in 0..cues.size { describes(result[at], layer, cues, at, gestures) }
 
   var placed = List<Placed>()
   for cue in cues {
@@ -54,6 +49,21 @@ spec fn is_in_place(placed: [Placed], at: Int, cue: Cue) -> Bool {
     :after(gap) => placed[at].first_tick
       == gap + if at == 0 { 0 } else { placed[at - 1].first_tick + placed[at - 1].ticks }
   }
+}
+
+pub spec fn describes(
+  placed: Placed,
+  layer: Str,
+  cues: [Cue],
+  at: Int,
+  gestures: Gestures,
+) -> Bool {
+  cues.get(at) is some(cue)
+    and placed.layer == layer
+    and placed.gesture == cue.gesture
+    and placed.pinned == (cue.start is :pinned(_))
+    and placed.first_tick == score.start_of(cues, at, gestures)
+    and has_its_length(placed, gestures)
 }
 
 pub fn gesture_of(gestures: Gestures, name: Str) -> Gesture {

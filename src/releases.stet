@@ -36,17 +36,50 @@ data Rehearsal {
 }
 
 fn rehearse(state: State, name: Str, wanted: Edition) -> Rehearsal {
+  // It mixes the draft and the gestures that are stored now, for the show's own figure.
+  claim if succeeds {
+    state.shows.row(name) is some(draft)
+      and identical(result.show, draft.show)
+      and state.figures.row(draft.show.figure) == result.figure
+  }
+
+  claim if succeeds {
+    result.rendering == edition.render(
+      result.show.value,
+      gestures_of(state, result.show.value),
+      result.figure.joints,
+      wanted,
+    )
+      and result.problems.is_empty() == edition.is_publishable(
+        result.show.value,
+        gestures_of(state, result.show.value),
+        result.figure.joints,
+        result.rendering,
+      )
+  }
+
   show = error.found(state.shows.get(name)).show
   figure = state.figures.get(show.figure) else panic("a show's figure exists")
+  gestures = gestures_of(state, show.value)
+  rendering = edition.render(show.value, gestures, figure.joints, wanted)
+  problems = edition.problems(show.value, gestures, figure.joints, rendering)
+  fingerprint = edition.fingerprint(show.value, rendering)
+  Rehearsal { show, figure, rendering, problems, fingerprint }
+}
+
+fn gestures_of(state: State, show: Show) -> Gestures {
+  claim every _, cues in show.layers {
+    every cue in cues {
+      identical(result.get(cue.gesture), state.gestures.row(cue.gesture))
+    }
+  }
+
   var gestures = Gestures()
   for used in show.gesture_names() {
     gestures[used] = state.gestures.get(used) else panic("a show's gestures exist")
   }
 
-  rendering = edition.render(show.value, gestures, figure.joints, wanted)
-  problems = edition.problems(show.value, gestures, figure.joints, rendering)
-  fingerprint = edition.fingerprint(show.value, rendering)
-  Rehearsal { show, figure, rendering, problems, fingerprint }
+  gestures
 }
 
 data Preview is Json {

@@ -77,7 +77,7 @@ pub proof fn pinned_key_is_on_time(cues: [Cue], at: Int, gestures: Gestures, joi
   }
 }
 
-spec fn moves(gestures: Gestures, name: Str, joint: Str) -> Bool {
+pub spec fn moves(gestures: Gestures, name: Str, joint: Str) -> Bool {
   gestures.get(name) is some(gesture) and gesture.offsets.value.has(joint)
 }
 

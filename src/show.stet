@@ -27,6 +27,16 @@ pub data Show {
 pub Show is Json
 
 pub fn Show.gesture_names(self) -> Set<Text> {
+  claim every _, cues in @layers {
+    every cue in cues { result.has(cue.gesture) }
+  }
+
+  claim every name in result {
+    any _, cues in @layers {
+      any cue in cues { cue.gesture == name }
+    }
+  }
+
   var used = Set<Text>()
   for _, cues in @layers {
     for cue in cues { used.add(cue.gesture) }
