@@ -9,6 +9,7 @@ import ./joint { Joints }
 import ./names { Name }
 import ./release { Track }
 import ./releases
+import ./safety { is_safe_track }
 import ./stage { Act, Stage, Switch }
 import ./state { database, Lanes, State }
 import ./transition { Crossing, Entry }
@@ -74,7 +75,8 @@ fn get_stage(_: SignedIn<Text>, request: Request, figure: Name) -> Response {
 }
 
 // The two ends of a switch whose moment hasn't been chosen yet.
-data Ends { joints: Joints, from: Act, to: Act, from_track: Track, to_track: Track, entry: Entry }
+type Ends { joints: Joints, from: Act, to: Act, from_track: Track, to_track: Track, entry: Entry }
+  claim is_safe_track(@joints, @from_track.value) and is_safe_track(@joints, @to_track.value)
 
 fn find_ends(state: State, name: Str, target: Str) -> Ends {
   figure = error.found(state.figures.get(name))
@@ -153,9 +155,7 @@ fn begin_switch(
     access.require_job(state, tx, :supervisor)
     var stage = stage_at(state, figure, new.version)
     ends = find_ends(state, figure, new.to)
-    crossing = ends.moments()
-        .filter(moment => new.leave_at is none or new.leave_at == moment.leave_at)
-        .min_by(moment => moment.bridge_ticks)
+    crossing = transition.choose(ends.moments(), new.leave_at)
       else fail error.new(422, "no bridge can join the two from there", code: "no_safe_moment")
 
     // A repeat mustn't be sent this bridge, which may have become unsafe by then.

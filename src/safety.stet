@@ -37,6 +37,20 @@ pub spec fn is_safe_switch(joint: Joint, start: Int, bridge: [Int], end: Int) ->
     }
 }
 
+pub spec fn can_reach(joint: Joint, start: Int, end: Int, steps: Int) -> Bool {
+  end - start <= joint.max_speed * steps and start - end <= joint.max_speed * steps
+}
+
+// So where there isn't time, no bridge of that length is safe, whatever its shape.
+pub proof fn safe_switch_has_time(joint: Joint, start: Int, bridge: [Int], end: Int) {
+  require is_safe_switch(joint, start, bridge, end)
+  claim can_reach(joint, start, end, bridge.size + 1)
+
+  if bridge.last() is some(last) {
+    safe_switch_has_time(joint, start, bridge[..bridge.size - 1], last)
+  }
+}
+
 // Where a joint is, `time` ticks after it leaves the old show. Before that it was looping through
 // the old show, and after the bridge it loops through the new one for ever.
 spec fn played(

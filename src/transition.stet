@@ -40,8 +40,43 @@ pub spec fn has_time(
   }
 }
 
+// The tick of the new track that comes after a bridge of this length.
+pub spec fn tick_after(to: [List<Int>], entry: Entry, leave_at: Int, bridge_ticks: Int) -> Int {
+  if entry is :from_the_top or to.is_empty() or to[0].is_empty() { return 0 }
+  (leave_at + 1 + bridge_ticks).floor_mod(to[0].size)
+}
+
+pub spec fn is_long_enough(
+  joints: [Joint],
+  from: [List<Int>],
+  to: [List<Int>],
+  entry: Entry,
+  leave_at: Int,
+  bridge_ticks: Int,
+) -> Bool {
+  from.size == joints.size and to.size == joints.size and every at in 0..joints.size {
+    from[at].get(leave_at) is some(start)
+      and to[at].get(tick_after(to, entry, leave_at, bridge_ticks)) is some(end)
+      and safety.can_reach(joints[at], start, end, bridge_ticks + 1)
+  }
+}
+
+pub spec fn is_shortest(
+  joints: [Joint],
+  from: [List<Int>],
+  to: [List<Int>],
+  entry: Entry,
+  crossing: Crossing,
+) -> Bool {
+  crossing.enter_at == tick_after(to, entry, crossing.leave_at, crossing.bridge_ticks)
+    and has_time(joints, from, to, crossing)
+    and every ticks in 0..crossing.bridge_ticks {
+      not is_long_enough(joints, from, to, entry, crossing.leave_at, ticks)
+    }
+}
+
 // Returns the crossing with the shortest bridge that leaves at this tick, or none if even the
-// longest would be too fast. Both tracks have to be safe.
+// longest would be too fast.
 pub fn shortest(
   joints: [Joint],
   from: [List<Int>],
@@ -49,6 +84,7 @@ pub fn shortest(
   entry: Entry,
   leave_at: Tick,
 ) -> Crossing? {
+  proved require is_safe_track(joints, to)
   claim if result is some(crossing) {
     has_time(joints, from, to, crossing) and crossing.leave_at == leave_at
   }
@@ -57,9 +93,24 @@ pub fn shortest(
     crossing.enter_at == (leave_at + crossing.bridge_ticks + 1) % to[0].size
   }
 
-  // The new track can't outrun a joint, so if one bridge is long enough, every longer one is.
+  claim match result {
+    some(crossing) => is_shortest(joints, from, to, entry, crossing)
+    none => every ticks in 0..max_ticks {
+      not is_long_enough(joints, from, to, entry, leave_at, ticks)
+    }
+  }
+
   var best: Crossing? = none, low = 0, high = max_ticks
   while low < high {
+    invariant low <= high
+    invariant every ticks in 0..low { not is_long_enough(joints, from, to, entry, leave_at, ticks) }
+    invariant high == (best?.bridge_ticks else max_ticks)
+    invariant if best is some(found) {
+      found.leave_at == leave_at
+        and found.enter_at == tick_after(to, entry, leave_at, high)
+        and has_time(joints, from, to, found)
+    }
+
     bridge_ticks = (low + high) / 2
     enter_at = match entry {
       :from_the_top => 0
@@ -71,6 +122,15 @@ pub fn shortest(
       best = crossing
       high = bridge_ticks
     } else {
+      prove not is_long_enough(joints, from, to, entry, leave_at, bridge_ticks)
+      prove every ticks in 0..=bridge_ticks {
+        not is_long_enough(joints, from, to, entry, leave_at, ticks)
+      } by {
+        if is_long_enough(joints, from, to, entry, leave_at, ticks) {
+          longer_is_long_enough(joints, from, to, entry, leave_at, ticks, bridge_ticks)
+        }
+      }
+
       low = bridge_ticks + 1
     }
   }
@@ -85,12 +145,41 @@ pub fn moments(
   to: [List<Int>],
   entry: Entry,
 ) -> List<Crossing> {
+  proved require is_safe_track(joints, to)
+  claim every crossing in result { is_shortest(joints, from, to, entry, crossing) }
+  claim every at in 1..result.size { result[at - 1].leave_at < result[at].leave_at }
+  claim every leave_at in 0..from[0].size {
+    every ticks in 0..max_ticks {
+      if is_long_enough(joints, from, to, entry, leave_at, ticks) {
+        any crossing in result { crossing.leave_at == leave_at }
+      }
+    }
+  }
+
   var found = List<Crossing>()
   for leave_at in 0..from[0].size {
     if shortest(joints, from, to, entry, leave_at) is some(crossing) { found.push(crossing) }
   }
 
   found
+}
+
+// Returns the moment at `leave_at`, or else the first of those that have the shortest bridge.
+pub fn choose(moments: [Crossing], leave_at: Tick?) -> Crossing? {
+  claim (result is not none) == any moment in moments { is_wanted(moment, leave_at) }
+  claim if result is some(chosen) {
+    is_wanted(chosen, leave_at) and moments.has(chosen) and every moment in moments {
+      if is_wanted(moment, leave_at) { chosen.bridge_ticks <= moment.bridge_ticks }
+    }
+  }
+
+  moments
+    .filter(moment => leave_at is none or leave_at == moment.leave_at)
+    .min_by(moment => moment.bridge_ticks)
+}
+
+spec fn is_wanted(moment: Crossing, leave_at: Tick?) -> Bool {
+  if leave_at is some(tick) { moment.leave_at == tick } else { true }
 }
 
 // Returns each joint's positions on the bridge.
@@ -144,4 +233,65 @@ fn bridge(joint: Joint, start: Int, end: Int, ticks: Tick) -> List<Int> {
   }
 
   List.filled_by(ticks, at => curve.between(start, end, at + 1, ticks + 1))
+}
+
+// The new track can't outrun a joint, so if one bridge is long enough, every longer one is.
+proof fn longer_is_long_enough(
+  joints: [Joint],
+  from: [List<Int>],
+  to: [List<Int>],
+  entry: Entry,
+  leave_at: Int,
+  short: Int,
+  long: Int,
+) {
+  require is_safe_track(joints, to) and 0 <= leave_at and 0 <= short <= long
+  require is_long_enough(joints, from, to, entry, leave_at, short)
+  claim is_long_enough(joints, from, to, entry, leave_at, long)
+  decreases long
+
+  if short < long {
+    longer_is_long_enough(joints, from, to, entry, leave_at, short, long - 1)
+    spec was = tick_after(to, entry, leave_at, long - 1)
+    spec now = tick_after(to, entry, leave_at, long)
+    prove if joints.size > 0 and entry is :in_step {
+      now == was + 1 or (now == 0 and was == to[0].size - 1)
+    }
+
+    prove every at in 0..joints.size { safety.may_step(joints[at], to[at][was], to[at][now]) }
+  }
+}
+
+// The harm: some motion, of any shape, would have got there safely, and the supervisor is told to
+// wait longer or that it can't be done.
+pub proof fn no_safe_bridge_is_missed(
+  joints: [Joint],
+  from: [List<Int>],
+  to: [List<Int>],
+  entry: Entry,
+  leave_at: Tick,
+  ticks: Tick,
+  motion: [List<Int>],
+) {
+  require is_safe_track(joints, from) and is_safe_track(joints, to)
+  require motion.size == joints.size > 0
+  require every at in 0..joints.size {
+    motion[at].size == ticks
+      and from[at].get(leave_at) is some(start)
+      and to[at].get(tick_after(to, entry, leave_at, ticks)) is some(end)
+      and is_safe_switch(joints[at], start, motion[at], end)
+  }
+
+  claim if shortest(joints, from, to, entry, leave_at) returns found {
+    found is some(crossing) and crossing.bridge_ticks <= ticks
+  }
+
+  spec enter_at = tick_after(to, entry, leave_at, ticks)
+  prove every at in 0..joints.size {
+    safety.can_reach(joints[at], from[at][leave_at], to[at][enter_at], ticks + 1)
+  } by {
+    safety.safe_switch_has_time(joints[at], from[at][leave_at], motion[at], to[at][enter_at])
+  }
+
+  prove is_long_enough(joints, from, to, entry, leave_at, ticks)
 }

@@ -26,6 +26,13 @@ test "a bridge can be as long as the longest show, and no longer" {
   expect moments([wing], [[0]], [[300_001]], :from_the_top).is_empty()
 }
 
+test "the supervisor's tick is taken, or else the earliest that has the shortest bridge" {
+  found = [crossing(0, 2, 3), crossing(1, 1, 3), crossing(2, 3, 2), crossing(3, 1, 1)]
+  expect choose(found, none) == crossing(1, 1, 3)
+  expect choose(found, 2) == crossing(2, 3, 2)
+  expect choose(found, 4) is none and choose([], none) is none
+}
+
 test "a bridge moves at an even speed" {
   expect bridge(wing, 0, -30, 2) == [-10, -20]
   expect bridge(wing, 5, 15, 3) == [8, 10, 13]
