@@ -7,6 +7,7 @@ import ./access
 import ./curve { Tick, max_ticks }
 import ./joint { Joints }
 import ./names { Name }
+import ./orders
 import ./release { Track }
 import ./releases
 import ./safety { is_safe_track }
@@ -60,6 +61,18 @@ fn describe(state: State, figure: Str) -> Response {
 }
 
 fn describe_switch(state: State, name: Str, switch: Switch) -> SwitchReply {
+  claim if succeeds { result.crossing == switch.crossing }
+
+  // The harm: a joint looks up its own name in the reply, and is sent past its limits.
+  claim if succeeds {
+    state.figures.row(name) is some(figure)
+      and result.bridge.size == figure.joints.size
+      and every at, joint in figure.joints {
+        result.bridge.get(joint.name) is some(bridge)
+          and orders.crosses_safely(state, name, switch, at, joint, bridge)
+      }
+  }
+
   figure = error.found(state.figures.get(name))
   bridges = state.bridges_of(name, figure.joints, switch) else panic("what's on stage is safe")
   SwitchReply {

@@ -5,8 +5,9 @@ import server/store
 import ./gesture { Gesture }
 import ./joint { Joint, Joints }
 import ./limits
+import ./orders
 import ./release { Release, Track }
-import ./safety { is_safe_switch, is_safe_track }
+import ./safety { is_safe_loop, is_safe_track }
 import ./show { Show }
 import ./stage { Act, Stage, Switch }
 import ./transition
@@ -80,7 +81,11 @@ pub fn State.is_gesture_used(self, name: Str) -> Bool {
 
 // Returns none unless the figure can safely perform this act, with these joints.
 pub fn State.track_of(self, figure: Str, joints: [Joint], act: Act) -> Track? {
+  claim (result is not none) == orders.may_perform(self, figure, joints, act)
   claim if result is some(track) { is_safe_track(joints, track.value) }
+  claim if result is some(track) {
+    every at in 0..joints.size { track.value[at] == orders.lane_of(self, figure, act, at) }
+  }
 
   match act {
     :release(id) => (try @releases.get((figure, id))).track_for(joints)
@@ -94,15 +99,11 @@ pub fn State.track_of(self, figure: Str, joints: [Joint], act: Act) -> Track? {
 
 // Returns each joint's positions on the switch's bridge, or none unless all of the switch is safe.
 pub fn State.bridges_of(self, figure: Str, joints: [Joint], switch: Switch) -> List<List<Int>>? {
+  claim (result is not none) == orders.may_switch(self, figure, joints, switch)
   claim if result is some(bridges) {
-    @track_of(figure, joints, switch.from) is some(from)
-      and @track_of(figure, joints, switch.to) is some(to)
-      and bridges.size == joints.size
-      and every at in 0..joints.size {
-        from.value[at].get(switch.crossing.leave_at) is some(start)
-          and to.value[at].get(switch.crossing.enter_at) is some(end)
-          and is_safe_switch(joints[at], start, bridges[at], end)
-      }
+    bridges.size == joints.size and every at in 0..joints.size {
+      orders.crosses_safely(self, figure, switch, at, joints[at], bridges[at])
+    }
   }
 
   from = try @track_of(figure, joints, switch.from)
@@ -113,11 +114,40 @@ pub fn State.bridges_of(self, figure: Str, joints: [Joint], switch: Switch) -> L
 
 // Returns whether what the figure has been told to do obeys its current limits.
 pub fn State.is_stage_safe(self, figure: Str) -> Bool {
+  claim result == orders.are_safe(self, figure)
+
+  // The harm: a figure is left to play on, or to finish a switch, past a limit.
+  claim if result and @figures.row(figure) is some(limited) and @stages.row(figure) is some(stage) {
+    every at, joint in limited.joints {
+      match stage.phase {
+        :performing(act) => is_safe_loop(joint, orders.lane_of(self, figure, act, at))
+        :switching(switch) => @bridges_of(figure, limited.joints, switch) is some(bridges)
+          and orders.crosses_safely(self, figure, switch, at, joint, bridges[at])
+        :halted => true
+      }
+    }
+  }
+
   joints = (@figures.get(figure) else return false).joints
   match (@stages.get(figure) else return false).phase {
     :performing(act) => @track_of(figure, joints, act) is not none
     :switching(switch) => @bridges_of(figure, joints, switch) is not none
     :halted => true
+  }
+}
+
+// The harm: a change of limits is let through during a switch because another bridge would be safe,
+// while the operator plays the one that they already have.
+pub proof fn limits_never_reshape_a_bridge(
+  state: State,
+  figure: Str,
+  was: [Joint],
+  now: [Joint],
+  switch: Switch,
+) {
+  claim if state.bridges_of(figure, was, switch) returns some(sent)
+      and state.bridges_of(figure, now, switch) returns some(checked) {
+    sent == checked
   }
 }
 

@@ -202,6 +202,11 @@ pub fn bridges(
       )
   }
 
+  // The limits don't come into its shape.
+  claim every at in 0..joints.size {
+    is_straight(from[at][crossing.leave_at], result[at], to[at][crossing.enter_at])
+  }
+
   // So a joint that both editions leave out stays parked, even if it's in service.
   claim every at in 0..joints.size {
     start = from[at][crossing.leave_at]
@@ -220,10 +225,16 @@ pub fn bridges(
   })
 }
 
+pub spec fn is_straight(start: Int, bridge: [Int], end: Int) -> Bool {
+  every at in 0..bridge.size {
+    bridge[at] == curve.on_line(start, end, at + 1, bridge.size + 1)
+  }
+}
+
 // Moves at an even speed, and returns the positions strictly between `start` and `end` in time.
 fn bridge(joint: Joint, start: Int, end: Int, ticks: Tick) -> List<Int> {
   require (end - start).abs() <= joint.max_speed * (ticks + 1)
-  claim result.size == ticks
+  claim result.size == ticks and is_straight(start, result, end)
   claim if safety.may_stand(joint, start) and safety.may_stand(joint, end) {
     is_safe_switch(joint, start, result, end)
   }
