@@ -49,6 +49,14 @@ pub spec fn are_safe(state: State, figure: Str) -> Bool {
     and may_be_in(state, figure, limits.joints, stage.phase)
 }
 
+pub spec fn are_all_safe(state: State) -> Bool {
+  every figure: Text {
+    if state.figures.row(figure) is not none or state.stages.row(figure) is not none {
+      are_safe(state, figure)
+    }
+  }
+}
+
 // The joint at this index plays the old act, this bridge and the new act, and is never past its
 // limits. `safety.every_played_tick_is_safe` spells that out tick by tick.
 pub spec fn crosses_safely(

@@ -69,6 +69,8 @@ pub type State {
 
 pub State is store.Tables
 
+pub proof fn new_state_is_safe() { claim orders.are_all_safe(State {}) }
+
 pub const database = saved_state.Database<State>.new()
 
 pub fn State.has_job(self, member: Str, job: Job) -> Bool {
@@ -202,9 +204,13 @@ pub State is saved_state.Stored {
       and stages.all_changes(before.stages, (name, _, _) => after.is_stage_safe(name))
       and releases.all_changes(before.releases, ((name, _), _, _) => after.is_stage_safe(name))
 
-    // This rests on the rows that were already stored, so it's checked on each change and not
-    // proved.
     tx.guard_rule("a figure is only told to do what's safe", stage_is_safe)
+
+    // That rule rests on the rows that were already stored, so its proof starts from a new server.
+    if not tx.skips_proof {
+      proved require if orders.are_all_safe(before) { orders.are_all_safe(after) }
+      proved require if orders.are_all_safe(before) { stage_is_safe }
+    }
 
     in_turn = stages.all_changes(before.stages, (_, was, now) => {
       some(stage) = now else return false
