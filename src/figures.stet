@@ -7,8 +7,9 @@ import ./access
 import ./joint { Joint, Joints }
 import ./lists { Names, Wanted }
 import ./names { Name }
+import ./orders
 import ./stage { Stage }
-import ./state { database, Figure }
+import ./state { database, Figure, State }
 
 pub fn add_routes(edit router: http.Router<Text>) {
   router.write("POST /figures", add)
@@ -61,15 +62,35 @@ fn adjust(
     adjusted = patch.applied_to(changed.joints[at])
     error.check(adjusted.name == joint, "a joint can't be renamed")
     changed.joints[at] = adjusted
-    state.figures.put(figure, changed)
-
-    // A halted figure gets a new version too, so that it isn't reported parked by old limits.
-    var stage = error.found(state.stages.get(figure))
-    if stage.phase is :halted or not state.is_stage_safe(figure) {
-      stage.enter(:halted)
-      state.stages.put(figure, stage)
-    }
-
+    set_limits(edit state, figure, changed)
     http.json_of(200, adjusted)
   })
+}
+
+fn set_limits(edit state: State, name: Str, take figure: Figure) {
+  claim if succeeds { state.figures.row(name) == old figure }
+
+  // It's halted if what it was doing breaks the new limits, and otherwise its show goes on.
+  claim if succeeds and (old state).stages.row(name) is some(was) {
+    state.stages.row(name) is some(now)
+      and if was.phase is not :halted
+          and orders.may_be_in(old state, name, (old figure).joints, was.phase) {
+            now == was
+          } else {
+            now.phase is :halted and now.version == was.version + 1
+          }
+  }
+
+  // The harm: work on one figure stops another.
+  claim state.stages.differs_only_at((old state).stages, name)
+  claim state.figures.differs_only_at((old state).figures, name)
+
+  state.figures.put(name, figure)
+
+  // A halted figure gets a new version too, so that it isn't reported parked by old limits.
+  var stage = error.found(state.stages.get(name))
+  if stage.phase is :halted or not state.is_stage_safe(name) {
+    stage.enter(:halted)
+    state.stages.put(name, stage)
+  }
 }

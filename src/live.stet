@@ -92,6 +92,30 @@ type Ends { joints: Joints, from: Act, to: Act, from_track: Track, to_track: Tra
   claim is_safe_track(@joints, @from_track.value) and is_safe_track(@joints, @to_track.value)
 
 fn find_ends(state: State, name: Str, target: Str) -> Ends {
+  // A performing figure can be switched to anything that's safe for it.
+  claim succeeds
+    == (state.figures.row(name) is some(figure)
+      and state.stages.row(name) is some(stage)
+      and stage.phase is :performing(_)
+      and (target == parked_name
+        or (state.releases.row((name, target)) is some(release) and release.obeys(figure.joints))))
+
+  claim if succeeds {
+    state.figures.row(name) is some(figure)
+      and result.joints == figure.joints
+      and state.stages.row(name) is some(stage)
+      and stage.phase == :performing(result.from)
+      and name_of(result.to) == target
+      and (result.entry is :in_step) == share_a_soundtrack(state, name, result.from, result.to)
+  }
+
+  claim if succeeds {
+    every at in 0..result.joints.size {
+      result.from_track.value[at] == orders.lane_of(state, name, result.from, at)
+        and result.to_track.value[at] == orders.lane_of(state, name, result.to, at)
+    }
+  }
+
   figure = error.found(state.figures.get(name))
   from = match error.found(state.stages.get(name)).phase {
     :performing(act) => act
@@ -109,6 +133,15 @@ fn find_ends(state: State, name: Str, target: Str) -> Ends {
     to_track: state.track_of(name, figure.joints, to) else fail releases.suspended(),
     entry: entry_between(state, name, from, to),
   }
+}
+
+spec fn share_a_soundtrack(state: State, figure: Str, from: Act, to: Act) -> Bool {
+  from is :release(from_id)
+    and to is :release(to_id)
+    and state.releases.row((figure, from_id)) is some(first)
+    and state.releases.row((figure, to_id)) is some(second)
+    and first.about.soundtrack == second.about.soundtrack
+    and first.about.ticks == second.about.ticks
 }
 
 // Two releases of one soundtrack and length keep time with it, so it needn't stop.
