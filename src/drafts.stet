@@ -28,6 +28,8 @@ pub fn add_routes(edit router: http.Router<Text>) {
 data Replaces is http.Query { revision: Int = 0 }
 
 fn check_revision(current: Int?, replaces: Replaces) {
+  claim succeeds == (current == replaces.revision or (current is none and replaces.revision == 0))
+
   if replaces.revision != (current else 0) {
     fail error.conflict("the current revision is {current else 0}", code: "stale")
   }

@@ -180,6 +180,8 @@ fn list_moments(
 }
 
 fn stage_at(state: State, figure: Str, version: Int) -> Stage {
+  claim succeeds == (state.stages.row(figure) is some(stage) and stage.version == version)
+
   stage = error.found(state.stages.get(figure))
   if stage.version != version {
     fail error.conflict("the stage is at version {stage.version}", code: "stale")

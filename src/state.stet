@@ -74,6 +74,9 @@ pub proof fn new_state_is_safe() { claim orders.are_all_safe(State {}) }
 pub const database = saved_state.Database<State>.new()
 
 pub fn State.has_job(self, member: Str, job: Job) -> Bool {
+  // The routes and the rules both ask this, so they'd agree on a wrong answer.
+  claim result == (@jobs.row(member) is some(held) and any given in held { given == job })
+
   @jobs.get(member) is some(jobs) and jobs.has(job)
 }
 
@@ -164,7 +167,7 @@ pub State is saved_state.Stored {
 
   fn rules(before: State, after: State, edit tx: Tx) {
     // A new table won't compile until it's listed here.
-    State { jobs, figures, gestures, shows, releases, stages, last_revision: _ } = after
+    State { jobs, figures, gestures, shows, releases, stages, last_revision } = after
 
     by_admin = jobs.all_changes(before.jobs, (_, _, _) => tx.role >= admin_role)
     kept_by_admin = tx.keeps_rule("only an admin gives out jobs", by_admin)
@@ -181,6 +184,21 @@ pub State is saved_state.Stored {
       and shows.all_changes(before.shows, (_, _, _) => is_animator)
     kept_by_animator = tx.keeps_rule("only an animator changes drafts", by_animator)
     proved require kept_by_animator
+
+    // If a revision were used twice, an edit could replace work that its author hadn't seen.
+    revisions_are_new = before.last_revision <= last_revision
+      and gestures.all_changes(before.gestures, (_, _, now) => {
+        some(gesture) = now else return true
+        before.last_revision < gesture.revision <= last_revision
+      })
+      and shows.all_changes(before.shows, (_, _, now) => {
+        some(draft) = now else return true
+        before.last_revision < draft.revision <= last_revision
+      })
+
+    kept_new_revisions =
+      tx.keeps_rule("each edit of a draft gets a new revision", revisions_are_new)
+    proved require kept_new_revisions
 
     is_supervisor = before.has_job(tx.user_id, :supervisor)
     by_supervisor = releases.all_changes(before.releases, (_, _, _) => is_supervisor)

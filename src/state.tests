@@ -10,16 +10,23 @@ import ./show { Cue, Layers }
 
 const wing = Joint { name: "wing", min: 0, max: 90, max_speed: 10, park: 0 }
 
-fn lift() -> Gesture {
-  Gesture {
-    revision: 1,
-    offsets: Frozen.of(Map.of_pairs([("wing", [Key { tick: 0, position: 5 }])])),
-  }
+fn lift(revision: Int) -> Gesture {
+  Gesture { revision, offsets: Frozen.of(Map.of_pairs([("wing", [Key { tick: 0, position: 5 }])])) }
 }
 
-fn draft(figure: Text, gesture: Text) -> Draft {
+fn draft(revision: Int, figure: Text, gesture: Text) -> Draft {
   layers: Layers = Map.of_pairs([("everyday", [Cue { gesture, start: :pinned(0) }])])
-  Draft { revision: 2, show: Frozen.of(Show { figure, soundtrack: "hello", ticks: 9, layers }) }
+  Draft { revision, show: Frozen.of(Show { figure, soundtrack: "hello", ticks: 9, layers }) }
+}
+
+fn put_gesture(edit state: State, name: Str) {
+  revision = state.next_revision()
+  state.gestures.put(name, lift(revision))
+}
+
+fn put_show(edit state: State, name: Str, figure: Text, gesture: Text) {
+  revision = state.next_revision()
+  state.shows.put(name, draft(revision, figure, gesture))
 }
 
 fn wing_release(lane: [Int]) -> Release {
@@ -43,8 +50,8 @@ fn park() -> State {
   state.jobs.put("sue", [:supervisor])
   state.jobs.put("otto", [:operator])
   state.figures.put("parrot", Figure { joints: [wing] })
-  state.gestures.put("lift", lift())
-  state.shows.put("greeting", draft("parrot", "lift"))
+  put_gesture(edit state, "lift")
+  put_show(edit state, "greeting", "parrot", "lift")
   state.releases.put(("parrot", "first"), wing_release([0, 10, 20, 10]))
   state.stages.put("parrot", Stage { version: 1, phase: :performing(:parked([0])) })
   state
@@ -87,14 +94,31 @@ test "only a technician sets limits" {
 
 test "only an animator changes drafts" {
   user = each("ann", "tess", "sue", "")
-  expect is_allowed(user, state => state.gestures.put("raise", lift())) == (user == "ann")
+  expect is_allowed(user, state => put_gesture(edit state, "raise")) == (user == "ann")
   expect is_allowed(user, state => state.shows.remove("greeting")) == (user == "ann")
 }
 
+test "each edit of a draft gets a new revision" {
+  expect is_allowed("ann", state => put_gesture(edit state, "lift"))
+  expect not is_allowed("ann", state => state.last_revision -= 1)
+
+  // The count is at 2, so 3 is the only revision that it has just given out.
+  revision = each(2, 3, 4)
+  expect is_allowed("ann", state => {
+    _ = state.next_revision()
+    state.gestures.put("raise", lift(revision))
+  }) == (revision == 3)
+
+  expect is_allowed("ann", state => {
+    _ = state.next_revision()
+    state.shows.put("new", draft(revision, "parrot", "lift"))
+  }) == (revision == 3)
+}
+
 test "a show's figure and gestures exist" {
-  expect is_allowed("ann", state => state.shows.put("new", draft("parrot", "lift")))
-  expect not is_allowed("ann", state => state.shows.put("new", draft("toucan", "lift")))
-  expect not is_allowed("ann", state => state.shows.put("new", draft("parrot", "bow")))
+  expect is_allowed("ann", state => put_show(edit state, "new", "parrot", "lift"))
+  expect not is_allowed("ann", state => put_show(edit state, "new", "toucan", "lift"))
+  expect not is_allowed("ann", state => put_show(edit state, "new", "parrot", "bow"))
   expect not is_allowed("ann", state => state.gestures.remove("lift"))
 }
 
