@@ -124,6 +124,59 @@ test "of two switches at once, only one begins" {
   })
 }
 
+test "a switch that races with a failed joint is refused or halted" {
+  with_server(() => {
+    crew = open_park()
+    body = crew.at_version().put("to", crew.publish(everyday)).finish()
+    (reply, _) = simulate(
+      only: [],
+      () => tasks.all(
+        () => crew.sue.post("{stage_path}/switch", body),
+        () => crew.adjust("neck", `{"in_service":false}`),
+      ),
+    )
+
+    if reply.status() == 200 {
+      expect crew.status() == "halted"
+    } else {
+      expect reply.text_at("error") == "suspended" and crew.status() == "parked"
+    }
+  })
+}
+
+test "of a switch to a release and its deletion, only one goes through" {
+  with_server(() => {
+    crew = open_park()
+    id = crew.publish(everyday)
+    (body, path) = (crew.at_version().put("to", id).finish(), "/figures/parrot/releases/{id}")
+    (switched, deleted) = simulate(
+      only: [],
+      () => tasks.all(
+        () => crew.sue.post("{stage_path}/switch", body),
+        () => crew.sue.delete(path),
+      ),
+    )
+
+    if switched.status() == 200 {
+      expect deleted.text_at("error") == "in_use" and crew.otto.get("{path}/track").status() == 200
+    } else {
+      expect switched.text_at("error") == "unknown_release"
+      expect deleted.status() == 204 and crew.status() == "parked"
+    }
+  })
+}
+
+test "whatever fails, an acknowledged limit is kept, and is never saved without its halt" {
+  with_server(() => {
+    crew = open_park()
+    crew.play(crew.publish(everyday))
+    reply = simulate(() => crew.tess.patch("/figures/parrot/joints/neck", `{"in_service":false}`))
+    is_saved = crew.otto.get("/figures/parrot").json_at("joints.1.in_service") == "false"
+    if reply.end is :status(200) { expect is_saved }
+    expect crew.status() == if is_saved { "halted" } else { "playing" }
+  })
+}
+
 test "a repeated switch isn't sent a bridge that has become unsafe" {
   with_server(() => {
     crew = open_park()
