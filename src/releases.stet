@@ -156,6 +156,9 @@ fn publish(caller: SignedIn<Text>, request: Request, show: Name, new: NewRelease
 }
 
 fn check_publishable(rehearsal: Rehearsal, previewed: Text?) {
+  claim succeeds
+    == (rehearsal.problems.is_empty() and (previewed is none or previewed == rehearsal.fingerprint))
+
   if previewed is some(fingerprint) and fingerprint != rehearsal.fingerprint {
     fail error.conflict("the track has changed since that preview", code: "stale")
   }

@@ -1,6 +1,6 @@
 import tasks
 import server/scenarios { TestClient, power_loss, start }
-import ./scenes { Crew, everyday, halloween, open_park, wave, with_server, without_neck }
+import ./scenes { Crew, everyday, greeting, halloween, open_park, wave, with_server, without_neck }
 
 with scenarios
 
@@ -58,6 +58,25 @@ test "a gesture that grows moves the cue after it, leaves a pinned one, and may 
     expect reply.json_at("publishable") == "false"
     expect reply.json_at("problems.overruns")
       == `[{"layer":"everyday","gesture":"wave","first_tick":14,"ticks":11,"pinned":true}]`
+  })
+}
+
+test "a pinned cue's motion is released on its tick, however long the gesture before it is" {
+  with_server(() => {
+    crew = open_park()
+    expect crew.ann.put("/gestures/nod", wave(5, 1).replace("wing", "neck")).status() == 200
+    song = `
+      {"figure":"parrot","soundtrack":"hello","ticks":12,"layers":{"everyday":[
+        {"gesture":"wave","start":{"after":0}},{"gesture":"nod","start":{"pinned":6}}]}}
+      `
+
+    expect crew.ann.put("/shows/song", song).status() == 200
+
+    // The wave ends before the nod, during it, or after it.
+    expect crew.ann.put("/gestures/wave?revision=1", wave(8, each(1, 3, 5))).status() == 200
+    track = crew.otto.get("/figures/parrot/releases/{crew.publish(everyday, "song")}/track")
+    expect track.json_at("positions.neck") == "[5,5,5,5,5,5,5,10,5,5,5,5]"
+    expect track.text_at("soundtrack") == "hello" and track.int_at("ticks") == 12
   })
 }
 
@@ -124,6 +143,16 @@ test "a fingerprint stops an edit that came after the preview from being publish
     seen = json.object().put("layers", ["everyday"]).put("fingerprint", fingerprint).finish()
     expect sue.post("/shows/greeting/releases", seen).status() == 201
     expect ann.put("/gestures/wave?revision=1", wave(20, 4)).status() == 200
+    expect sue.post("/shows/greeting/releases", seen).text_at("error") == "stale"
+  })
+}
+
+test "a fingerprint also stops the same motion from being published with another soundtrack" {
+  with_server(() => {
+    Crew { ann, sue, .. } = open_park()
+    fingerprint = sue.post("/shows/greeting/preview", everyday).text_at("fingerprint")
+    seen = json.object().put("layers", ["everyday"]).put("fingerprint", fingerprint).finish()
+    expect ann.put("/shows/greeting?revision=3", greeting.replace("hello", "hush")).status() == 200
     expect sue.post("/shows/greeting/releases", seen).text_at("error") == "stale"
   })
 }
