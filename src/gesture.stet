@@ -10,4 +10,10 @@ pub type Offsets = Curves
 // `offsets` is shared, since a show reads it for each of its cues.
 pub data Gesture { revision: Int, offsets: Frozen<Offsets> }
 
-pub fn Gesture.length(self) -> Size { curve.length(@offsets.value) }
+pub fn Gesture.length(self) -> Size {
+  // It ends with its last key's tick. Both score.stet and the mixing rely on that.
+  claim every _, keys in @offsets.value { keys[keys.size - 1].tick < result }
+  claim any _, keys in @offsets.value { keys[keys.size - 1].tick == result - 1 }
+
+  curve.length(@offsets.value)
+}

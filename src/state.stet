@@ -53,7 +53,18 @@ pub data DraftIndexes { gesture: store.Index<Text> }
 
 pub DraftIndexes is store.Indexes<Text, Draft> {
   fn add_keys(edit self, _name: Text, draft: Draft) {
-    for name in draft.show.gesture_names() { @gesture.add(name) }
+    claim every name: Text {
+      if draft.show.gesture_names().has(name) { @gesture.has(name) }
+    }
+
+    spec used = draft.show.gesture_names().items()
+    spec var done = 0
+    for name in draft.show.gesture_names() {
+      invariant every at in 0..min(done, used.size) { @gesture.has(used[at].key) }
+
+      @gesture.add(name)
+      spec done += 1
+    }
   }
 }
 
@@ -81,6 +92,11 @@ pub fn State.has_job(self, member: Str, job: Job) -> Bool {
 }
 
 pub fn State.is_gesture_used(self, name: Str) -> Bool {
+  // The route and the rule both ask this, so neither would notice a show that it missed.
+  claim every show: Text {
+    if @shows.row(show) is some(draft) and draft.show.gesture_names().has(name) { result }
+  }
+
   @shows.count_by(it => it.gesture, name) > 0
 }
 
