@@ -102,7 +102,6 @@ pub fn shortest(
 
   var best: Crossing? = none, low = 0, high = max_ticks
   while low < high {
-    invariant low <= high
     invariant every ticks in 0..low { not is_long_enough(joints, from, to, entry, leave_at, ticks) }
     invariant high == (best?.bridge_ticks else max_ticks)
     invariant if best is some(found) {
@@ -122,7 +121,6 @@ pub fn shortest(
       best = crossing
       high = bridge_ticks
     } else {
-      prove not is_long_enough(joints, from, to, entry, leave_at, bridge_ticks)
       prove every ticks in 0..=bridge_ticks {
         not is_long_enough(joints, from, to, entry, leave_at, ticks)
       } by {
@@ -263,12 +261,11 @@ proof fn longer_is_long_enough(
 
   if short < long {
     longer_is_long_enough(joints, from, to, entry, leave_at, short, long - 1)
+
+    // One more tick moves the target by one safe step of the new track, and gives the joint one
+    // too.
     spec was = tick_after(to, entry, leave_at, long - 1)
     spec now = tick_after(to, entry, leave_at, long)
-    prove if joints.size > 0 and entry is :in_step {
-      now == was + 1 or (now == 0 and was == to[0].size - 1)
-    }
-
     prove every at in 0..joints.size { safety.may_step(joints[at], to[at][was], to[at][now]) }
   }
 }
@@ -303,6 +300,4 @@ pub proof fn no_safe_bridge_is_missed(
   } by {
     safety.safe_switch_has_time(joints[at], from[at][leave_at], motion[at], to[at][enter_at])
   }
-
-  prove is_long_enough(joints, from, to, entry, leave_at, ticks)
 }
