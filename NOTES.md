@@ -14,6 +14,10 @@ SPEC.md is a short brief. These are the guesses that most need the owner's eye.
    does move that key against the soundtrack.
 5. **Can a figure lose more than one joint?** The spec speaks of one. A technician can take any
    number out of service, and a reduced edition can leave out any number.
+6. **Should a change of limits or of jobs name the revision that it replaces?** Today only drafts and
+   stages do. If two technicians set the same limit, or the admin sets one person's jobs twice, the
+   later change wins unseen, which falls short of rule 7. Asking for a revision would change the API,
+   and could hold up a technician who is taking a joint out of service.
 
 ## Rules that must always hold
 1. No released track that's handed out takes a joint past its travel or speed limits, as they are today, at

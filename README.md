@@ -96,23 +96,49 @@ figure has up to 64 joints, a gesture 3,000 ticks, and a show 30,000 ticks, 64 l
 cues. A bridge is under 30,000 ticks, and a draft's JSON is at most 8 MiB.
 
 ## What makes sure of it
+The claims are stated in terms of three modules that never run: src/safety.stet says what's safe,
+src/score.stet what a draft means, and src/orders.stet what a stage tells a figure to do.
+
 **Proved**
-- The check of a track passes it exactly when every joint is within its travel and speed limits at
-  every tick, including where it loops, and every joint that's out of service is parked.
-- A release's track can only be read through that check, which runs on every read. It also requires
-  each joint that the edition leaves out to be parked. Passing it the figure's current limits, and
-  writing the reply, are only tested.
-- A bridge stays within the same limits, from the tick that it leaves to the tick that it joins. So
-  a joint that plays the old track, the bridge and the new track is safe at every tick. Here too,
-  fetching the limits and writing the reply are only tested.
-- A pinned cue is scheduled at its own tick, whatever the gestures are. That the gesture's motion is
-  then mixed in at that tick is only tested.
-- No route edits a release, or lets anyone but a technician change limits, an animator change
-  drafts, a supervisor publish or begin a switch, or an admin give out jobs.
+- **Limits.** The check of a track passes it exactly when every joint is within its travel and speed
+  limits at every tick, including where it loops, and every joint that's out of service is parked.
+- **Tracks.** A release's track can only be read through that check, which also requires each joint
+  that the edition leaves out to be parked. The track's reply is refused exactly when the release
+  is missing or breaks the limits that are stored now. Otherwise it has each published lane under
+  its own joint's name.
+- **Mixing.** At every tick, each joint of an edition is at the show's own position plus the offsets
+  of the cues that are playing, or is parked if it's left out. An edition passes its preview exactly
+  when it's safe, no cue runs past the end, and the figure has every joint that its gestures move.
+  Copying the result into the preview's reply, or into a release, is only tested.
+- **Pinned cues.** Each key of a pinned cue's gesture is added in at the pinned tick plus the key's
+  own, whatever the other gestures are. A joint whose cues are all pinned moves just as before when
+  any other gesture is adjusted.
+- **Bridges.** A joint that plays the old track, the bridge that's under its name in the stage's
+  reply, and the new track is safe at every tick. A change of limits never reshapes a bridge, so
+  the one that's checked again is the one that the operator already has.
+- **Moments.** The search finds every tick from which some safe motion could join the new track, and
+  the shortest bridge from each. A switch is in step exactly when both releases have one soundtrack
+  and length. Filtering by `max_bridge`, and saving the chosen moment as the switch, are only tested.
+- **Halts.** A change of limits halts the figure exactly when what's on its stage breaks them, or it
+  was halted already, and leaves other figures alone. Reading the new limits from the request is
+  only tested.
+- **The stage.** No route leaves a figure with orders that break its current limits. That proof
+  starts from an empty server, so the rule is also checked on every change, and a change that breaks
+  it isn't saved.
+- **Jobs and drafts.** No route edits a release, or lets anyone but a technician change limits, an
+  animator change drafts, a supervisor publish or begin a switch, or an admin give out jobs. None
+  saves a draft under a revision that has been used, or deletes a gesture that a show uses.
 
-**Checked on every change:** what's on a figure's stage obeys its current limits, or nothing is saved.
+The proofs take the store's and the server library's word for what they do. They're about calls
+that return, so they don't rule out a panic or a request that runs out of time. Those about a reply
+stop at its record: passing in the names from the URL, and writing the JSON, are only tested.
 
-**Only tested:** interpolation and mixing; the details of each violation; that the search finds the
-shortest bridge and misses no moment; that stale edits are refused; sign-in; and that acknowledged
-changes survive crashes and disk faults. One test plays every tick of the stage through random days
-of edits, and test/largest.py runs the largest inputs through the built server.
+**Only tested:** the details of each violation; fingerprints; the status and the ids in a stage's
+reply; that each route which takes a revision or a version refuses a stale one; sign-in; races; and
+that acknowledged changes survive crashes and disk faults. src/controller.tests plays every tick of
+two figures and three shows through random days of edits, and works out for itself which switches,
+suspensions and halts there should be. test/largest.py runs the largest inputs through the built
+server.
+
+**Not checked:** a change of a joint's limits, or of a person's jobs, names no revision, so the
+later of two wins (NOTES.md, question 6).
