@@ -23,6 +23,22 @@ test "a new parked position halts a parked figure, until a technician has moved 
   })
 }
 
+test "a figure that was parked during a show or a switch isn't taken to be in a newer pose" {
+  with_server(() => {
+    crew = open_park()
+    crew.play(crew.publish(everyday))
+    expect crew.switch(crew.publish(halloween)).status() == 200
+    if each(false, true) { expect crew.confirm().status() == 200 }
+    (seen, status) = (crew.at_version().finish(), crew.status())
+
+    // One technician parks the neck at 5, while another decides that it's to be parked at 35.
+    crew.adjust("neck", `{"park":35}`)
+    expect crew.tess.post("{stage_path}/parked", seen).text_at("error") == "stale"
+    expect crew.status() == status
+    expect crew.tess.post("{stage_path}/parked", crew.at_version().finish()).status() == 200
+  })
+}
+
 test "a figure goes from parked to a show, once the operator confirms it" {
   with_server(() => {
     crew = open_park()
