@@ -255,6 +255,17 @@ pub State is saved_state.Stored {
       tx.keeps_rule("a stage moves one step at a time, each by the right person", in_turn)
     proved require kept_in_turn
 
+    // A report that a figure is parked names only a version. If that could mean two poses, the next
+    // bridge might start from the one that the figure isn't in.
+    one_pose = figures.all_changes(before.figures, (name, was, now) => {
+      (some(old_figure), some(new_figure)) = (was, now) else return true
+      old_figure.parked() == new_figure.parked()
+        or stages.get(name)?.version != before.stages.get(name)?.version
+    })
+
+    kept_one_pose = tx.keeps_rule("a stage's version stands for one parked pose", one_pose)
+    proved require kept_one_pose
+
     // Shows and tracks refer to a figure's joints by name and by position.
     same_joints = figures.all_changes(before.figures, (_, was, now) => {
       was is none or was.map(joint_names) == now.map(joint_names)

@@ -186,3 +186,13 @@ test "a supervisor begins a safe switch from what's on stage, and an operator en
   )
   expect not is_allowed_from(switching, user, state => state.releases.remove(("parrot", "first")))
 }
+
+test "a stage's version stands for one parked pose" {
+  var state = park()
+  enter(edit state, each(:halted, :performing(:release("first"))))
+  expect is_allowed_from(state, "tess", after => set_wing(edit after, Joint { ..wing, max: 80 }))
+  expect not is_allowed_from(state, "tess", after => set_wing(edit after, Joint {
+    ..wing,
+    park: 1,
+  }))
+}
