@@ -44,6 +44,9 @@ SPEC.md is a short brief. These are the guesses that most need the owner's eye.
 - A change of limits during a switch halts the figure if it makes the old show, the bridge or the
   new show unsafe, since the service doesn't know which is playing. Undoing the change doesn't lift
   a halt.
-- A technician may report a figure parked at any time, which ends its show or its switch.
+- A technician may report a figure parked at any time, which ends its show or its switch. They read
+  the stage's version first, and then the positions to park at.
+- A new parked position gives the stage a new version, even if its show or its switch goes on. An
+  operator whose confirmation is then `stale` reads the stage again, and doesn't replay the bridge.
 - The cues that fall on a bridge aren't performed.
 - A switch that's repeated under one idempotency key gets 409 `already_done`, and not its bridge.

@@ -124,7 +124,8 @@ src/score.stet what a draft means, and src/orders.stet what a stage tells a figu
   only tested.
 - **The stage.** No route leaves a figure with orders that break its current limits. That proof
   starts from an empty server, so the rule is also checked on every change, and a change that breaks
-  it isn't saved.
+  it isn't saved. No route changes a figure's parked pose without changing its stage's version, so
+  a technician's report that it's parked can only mean one pose.
 - **Jobs and drafts.** No route edits a release, or lets anyone but a technician change limits, an
   animator change drafts, a supervisor publish or begin a switch, or an admin give out jobs. None
   saves a draft under a revision that has been used, or deletes a gesture that a show uses.

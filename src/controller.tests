@@ -207,12 +207,18 @@ fn Rig.delete(edit self, crew: Crew, release: Int) {
   }
 }
 
-// The figure has to be halted if going on would now harm it, and only then.
+// The figure has to be halted if going on would now harm it, and only then. If it goes on, only a
+// new parked pose changes its version.
 fn Rig.adjust(edit self, crew: Crew, name: Str, change: fn(edit Limits)) {
   at = @joints.find_where(joint => joint.name == name) else panic("both figures have this joint")
+  old_park = @joints[at].park
   change(edit @joints[at])
   expect crew.tess.patch("/figures/{@name}/joints/{name}", json.encode(@joints[at])).status() == 200
-  if @doing is :halted or not @can_go_on() { @enter(:halted) }
+  if @doing is :halted or not @can_go_on() {
+    @enter(:halted)
+  } else if @joints[at].park != old_park {
+    @version += 1
+  }
 }
 
 Limits is Json

@@ -73,9 +73,12 @@ fn set_limits(edit state: State, name: Str, take figure: Figure) {
   // It's halted if what it was doing breaks the new limits, and otherwise its show goes on.
   claim if succeeds and (old state).stages.row(name) is some(was) {
     state.stages.row(name) is some(now)
+      and (old state).figures.row(name) is some(replaced)
       and if was.phase is not :halted
           and orders.may_be_in(old state, name, (old figure).joints, was.phase) {
-            now == was
+            now.phase == was.phase
+              and now.version
+                == was.version + if replaced.parked() == (old figure).parked() { 0 } else { 1 }
           } else {
             now.phase is :halted and now.version == was.version + 1
           }
@@ -85,12 +88,15 @@ fn set_limits(edit state: State, name: Str, take figure: Figure) {
   claim state.stages.differs_only_at((old state).stages, name)
   claim state.figures.differs_only_at((old state).figures, name)
 
+  has_new_pose = error.found(state.figures.get(name)).parked() != figure.parked()
   state.figures.put(name, figure)
 
-  // A halted figure gets a new version too, so that it isn't reported parked by old limits.
+  // A figure that's halted already, or has a new pose to park in, gets a new version too, so that
+  // it isn't reported parked by old limits.
   var stage = error.found(state.stages.get(name))
-  if stage.phase is :halted or not state.is_stage_safe(name) {
-    stage.enter(:halted)
+  is_halted = stage.phase is :halted or not state.is_stage_safe(name)
+  if is_halted or has_new_pose {
+    stage.enter(if is_halted { :halted } else { stage.phase })
     state.stages.put(name, stage)
   }
 }

@@ -301,6 +301,10 @@ fn jobs_to_move(was: Stage?, now: Stage) -> List<Job> {
     else => {}
   }
 
-  if now.phase is :halted | :performing(:parked(_)) { jobs.push(:technician) }
+  // A technician halts a figure, parks it, or gives it a new parked pose while it goes on.
+  if now.phase is :halted | :performing(:parked(_)) or was?.phase == now.phase {
+    jobs.push(:technician)
+  }
+
   jobs
 }

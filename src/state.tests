@@ -187,6 +187,16 @@ test "a supervisor begins a safe switch from what's on stage, and an operator en
   expect not is_allowed_from(switching, user, state => state.releases.remove(("parrot", "first")))
 }
 
+test "only a technician gives a stage a new version while its show goes on" {
+  user = each("ann", "tess", "sue", "otto")
+  var playing = park()
+  enter(edit playing, :performing(:release("first")))
+  expect is_allowed_from(playing, user, state => {
+    if user == "tess" { set_wing(edit state, Joint { ..wing, park: 1 }) }
+    enter(edit state, :performing(:release("first")))
+  }) == (user == "tess")
+}
+
 test "a stage's version stands for one parked pose" {
   var state = park()
   enter(edit state, each(:halted, :performing(:release("first"))))
