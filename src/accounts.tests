@@ -34,6 +34,19 @@ test "someone who is removed is signed out, and the admin can't be the one" {
   })
 }
 
+test "whatever someone is named, the admin can find them, take their jobs and remove them" {
+  name = each("tess@park.example", "Tess@Park", "@tess", "Tess O'Neil", "Tëss?#")
+  with_server(() => {
+    (root, tess) = (signed_in("root"), hire(name, "technician"))
+    path = "/people/{name.percent_encode()}"
+    expect root.get(path).json_at("jobs") == `["technician"]`
+    expect root.put("{path}/jobs", `{"jobs":[]}`).status() == 200
+    expect tess.post("/figures", parrot).text_at("error") == "not_your_job"
+    expect root.delete(path).status() == 204
+    expect tess.get("/figures").status() == 401
+  })
+}
+
 test "a new password replaces the one that the admin chose" {
   with_server(() => {
     ann = hire("ann", "animator")
