@@ -56,14 +56,20 @@ fn add_person(admin: Staff<Text>, request: Request, new: NewPerson) -> Response 
   })
 }
 
+// `by_name` misses anyone whose name is an unconfirmed email address. Here the admin chose every
+// name, so no stranger can be behind one.
+fn find_person(people: members.Members, name: Str) -> members.Member {
+  error.found(people.any_by_name(name))
+}
+
 fn show_person(_: Staff<Text>, person: Str) -> Person {
-  member = error.found(database.members().by_name(person))
+  member = find_person(database.members(), person)
   Person { name: member.name, jobs: database.state().jobs.get(member.id) else [] }
 }
 
 fn set_jobs(admin: Staff<Text>, request: Request, person: Str, new: NewJobs) -> Response {
   database.write(request, admin, (state, tx) => {
-    member = error.found(tx.members.by_name(person))
+    member = find_person(tx.members, person)
     tx.allow_when_full()
     state.jobs.put(member.id, new.jobs)
     http.json_of(200, Person { name: member.name, jobs: new.jobs })
@@ -72,7 +78,7 @@ fn set_jobs(admin: Staff<Text>, request: Request, person: Str, new: NewJobs) -> 
 
 fn remove_person(admin: Staff<Text>, request: Request, person: Str) -> Response {
   database.write(request, admin, (state, tx) => {
-    member = error.found(tx.members.by_name(person))
+    member = find_person(tx.members, person)
     if member.id == tx.user_id { fail error.conflict("an admin can't remove themselves") }
     members.remove_account(edit tx, member.id, members.as_staff(admin), database)
     state.jobs.remove(member.id)
