@@ -1,4 +1,4 @@
-import server/scenarios { anonymous, as_user }
+import server/scenarios { anonymous, as_user, start }
 import ./scenes { hire, signed_in, parrot, with_server }
 
 with scenarios
@@ -44,6 +44,20 @@ test "whatever someone is named, the admin can find them, take their jobs and re
     expect tess.post("/figures", parrot).text_at("error") == "not_your_job"
     expect root.delete(path).status() == 204
     expect tess.get("/figures").status() == 401
+  })
+}
+
+fn restart_with_admin(name: Str) {
+  start(["ADMIN_NAME={name}", "ADMIN_PASSWORD={name} password"])
+}
+
+test "an admin who has been replaced in the settings has no say, and can be removed" {
+  with_server(() => {
+    root = signed_in("root")
+    restart_with_admin("boss")
+    expect root.put("/people/root/jobs", `{"jobs":["technician"]}`).status() == 403
+    expect signed_in("boss").delete("/people/root").status() == 204
+    expect root.get("/figures").status() == 401
   })
 }
 
