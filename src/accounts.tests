@@ -61,6 +61,28 @@ test "an admin who has been replaced in the settings has no say, and can be remo
   })
 }
 
+type Setting = root | boss | chief | ann
+type Restarts = List<Setting> where it.size <= 5
+
+test "whoever the settings have named, there's one admin, who is the newest" (restarts: Restarts) {
+  with_server(() => {
+    _ = hire("ann", "animator")
+    var people: List<Setting> = [:root, :ann], admin = Setting.root
+    for named in restarts {
+      restart_with_admin(named.name)
+      if not people.has(named) {
+        people.push(named)
+        admin = named
+      }
+
+      for person in people {
+        expect signed_in(person.name).get("/people/ann").status()
+          == if person == admin { 200 } else { 403 }
+      }
+    }
+  })
+}
+
 test "a new password replaces the one that the admin chose" {
   with_server(() => {
     ann = hire("ann", "animator")
