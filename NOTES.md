@@ -30,8 +30,11 @@ SPEC.md is a short brief. These are the guesses that most need the owner's eye.
 7. A change that was acknowledged is never lost, and nobody overwrites work that they haven't seen.
 
 ## Other rules
-- Only the admin who's named in the settings manages people. They have no job until they give
-  themselves one, and can't remove themselves.
+- Only the admin manages people. They have no job until they give themselves one, and can't remove
+  themselves.
+- To replace the admin, restart with an `ADMIN_NAME` that hasn't been used before. The old admin
+  becomes an ordinary person, who keeps their jobs until the new one takes those or removes them.
+  Any other name changes nothing.
 - A figure's joints, and their names, are fixed once it's added, and a figure can't be deleted. A
   rebuilt figure is added under a new name.
 - A new figure is taken to be standing parked.

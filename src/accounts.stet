@@ -4,8 +4,9 @@ import json { Json }
 import server/account
 import server/http { Anyone, Created, NoLimit, Reply, Request, Response, SignedIn, Staff }
 import server/members
+import server/saved_state
 import server/verbs { Verbs }
-import ./state { database, Job, Jobs }
+import ./state { admin_role, database, Job, Jobs }
 
 pub fn add_routes(edit router: http.Router<Text>) {
   router.write("POST /logout", log_out)
@@ -19,6 +20,24 @@ pub fn add_routes(edit router: http.Router<Text>) {
     group.write("POST /password", change_password)
     group.write("POST /people", add_person)
   })
+}
+
+// If the settings name a new admin, they take over. The one before loses the role in the same
+// change, since one admin can't remove another.
+pub fn appoint_admin() {
+  members.add_admin_from_env_with(
+    "ADMIN_NAME",
+    "ADMIN_PASSWORD",
+    database,
+    role: admin_role,
+    (saved_state.Draft { tx, .. }, admin) => {
+      for member in tx.members.list().items {
+        if member.role >= admin_role and member.id != admin.id {
+          members.set_role(edit tx, member.id, 0, members.allowed_by_app(), database)
+        }
+      }
+    },
+  )
 }
 
 // server/members limits guessing itself.
