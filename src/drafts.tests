@@ -64,6 +64,7 @@ test "an animator saves, edits and deletes a show" {
     expect sue.get("/shows").json_at("names") == `["greeting"]`
 
     expect ann.delete("/gestures/wave?revision=1").text_at("error") == "in_use"
+    expect ann.delete("/shows/greeting?revision=3").text_at("error") == "stale"
     expect ann.delete("/shows/greeting?revision=4").status() == 204
     expect ann.delete("/gestures/wave?revision=1").status() == 204
   })

@@ -126,6 +126,22 @@ test "a lower speed limit halts a switch whose bridge is now too fast" {
   })
 }
 
+test "a late request can't begin or confirm a switch on a stage that has moved on" {
+  with_server(() => {
+    crew = open_park()
+    (plain, spooky) = (crew.publish(everyday), crew.publish(halloween))
+    late_switch = crew.at_version().put("to", spooky).finish()
+    expect crew.switch(plain).status() == 200
+    late_confirmation = crew.at_version().finish()
+    expect crew.confirm().status() == 200
+    expect crew.sue.post("{stage_path}/switch", late_switch).text_at("error") == "stale"
+
+    expect crew.switch(spooky).status() == 200
+    expect crew.otto.post("{stage_path}/switched", late_confirmation).text_at("error") == "stale"
+    expect crew.status() == "switching"
+  })
+}
+
 test "of two switches at once, only one begins" {
   with_server(() => {
     crew = open_park()
