@@ -114,8 +114,9 @@ src/score.stet what a draft means, and src/orders.stet what a stage tells a figu
   own, whatever the other gestures are. A joint whose cues are all pinned moves just as before when
   any other gesture is adjusted.
 - **Bridges.** A joint that plays the old track, the bridge that's under its name in the stage's
-  reply, and the new track is safe at every tick. A change of limits never reshapes a bridge, so
-  the one that's checked again is the one that the operator already has.
+  reply, and the new track is safe at every tick. One that both editions leave out stays parked on
+  the bridge. A change of limits never reshapes a bridge, so the one that's checked again is the
+  one that the operator already has.
 - **Moments.** The search finds every tick from which some safe motion could join the new track, and
   the shortest bridge from each. A switch is in step exactly when both releases have one soundtrack
   and length. Filtering by `max_bridge`, and saving the chosen moment as the switch, are only tested.

@@ -70,6 +70,7 @@ fn describe_switch(state: State, name: Str, switch: Switch) -> SwitchReply {
       and every at, joint in figure.joints {
         result.bridge.get(joint.name) is some(bridge)
           and orders.crosses_safely(state, name, switch, at, joint, bridge)
+          and orders.spares_unused(state, name, switch, joint, bridge)
       }
   }
 

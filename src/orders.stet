@@ -57,6 +57,29 @@ pub spec fn are_all_safe(state: State) -> Bool {
   }
 }
 
+pub spec fn leaves_out(state: State, figure: Str, act: Act, joint: Joint) -> Bool {
+  match act {
+    :parked(_) => true
+    :release(id) => state.releases.row((figure, id)) is some(release)
+      and release.about.edition.without.has(joint.name)
+  }
+}
+
+// A joint that neither act uses stays parked on the bridge, even if it's still in service.
+pub spec fn spares_unused(
+  state: State,
+  figure: Str,
+  switch: Switch,
+  joint: Joint,
+  bridge: [Int],
+) -> Bool {
+  if leaves_out(state, figure, switch.from, joint) and leaves_out(state, figure, switch.to, joint) {
+    every position in bridge { position == joint.park }
+  } else {
+    true
+  }
+}
+
 // The joint at this index plays the old act, this bridge and the new act, and is never past its
 // limits. `safety.every_played_tick_is_safe` spells that out tick by tick.
 pub spec fn crosses_safely(

@@ -124,6 +124,7 @@ pub fn State.bridges_of(self, figure: Str, joints: [Joint], switch: Switch) -> L
   claim if result is some(bridges) {
     bridges.size == joints.size and every at in 0..joints.size {
       orders.crosses_safely(self, figure, switch, at, joints[at], bridges[at])
+        and orders.spares_unused(self, figure, switch, joints[at], bridges[at])
     }
   }
 
