@@ -16,8 +16,16 @@ SPEC.md is a short brief. These are the guesses that most need the owner's eye.
    number out of service, and a reduced edition can leave out any number.
 6. **Should a change of limits or of jobs name the revision that it replaces?** Today only drafts and
    stages do. If two technicians set the same limit, or the admin sets one person's jobs twice, the
-   later change wins unseen, which falls short of rule 7. Asking for a revision would change the API,
-   and could hold up a technician who is taking a joint out of service.
+   later change wins unseen, which falls short of rule 7. So a client that reads a joint, and sends
+   all of it back with one limit changed, can return it to service after someone else took it out.
+   Asking for a revision would change the API. It could be asked only of a change that loosens a
+   limit, so that nothing holds up a technician who is taking a joint out of service.
+7. **May a switch skip a pinned cue?** The cues that fall on a bridge aren't performed, even while
+   the soundtrack plays on. The supervisor can pick the moment. The service could instead offer only
+   moments that miss no pinned cue, though some switches would then have none.
+8. **Should drafts and releases have a quota?** They have none, so they can fill the server. The
+   largest tracks and switches are then refused for lack of memory. If the disk takes no more writes,
+   a change of limits is refused too (507), and halts nothing.
 
 ## Rules that must always hold
 1. No released track that's handed out takes a joint past its travel or speed limits, as they are today, at
@@ -35,6 +43,8 @@ SPEC.md is a short brief. These are the guesses that most need the owner's eye.
 - To replace the admin, restart with an `ADMIN_NAME` that hasn't been used before. The old admin
   becomes an ordinary person, who keeps their jobs until the new one takes those or removes them.
   Any other name changes nothing.
+- A sign-in lasts 30 days, even if it's in use, and a person's 21st ends their least recently used.
+  So each controller needs to sign in again when it gets 401.
 - A figure's joints, and their names, are fixed once it's added, and a figure can't be deleted. A
   rebuilt figure is added under a new name.
 - A new figure is taken to be standing parked.
@@ -51,5 +61,4 @@ SPEC.md is a short brief. These are the guesses that most need the owner's eye.
   the stage's version first, and then the positions to park at.
 - A new parked position gives the stage a new version, even if its show or its switch goes on. An
   operator whose confirmation is then `stale` reads the stage again, and doesn't replay the bridge.
-- The cues that fall on a bridge aren't performed.
 - A switch that's repeated under one idempotency key gets 409 `already_done`, and not its bridge.

@@ -117,9 +117,10 @@ src/score.stet what a draft means, and src/orders.stet what a stage tells a figu
   reply, and the new track is safe at every tick. One that both editions leave out stays parked on
   the bridge. A change of limits never reshapes a bridge, so the one that's checked again is the
   one that the operator already has.
-- **Moments.** The search finds every tick from which some safe motion could join the new track, and
-  the shortest bridge from each. A switch is in step exactly when both releases have one soundtrack
-  and length. Filtering by `max_bridge`, and saving the chosen moment as the switch, are only tested.
+- **Moments.** The search finds every tick from which some safe motion of under 30,000 ticks could
+  join the new track, and the shortest bridge from each. A switch is in step exactly when both
+  releases have one soundtrack and length. Filtering by `max_bridge`, and saving the chosen moment
+  as the switch, are only tested.
 - **Halts.** A change of limits halts the figure exactly when what's on its stage breaks them, or it
   was halted already, and leaves other figures alone. Reading the new limits from the request is
   only tested.
@@ -131,16 +132,17 @@ src/score.stet what a draft means, and src/orders.stet what a stage tells a figu
   animator change drafts, a supervisor publish or begin a switch, or an admin give out jobs. None
   saves a draft under a revision that has been used, or deletes a gesture that a show uses.
 
-The proofs take the store's and the server library's word for what they do. They're about calls
-that return, so they don't rule out a panic or a request that runs out of time. Those about a reply
-stop at its record: passing in the names from the URL, and writing the JSON, are only tested.
+The proofs take the store's and the server library's word for what they do, and the staff's word for
+where a figure is. They're about calls that return, so they don't rule out a panic or a request that
+runs out of time. Those about a reply stop at its record: passing in the names from the URL, and
+writing the JSON, are only tested.
 
 **Only tested:** the details of each violation; fingerprints; the status and the ids in a stage's
-reply; that each route which takes a revision or a version refuses a stale one; sign-in; races; and
-that acknowledged changes survive crashes and disk faults. src/controller.tests plays every tick of
-two figures and three shows through random days of edits, and works out for itself which switches,
-suspensions and halts there should be. test/largest.py runs the largest inputs through the built
-server.
+reply; that each route which takes a revision or a version refuses a stale one; sign-in; removing
+people and replacing the admin; races; and that acknowledged changes survive crashes and disk
+faults. src/controller.tests plays every tick of two figures and three shows through random days of
+edits, and works out for itself which switches, suspensions and halts there should be.
+test/largest.py runs the largest inputs through the built server.
 
 **Not checked:** a change of a joint's limits, or of a person's jobs, names no revision, so the
 later of two wins (NOTES.md, question 6).
