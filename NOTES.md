@@ -1,32 +1,5 @@
 # Notes
 
-## Open questions
-SPEC.md is a short brief. These are the guesses that most need the owner's eye.
-
-1. **What happens when a technician's change makes the live show unsafe?** The change always goes
-   through, and the figure is halted until a technician says that it's parked. The service doesn't
-   know where in the show the figure was, so it plans no motion from there.
-2. **Do shows loop?** They're taken to, so the step from the last tick back to the first has to obey
-   the speed limits too.
-3. **How do layers combine?** A gesture's positions are offsets, which are added to the show's own
-   positions and to each other. No layer overrides another, and nothing is clamped to fit.
-4. **Which moment of a cue is pinned?** Its start. An animator who moves a key inside the gesture
-   does move that key against the soundtrack.
-5. **Can a figure lose more than one joint?** The spec speaks of one. A technician can take any
-   number out of service, and a reduced edition can leave out any number.
-6. **Should a change of limits or of jobs name the revision that it replaces?** Today only drafts and
-   stages do. If two technicians set the same limit, or the admin sets one person's jobs twice, the
-   later change wins unseen, which falls short of rule 7. So a client that reads a joint, and sends
-   all of it back with one limit changed, can return it to service after someone else took it out.
-   Asking for a revision would change the API. It could be asked only of a change that loosens a
-   limit, so that nothing holds up a technician who is taking a joint out of service.
-7. **May a switch skip a pinned cue?** The cues that fall on a bridge aren't performed, even while
-   the soundtrack plays on. The supervisor can pick the moment. The service could instead offer only
-   moments that miss no pinned cue, though some switches would then have none.
-8. **Should drafts and releases have a quota?** They have none, so they can fill the server. The
-   largest tracks and switches are then refused for lack of memory. If the disk takes no more writes,
-   a change of limits is refused too (507), and halts nothing.
-
 ## Rules that must always hold
 1. No released track that's handed out takes a joint past its travel or speed limits, as they are today, at
    any tick, including where the show loops.
@@ -35,9 +8,28 @@ SPEC.md is a short brief. These are the guesses that most need the owner's eye.
 4. Adjusting a gesture never moves a cue that's pinned to the soundtrack.
 5. What a supervisor published never changes, whatever happens to the drafts.
 6. Only technicians set limits, only animators change drafts, and only supervisors publish or switch.
-7. A change that was acknowledged is never lost, and nobody overwrites work that they haven't seen.
+7. A change that was acknowledged is never lost, and nobody overwrites work that they haven't seen,
+   with two exceptions. A change that only restricts a joint may replace a limit unseen. A change of
+   jobs needs no revision, since there's one admin, and so nobody else's work to overwrite.
+8. Nobody loosens a joint's limits, moves its parked position or returns it to service without naming
+   its latest revision, even when requests race or the server restarts.
+9. A change that only restricts a joint, such as just taking it out of service, is never refused as
+   stale.
 
 ## Other rules
+- No show holds up a technician's change. If it makes the live show unsafe, the figure is halted
+  until a technician says that it's parked. The service doesn't know where in the show the figure
+  was, so it plans no motion from there.
+- Shows loop, so the step from the last tick back to the first has to obey the speed limits too.
+- A gesture's positions are offsets, which are added to the show's own positions and to each other.
+  No layer overrides another, and nothing is clamped to fit.
+- It's a cue's start that is pinned. An animator who moves a key inside the gesture does move that
+  key against the soundtrack.
+- A technician can take any number of joints out of service, and a reduced edition can leave out any
+  number.
+- A switch may skip the cues that fall on its bridge, pinned or not. Skipping a cue doesn't move it.
+- Drafts and releases have no quota, so they can fill the server. The largest tracks and switches are
+  then refused for lack of memory, and on a full disk a change of limits is refused too.
 - Only the admin manages people. They have no job until they give themselves one, and can't remove
   themselves.
 - To replace the admin, restart with an `ADMIN_NAME` that hasn't been used before. The old admin

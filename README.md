@@ -3,7 +3,7 @@
 An HTTP service that releases animatronic performances. Technicians set each figure's limits, and
 animators draft shows from shared gestures. The service adds the layers together, finds violations,
 and plans safe switches. A supervisor publishes the tracks, and an operator (a person, or the
-figure's controller) plays them. NOTES.md has the open questions.
+figure's controller) plays them. NOTES.md has the rules.
 
 ## Running it
 
@@ -66,6 +66,8 @@ api GET /figures/parrot/releases/$FULL/track   # It's suspended, since it moves 
 - **Halts.** If a technician's change makes what's on stage unsafe, the figure is `halted` until a
   technician has parked it. The operator only learns that by reading the stage, so this is no
   emergency stop.
+- **A full server.** There's no quota, so drafts and releases can fill it. **A change of limits that
+  gets 507 has changed nothing and halted nothing, so the technician has to stop the figure by hand.**
 
 ## Routes
 Anyone who's signed in may read all but the people. Errors are `{"error": code, "message": text}`.
@@ -139,10 +141,11 @@ writing the JSON, are only tested.
 
 **Only tested:** the details of each violation; fingerprints; the status and the ids in a stage's
 reply; that each route which takes a revision or a version refuses a stale one; sign-in; removing
-people and replacing the admin; races; and that acknowledged changes survive crashes and disk
-faults. src/controller.tests plays every tick of two figures and three shows through random days of
+people and replacing the admin; races; that acknowledged changes survive crashes and disk
+faults; and that a change of limits which gets 507 has no effect.
+src/controller.tests plays every tick of two figures and three shows through random days of
 edits, and works out for itself which switches, suspensions and halts there should be.
 test/largest.py runs the largest inputs through the built server.
 
 **Not checked:** a change of a joint's limits, or of a person's jobs, names no revision, so the
-later of two wins (NOTES.md, question 6).
+later of two wins.

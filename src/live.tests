@@ -1,5 +1,5 @@
 import tasks
-import server/scenarios { power_loss, start }
+import server/scenarios { power_loss, set_disk_fault, start }
 import ./scenes { everyday, halloween, open_park, stage_path, with_server, without_neck }
 
 with scenarios
@@ -206,6 +206,23 @@ test "whatever fails, an acknowledged limit is kept, and is never saved without 
     is_saved = crew.otto.get("/figures/parrot").json_at("joints.1.in_service") == "false"
     if reply.end is :status(200) { expect is_saved }
     expect crew.status() == if is_saved { "halted" } else { "playing" }
+  })
+}
+
+test "a change of limits that gets 507 has changed nothing and halted nothing" {
+  with_server(() => {
+    crew = open_park()
+    crew.play(crew.publish(everyday))
+    seen = ["/figures/parrot", stage_path].map(path => (path, crew.otto.get(path).body))
+
+    set_disk_fault(:full)
+    expect crew.tess.patch("/figures/parrot/joints/neck", `{"in_service":false}`).status() == 507
+    for (path, body) in seen { expect crew.otto.get(path).body == body }
+
+    set_disk_fault(:ok)
+    power_loss()
+    start([])
+    for (path, body) in seen { expect crew.otto.get(path).body == body }
   })
 }
 
