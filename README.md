@@ -50,6 +50,8 @@ api GET /figures/parrot/releases/$FULL/track   # It's suspended, since it moves 
 ## How it works
 - **Units.** Time is in ticks, at whatever rate the controller plays them. Positions are whole
   numbers, and `max_speed` is the most that a joint may move in one tick. Shows loop.
+- **Revisions.** Each joint has its own `revision`. It starts at 1, whatever a new figure is sent
+  with, and every accepted change adds 1, even if no value differs.
 - **Drafts.** A joint moves in a straight line between keys, and holds still outside them. With no
   keys, it rests at `park`. A gesture's `offsets` are added on top. A cue is `pinned` to a tick, or
   starts some ticks `after` the previous cue in its layer ends (or after the show starts).

@@ -6,7 +6,16 @@ import ./scenes { Crew, greeting, open_park, wave, with_server }
 
 with scenarios
 
-data Limits { name: Text, min: Int, max: Int, max_speed: Int, park: Int, in_service: Bool }
+data Limits {
+  name: Text,
+  min: Int,
+  max: Int,
+  max_speed: Int,
+  park: Int,
+  in_service: Bool,
+  revision: Int,
+}
+
 data Machine is Json { joints: List<Limits> }
 data Motion is Json { positions: Map<Text, List<Int>> }
 data Cut { leave_at: Int, bridge_ticks: Int, enter_at: Int }
@@ -214,6 +223,7 @@ fn Rig.adjust(edit self, crew: Crew, name: Str, change: fn(edit Limits)) {
   old_park = @joints[at].park
   change(edit @joints[at])
   expect crew.tess.patch("/figures/{@name}/joints/{name}", json.encode(@joints[at])).status() == 200
+  @joints[at].revision += 1
   if @doing is :halted or not @can_go_on() {
     @enter(:halted)
   } else if @joints[at].park != old_park {

@@ -28,10 +28,12 @@ fn add(caller: SignedIn<Text>, request: Request, new: FigureBody) -> Response {
   database.write(request, caller, (state, tx) => {
     access.require_job(state, tx, :technician)
     if state.figures.has(new.name) { fail error.conflict("that name is in use", code: "taken") }
-    figure = Figure { joints: new.joints }
+
+    // A copy of another figure doesn't take over its revisions.
+    figure = Figure { joints: new.joints.map(joint => Joint { ..joint, revision: 1 }) }
     state.stages.insert(new.name, Stage { version: 1, phase: :performing(figure.parked()) })
     state.figures.insert(new.name, figure)
-    Created(new).respond()
+    Created(FigureBody { name: new.name, joints: figure.joints }).respond()
   })
 }
 
@@ -59,12 +61,17 @@ fn adjust(
     tx.allow_when_full()
     var changed = error.found(state.figures.get(figure))
     at = error.found(changed.joints.find_where(each => each.name == joint))
-    adjusted = patch.applied_to(changed.joints[at])
-    error.check(adjusted.name == joint, "a joint can't be renamed")
+    wanted = patch.applied_to(changed.joints[at])
+    error.check(wanted.name == joint, "a joint can't be renamed")
+    adjusted = revise(changed.joints[at], wanted)
     changed.joints[at] = adjusted
     set_limits(edit state, figure, changed)
     http.json_of(200, adjusted)
   })
+}
+
+fn revise(current: Joint, wanted: Joint) -> Joint {
+  Joint { ..wanted, revision: current.revision + 1 }
 }
 
 fn set_limits(edit state: State, name: Str, take figure: Figure) {

@@ -43,13 +43,50 @@ test "a technician changes some of a joint's limits, and the rest stay" {
     expect sue.patch(neck, `{"max":50}`).status() == 403
     expect tess.patch(neck, `{"in_service":false}`).status() == 200
     expect tess.patch(neck, `{"max":50}`).body
-      == `{"name":"neck","min":-40,"max":50,"max_speed":5,"park":5,"in_service":false}`
+      == `{"name":"neck","min":-40,"max":50,"max_speed":5,"park":5,"in_service":false,"revision":3}`
 
     for bad in [`{"max":4}`, `{"max_speed":0}`, `{"name":"wing"}`, `{"name":"head"}`] {
       expect tess.patch(neck, bad).status() == 400
     }
 
     expect tess.patch("/figures/parrot/joints/tail", "\{}").status() == 404
+  })
+}
+
+test "a joint counts its own accepted changes, even those that alter nothing" {
+  with_server(() => {
+    Crew { sue, tess, .. } = open_park()
+    neck = "/figures/parrot/joints/neck"
+    for at, change in [`{"max":30}`, `{"max":30}`, "\{}", `{"revision":9}`] {
+      expect tess.patch(neck, change).int_at("revision") == at + 2
+    }
+
+    expect sue.patch(neck, `{"max":20}`).status() == 403
+    expect tess.patch(neck, `{"max":4}`).status() == 400
+    figure = tess.get("/figures/parrot")
+    expect figure.int_at("joints.0.revision") == 1 and figure.int_at("joints.1.revision") == 5
+  })
+}
+
+test "a new figure's joints start at revision 1, whatever is sent" {
+  with_server(() => {
+    tess = hire("tess", "technician")
+    sent = "\"revision\":{each(-1, 0, 1, 7)},\"park\""
+    added = tess.post("/figures", parrot.replace(`"park"`, sent))
+    expect added.int_at("joints.0.revision") == 1 and added.int_at("joints.1.revision") == 1
+    expect tess.get("/figures/parrot").body == added.body
+  })
+}
+
+test "a revision has no bearing on a fingerprint or a release" {
+  with_server(() => {
+    crew = open_park()
+    track = "/figures/parrot/releases/{crew.publish(everyday)}/track"
+    (preview, published) =
+      (crew.sue.post("/shows/greeting/preview", everyday).body, crew.otto.get(track).body)
+    crew.adjust("neck", "\{}")
+    expect crew.sue.post("/shows/greeting/preview", everyday).body == preview
+    expect crew.otto.get(track).body == published
   })
 }
 

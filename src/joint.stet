@@ -15,6 +15,7 @@ pub data Joint {
   max_speed: Speed,
   park: Position,
   in_service: Bool = true,
+  revision: Int = 1,  // Each accepted change adds 1, even if no value differs.
 } where min <= park <= max, "park must be between min and max"
 
 pub Joint is Json

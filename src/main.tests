@@ -2,9 +2,9 @@
 import json
 import server/access_test { Customer }
 import server/request_search
-import server/scenarios
+import server/scenarios { kill, start }
 import ./scenes {
-  everyday, greeting, halloween, parrot, signed_in, wave, with_server, without_neck,
+  everyday, greeting, halloween, parrot, signed_in, stage_path, wave, with_server, without_neck,
 }
 
 with scenarios
@@ -42,7 +42,8 @@ fn set_up_staff(name: Str) -> Customer {
   expect all.post("{stage}/switch", json.object().put("version", 1).put("to", id).finish()).status()
     == 200
   expect all.post("{stage}/switched", `{"version":2}`).status() == 200
-  expect all.patch("/figures/{name}/joints/wing", `{"in_service":false}`).status() == 200
+  expect all.patch("/figures/{name}/joints/wing", `{"in_service":false,"revision":1}`).status()
+    == 200
   expect all.post("{stage}/parked", `{"version":4}`).status() == 200
 
   Customer {
@@ -66,4 +67,38 @@ test "no sequence of requests breaks a rule or causes a panic" (seed: request_se
   // The search can't follow a stage's version, so these rarely save. controller.tests has them.
   versioned = ["switch", "switched", "parked"].map(step => "POST /figures/:figure/stage/{step}")
   request_search.run(with_server, seed, set_up_staff, except: versioned.map<Str>(route => route))
+}
+
+// The build from before joints had revisions saved this, and only its trailing zeros were cut. It's
+// README.md's parrot playing the everyday greeting, after two changes to its neck.
+const before_revisions = embed "../test/before-revisions/"
+
+test "data from before joints had revisions opens with each at 1, and is otherwise as it was" {
+  paths = before_revisions.map(((name, _)) => "data/{name}")
+  files = List.filled_by(paths.size, at => (paths[at][..], before_revisions[at].1))
+
+  // A scene can't check a password that was hashed outside it, so this names a new admin.
+  settings: [Str] = ["ADMIN_NAME=tess", "ADMIN_PASSWORD=tess password"]
+  scenarios.run(main, settings: settings, files: files, () => {
+    tess = signed_in("tess")
+    figure = tess.get("/figures/parrot")
+    expect figure.json_at("joints.0")
+      == `{"name":"wing","min":0,"max":90,"max_speed":10,"park":0,"in_service":true,"revision":1}`
+    expect figure.json_at("joints.1")
+      == `{"name":"neck","min":-40,"max":30,"max_speed":6,"park":0,"in_service":true,"revision":1}`
+
+    id = "06649d7eece790888fd9bdad82dd04fa"
+    stage = tess.get(stage_path)
+    expect stage.int_at("version") == 3 and stage.text_at("release") == id
+    expect tess.get("/figures/parrot/releases/{id}").text_at("fingerprint")
+      == "929c2bf1969a69d736647f66d2a31f4a2903254a0a5cd711d4f92eaaf9d06b2f"
+    expect tess.get("/figures/parrot/releases/{id}/track").json_at("positions")
+      == `{"wing":[0,0,8,16,8,0,0,0,0,0,0,0],"neck":[10,15,20,25,30,26,22,18,14,10,10,10]}`
+
+    expect tess.put("/people/tess/jobs", `{"jobs":["technician"]}`).status() == 200
+    expect tess.patch("/figures/parrot/joints/neck", `{"max":40,"revision":1}`).status() == 200
+    kill()
+    start([])
+    expect tess.get("/figures/parrot").int_at("joints.1.revision") == 2
+  })
 }

@@ -275,6 +275,21 @@ pub State is saved_state.Stored {
     kept_same_joints = tx.keeps_rule("a figure keeps its joints", same_joints)
     proved require kept_same_joints
 
+    // If a revision could stand for two sets of limits, naming it wouldn't show which was seen.
+    joints_are_revised = figures.all_changes(before.figures, (_, was, now) => {
+      some(figure) = now else return true
+      every at, joint in figure.joints {
+        match was?.joints.get(at) {
+          some(earlier) => joint == earlier or joint.revision == earlier.revision + 1
+          none => joint.revision == 1
+        }
+      }
+    })
+
+    kept_joints_revised =
+      tx.keeps_rule("each change to a joint adds 1 to its revision", joints_are_revised)
+    proved require kept_joints_revised
+
     shows_are_whole = shows.all_changes(before.shows, (_, _, now) => {
       some(draft) = now else return true
       figures.has(draft.show.figure) and draft.show.gesture_names().all(name => gestures.has(name))

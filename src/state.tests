@@ -70,7 +70,9 @@ fn is_allowed_from(before: State, user_id: Str, make_edit: fn(edit State)) -> Bo
 }
 
 fn set_wing(edit state: State, joint: Joint) {
-  expect state.figures.update("parrot", figure => { figure.joints = [joint] })
+  expect state.figures.update("parrot", figure => {
+    figure.joints = [Joint { ..joint, revision: figure.joints[0].revision + 1 }]
+  })
 }
 
 fn enter(edit state: State, take phase: Phase) {
@@ -81,6 +83,20 @@ test "a figure keeps its joints" {
   expect is_allowed("tess", state => set_wing(edit state, Joint { ..wing, max: 80 }))
   expect not is_allowed("tess", state => set_wing(edit state, Joint { ..wing, name: "tail" }))
   expect not is_allowed("tess", state => state.figures.remove("parrot"))
+}
+
+test "each change to a joint adds 1 to its revision" {
+  var state = park()
+  set_wing(edit state, wing)
+  revision = each(1, 2, 3, 4)
+  figure = Figure { joints: [Joint { ..wing, max: 80, revision }] }
+  expect is_allowed_from(state, "tess", after => after.figures.put("parrot", figure))
+    == (revision == 3)
+
+  expect is_allowed("tess", after => {
+    after.figures.put("toucan", figure)
+    after.stages.put("toucan", Stage { version: 1, phase: :performing(figure.parked()) })
+  }) == (revision == 1)
 }
 
 test "only an admin gives out jobs" {

@@ -1,0 +1,2 @@
+
+557260388 6816 16 2 4791
