@@ -53,6 +53,23 @@ test "a technician changes some of a joint's limits, and the rest stay" {
   })
 }
 
+test "an old reading doesn't put a broken joint back in service" {
+  with_server(() => {
+    crew = open_park()
+    (neck, id) = ("/figures/parrot/joints/neck", crew.publish(everyday))
+    reading = crew.tess.get("/figures/parrot").json_at("joints.1")
+
+    tom = hire("tom", "technician")
+    expect tom.patch(neck, `{"max":35}`).status() == 200
+    cracked = tom.patch(neck, `{"in_service":false}`).body
+
+    expect crew.tess.patch(neck, reading.replace("-40", "-35")).status() == 409
+    expect crew.tess.get("/figures/parrot").json_at("joints.1") == cracked
+    expect crew.otto.get("/figures/parrot/releases/{id}/track").text_at("error") == "suspended"
+    expect crew.switch(id).text_at("error") == "suspended"
+  })
+}
+
 test "a joint counts its own accepted changes, even those that alter nothing" {
   with_server(() => {
     Crew { sue, tess, .. } = open_park()
