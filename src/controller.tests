@@ -29,6 +29,7 @@ type Doing = performing(Act) | switching(Act, Plan, Act) | halted
 data Rig {
   name: Text,
   joints: List<Limits>,
+  old_readings: List<Limits> = [],
   releases: List<Act> = [],
   doing: Doing = :halted,
   version: Int = 0,
@@ -216,19 +217,49 @@ fn Rig.delete(edit self, crew: Crew, release: Int) {
   }
 }
 
+fn Rig.find(self, part: Str) -> Int {
+  @joints.find_where(joint => joint.name == part) else panic("both figures have this joint")
+}
+
+fn loosens(was: Limits, now: Limits) -> Bool {
+  now.min < was.min
+    or now.max > was.max
+    or now.max_speed > was.max_speed
+    or now.park != was.park
+    or (now.in_service and not was.in_service)
+}
+
 // The figure has to be halted if going on would now harm it, and only then. If it goes on, only a
 // new parked pose changes its version.
-fn Rig.adjust(edit self, crew: Crew, name: Str, change: fn(edit Limits)) {
-  at = @joints.find_where(joint => joint.name == name) else panic("both figures have this joint")
-  old_park = @joints[at].park
-  change(edit @joints[at])
-  expect crew.tess.patch("/figures/{@name}/joints/{name}", json.encode(@joints[at])).status() == 200
-  @joints[at].revision += 1
+fn Rig.send(edit self, crew: Crew, sent: Limits) {
+  at = @find(sent.name)
+  was = copy @joints[at]
+  reply = crew.tess.patch("/figures/{@name}/joints/{sent.name}", json.encode(sent))
+  if sent.revision != was.revision and loosens(was, sent) {
+    expect reply.status() == 409 and reply.text_at("error") == "stale"
+    return
+  }
+
+  expect reply.status() == 200
+  @joints[at] = Limits { ..sent, revision: was.revision + 1 }
+  @old_readings.push(was)
   if @doing is :halted or not @can_go_on() {
     @enter(:halted)
-  } else if @joints[at].park != old_park {
+  } else if sent.park != was.park {
     @version += 1
   }
+}
+
+fn Rig.adjust(edit self, crew: Crew, name: Str, change: fn(edit Limits)) {
+  var reading = copy @joints[@find(name)]
+  change(edit reading)
+  @send(crew, reading)
+}
+
+// A technician sends back a joint as it was before some earlier change.
+fn Rig.send_back(edit self, crew: Crew, reading: Int) {
+  if @old_readings.is_empty() { return }
+  @send(crew, @old_readings[reading % @old_readings.size])
 }
 
 Limits is Json
@@ -278,6 +309,7 @@ type Event =
   | set_max(Few)
   | set_park(Few)
   | set_in_service(Part, Bool)
+  | send_back(Few)
   | restart
 
 fn Rig.undergo(edit self, crew: Crew, event: Event) {
@@ -296,6 +328,7 @@ fn Rig.undergo(edit self, crew: Crew, event: Event) {
     :set_max(n) => @adjust(crew, "wing", joint => joint.max = 20 + n)
     :set_park(n) => @adjust(crew, "neck", joint => joint.park = 5 + n % 2 * 20)
     :set_in_service(part, works) => @adjust(crew, part.name, joint => joint.in_service = works)
+    :send_back(reading) => @send_back(crew, reading)
     :restart => {
       kill()
       start([])

@@ -8,6 +8,7 @@ import ./joint { Joint, Joints }
 import ./lists { Names, Wanted }
 import ./names { Name }
 import ./orders
+import ./safety { is_safe_loop }
 import ./stage { Stage }
 import ./state { database, Figure, State }
 
@@ -71,6 +72,20 @@ fn adjust(
 }
 
 fn revise(current: Joint, wanted: Joint) -> Joint {
+  // A change goes through, whole, exactly when it names the current revision or only restricts.
+  claim succeeds == (wanted.revision == current.revision or safety.only_restricts(current, wanted))
+  claim if succeeds {
+    result.revision == current.revision + 1
+      and Joint { ..result, revision: wanted.revision } == wanted
+  }
+
+  // The harm: someone who hasn't seen the latest change lets a joint do what that had ruled out.
+  claim if succeeds and wanted.revision != current.revision {
+    every lane: List<Int> {
+      if is_safe_loop(result, lane) { is_safe_loop(current, lane) }
+    }
+  }
+
   Joint { ..wanted, revision: current.revision + 1 }
 }
 

@@ -1,6 +1,7 @@
+import json
 import tasks
 import server/scenarios { anonymous, kill, start }
-import ./scenes { Crew, everyday, hire, open_park, parrot, with_server, without_neck }
+import ./scenes { Crew, everyday, hire, open_park, parrot, stage_path, with_server, without_neck }
 
 with scenarios
 
@@ -67,6 +68,61 @@ test "an old reading doesn't put a broken joint back in service" {
     expect crew.tess.get("/figures/parrot").json_at("joints.1") == cracked
     expect crew.otto.get("/figures/parrot/releases/{id}/track").text_at("error") == "suspended"
     expect crew.switch(id).text_at("error") == "suspended"
+  })
+}
+
+type Named = no_revision | earlier | current | later
+
+// Each of the neck's limits, its value, and whether it may be lowered, left out or raised unseen.
+// up.
+const nudges: List<(Text, Int, [Bool; 3])> = [
+  ("min", -40, [false, true, true]),
+  ("max", 40, [true, true, false]),
+  ("max_speed", 5, [true, true, false]),
+  ("park", 5, [false, true, false]),
+]
+
+test "of all the ways to change a joint, just those that restrict it need no current revision" {
+  set_time_limit(2m)
+  (works, to_work, named) =
+    (each(true, false), each(none, some(true), some(false)), each(Named.all))
+  with_server(() => {
+    tess = hire("tess", "technician")
+    expect tess.post("/figures", parrot).status() == 201
+    neck = "/figures/parrot/joints/neck"
+    var revision = 1
+    for ways in 0..Int(3).pow(nudges.size) {
+      var reset = json.object().put("revision", revision).put("in_service", works)
+      for (limit, value, _) in nudges { reset = reset.put(limit, value) }
+      expect tess.patch(neck, reset.finish()).status() == 200
+      revision += 1
+
+      var change = json.object(), only_restricts = works or to_work != some(true)
+      for at, (limit, value, may_be_unseen) in nudges {
+        way = ways / Int(3).pow(at) % 3
+        if way != 1 { change = change.put(limit, value + way - 1) }
+        only_restricts = only_restricts and may_be_unseen[way]
+      }
+
+      if to_work is some(in_service) { change = change.put("in_service", in_service) }
+      change = match named {
+        :no_revision => change
+        :earlier => change.put("revision", revision - 1)
+        :current => change.put("revision", revision)
+        :later => change.put("revision", revision + 1)
+      }
+
+      was = [tess.get("/figures/parrot").body, tess.get(stage_path).body]
+      reply = tess.patch(neck, change.finish())
+      if only_restricts or named is :current {
+        revision += 1
+        expect reply.status() == 200 and reply.int_at("revision") == revision
+      } else {
+        expect reply.status() == 409 and reply.text_at("error") == "stale"
+        expect reply.text_at("message") == "the current revision is {revision}"
+        expect [tess.get("/figures/parrot").body, tess.get(stage_path).body] == was
+      }
+    }
   })
 }
 

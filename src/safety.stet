@@ -27,6 +27,16 @@ pub spec fn is_safe_track(joints: [Joint], lanes: [List<Int>]) -> Bool {
   }
 }
 
+// Going from the first limits to the second doesn't lower `min`, raise `max` or `max_speed`, move
+// `park`, or return the joint to service.
+pub spec fn only_restricts(was: Joint, now: Joint) -> Bool {
+  now.min >= was.min
+    and now.max <= was.max
+    and now.max_speed <= was.max_speed
+    and now.park == was.park
+    and (was.in_service or not now.in_service)
+}
+
 // The joint goes from `start`, through the bridge's positions, to `end`.
 pub spec fn is_safe_switch(joint: Joint, start: Int, bridge: [Int], end: Int) -> Bool {
   is_safe_path(joint, bridge)
