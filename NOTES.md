@@ -39,6 +39,8 @@
   So each controller needs to sign in again when it gets 401.
 - A figure's joints, and their names, are fixed once it's added, and a figure can't be deleted. A
   rebuilt figure is added under a new name.
+- A joint's `revision`, if one is sent, has to be a whole number. Anything else, even null, gets 400,
+  as it does for a limit.
 - A new figure is taken to be standing parked.
 - Positions between keys are rounded to the nearest whole number, and halves go up.
 - A gesture takes up its last key's tick too, and adds nothing once it's over. One that doesn't

@@ -51,7 +51,12 @@ api GET /figures/parrot/releases/$FULL/track   # It's suspended, since it moves 
 - **Units.** Time is in ticks, at whatever rate the controller plays them. Positions are whole
   numbers, and `max_speed` is the most that a joint may move in one tick. Shows loop.
 - **Revisions.** Each joint has its own `revision`. It starts at 1, whatever a new figure is sent
-  with, and every accepted change adds 1, even if no value differs.
+  with, and every accepted change adds 1, even if no value differs. A change **only restricts** if,
+  compared with the joint as it stands now, it doesn't lower `min`, raise `max` or `max_speed`, move
+  `park`, or return the joint to service. It then goes through whichever `revision` it names, or
+  with none. So **`{"in_service":false}`, sent alone, is never stale.** Any other change must name
+  the current `revision`. Otherwise it gets 409 `stale` and none of it takes effect, not even a part
+  that restricts, so read the joint again and see what has changed.
 - **Drafts.** A joint moves in a straight line between keys, and holds still outside them. With no
   keys, it rests at `park`. A gesture's `offsets` are added on top. A cue is `pinned` to a tick, or
   starts some ticks `after` the previous cue in its layer ends (or after the show starts).
@@ -82,7 +87,7 @@ Lists take `limit`, and `from`, which is the last page's `next`.
 | `POST /people` | admin | `name`, `password`, `jobs` |
 | `GET`, `DELETE /people/:name`, `PUT /people/:name/jobs` | admin | For the last, `jobs` |
 | `POST /figures` | technician | `name`, `joints` |
-| `PATCH /figures/:figure/joints/:joint` | technician | Any of `min`, `max`, `max_speed`, `park`, `in_service` |
+| `PATCH /figures/:figure/joints/:joint` | technician | Any of `min`, `max`, `max_speed`, `park`, `in_service`, and the `revision` that was read |
 | `PUT`, `DELETE /gestures/:name` and `/shows/:name` | animator | `?revision=`, the one that's replaced, unless it's new |
 | `GET /figures`, `/gestures`, `/shows`, and each with `/:name` | signed in | |
 | `POST /shows/:name/preview` | signed in | `layers`, and optionally `without` |
@@ -128,6 +133,11 @@ src/score.stet what a draft means, and src/orders.stet what a stage tells a figu
 - **Halts.** A change of limits halts the figure exactly when what's on its stage breaks them, or it
   was halted already, and leaves other figures alone. Reading the new limits from the request is
   only tested.
+- **Revisions.** The check of a change to a joint passes it exactly when it names the current
+  revision or only restricts, and then adds 1. Without that revision, it makes no track safe for the
+  joint that wasn't. No route changes a joint without adding 1 to its revision, or starts one at
+  anything but 1. That the route makes this check, with the revision from the request or with none,
+  is only tested.
 - **The stage.** No route leaves a figure with orders that break its current limits. That proof
   starts from an empty server, so the rule is also checked on every change, and a change that breaks
   it isn't saved. No route changes a figure's parked pose without changing its stage's version, so
@@ -149,5 +159,5 @@ src/controller.tests plays every tick of two figures and three shows through ran
 edits, and works out for itself which switches, suspensions and halts there should be.
 test/largest.py runs the largest inputs through the built server.
 
-**Not checked:** a change of a joint's limits, or of a person's jobs, names no revision, so the
-later of two wins.
+**Not checked:** a change of a person's jobs, or one that only restricts a joint, needs no revision,
+so the later of two wins (NOTES.md, rule 7).

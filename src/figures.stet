@@ -62,7 +62,9 @@ fn adjust(
     tx.allow_when_full()
     var changed = error.found(state.figures.get(figure))
     at = error.found(changed.joints.find_where(each => each.name == joint))
-    wanted = patch.applied_to(changed.joints[at])
+
+    // A body with no `revision` names 0, which no joint has, and doesn't inherit the current one.
+    wanted = patch.applied_to(Joint { ..changed.joints[at], revision: 0 })
     error.check(wanted.name == joint, "a joint can't be renamed")
     adjusted = revise(changed.joints[at], wanted)
     changed.joints[at] = adjusted
@@ -71,6 +73,7 @@ fn adjust(
   })
 }
 
+// Returns the joint to save. `wanted` has the revision that the technician named.
 fn revise(current: Joint, wanted: Joint) -> Joint {
   // A change goes through, whole, exactly when it names the current revision or only restricts.
   claim succeeds == (wanted.revision == current.revision or safety.only_restricts(current, wanted))
@@ -84,6 +87,16 @@ fn revise(current: Joint, wanted: Joint) -> Joint {
     every lane: List<Int> {
       if is_safe_loop(result, lane) { is_safe_loop(current, lane) }
     }
+  }
+
+  loosens = wanted.min < current.min
+    or wanted.max > current.max
+    or wanted.max_speed > current.max_speed
+    or wanted.park != current.park
+    or (wanted.in_service and not current.in_service)
+
+  if loosens and wanted.revision != current.revision {
+    fail error.conflict("the current revision is {current.revision}", code: "stale")
   }
 
   Joint { ..wanted, revision: current.revision + 1 }

@@ -43,7 +43,7 @@ test "a technician changes some of a joint's limits, and the rest stay" {
     neck = "/figures/parrot/joints/neck"
     expect sue.patch(neck, `{"max":50}`).status() == 403
     expect tess.patch(neck, `{"in_service":false}`).status() == 200
-    expect tess.patch(neck, `{"max":50}`).body
+    expect tess.patch(neck, `{"max":50,"revision":2}`).body
       == `{"name":"neck","min":-40,"max":50,"max_speed":5,"park":5,"in_service":false,"revision":3}`
 
     for bad in [`{"max":4}`, `{"max_speed":0}`, `{"name":"wing"}`, `{"name":"head"}`] {
@@ -172,12 +172,17 @@ test "a release is suspended for as long as it breaks a new limit" {
 
     crew.adjust(
       "neck",
-      each(`{"max":34}`, `{"min":6,"park":6}`, `{"max_speed":4}`, `{"in_service":false}`),
+      each(
+        `{"max":34}`,
+        `{"min":6,"park":6,"revision":2}`,
+        `{"max_speed":4}`,
+        `{"in_service":false}`,
+      ),
     )
     expect crew.otto.get("{path}/track").text_at("error") == "suspended"
     expect crew.otto.get(path).json_at("suspended") == "true"
 
-    crew.adjust("neck", `{"min":5,"max":35,"park":5,"max_speed":5,"in_service":true}`)
+    crew.adjust("neck", `{"min":5,"max":35,"park":5,"max_speed":5,"in_service":true,"revision":3}`)
     expect crew.otto.get("{path}/track").status() == 200
   })
 }
@@ -198,7 +203,7 @@ test "a reduced edition is suspended if its joint is to be parked somewhere else
   with_server(() => {
     crew = open_park()
     track = "/figures/parrot/releases/{crew.publish(without_neck)}/track"
-    crew.adjust("neck", `{"park":6}`)
+    crew.adjust("neck", `{"park":6,"revision":1}`)
     expect crew.otto.get(track).text_at("error") == "suspended"
   })
 }

@@ -9,11 +9,11 @@ test "a new parked position halts a parked figure, until a technician has moved 
     crew = open_park()
     crew.adjust("neck", `{"max":20,"in_service":false}`)
     expect crew.otto.get(stage_path).body == `{"version":1,"status":"parked"}`
-    crew.adjust("neck", `{"park":6}`)
+    crew.adjust("neck", `{"park":6,"revision":2}`)
     expect crew.otto.get(stage_path).body == `{"version":2,"status":"halted"}`
 
     // Whoever parked it at 6 hasn't seen this.
-    crew.adjust("neck", `{"park":7}`)
+    crew.adjust("neck", `{"park":7,"revision":3}`)
     expect crew.tess.post("{stage_path}/parked", `{"version":2}`).text_at("error") == "stale"
 
     expect crew.sue.post("{stage_path}/parked", `{"version":3}`).status() == 403
@@ -32,7 +32,7 @@ test "a figure that was parked during a show or a switch isn't taken to be in a 
     (seen, status) = (crew.at_version().finish(), crew.status())
 
     // One technician parks the neck at 5, while another decides that it's to be parked at 35.
-    crew.adjust("neck", `{"park":35}`)
+    crew.adjust("neck", `{"park":35,"revision":1}`)
     expect crew.tess.post("{stage_path}/parked", seen).text_at("error") == "stale"
     expect crew.status() == status
     expect crew.tess.post("{stage_path}/parked", crew.at_version().finish()).status() == 200
@@ -107,7 +107,7 @@ test "a joint that fails halts the full show, and the reduced edition takes over
     expect crew.switch(full).text_at("error") == "suspended"
     crew.play(reduced)
 
-    crew.adjust("neck", `{"in_service":true}`)
+    crew.adjust("neck", `{"in_service":true,"revision":2}`)
     crew.play(full)
   })
 }
