@@ -1,6 +1,6 @@
 import json
 import tasks
-import server/scenarios { anonymous, kill, start }
+import server/scenarios { anonymous, kill, power_loss, start }
 import ./scenes { Crew, everyday, hire, open_park, parrot, stage_path, with_server, without_neck }
 
 with scenarios
@@ -225,5 +225,157 @@ test "a release that races with a tighter limit is refused or suspended" {
       expect reply.text_at("error") is "stale" | "not_publishable"
       expect crew.otto.get("/figures/parrot/releases").int_at("releases.size") == 0
     }
+  })
+}
+
+test "a request that's wrong in another way isn't called stale, and isn't counted" {
+  with_server(() => {
+    Crew { sue, tess, .. } = open_park()
+    (neck, stale) = ("/figures/parrot/joints/neck", `{"max":50,"revision":9}`)
+    was = tess.get("/figures/parrot").body
+    expect anonymous().patch(neck, stale).status() == 401
+    expect sue.patch(neck, stale).status() == 403
+    expect tess.patch("/figures/parrot/joints/tail", stale).status() == 404
+    expect tess.patch("/figures/toucan/joints/neck", stale).status() == 404
+    for bad in [
+      `{"park":41}`,
+      `{"max":50,"name":"head","revision":9}`,
+      `{"max":50,"color":"red"}`,
+      `{"max":1000001,"revision":1}`,
+      `{"max":50,"revision":"1"}`,
+      `{"max":50,"revision":null}`,
+    ] {
+      expect tess.patch(neck, bad).status() == 400
+    }
+
+    expect tess.get("/figures/parrot").body == was
+  })
+}
+
+test "a joint that's taken out while someone sends back a reading ends up out of service" {
+  with_server(() => {
+    crew = open_park()
+    (neck, tom) = ("/figures/parrot/joints/neck", hire("tom", "technician"))
+    edited = crew.tess.get("/figures/parrot").json_at("joints.1").replace("-40", each("-35", "-45"))
+    (sent_back, taken_out) = simulate(
+      only: [],
+      () => tasks.all(
+        () => crew.tess.patch(neck, edited),
+        () => tom.patch(neck, `{"in_service":false}`),
+      ),
+    )
+
+    expect crew.otto.get("/figures/parrot").json_at("joints.1") == taken_out.body
+    expect taken_out.json_at("in_service") == "false"
+    if sent_back.status() == 200 {
+      expect taken_out.int_at("revision") == 3
+    } else {
+      expect sent_back.text_at("error") == "stale" and taken_out.int_at("revision") == 2
+    }
+  })
+}
+
+test "whatever fails, a change is never saved without using up its revision" {
+  with_server(() => {
+    crew = open_park()
+    neck = "/figures/parrot/joints/neck"
+    reply = simulate(() => crew.tess.patch(neck, `{"in_service":false}`))
+    power_loss()
+    start([])
+    is_saved = crew.otto.get("/figures/parrot").json_at("joints.1.in_service") == "false"
+    if reply.end is :status(200) { expect is_saved }
+    if reply.end is :status(507) { expect not is_saved }
+    expect crew.tess.patch(neck, `{"in_service":true,"max":50,"revision":1}`).status()
+      == if is_saved { 409 } else { 200 }
+  })
+}
+
+// Has README.md's parrot play its everyday greeting. Returns the crew, and the track's path.
+fn play_first_show() -> (Crew, Text) {
+  crew = scenes.hire_crew()
+  show = `
+    {"figure":"parrot","soundtrack":"hello","ticks":12,
+      "positions":{"neck":[{"tick":0,"position":10},{"tick":4,"position":30},{"tick":9,"position":10}]},
+      "layers":{"everyday":[{"gesture":"wave","start":{"pinned":1}}],
+        "halloween":[{"gesture":"wave","start":{"after":6}}]}}
+    `
+
+  expect crew.tess.post("/figures", parrot.replace(`"park":5`, `"park":0`)).status() == 201
+  expect crew.ann.put("/gestures/wave", scenes.wave(16, 2)).status() == 200
+  expect crew.ann.put("/shows/greeting", show).status() == 200
+  id = crew.publish(everyday)
+  crew.play(id)
+  (crew, "/figures/parrot/releases/{id}/track")
+}
+
+fn Crew.revisions(self, figure: Str = "parrot") -> [Int; 2] {
+  reply = @otto.get("/figures/{figure}")
+  [reply.int_at("joints.0.revision"), reply.int_at("joints.1.revision")]
+}
+
+fn Crew.neck(self, field: Str) -> Text { @otto.get("/figures/parrot").json_at("joints.1.{field}") }
+
+fn Crew.stage(self) -> (Text, Int) { (@status(), @otto.get(stage_path).int_at("version")) }
+
+fn Crew.expect_revised(self, change: Str, revision: Int) {
+  reply = @tess.patch("/figures/parrot/joints/neck", change)
+  expect reply.status() == 200 and reply.int_at("revision") == revision
+}
+
+fn Crew.expect_stale(self, change: Str) {
+  reply = @tess.patch("/figures/parrot/joints/neck", change)
+  expect reply.status() == 409 and reply.text_at("error") == "stale"
+}
+
+test "technicians work on a playing parrot from old and new readings, and then copy it" {
+  with_server(() => {
+    (crew, track) = play_first_show()
+    expect crew.revisions() == [1, 1]
+    crew.expect_revised(`{"max":30}`, 2)
+    expect crew.revisions() == [1, 2] and crew.stage() == ("playing", 3)
+
+    for change in [`{"max":40}`, `{"max":40,"revision":1}`, `{"max":40,"revision":9}`] {
+      crew.expect_stale(change)
+    }
+
+    expect crew.neck("max") == "30" and crew.revisions() == [1, 2]
+    crew.expect_revised(`{"max":40,"revision":2}`, 3)
+
+    crew.expect_revised(`{"in_service":false,"revision":1}`, 4)
+    expect crew.stage() == ("halted", 4)
+    crew.expect_stale(
+      `{"name":"neck","min":-35,"max":40,"max_speed":5,"park":0,"in_service":true,"revision":3}`
+    )
+    expect crew.neck("in_service") == "false" and crew.neck("min") == "-40"
+    expect crew.otto.get(track).text_at("error") == "suspended" and crew.stage() == ("halted", 4)
+
+    crew.expect_revised(`{"in_service":false}`, 5)
+    crew.expect_stale(`{"in_service":true,"revision":4}`)
+    crew.expect_revised(`{"in_service":true,"revision":5}`, 6)
+    expect crew.otto.get(track).status() == 200 and crew.status() == "halted"
+
+    crew.expect_stale(`{"park":5}`)
+    crew.expect_stale(`{"max":35,"max_speed":6}`)
+    expect crew.neck("max") == "40"
+    expect crew.tess.patch("/figures/parrot/joints/neck", `{"min":10}`).status() == 400
+    crew.expect_revised(`{"max":35,"max_speed":5,"park":0}`, 7)
+
+    changes = [`{"max":100,"revision":1}`, `{"max_speed":12,"revision":1}`]
+    replies = simulate(
+      only: [],
+      () => tasks.map(changes, change => crew.tess.patch("/figures/parrot/joints/wing", change)),
+    )
+
+    won = if replies[0].status() == 200 { 0 } else { 1 }
+    expect replies[won].status() == 200 and replies[1 - won].text_at("error") == "stale"
+    kill()
+    start([])
+    figure = crew.tess.get("/figures/parrot")
+    expect (figure.int_at("joints.0.max"), figure.int_at("joints.0.max_speed"))
+      == [(100, 10), (90, 12)][won]
+    expect crew.revisions() == [2, 7]
+
+    expect crew.tess.post("/figures", figure.body.replace("parrot", "macaw")).status() == 201
+    expect crew.revisions("macaw") == [1, 1]
   })
 }

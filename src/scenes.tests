@@ -48,15 +48,19 @@ pub const without_neck = `{"layers":["everyday"],"without":["neck"]}`
 
 pub data Crew { ann: TestClient, tess: TestClient, sue: TestClient, otto: TestClient }
 
-// Hires one person for each job, and drafts the greeting, whose revision is then 3.
-pub fn open_park() -> Crew {
-  crew = Crew {
+// Hires one person for each job.
+pub fn hire_crew() -> Crew {
+  Crew {
     ann: hire("ann", "animator"),
     tess: hire("tess", "technician"),
     sue: hire("sue", "supervisor"),
     otto: hire("otto", "operator"),
   }
+}
 
+// Hires the crew, and drafts the greeting, whose revision is then 3.
+pub fn open_park() -> Crew {
+  crew = hire_crew()
   expect crew.tess.post("/figures", parrot).status() == 201
   expect crew.ann.put("/gestures/wave", wave(24, 4)).status() == 200
   expect crew.ann.put("/gestures/flap", wave(4, 1)).status() == 200

@@ -67,6 +67,7 @@ def run_through():
     path = [low_track[slow][crossing["leave_at"]], *stage["switch"]["bridge"][slow], high_track[slow][crossing["enter_at"]]]
     assert len(path) > 29_000 and all(abs(b - a) <= SPEED for a, b in zip(path, path[1:]))
     call("PATCH", "/figures/dragon/joints/joint-0", {"max_speed": 999})
+    assert call("PATCH", "/figures/dragon/joints/joint-0", {"max_speed": 1000, "revision": 2})["revision"] == 3
     call("GET", "/figures/dragon/releases")
     return stage, high, high_track
 
@@ -80,6 +81,7 @@ try:
     server.wait()
     server = start()
     assert call("GET", "/figures/dragon/stage") == stage
+    assert [joint["revision"] for joint in call("GET", "/figures/dragon")["joints"]] == [3] + [1] * 63
     assert call("GET", f"/figures/dragon/releases/{release}/track")["positions"] == track
 
     server.terminate()
