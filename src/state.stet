@@ -278,12 +278,8 @@ pub State is saved_state.Stored {
     // If a revision could stand for two sets of limits, naming it wouldn't show which was seen.
     joints_are_revised = figures.all_changes(before.figures, (_, was, now) => {
       some(figure) = now else return true
-      every at, joint in figure.joints {
-        match was?.joints.get(at) {
-          some(earlier) => joint == earlier or joint.revision == earlier.revision + 1
-          none => joint.revision == 1
-        }
-      }
+      some(earlier) = was else return figure.joints.all(joint => joint.revision == 1)
+      counts_changes(earlier.joints, figure.joints)
     })
 
     kept_joints_revised =
@@ -306,6 +302,13 @@ pub State is saved_state.Stored {
 }
 
 fn joint_names(figure: Figure) -> List<Text> { figure.joints.map(joint => joint.name) }
+
+// Returns whether each joint is as it was, or else has the next revision.
+fn counts_changes(was: [Joint], now: [Joint]) -> Bool {
+  now.size == was.size and every at in 0..now.size {
+    now[at] == was[at] or now[at].revision == was[at].revision + 1
+  }
+}
 
 // Returns the jobs that may take a stage from `was` to `now`.
 fn jobs_to_move(was: Stage?, now: Stage) -> List<Job> {
