@@ -153,10 +153,10 @@ writing the JSON, are only tested.
 
 **Only tested:** the details of each violation; fingerprints; the status and the ids in a stage's
 reply; that each route which takes a revision or a version refuses a stale one; sign-in; removing
-people and replacing the admin; races; that acknowledged changes survive crashes and disk
-faults; and that a change of limits which gets 507 has no effect.
-src/controller.tests plays every tick of two figures and three shows through random days of
-edits, and works out for itself which switches, suspensions and halts there should be.
+people and replacing the admin; races; that acknowledged changes survive crashes and disk faults;
+that a change of limits which gets 507 has no effect; and that data from before joints had revisions
+still opens. src/controller.tests plays every tick of two figures and three shows through random days
+of edits, and works out for itself which switches, suspensions and halts there should be.
 test/largest.py runs the largest inputs through the built server.
 
 **Not checked:** a change of a person's jobs, or one that only restricts a joint, needs no revision,
