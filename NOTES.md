@@ -7,7 +7,8 @@
 3. A joint that's out of service, or left out of a reduced edition, stays at its parked position.
 4. Adjusting a gesture never moves a cue that's pinned to the soundtrack.
 5. What a supervisor published never changes, whatever happens to the drafts.
-6. Only technicians set limits, only animators change drafts, and only supervisors publish or switch.
+6. Only technicians set limits, only animators change drafts, and only supervisors publish, set a
+   calendar or switch. The one exception is that an operator may begin the switch in rule 10.
 7. A change that was acknowledged is never lost, and nobody overwrites work that they haven't seen,
    with two exceptions. A change that only restricts a joint may replace a limit unseen. A change of
    jobs needs no revision, since there's one admin, and so nobody else's work to overwrite.
@@ -15,6 +16,11 @@
    its latest revision, even when requests race or the server restarts.
 9. A change that only restricts a joint, such as just taking it out of service, is never refused as
    stale.
+10. An operator can begin only the switch to what's due at that moment, and never while a hold
+    stands, even when requests race or the server restarts. The service never begins a switch unasked.
+11. What's due is never suspended, and is the supervisor's first choice that can play. The plan and
+    `follow` agree on it.
+12. Only someone with a hold's job lifts it.
 
 ## Other rules
 - No show holds up a technician's change. If it makes the live show unsafe, the figure is halted
@@ -55,4 +61,12 @@
   the stage's version first, and then the positions to park at.
 - A new parked position gives the stage a new version, even if its show or its switch goes on. An
   operator whose confirmation is then `stale` reads the stage again, and doesn't replay the bridge.
-- A switch that's repeated under one idempotency key gets 409 `already_done`, and not its bridge.
+- A switch that's repeated under one idempotency key gets 409 `already_done`, and not its bridge. So
+  does a `follow` that began a switch, and a `resume` that was answered during one.
+- A hold belongs to a job, so any technician may lift the one that another placed. It can be lifted
+  during a halt or a switch, and a confirmation that's then `stale` is sent again, as above.
+- A `hold` that's neither `supervisor` nor `technician` gets 400.
+- A season keeps its releases from being deleted even after it has ended, until it's taken off the
+  calendar.
+- A time may have a fraction that's all zeros, as in `2090-10-01T00:00:00.000Z`.
+- A plan goes `without` one joint at a time. An empty name is an unknown joint.
