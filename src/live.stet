@@ -11,7 +11,7 @@ import ./orders
 import ./release { Track }
 import ./releases
 import ./safety { is_safe_track }
-import ./stage { Act, Stage, Switch }
+import ./stage { Act, Hold, Stage, Switch }
 import ./state { database, Lanes, State }
 import ./transition { Crossing, Entry }
 
@@ -44,19 +44,22 @@ data StageReply is Json {
   status: Status,
   release: Text? = none,
   switch: SwitchReply? = none,
+  holds: List<Hold>,
 }
 
 fn describe(state: State, figure: Str) -> Response {
-  Stage { version, phase } = error.found(state.stages.get(figure))
-  http.json_of(200, match phase {
-    :performing(:parked(_)) => StageReply { version, status: :parked }
-    :performing(:release(id)) => StageReply { version, status: :playing, release: id }
+  stage = error.found(state.stages.get(figure))
+  (version, holds) = (stage.version, Hold.all.filter(hold => stage.holds.has(hold)))
+  http.json_of(200, match stage.phase {
+    :performing(:parked(_)) => StageReply { version, status: :parked, holds }
+    :performing(:release(id)) => StageReply { version, status: :playing, release: id, holds }
     :switching(switch) => StageReply {
       version,
       status: :switching,
       switch: describe_switch(state, figure, switch),
+      holds,
     }
-    :halted => StageReply { version, status: :halted }
+    :halted => StageReply { version, status: :halted, holds }
   })
 }
 
@@ -210,6 +213,7 @@ fn begin_switch(
     // A repeat mustn't be sent this bridge, which may have become unsafe by then.
     tx.mark_response_secret()
     stage.enter(:switching(Switch { from: ends.from, to: ends.to, crossing }))
+    stage.holds.add(:supervisor)
     state.stages.put(figure, stage)
     describe(state, figure)
   })
@@ -243,6 +247,7 @@ fn confirm_parked(caller: SignedIn<Text>, request: Request, figure: Name, seen: 
     tx.allow_when_full()
     var stage = stage_at(state, figure, seen.version)
     stage.enter(:performing(error.found(state.figures.get(figure)).parked()))
+    stage.holds.add(:technician)
     state.stages.put(figure, stage)
     describe(state, figure)
   })

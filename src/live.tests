@@ -8,9 +8,9 @@ test "a new parked position halts a parked figure, until a technician has moved 
   with_server(() => {
     crew = open_park()
     crew.adjust("neck", `{"max":20,"in_service":false}`)
-    expect crew.otto.get(stage_path).body == `{"version":1,"status":"parked"}`
+    expect crew.otto.get(stage_path).body == `{"version":1,"status":"parked","holds":[]}`
     crew.adjust("neck", `{"park":6,"revision":2}`)
-    expect crew.otto.get(stage_path).body == `{"version":2,"status":"halted"}`
+    expect crew.otto.get(stage_path).body == `{"version":2,"status":"halted","holds":[]}`
 
     // Whoever parked it at 6 hasn't seen this.
     crew.adjust("neck", `{"park":7,"revision":3}`)
@@ -18,7 +18,7 @@ test "a new parked position halts a parked figure, until a technician has moved 
 
     expect crew.sue.post("{stage_path}/parked", `{"version":3}`).status() == 403
     expect crew.tess.post("{stage_path}/parked", `{"version":3}`).body
-      == `{"version":4,"status":"parked"}`
+      == `{"version":4,"status":"parked","holds":["technician"]}`
     expect crew.otto.get("/figures/toucan/stage").status() == 404
   })
 }
@@ -234,5 +234,24 @@ test "a repeated switch isn't sent a bridge that has become unsafe" {
     expect sue.post("{stage_path}/switch", body).status() == 200
     crew.adjust("neck", `{"in_service":false}`)
     expect sue.post("{stage_path}/switch", body).text_at("error") == "already_done"
+  })
+}
+
+test "a supervisor's switch and a technician's report each place a hold, which is listed once" {
+  with_server(() => {
+    crew = open_park()
+    id = crew.publish(everyday)
+    expect crew.switch("nothing").status() == 422 and crew.holds() == "[]"
+    expect crew.report_parked().json_at("holds") == `["technician"]`
+    expect crew.report_parked().body == `{"version":3,"status":"parked","holds":["technician"]}`
+
+    both = `["supervisor","technician"]`
+    begun = crew.switch(id)
+    expect begun.int_at("version") == 4 and begun.json_at("holds") == both
+    expect crew.confirm().json_at("holds") == both
+    crew.adjust("neck", `{"in_service":false}`)
+    power_loss()
+    start([])
+    expect crew.status() == "halted" and crew.holds() == both
   })
 }

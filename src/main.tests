@@ -69,17 +69,21 @@ test "no sequence of requests breaks a rule or causes a panic" (seed: request_se
   request_search.run(with_server, seed, set_up_staff, except: versioned.map<Str>(route => route))
 }
 
+fn with_old_data(saved: [(Str, [u8])], scene: fn()) {
+  paths = saved.map(((name, _)) => "data/{name}")
+  files = List.filled_by(paths.size, at => (paths[at][..], saved[at].1))
+
+  // A scene can't check a password that was hashed outside it, so this names a new admin.
+  settings: [Str] = ["ADMIN_NAME=tess", "ADMIN_PASSWORD=tess password"]
+  scenarios.run(main, settings: settings, files: files, scene)
+}
+
 // The build from before joints had revisions saved this, and only its trailing zeros were cut. It's
 // README.md's parrot playing the everyday greeting, after two changes to its neck.
 const before_revisions = embed "../test/before-revisions/"
 
 test "data from before joints had revisions opens with each at 1, and is otherwise as it was" {
-  paths = before_revisions.map(((name, _)) => "data/{name}")
-  files = List.filled_by(paths.size, at => (paths[at][..], before_revisions[at].1))
-
-  // A scene can't check a password that was hashed outside it, so this names a new admin.
-  settings: [Str] = ["ADMIN_NAME=tess", "ADMIN_PASSWORD=tess password"]
-  scenarios.run(main, settings: settings, files: files, () => {
+  with_old_data(before_revisions, () => {
     tess = signed_in("tess")
     figure = tess.get("/figures/parrot")
     expect figure.json_at("joints.0")
@@ -100,5 +104,24 @@ test "data from before joints had revisions opens with each at 1, and is otherwi
     kill()
     start([])
     expect tess.get("/figures/parrot").int_at("joints.1.revision") == 2
+  })
+}
+
+// The build from before calendars saved this in the same way. The parrot was reported parked, and
+// then a supervisor began a switch to the everyday greeting. Today, each would place a hold.
+const before_calendars = embed "../test/before-calendars/"
+
+test "data from before calendars opens in the middle of its switch, with no holds" {
+  with_old_data(before_calendars, () => {
+    (tess, id) = (signed_in("tess"), "06649ed1fc118098d3c31a65b8fc9e0b")
+    stage = tess.get(stage_path)
+    expect stage.int_at("version") == 3 and stage.json_at("holds") == "[]"
+    expect stage.text_at("switch.from") == "parked" and stage.text_at("switch.to") == id
+    expect stage.json_at("switch.crossing") == `{"leave_at":0,"bridge_ticks":1,"enter_at":0}`
+    expect stage.json_at("switch.bridge") == `{"wing":[0],"neck":[5]}`
+
+    expect tess.put("/people/tess/jobs", `{"jobs":["operator"]}`).status() == 200
+    confirmed = tess.post("{stage_path}/switched", `{"version":3}`)
+    expect confirmed.text_at("release") == id and confirmed.json_at("holds") == "[]"
   })
 }

@@ -95,3 +95,9 @@ pub fn Crew.play(self, to: Str) {
 }
 
 pub fn Crew.status(self) -> Text { @otto.get(stage_path).text_at("status") }
+
+pub fn Crew.holds(self) -> Text { @otto.get(stage_path).json_at("holds") }
+
+pub fn Crew.report_parked(self) -> Reply {
+  @tess.post("{stage_path}/parked", @at_version().finish())
+}

@@ -1,4 +1,5 @@
 // What a figure is doing, as far as the service knows.
+import json { Json }
 import ./transition { Crossing }
 
 // Standing parked is a track of one tick. It keeps its pose, since the figure doesn't move just
@@ -12,8 +13,13 @@ pub data Switch { from: Act, to: Act, crossing: Crossing }
 // A figure is halted when what it was doing is no longer safe. Its pose is then unknown.
 pub type Phase = performing(Act) | switching(Switch) | halted
 
-// A request that changes the phase names the version that it saw.
-pub data Stage { version: Int, phase: Phase }
+// A hold keeps the calendar from undoing a supervisor's choice, or from starting a figure that a
+// technician has their hands in. Replies list them in this order, which is alphabetical.
+pub type Hold = supervisor | technician
+pub Hold is Json
+
+// A request that changes the phase or the holds names the version that it saw.
+pub data Stage { version: Int, phase: Phase, holds: Set<Hold> = Set() }
 
 pub fn Stage.enter(edit self, take phase: Phase) {
   @version += 1
