@@ -12,7 +12,7 @@ import ./release { Track }
 import ./releases
 import ./safety { is_safe_track }
 import ./stage { Act, Hold, Stage, Switch }
-import ./state { database, Lanes, State }
+import ./state { database, job_of, Lanes, State }
 import ./transition { Crossing, Entry }
 
 pub fn add_routes(edit router: http.Router<Text>) {
@@ -23,6 +23,7 @@ pub fn add_routes(edit router: http.Router<Text>) {
     group.write("POST /figures/:figure/stage/switch", begin_switch)
     group.write("POST /figures/:figure/stage/switched", confirm_switched)
     group.write("POST /figures/:figure/stage/parked", confirm_parked)
+    group.write("POST /figures/:figure/stage/resume", resume)
   })
 }
 
@@ -248,6 +249,25 @@ fn confirm_parked(caller: SignedIn<Text>, request: Request, figure: Name, seen: 
     var stage = stage_at(state, figure, seen.version)
     stage.enter(:performing(error.found(state.figures.get(figure)).parked()))
     stage.holds.add(:technician)
+    state.stages.put(figure, stage)
+    describe(state, figure)
+  })
+}
+
+data Lift is Json { version: Int, hold: Hold }
+
+fn resume(caller: SignedIn<Text>, request: Request, figure: Name, lift: Lift) -> Response {
+  database.write(request, caller, (state, tx) => {
+    access.require_job(state, tx, job_of(lift.hold))
+    tx.allow_when_full()
+    var stage = stage_at(state, figure, lift.version)
+    if not stage.holds.swap_remove(lift.hold) {
+      fail error.conflict("there's no such hold", code: "not_held")
+    }
+
+    // The reply then has a bridge, which a repeat mustn't be sent.
+    if stage.phase is :switching(_) { tx.mark_response_secret() }
+    stage.version += 1
     state.stages.put(figure, stage)
     describe(state, figure)
   })

@@ -255,3 +255,66 @@ test "a supervisor's switch and a technician's report each place a hold, which i
     expect crew.status() == "halted" and crew.holds() == both
   })
 }
+
+test "a hold is lifted by its own job, at the current version, and the other one stays" {
+  with_server(() => {
+    crew = open_park()
+    expect crew.report_parked().status() == 200
+    crew.play(crew.publish(everyday))
+    (hold, other) = each(("supervisor", "technician"), ("technician", "supervisor"))
+    (holder, outsider) = if hold == "supervisor" {
+      (crew.sue, crew.tess)
+    } else {
+      (crew.tess, crew.sue)
+    }
+
+    (path, late) =
+      ("{stage_path}/resume", json.object().put("version", 3).put("hold", hold).finish())
+    for client in [outsider, crew.ann, crew.otto] {
+      expect crew.lift(client, hold).status() == 403 and client.post(path, late).status() == 403
+    }
+
+    expect holder.post(path, late).text_at("error") == "stale"
+    expect crew.lift(holder, "operator").status() == 400
+    expect holder.post("/figures/toucan/stage/resume", late).status() == 404
+
+    lifted = crew.lift(holder, hold)
+    expect lifted.int_at("version") == 5 and lifted.text_at("status") == "playing"
+    expect lifted.json_at("holds") == json.encode([other])
+    expect holder.post(path, late).text_at("error") == "stale"
+    expect crew.lift(holder, hold).text_at("error") == "not_held"
+    power_loss()
+    start([])
+    expect crew.otto.get(stage_path).body == lifted.body
+  })
+}
+
+test "a hold that's lifted during a switch leaves it going, and a repeat isn't sent its bridge" {
+  with_server(() => {
+    crew = open_park()
+    begun = crew.switch(crew.publish(everyday))
+    sue = crew.sue.with_header("idempotency-key", "k")
+    (path, body) = ("{stage_path}/resume", `{"version":2,"hold":"supervisor"}`)
+    expect sue.post(path, body).json_at("switch") == begun.json_at("switch")
+    crew.adjust("neck", `{"in_service":false}`)
+    expect sue.post(path, body).text_at("error") == "already_done"
+  })
+}
+
+test "a technician's hold isn't lifted by someone who hasn't seen the latest report" {
+  with_server(() => {
+    crew = open_park()
+    tom = scenes.hire("tom", "technician")
+    expect crew.report_parked().int_at("version") == 2
+    (lifted, reported) = simulate(
+      only: [],
+      () => tasks.all(
+        () => crew.tess.post("{stage_path}/resume", `{"version":2,"hold":"technician"}`),
+        () => tom.post("{stage_path}/parked", `{"version":2}`),
+      ),
+    )
+
+    expect [lifted.status(), reported.status()].sorted() == [200, 409]
+    expect crew.holds() == if reported.status() == 200 { `["technician"]` } else { "[]" }
+  })
+}

@@ -45,6 +45,7 @@ fn set_up_staff(name: Str) -> Customer {
   expect all.patch("/figures/{name}/joints/wing", `{"in_service":false,"revision":1}`).status()
     == 200
   expect all.post("{stage}/parked", `{"version":4}`).status() == 200
+  expect all.post("{stage}/resume", `{"version":5,"hold":"technician"}`).status() == 200
 
   Customer {
     people: [all, idle],
@@ -65,7 +66,8 @@ test "no sequence of requests breaks a rule or causes a panic" (seed: request_se
   set_time_limit(5m)
 
   // The search can't follow a stage's version, so these rarely save. controller.tests has them.
-  versioned = ["switch", "switched", "parked"].map(step => "POST /figures/:figure/stage/{step}")
+  versioned =
+    ["switch", "switched", "parked", "resume"].map(step => "POST /figures/:figure/stage/{step}")
   request_search.run(with_server, seed, set_up_staff, except: versioned.map<Str>(route => route))
 }
 

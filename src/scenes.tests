@@ -101,3 +101,7 @@ pub fn Crew.holds(self) -> Text { @otto.get(stage_path).json_at("holds") }
 pub fn Crew.report_parked(self) -> Reply {
   @tess.post("{stage_path}/parked", @at_version().finish())
 }
+
+pub fn Crew.lift(self, by: TestClient, hold: Str) -> Reply {
+  by.post("{stage_path}/resume", @at_version().put("hold", hold).finish())
+}

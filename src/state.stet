@@ -9,7 +9,7 @@ import ./orders
 import ./release { Release, Track }
 import ./safety { is_safe_loop, is_safe_track }
 import ./show { Show }
-import ./stage { Act, Stage, Switch }
+import ./stage { Act, Hold, Stage, Switch }
 import ./transition
 
 // The role in server/members of those who manage people. It brings no job with it.
@@ -20,6 +20,16 @@ pub type Job = animator | technician | supervisor | operator
 pub Job is Json
 
 pub type Jobs = List<Job> where Set.of(it).size == it.size, "must not repeat a job"
+
+pub fn job_of(hold: Hold) -> Job {
+  // The route and the rule both ask this, so they'd agree on a wrong answer.
+  claim result.name == hold.name
+
+  match hold {
+    :supervisor => :supervisor
+    :technician => :technician
+  }
+}
 
 pub data Figure { joints: Joints }
 
@@ -256,6 +266,15 @@ pub State is saved_state.Stored {
       tx.keeps_rule("a stage moves one step at a time, each by the right person", in_turn)
     proved require kept_in_turn
 
+    by_holder = stages.all_changes(before.stages, (_, was, now) => {
+      Hold.all.all(hold => {
+        is_held(was, hold) == is_held(now, hold) or before.has_job(tx.user_id, job_of(hold))
+      })
+    })
+
+    kept_by_holder = tx.keeps_rule("only someone with a hold's job places or lifts it", by_holder)
+    proved require kept_by_holder
+
     // A report that a figure is parked names only a version. If that could mean two poses, the next
     // bridge might start from the one that the figure isn't in.
     one_pose = figures.all_changes(before.figures, (name, was, now) => {
@@ -310,19 +329,28 @@ fn counts_changes(was: [Joint], now: [Joint]) -> Bool {
   }
 }
 
+fn is_held(stage: Stage?, hold: Hold) -> Bool { stage is some(found) and found.holds.has(hold) }
+
 // Returns the jobs that may take a stage from `was` to `now`.
 fn jobs_to_move(was: Stage?, now: Stage) -> List<Job> {
   if now.version != (was?.version else 0) + 1 { return [] }
   var jobs = List<Job>()
   match (was?.phase, now.phase) {
-    (some(:performing(act)), :switching(switch)) if switch.from == act => jobs.push(:supervisor)
+    (some(:performing(act)), :switching(switch)) if switch.from == act => {
+      if now.holds.has(:supervisor) { jobs.push(:supervisor) }
+    }
     (some(:switching(switch)), :performing(act)) if switch.to == act => jobs.push(:operator)
     else => {}
   }
 
-  // A technician halts a figure, parks it, or gives it a new parked pose while it goes on.
-  if now.phase is :halted | :performing(:parked(_)) or was?.phase == now.phase {
-    jobs.push(:technician)
+  // A technician halts a figure, adds one, or parks it under their hold. They may also give it a
+  // new parked pose, or lift that hold, while it goes on.
+  goes_on = was?.phase == now.phase
+  is_parked = now.phase is :performing(:parked(_)) and (was is none or now.holds.has(:technician))
+  if now.phase is :halted or is_parked or goes_on { jobs.push(:technician) }
+
+  if goes_on and is_held(was, :supervisor) and not now.holds.has(:supervisor) {
+    jobs.push(:supervisor)
   }
 
   jobs

@@ -79,6 +79,11 @@ fn enter(edit state: State, take phase: Phase) {
   expect state.stages.update("parrot", stage => stage.enter(phase))
 }
 
+fn enter_held(edit state: State, take phase: Phase, hold: Hold) {
+  enter(edit state, phase)
+  expect state.stages.update("parrot", stage => { stage.holds.add(hold) })
+}
+
 test "a figure keeps its joints" {
   expect is_allowed("tess", state => set_wing(edit state, Joint { ..wing, max: 80 }))
   expect not is_allowed("tess", state => set_wing(edit state, Joint { ..wing, name: "tail" }))
@@ -158,7 +163,10 @@ test "a release is safe when it's published" {
 
 test "a figure is only told to do what's safe" {
   expect not is_allowed("tess", state => set_wing(edit state, Joint { ..wing, park: 1 }))
-  expect not is_allowed("tess", state => enter(edit state, :performing(:parked([1]))))
+  expect not is_allowed(
+    "tess",
+    state => enter_held(edit state, :performing(:parked([1])), :technician),
+  )
   expect not is_allowed("tess", state => state.figures.put("toucan", Figure { joints: [wing] }))
   expect is_allowed("tess", state => {
     set_wing(edit state, Joint { ..wing, park: 1 })
@@ -184,12 +192,14 @@ fn switch_to_first(from: Act, enter_at: Int) -> Phase {
 test "a supervisor begins a safe switch from what's on stage, and an operator ends it" {
   user = each("ann", "tess", "sue", "otto")
   begun = switch_to_first(:parked([0]), 1)
-  expect is_allowed(user, state => enter(edit state, begun)) == (user == "sue")
-  expect not is_allowed(user, state => enter(edit state, switch_to_first(:parked([0]), 2)))
-  expect not is_allowed(user, state => enter(edit state, switch_to_first(:release("first"), 1)))
+  expect is_allowed(user, state => enter_held(edit state, begun, :supervisor)) == (user == "sue")
+  expect not is_allowed(user, state => enter(edit state, begun))
+  for bad in [switch_to_first(:parked([0]), 2), switch_to_first(:release("first"), 1)] {
+    expect not is_allowed(user, state => enter_held(edit state, bad, :supervisor))
+  }
 
   var switching = park()
-  enter(edit switching, begun)
+  enter_held(edit switching, begun, :supervisor)
   expect is_allowed_from(
     switching,
     user,
@@ -221,4 +231,25 @@ test "a stage's version stands for one parked pose" {
     ..wing,
     park: 1,
   }))
+}
+
+test "a technician parks a figure only under their hold" {
+  var halted = park()
+  enter(edit halted, :halted)
+  parked = Phase.performing(:parked([0]))
+  expect is_allowed_from(halted, "tess", state => enter_held(edit state, parked, :technician))
+  expect not is_allowed_from(halted, "tess", state => enter(edit state, parked))
+}
+
+test "only someone with a hold's job places or lifts it" {
+  (user, hold) = (each("ann", "tess", "sue", "otto", ""), each(Hold.all))
+  parked = Phase.performing(:parked([0]))
+  var held = park()
+  for placed in Hold.all { enter_held(edit held, parked, placed) }
+  expect is_allowed_from(held, user, state => {
+    enter(edit state, parked)
+    expect state.stages.update("parrot", stage => { stage.holds.swap_remove(hold) })
+  }) == (user == if hold is :supervisor { "sue" } else { "tess" })
+
+  expect not is_allowed("tess", state => enter_held(edit state, :halted, :supervisor))
 }
