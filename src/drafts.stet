@@ -23,11 +23,12 @@ pub fn add_routes(edit router: http.Router<Text>) {
   })
 }
 
-// A write names the revision that it replaces, or 0 if it expects none, so that two animators can't
+// A write names the revision that it replaces, or 0 if it expects none, so that two people can't
 // overwrite each other.
-data Replaces is http.Query { revision: Int = 0 }
+pub data Replaces { revision: Int = 0 }
+pub Replaces is http.Query
 
-fn check_revision(current: Int?, replaces: Replaces) {
+pub fn check_revision(current: Int?, replaces: Replaces) {
   claim succeeds == (current == replaces.revision or (current is none and replaces.revision == 0))
 
   if replaces.revision != (current else 0) {
@@ -37,7 +38,8 @@ fn check_revision(current: Int?, replaces: Replaces) {
 
 data NewGesture is Json { offsets: Offsets }
 data GestureReply is Json { revision: Int, ticks: Int, offsets: Offsets }
-data Saved is Json { revision: Int }
+pub data Saved { revision: Int }
+pub Saved is Json
 
 fn list_gestures(_: SignedIn<Text>, request: Request, wanted: Wanted) -> Names {
   database.read(request, state => lists.names(state.gestures, wanted))

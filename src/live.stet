@@ -11,7 +11,7 @@ import ./orders
 import ./release { Track }
 import ./releases
 import ./safety { is_safe_track }
-import ./stage { Act, Hold, Stage, Switch }
+import ./stage { Act, Hold, name_of, parked_name, Stage, Switch }
 import ./state { database, job_of, Lanes, State }
 import ./transition { Crossing, Entry }
 
@@ -25,16 +25,6 @@ pub fn add_routes(edit router: http.Router<Text>) {
     group.write("POST /figures/:figure/stage/parked", confirm_parked)
     group.write("POST /figures/:figure/stage/resume", resume)
   })
-}
-
-// Requests and replies name an act by its release's id, or by this.
-const parked_name = "parked"
-
-fn name_of(act: Act) -> Text {
-  match act {
-    :parked(_) => parked_name
-    :release(id) => id
-  }
 }
 
 type Status = parked | playing | switching | halted

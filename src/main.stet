@@ -10,6 +10,7 @@ import server/http
 import server/members
 import server/saved_state
 import ./accounts
+import ./calendars
 import ./drafts
 import ./figures
 import ./live
@@ -21,6 +22,7 @@ fn add_routes(edit router: http.Router<Text>) {
   figures.add_routes(edit router)
   drafts.add_routes(edit router)
   releases.add_routes(edit router)
+  calendars.add_routes(edit router)
   live.add_routes(edit router)
   router.health("/healthz", () => true)
 }

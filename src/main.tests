@@ -36,8 +36,11 @@ fn set_up_staff(name: Str) -> Customer {
 
   expect all.post("/shows/{name}/preview", everyday).status() == 200
   id = all.post("/shows/{name}/releases", halloween).text_at("id")
-  expect all.post("/shows/{name}/releases", without_neck).status() == 201
+  reduced = all.post("/shows/{name}/releases", without_neck).text_at("id")
+  expect all.post("/shows/{name}/releases", everyday).status() == 201
   expect all.get("/figures/{name}/moments?to={id}").status() == 200
+  calendar = scenes.calendar([scenes.always([id, reduced])])
+  expect all.put("/figures/{name}/calendar?revision=0", calendar).status() == 200
   stage = "/figures/{name}/stage"
   expect all.post("{stage}/switch", json.object().put("version", 1).put("to", id).finish()).status()
     == 200
@@ -113,7 +116,7 @@ test "data from before joints had revisions opens with each at 1, and is otherwi
 // then a supervisor began a switch to the everyday greeting. Today, each would place a hold.
 const before_calendars = embed "../test/before-calendars/"
 
-test "data from before calendars opens in the middle of its switch, with no holds" {
+test "data from before calendars opens in the middle of its switch, with no seasons or holds" {
   with_old_data(before_calendars, () => {
     (tess, id) = (signed_in("tess"), "06649ed1fc118098d3c31a65b8fc9e0b")
     stage = tess.get(stage_path)
@@ -121,6 +124,7 @@ test "data from before calendars opens in the middle of its switch, with no hold
     expect stage.text_at("switch.from") == "parked" and stage.text_at("switch.to") == id
     expect stage.json_at("switch.crossing") == `{"leave_at":0,"bridge_ticks":1,"enter_at":0}`
     expect stage.json_at("switch.bridge") == `{"wing":[0],"neck":[5]}`
+    expect tess.get(scenes.calendar_path).body == `{"revision":0,"seasons":[]}`
 
     expect tess.put("/people/tess/jobs", `{"jobs":["operator"]}`).status() == 200
     confirmed = tess.post("{stage_path}/switched", `{"version":3}`)

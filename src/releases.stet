@@ -241,6 +241,10 @@ fn delete(caller: SignedIn<Text>, request: Request, figure: Name, release: Str) 
     if not state.releases.has((figure, release)) { fail error.not_found() }
     state.releases.remove((figure, release))
     if not state.is_stage_safe(figure) { fail error.conflict("it's on stage", code: "in_use") }
+    if state.calendar_of(figure).names(release) {
+      fail error.conflict("a season names it", code: "in_use")
+    }
+
     http.empty(204)
   })
 }

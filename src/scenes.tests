@@ -105,3 +105,30 @@ pub fn Crew.report_parked(self) -> Reply {
 pub fn Crew.lift(self, by: TestClient, hold: Str) -> Reply {
   by.post("{stage_path}/resume", @at_version().put("hold", hold).finish())
 }
+
+pub const calendar_path = "/figures/parrot/calendar"
+
+// A season as it's sent. A date stands for its midnight in UTC.
+pub fn season(name: Str, begins: Str, ends: Str, releases: [Text]) -> Text {
+  json.object()
+    .put("name", name)
+    .put("begins", instant(begins))
+    .put("ends", instant(ends))
+    .put("releases", releases)
+    .finish()
+}
+
+pub fn instant(date: Str) -> Text {
+  if date.size == 10 { "{date}T00:00:00Z" } else { date }
+}
+
+pub fn always(releases: [Text]) -> Text { season("always", "2000-01-01", "2091-01-01", releases) }
+
+pub fn calendar(seasons: [Text]) -> Text { `{"seasons":[ALL]}`.replace("ALL", seasons.join(",")) }
+
+pub fn Crew.plan(self, seasons: [Text]) -> Reply {
+  @sue.put(
+    "{calendar_path}?revision={@sue.get(calendar_path).int_at("revision")}",
+    calendar(seasons),
+  )
+}

@@ -6,6 +6,16 @@ import ./transition { Crossing }
 // because a technician chooses another parked position.
 pub type Act = parked(List<Int>) | release(Text)
 
+// Requests, replies and seasons name an act by its release's id, or by this.
+pub const parked_name = "parked"
+
+pub fn name_of(act: Act) -> Text {
+  match act {
+    :parked(_) => parked_name
+    :release(id) => id
+  }
+}
+
 // A switch can't be called off or replaced, since the operator may have begun it. It ends when they
 // confirm it.
 pub data Switch { from: Act, to: Act, crossing: Crossing }

@@ -8,8 +8,9 @@ import ./limits
 import ./orders
 import ./release { Release, Track }
 import ./safety { is_safe_loop, is_safe_track }
+import ./season { Calendar }
 import ./show { Show }
-import ./stage { Act, Hold, Stage, Switch }
+import ./stage { Act, Hold, parked_name, Stage, Switch }
 import ./transition
 
 // The role in server/members of those who manage people. It brings no job with it.
@@ -85,6 +86,7 @@ pub type State {
   pub shows: store.Table<Text, Draft, store.InMemory, DraftIndexes> = store.Table(),  // by name
   pub releases: store.Table<(Text, Text), Release> = store.Table(),  // by figure and id
   pub stages: store.Table<Text, Stage> = store.Table(),  // by figure
+  pub calendars: store.Table<Text, Calendar> = store.Table(),  // by figure, once one is saved
   last_revision: Int = 0,
 }
 
@@ -108,6 +110,12 @@ pub fn State.is_gesture_used(self, name: Str) -> Bool {
   }
 
   @shows.count_by(it => it.gesture, name) > 0
+}
+
+pub fn State.calendar_of(self, figure: Str) -> Calendar { @calendars.get(figure) else Calendar {} }
+
+pub fn State.has_act(self, figure: Str, name: Str) -> Bool {
+  name == parked_name or @releases.has((figure, name))
 }
 
 // Returns none unless the figure can safely perform this act, with these joints.
@@ -194,7 +202,7 @@ pub State is saved_state.Stored {
 
   fn rules(before: State, after: State, edit tx: Tx) {
     // A new table won't compile until it's listed here.
-    State { jobs, figures, gestures, shows, releases, stages, last_revision } = after
+    State { jobs, figures, gestures, shows, releases, stages, calendars, last_revision } = after
 
     by_admin = jobs.all_changes(before.jobs, (_, _, _) => tx.role >= admin_role)
     kept_by_admin = tx.keeps_rule("only an admin gives out jobs", by_admin)
@@ -317,6 +325,30 @@ pub State is saved_state.Stored {
     kept_references =
       tx.keeps_rule("a show's figure and gestures exist", shows_are_whole and none_is_missed)
     proved require kept_references
+
+    is_planned = calendars.all_changes(before.calendars, (name, _, now) => {
+      is_supervisor and now?.revision == before.calendar_of(name).revision + 1
+    })
+
+    kept_planned =
+      tx.keeps_rule("only a supervisor sets a calendar, under its next revision", is_planned)
+    proved require kept_planned
+
+    seasons_are_whole = calendars.all_changes(before.calendars, (name, _, now) => {
+      some(calendar) = now else return true
+      figures.has(name)
+        and calendar.seasons.all(season => season.releases.all(id => after.has_act(name, id)))
+    })
+
+    no_choice_is_missed = releases.all_changes(before.releases, ((name, id), _, now) => {
+      now is not none or not after.calendar_of(name).names(id)
+    })
+
+    kept_choices = tx.keeps_rule(
+      "a calendar's figure and releases exist",
+      seasons_are_whole and no_choice_is_missed,
+    )
+    proved require kept_choices
   }
 }
 

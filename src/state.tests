@@ -4,6 +4,7 @@ import ./curve { Key }
 import ./edition { Edition }
 import ./joint { Joint }
 import ./release { About }
+import ./season { Season }
 import ./stage { Phase }
 import ./transition { Crossing }
 import ./show { Cue, Layers }
@@ -252,4 +253,33 @@ test "only someone with a hold's job places or lifts it" {
   }) == (user == if hold is :supervisor { "sue" } else { "tess" })
 
   expect not is_allowed("tess", state => enter_held(edit state, :halted, :supervisor))
+}
+
+// A calendar with one season, which covers the time of every change in these tests.
+fn all_year(revision: Int, releases: [Text]) -> Calendar {
+  Calendar { revision, seasons: [Season { name: "always", begins: 0, ends: 9, releases }] }
+}
+
+test "only a supervisor sets a calendar, under its next revision" {
+  (user, revision) = (each("ann", "tess", "sue", "otto"), each(0, 1, 2, 3))
+  calendar = all_year(revision, ["parked"])
+  expect is_allowed(user, state => state.calendars.put("parrot", calendar))
+    == (user == "sue" and revision == 1)
+
+  var planned = park()
+  planned.calendars.put("parrot", all_year(1, ["first"]))
+  expect is_allowed_from(planned, user, state => state.calendars.put("parrot", calendar))
+    == (user == "sue" and revision == 2)
+  expect not is_allowed_from(planned, user, state => state.calendars.remove("parrot"))
+}
+
+test "a calendar's figure and releases exist" {
+  calendar = all_year(1, ["parked", "first"])
+  expect is_allowed("sue", state => state.calendars.put("parrot", calendar))
+  expect not is_allowed("sue", state => state.calendars.put("parrot", all_year(1, ["second"])))
+  expect not is_allowed("sue", state => state.calendars.put("toucan", all_year(1, ["parked"])))
+
+  var planned = park()
+  planned.calendars.put("parrot", calendar)
+  expect not is_allowed_from(planned, "sue", state => state.releases.remove(("parrot", "first")))
 }
