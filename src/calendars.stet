@@ -5,15 +5,20 @@ import server/http { Request, Response, SignedIn }
 import server/verbs { Verbs }
 import ./access
 import ./drafts { Replaces, Saved }
+import ./due
+import ./joint { Joint }
 import ./names { Name }
-import ./season { Calendar, Seasons }
-import ./state { database }
+import ./season { Calendar, Seasons, Time }
+import ./state { database, Figure }
 
 pub fn add_routes(edit router: http.Router<Text>) {
   router.read("GET /figures/:figure/calendar", get_calendar)
   router.with(http.Options { max_body: 8 << 20, cpu: 2s }, group => {
     group.write("PUT /figures/:figure/calendar", put_calendar)
   })
+
+  // This goes through every tick of the releases that it tries.
+  router.with(http.Options { cpu: 10s }, group => group.read("GET /figures/:figure/plan", get_plan))
 }
 
 fn get_calendar(_: SignedIn<Text>, request: Request, figure: Name) -> Calendar {
@@ -48,4 +53,38 @@ fn put_calendar(
     state.calendars.put(figure, Calendar { revision, seasons: new.seasons })
     http.json_of(200, Saved { revision })
   })
+}
+
+data PlanWanted { begins: Time, ends: Time, without: Text? }
+  where begins < ends, "must end after it begins"
+
+// An empty `without` is refused, since the full plan would hide the gaps that were asked about.
+PlanWanted is http.Query { null_is_none = false }
+
+data StretchReply { begins: Time, ends: Time, season: Text?, release: Text }
+StretchReply is Json { writes_null = true }
+data Plan is Json { stretches: List<StretchReply> }
+
+fn get_plan(_: SignedIn<Text>, request: Request, figure: Name, wanted: PlanWanted) -> Plan {
+  database.read(request, state => {
+    joints = joints_without(error.found(state.figures.get(figure)), wanted.without)
+    stretches = due.plan(state, figure, joints, wanted.begins, wanted.ends)
+    Plan {
+      stretches: stretches.map(it => {
+        StretchReply {
+          begins: it.begins,
+          ends: it.ends,
+          season: it.due.season,
+          release: it.due.release,
+        }
+      }),
+    }
+  })
+}
+
+// Returns today's limits, as if this joint were out of service too.
+fn joints_without(figure: Figure, without: Text?) -> List<Joint> {
+  some(name) = without else return figure.joints
+  if not figure.has_joint(name) { fail names.unknown("joint", name) }
+  figure.joints.map(joint => Joint { ..joint, in_service: joint.in_service and joint.name != name })
 }

@@ -1,7 +1,8 @@
 import tasks
 import server/scenarios { anonymous, power_loss, start }
 import ./scenes {
-  always, calendar, calendar_path, everyday, open_park, season, stage_path, with_server,
+  always, calendar, calendar_path, everyday, expect_plan, open_park, plan_path, season, stage_path,
+  with_server, without_neck,
 }
 
 with scenarios
@@ -24,7 +25,7 @@ test "a supervisor replaces the calendar that they saw, and the stage is left al
     power_loss()
     start([])
     expect crew.ann.get(calendar_path).json_at("seasons") == "[{always([id, "parked"])}]"
-    expect crew.plan([]).status() == 200
+    expect crew.set_seasons([]).status() == 200
     expect crew.ann.get(calendar_path).body == `{"revision":2,"seasons":[]}`
     expect crew.otto.get(stage_path).body == stage
 
@@ -52,18 +53,18 @@ test "seasons that make no sense are refused" {
       season("split", "2090-01-01T00:00:00.5Z", "2090-01-02", ["parked"]),
       always(["parked"]).replace(`"2000-01-01T00:00:00Z"`, "946684800"),
     ] {
-      expect crew.plan([bad]).status() == 400
+      expect crew.set_seasons([bad]).status() == 400
     }
 
-    expect crew.plan([always(["parked"]), always(ids[..1])]).status() == 400
-    expect crew.plan(closures(501)).status() == 400
+    expect crew.set_seasons([always(["parked"]), always(ids[..1])]).status() == 400
+    expect crew.set_seasons(closures(501)).status() == 400
     expect crew.sue.put(calendar_path, "\{}").status() == 400
     for unknown in ["", "Parked", "x".repeat(9_000)] {
-      reply = crew.plan([always(["parked", unknown])])
+      reply = crew.set_seasons([always(["parked", unknown])])
       expect reply.status() == 422 and reply.text_at("error") == "unknown_release"
     }
 
-    expect crew.plan(closures(499) + [always(ids[..8])]).body == `{"revision":1}`
+    expect crew.set_seasons(closures(499) + [always(ids[..8])]).body == `{"revision":1}`
   })
 }
 
@@ -72,9 +73,9 @@ test "a release can't be deleted while a season names it, even one that's over" 
     crew = open_park()
     id = crew.publish(everyday)
     over = season("over", "2001-01-01", "2002-01-01", ["parked", id])
-    expect crew.plan([always(["parked"]), over]).status() == 200
+    expect crew.set_seasons([always(["parked"]), over]).status() == 200
     expect crew.sue.delete("/figures/parrot/releases/{id}").text_at("error") == "in_use"
-    expect crew.plan([always(["parked"])]).status() == 200
+    expect crew.set_seasons([always(["parked"])]).status() == 200
     expect crew.sue.delete("/figures/parrot/releases/{id}").status() == 204
   })
 }
@@ -95,5 +96,67 @@ test "of two calendars and the deletion of their release, all at once, only one 
     statuses = [first.status(), second.status(), deleted.status()]
     expect statuses is [200, 409, 409] | [409, 200, 409] | [422, 422, 204]
     expect crew.sue.get(calendar_path).int_at("revision") == statuses.count(status => status == 200)
+  })
+}
+
+test "a plan falls back through a season's releases and then through later seasons" {
+  with_server(() => {
+    crew = open_park()
+    (full, reduced) = (crew.publish(everyday), crew.publish(without_neck))
+    path = plan_path("2090-01-01", "2090-05-01")
+    expect_plan(crew.ann.get(path), "2090-01-01", [(none, "parked", "2090-05-01")])
+
+    expect crew.set_seasons([
+      season("gala", "2090-02-01", "2090-03-01", [full]),
+      season("spring", "2089-01-01", "2090-04-01", [full, reduced]),
+      season("late", "2090-04-01", "2090-05-01", [full, "parked", reduced]),
+    ]).status() == 200
+
+    expect_plan(crew.ann.get(path), "2090-01-01", [
+      ("spring", full, "2090-02-01"),
+      ("gala", full, "2090-03-01"),
+      ("spring", full, "2090-04-01"),
+      ("late", full, "2090-05-01"),
+    ])
+
+    // Asking changes nothing, and foretells what a broken neck does.
+    figure = crew.ann.get("/figures/parrot").body
+    foretold = crew.ann.get("{path}&without=neck")
+    expect_plan(foretold, "2090-01-01", [
+      ("spring", reduced, "2090-04-01"),
+      ("late", "parked", "2090-05-01"),
+    ])
+
+    expect crew.ann.get("/figures/parrot").body == figure
+    crew.adjust("neck", `{"in_service":false}`)
+    expect crew.ann.get(path).body == foretold.body
+    expect crew.ann.get("{path}&without=neck").body == foretold.body
+  })
+}
+
+test "a plan needs a period that goes forward, and one joint that the figure has" {
+  with_server(() => {
+    ann = open_park().ann
+    for bad in [
+      "/figures/parrot/plan?begins=2090-01-01T00:00:00Z",
+      plan_path("2090-01-01", "2090-01-01"),
+      plan_path("2090-01-02", "2090-01-01"),
+      plan_path("2090-01-01", "2090-01-01T00:00:01.5Z"),
+      plan_path("2090-01-01", "2090-01-02") + "&without=neck&without=wing",
+    ] {
+      expect ann.get(bad).status() == 400
+    }
+
+    path = plan_path("2090-01-01T02:00:00%2B02:00", "2090-01-01T00:00:01Z")
+    expect_plan(ann.get(path), "2090-01-01", [(none, "parked", "2090-01-01T00:00:01Z")])
+    for joint in ["tail", "Neck", ""] {
+      reply = ann.get("{path}&without={joint}")
+      expect reply.status() == 422 and reply.text_at("error") == "unknown_joint"
+    }
+
+    expect ann.get(path.replace("parrot", "toucan")).status() == 404
+    expect anonymous().get(path).status() == 401
+    (first, last) = ("0000-01-01", "9999-12-31T23:59:59Z")
+    expect_plan(ann.get(plan_path(first, last)), first, [(none, "parked", last)])
   })
 }

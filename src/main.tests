@@ -41,6 +41,8 @@ fn set_up_staff(name: Str) -> Customer {
   expect all.get("/figures/{name}/moments?to={id}").status() == 200
   calendar = scenes.calendar([scenes.always([id, reduced])])
   expect all.put("/figures/{name}/calendar?revision=0", calendar).status() == 200
+  plan = scenes.plan_path("2090-01-01", "2092-01-01").replace("parrot", name)
+  expect all.get("{plan}&without=neck").status() == 200
   stage = "/figures/{name}/stage"
   expect all.post("{stage}/switch", json.object().put("version", 1).put("to", id).finish()).status()
     == 200

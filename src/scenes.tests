@@ -126,9 +126,25 @@ pub fn always(releases: [Text]) -> Text { season("always", "2000-01-01", "2091-0
 
 pub fn calendar(seasons: [Text]) -> Text { `{"seasons":[ALL]}`.replace("ALL", seasons.join(",")) }
 
-pub fn Crew.plan(self, seasons: [Text]) -> Reply {
+pub fn Crew.set_seasons(self, seasons: [Text]) -> Reply {
   @sue.put(
     "{calendar_path}?revision={@sue.get(calendar_path).int_at("revision")}",
     calendar(seasons),
   )
+}
+
+pub fn plan_path(begins: Str, ends: Str) -> Text {
+  "/figures/parrot/plan?begins={instant(begins)}&ends={instant(ends)}"
+}
+
+// Expects a plan of just these stretches. Each has its season, its release and its end.
+pub fn expect_plan(reply: Reply, begins: Str, stretches: [(Text?, Text, Text)]) {
+  expect reply.int_at("stretches.size") == stretches.size
+  for at, (name, release, ends) in stretches {
+    expect reply.text_at("stretches.{at}.begins")
+      == instant(if at == 0 { begins } else { stretches[at - 1].2 })
+    expect reply.text_at("stretches.{at}.ends") == instant(ends)
+    expect reply.json_at("stretches.{at}.season") == json.encode(name)
+    expect reply.text_at("stretches.{at}.release") == release
+  }
 }
