@@ -47,6 +47,13 @@ fn find(state: State, figure: Str, joints: [Joint], time: Time, edit tried: Trie
   Due { season: none, release: parked_name }
 }
 
+pub fn at(state: State, figure: Str, joints: [Joint], time: Time) -> Due {
+  claim agenda.is_due(state, figure, joints, time, result)
+
+  var tried = Tried()
+  find(state, figure, joints, time, edit tried)
+}
+
 // Returns the first time after this one at which a season begins or ends, or else `limit`.
 fn next_change(seasons: [Season], time: Time, limit: Time) -> Time {
   require time < limit
@@ -72,8 +79,8 @@ pub fn plan(state: State, figure: Str, joints: [Joint], begins: Time, ends: Time
   // The stretches cover exactly the period, in order, and no two neighbors could be merged.
   claim result.first()?.begins == begins and result.last()?.ends == ends
   claim every stretch in result { stretch.begins < stretch.ends }
-  claim every at in 1..result.size {
-    result[at - 1].ends == result[at].begins and result[at - 1].due != result[at].due
+  claim every next in 1..result.size {
+    result[next - 1].ends == result[next].begins and result[next - 1].due != result[next].due
   }
 
   claim every stretch in result {

@@ -5,12 +5,14 @@ import server/http { Request, Response, SignedIn }
 import server/verbs { Verbs }
 import ./access
 import ./curve { Tick, max_ticks }
+import ./due
 import ./joint { Joints }
 import ./names { Name }
 import ./orders
 import ./release { Track }
 import ./releases
 import ./safety { is_safe_track }
+import ./season { second_of, Time }
 import ./stage { Act, Hold, name_of, parked_name, Stage, Switch }
 import ./state { database, job_of, Lanes, State }
 import ./transition { Crossing, Entry }
@@ -21,6 +23,7 @@ pub fn add_routes(edit router: http.Router<Text>) {
     group.read("GET /figures/:figure/stage", get_stage)
     group.read("GET /figures/:figure/moments", list_moments)
     group.write("POST /figures/:figure/stage/switch", begin_switch)
+    group.write("POST /figures/:figure/stage/follow", follow)
     group.write("POST /figures/:figure/stage/switched", confirm_switched)
     group.write("POST /figures/:figure/stage/parked", confirm_parked)
     group.write("POST /figures/:figure/stage/resume", resume)
@@ -86,6 +89,14 @@ fn get_stage(_: SignedIn<Text>, request: Request, figure: Name) -> Response {
 type Ends { joints: Joints, from: Act, to: Act, from_track: Track, to_track: Track, entry: Entry }
   claim is_safe_track(@joints, @from_track.value) and is_safe_track(@joints, @to_track.value)
 
+fn act_to_leave(stage: Stage) -> Act {
+  match stage.phase {
+    :performing(act) => act
+    :switching(_) => fail error.conflict("the last switch isn't confirmed yet", code: "switching")
+    :halted => fail error.conflict("a technician has to park it first", code: "halted")
+  }
+}
+
 fn find_ends(state: State, name: Str, target: Str) -> Ends {
   // A performing figure can be switched to anything that's safe for it.
   claim succeeds
@@ -112,12 +123,7 @@ fn find_ends(state: State, name: Str, target: Str) -> Ends {
   }
 
   figure = error.found(state.figures.get(name))
-  from = match error.found(state.stages.get(name)).phase {
-    :performing(act) => act
-    :switching(_) => fail error.conflict("the last switch isn't confirmed yet", code: "switching")
-    :halted => fail error.conflict("a technician has to park it first", code: "halted")
-  }
-
+  from = act_to_leave(error.found(state.stages.get(name)))
   to = if target == parked_name { figure.parked() } else { Act.release(target) }
   if to is :release(id) and not state.releases.has((name, id)) { fail names.unknown("release", id) }
   Ends {
@@ -153,6 +159,12 @@ fn entry_between(state: State, figure: Str, from: Act, to: Act) -> Entry {
 
 fn Ends.moments(self) -> List<Crossing> {
   transition.moments(@joints, @from_track.value, @to_track.value, @entry)
+}
+
+fn Ends.switch_at(self, leave_at: Tick?) -> Switch {
+  crossing = transition.choose(@moments(), leave_at)
+    else fail error.new(422, "no bridge can join the two from there", code: "no_safe_moment")
+  Switch { from: @from, to: @to, crossing }
 }
 
 data MomentsWanted is http.Query { to: Text, max_bridge: Tick = max_ticks - 1 }
@@ -197,13 +209,11 @@ fn begin_switch(
   database.write(request, caller, (state, tx) => {
     access.require_job(state, tx, :supervisor)
     var stage = stage_at(state, figure, new.version)
-    ends = find_ends(state, figure, new.to)
-    crossing = transition.choose(ends.moments(), new.leave_at)
-      else fail error.new(422, "no bridge can join the two from there", code: "no_safe_moment")
+    switch = find_ends(state, figure, new.to).switch_at(new.leave_at)
 
     // A repeat mustn't be sent this bridge, which may have become unsafe by then.
     tx.mark_response_secret()
-    stage.enter(:switching(Switch { from: ends.from, to: ends.to, crossing }))
+    stage.enter(:switching(switch))
     stage.holds.add(:supervisor)
     state.stages.put(figure, stage)
     describe(state, figure)
@@ -211,6 +221,38 @@ fn begin_switch(
 }
 
 data Seen is Json { version: Int }
+
+// The operator asks for whatever the calendar says is due.
+fn follow(caller: SignedIn<Text>, request: Request, figure: Name, seen: Seen) -> Response {
+  database.write(request, caller, (state, tx) => {
+    access.require_job(state, tx, :operator)
+    var stage = stage_at(state, figure, seen.version)
+    if switch_to_due(state, figure, stage, second_of(tx.now)) is some(switch) {
+      // As with any switch, a repeat mustn't be sent this bridge.
+      tx.mark_response_secret()
+      stage.enter(:switching(switch))
+      state.stages.put(figure, stage)
+    }
+
+    describe(state, figure)
+  })
+}
+
+// Returns none if what's due is on stage already.
+fn switch_to_due(state: State, figure: Str, stage: Stage, now: Time) -> Switch? {
+  on_stage = act_to_leave(stage)
+  if not stage.holds.is_empty() { fail error.conflict("a hold stands", code: "held") }
+  if state.calendar_of(figure).seasons.is_empty() {
+    fail error.conflict("its calendar has no seasons", code: "no_calendar")
+  }
+
+  target = due.at(state, figure, error.found(state.figures.get(figure)).joints, now).release
+  if name_of(on_stage) == target { return none }
+
+  // Unless the soundtrack plays on, the song finishes first.
+  ends = find_ends(state, figure, target)
+  ends.switch_at(if ends.entry is :in_step { none } else { ends.from_track.value[0].size - 1 })
+}
 
 // The operator reports that the figure has crossed the bridge.
 fn confirm_switched(

@@ -1,6 +1,6 @@
 import tasks
 import server/scenarios { power_loss, set_disk_fault, start }
-import ./scenes { everyday, halloween, open_park, stage_path, with_server, without_neck }
+import ./scenes { always, everyday, halloween, open_park, stage_path, with_server, without_neck }
 
 with scenarios
 
@@ -316,5 +316,60 @@ test "a technician's hold isn't lifted by someone who hasn't seen the latest rep
 
     expect [lifted.status(), reported.status()].sorted() == [200, 409]
     expect crew.holds() == if reported.status() == 200 { `["technician"]` } else { "[]" }
+  })
+}
+
+test "following is refused for the first reason that applies, even if nothing would change" {
+  with_server(() => {
+    crew = open_park()
+    path = "{stage_path}/follow"
+    for client in [crew.ann, crew.tess, crew.sue] {
+      expect client.post(path, `{"version":9}`).status() == 403
+    }
+
+    expect crew.otto.post("/figures/toucan/stage/follow", `{"version":1}`).status() == 404
+    expect crew.switch(crew.publish(everyday)).status() == 200
+    expect crew.follow().text_at("error") == "switching"
+    crew.adjust("neck", `{"in_service":false}`)
+    expect crew.otto.post(path, `{"version":2}`).text_at("error") == "stale"
+    expect crew.follow().text_at("error") == "halted"
+    expect crew.report_parked().status() == 200 and crew.follow().text_at("error") == "held"
+
+    expect crew.set_seasons([always(["parked"])]).status() == 200
+    for (client, hold) in [(crew.tess, "technician"), (crew.sue, "supervisor")] {
+      expect crew.follow().text_at("error") == "held" and crew.lift(client, hold).status() == 200
+    }
+
+    expect crew.follow().body == `{"version":6,"status":"parked","holds":[]}`
+    expect crew.set_seasons([]).status() == 200 and crew.follow().text_at("error") == "no_calendar"
+  })
+}
+
+test "following lets the song finish, even if only an earlier tick has a bridge" {
+  with_server(() => {
+    crew = scenes.hire_crew()
+    slow = `{"name":"parrot","joints":[{"name":"wing","min":0,"max":40000,"max_speed":1,"park":0}]}`
+    expect crew.tess.post("/figures", slow).status() == 201
+    sway = `{"figure":"parrot","soundtrack":"hush","ticks":2,"positions":{"wing":[{"tick":0,"position":30000},{"tick":1,"position":30001}]}}`
+    expect crew.ann.put("/shows/sway", sway).status() == 200
+    expect crew.set_seasons([always([crew.publish(`{"layers":[]}`, "sway")])]).status() == 200
+    expect crew.follow().status() == 200 and crew.confirm().int_at("version") == 3
+
+    expect crew.set_seasons([always(["parked"])]).status() == 200
+    refused = crew.follow()
+    expect refused.status() == 422 and refused.text_at("error") == "no_safe_moment"
+    expect crew.otto.get(stage_path).int_at("version") == 3
+    expect crew.switch("parked").int_at("switch.crossing.leave_at") == 0
+  })
+}
+
+test "a repeated follow isn't sent a bridge that has become unsafe" {
+  with_server(() => {
+    crew = open_park()
+    expect crew.set_seasons([always([crew.publish(everyday)])]).status() == 200
+    otto = crew.otto.with_header("idempotency-key", "k")
+    expect otto.post("{stage_path}/follow", `{"version":1}`).text_at("status") == "switching"
+    crew.adjust("neck", `{"in_service":false}`)
+    expect otto.post("{stage_path}/follow", `{"version":1}`).text_at("error") == "already_done"
   })
 }

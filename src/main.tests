@@ -44,13 +44,15 @@ fn set_up_staff(name: Str) -> Customer {
   plan = scenes.plan_path("2090-01-01", "2092-01-01").replace("parrot", name)
   expect all.get("{plan}&without=neck").status() == 200
   stage = "/figures/{name}/stage"
-  expect all.post("{stage}/switch", json.object().put("version", 1).put("to", id).finish()).status()
-    == 200
+  expect all.post("{stage}/follow", `{"version":1}`).status() == 200
   expect all.post("{stage}/switched", `{"version":2}`).status() == 200
+  expect all.post("{stage}/switch", json.object().put("version", 3).put("to", id).finish()).status()
+    == 200
+  expect all.post("{stage}/switched", `{"version":4}`).status() == 200
   expect all.patch("/figures/{name}/joints/wing", `{"in_service":false,"revision":1}`).status()
     == 200
-  expect all.post("{stage}/parked", `{"version":4}`).status() == 200
-  expect all.post("{stage}/resume", `{"version":5,"hold":"technician"}`).status() == 200
+  expect all.post("{stage}/parked", `{"version":6}`).status() == 200
+  expect all.post("{stage}/resume", `{"version":7,"hold":"technician"}`).status() == 200
 
   Customer {
     people: [all, idle],
@@ -71,8 +73,9 @@ test "no sequence of requests breaks a rule or causes a panic" (seed: request_se
   set_time_limit(5m)
 
   // The search can't follow a stage's version, so these rarely save. controller.tests has them.
-  versioned =
-    ["switch", "switched", "parked", "resume"].map(step => "POST /figures/:figure/stage/{step}")
+  versioned = ["switch", "follow", "switched", "parked", "resume"].map(
+    step => "POST /figures/:figure/stage/{step}"
+  )
   request_search.run(with_server, seed, set_up_staff, except: versioned.map<Str>(route => route))
 }
 

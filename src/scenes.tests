@@ -148,3 +148,5 @@ pub fn expect_plan(reply: Reply, begins: Str, stretches: [(Text?, Text, Text)]) 
     expect reply.text_at("stretches.{at}.release") == release
   }
 }
+
+pub fn Crew.follow(self) -> Reply { @otto.post("{stage_path}/follow", @at_version().finish()) }

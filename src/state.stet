@@ -2,15 +2,16 @@
 import json { Json }
 import server/saved_state { Tx }
 import server/store
+import ./due
 import ./gesture { Gesture }
 import ./joint { Joint, Joints }
 import ./limits
 import ./orders
 import ./release { Release, Track }
 import ./safety { is_safe_loop, is_safe_track }
-import ./season { Calendar }
+import ./season { Calendar, second_of }
 import ./show { Show }
-import ./stage { Act, Hold, parked_name, Stage, Switch }
+import ./stage { Act, Hold, name_of, parked_name, Stage, Switch }
 import ./transition
 
 // The role in server/members of those who manage people. It brings no job with it.
@@ -274,6 +275,20 @@ pub State is saved_state.Stored {
       tx.keeps_rule("a stage moves one step at a time, each by the right person", in_turn)
     proved require kept_in_turn
 
+    as_planned = stages.all_changes(before.stages, (name, was, now) => {
+      (some(earlier), some(stage)) = (was, now) else return true
+      :switching(switch) = stage.phase else return true
+      is_own_choice = is_supervisor and stage.holds.has(:supervisor)
+      if earlier.phase == stage.phase or is_own_choice { return true }
+      earlier.holds.is_empty()
+        and before.figures.get(name) is some(figure)
+        and name_of(switch.to) == due.at(before, name, figure.joints, second_of(tx.now)).release
+    })
+
+    kept_as_planned =
+      tx.keeps_rule("an operator switches only to what's due, and under no hold", as_planned)
+    proved require kept_as_planned
+
     by_holder = stages.all_changes(before.stages, (_, was, now) => {
       Hold.all.all(hold => {
         is_held(was, hold) == is_held(now, hold) or before.has_job(tx.user_id, job_of(hold))
@@ -369,7 +384,7 @@ fn jobs_to_move(was: Stage?, now: Stage) -> List<Job> {
   var jobs = List<Job>()
   match (was?.phase, now.phase) {
     (some(:performing(act)), :switching(switch)) if switch.from == act => {
-      if now.holds.has(:supervisor) { jobs.push(:supervisor) }
+      jobs.push(if now.holds.has(:supervisor) { :supervisor } else { :operator })
     }
     (some(:switching(switch)), :performing(act)) if switch.to == act => jobs.push(:operator)
     else => {}

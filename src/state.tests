@@ -283,3 +283,22 @@ test "a calendar's figure and releases exist" {
   planned.calendars.put("parrot", calendar)
   expect not is_allowed_from(planned, "sue", state => state.releases.remove(("parrot", "first")))
 }
+
+test "an operator switches only to what's due, and under no hold" {
+  (user, first_choice) = (each("ann", "tess", "sue", "otto"), each("first", "parked"))
+  begun = switch_to_first(:parked([0]), 1)
+  var planned = park()
+  planned.releases.put(("parrot", "too-fast"), wing_release([0, 11]))
+  planned.calendars.put("parrot", all_year(1, ["too-fast", first_choice]))
+  expect is_allowed_from(planned, user, state => enter(edit state, begun))
+    == (user == "otto" and first_choice == "first")
+
+  var later = copy planned
+  expect later.calendars.update("parrot", calendar => { calendar.seasons[0].begins = 1 })
+  expect not is_allowed_from(later, user, state => enter(edit state, begun))
+
+  hold = each(Hold.all)
+  enter_held(edit planned, :performing(:parked([0])), hold)
+  expect is_allowed_from(planned, user, state => enter(edit state, begun))
+    == (user == "sue" and hold is :supervisor)
+}
