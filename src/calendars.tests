@@ -1,8 +1,10 @@
+import json
 import tasks
-import server/scenarios { anonymous, power_loss, start }
+import time
+import server/scenarios { anonymous, checkpoint, kill, power_loss, Reply, start, wait }
 import ./scenes {
-  always, calendar, calendar_path, everyday, expect_plan, open_park, plan_path, season, stage_path,
-  with_server, without_neck,
+  Crew, always, halloween, calendar, calendar_path, everyday, expect_plan, open_park, plan_path,
+  season, stage_path, with_server, without_neck,
 }
 
 with scenarios
@@ -158,5 +160,214 @@ test "a plan needs a period that goes forward, and one joint that the figure has
     expect anonymous().get(path).status() == 401
     (first, last) = ("0000-01-01", "9999-12-31T23:59:59Z")
     expect_plan(ann.get(plan_path(first, last)), first, [(none, "parked", last)])
+  })
+}
+
+// README.md's parrot, with its three releases.
+data Parrot { crew: Crew, full: Text, spooky: Text, reduced: Text }
+
+fn publish_editions() -> Parrot {
+  crew = scenes.draft_first_show()
+  (full, spooky) = (crew.publish(everyday), crew.publish(halloween))
+  reduced = crew.publish(`{"layers":["everyday","halloween"],"without":["neck"]}`)
+  Parrot { crew, full, spooky, reduced }
+}
+
+fn Parrot.seasons(self, closed_begins: Str, halloween_begins: Str) -> List<Text> {
+  [
+    season("closed", closed_begins, "2090-10-16", ["parked"]),
+    season("halloween", halloween_begins, "2090-11-01", [@spooky, @reduced]),
+    always([@full]),
+  ]
+}
+
+fn server_time() -> Moment { Moment.from_ms(checkpoint().at) }
+
+fn expect_refused(reply: Reply, status: Int, code: Str) {
+  expect reply.status() == status and reply.text_at("error") == code
+}
+
+fn expect_stage(reply: Reply, version: Int, playing: Text?, holds: [Text]) {
+  expect reply.status() == 200 and reply.int_at("version") == version
+  expect reply.text_at("status") == if playing is none { "parked" } else { "playing" }
+  if playing is some(id) { expect reply.text_at("release") == id }
+  expect reply.json_at("holds") == json.encode(holds)
+}
+
+fn expect_switch(reply: Reply, version: Int, to: Str, crossing: [Int; 3]) {
+  expect reply.status() == 200 and reply.int_at("version") == version
+  expect reply.text_at("switch.to") == to and reply.json_at("holds") == "[]"
+  for at, field in ["leave_at", "bridge_ticks", "enter_at"] {
+    expect reply.int_at("switch.crossing.{field}") == crossing[at]
+  }
+}
+
+test "a year is planned, and its gaps are found before anything breaks" {
+  with_server(() => {
+    parrot = publish_editions()
+    Parrot { crew, full, spooky, reduced } = parrot
+    expect crew.otto.get(calendar_path).body == `{"revision":0,"seasons":[]}`
+    expect_refused(crew.follow(), 409, "no_calendar")
+    path = "{calendar_path}?revision=0"
+    body = calendar(parrot.seasons("2090-10-15", "2090-09-30T20:00:00-04:00"))
+    expect crew.otto.put(path, body).status() == 403
+    expect crew.sue.put(path, body).body == `{"revision":1}`
+    expect crew.otto.get(calendar_path).text_at("seasons.1.begins") == "2090-10-01T00:00:00Z"
+    expect_refused(crew.sue.put(path, body), 409, "stale")
+    expect crew.set_seasons(parrot.seasons("2090-10-16", "2090-10-01")).status() == 400
+
+    expect crew.tess.post("/figures", scenes.parrot.replace("parrot", "macaw")).status() == 201
+    expect crew.ann.put("/shows/rest", `{"figure":"macaw","soundtrack":"hush","ticks":1}`).status()
+      == 200
+    macaws = crew.publish(`{"layers":[]}`, "rest")
+    expect_refused(crew.set_seasons([always([macaws])]), 422, "unknown_release")
+    expect_refused(crew.sue.delete("/figures/parrot/releases/{reduced}"), 409, "in_use")
+
+    plan = plan_path("2090-09-01", "2091-02-01")
+    expect_plan(crew.otto.get(plan), "2090-09-01", [
+      ("always", full, "2090-10-01"),
+      ("halloween", spooky, "2090-10-15"),
+      ("closed", "parked", "2090-10-16"),
+      ("halloween", spooky, "2090-11-01"),
+      ("always", full, "2091-01-01"),
+      (none, "parked", "2091-02-01"),
+    ])
+
+    expect_plan(crew.otto.get("{plan}&without=neck"), "2090-09-01", [
+      (none, "parked", "2090-10-01"),
+      ("halloween", reduced, "2090-10-15"),
+      ("closed", "parked", "2090-10-16"),
+      ("halloween", reduced, "2090-11-01"),
+      (none, "parked", "2091-02-01"),
+    ])
+
+    expect_plan(crew.otto.get("{plan}&without=wing"), "2090-09-01", [
+      (none, "parked", "2090-10-15"),
+      ("closed", "parked", "2090-10-16"),
+      (none, "parked", "2091-02-01"),
+    ])
+  })
+}
+
+test "a controller follows the calendar through a new season, a broken neck, holds and a closure" {
+  with_server(() => {
+    parrot = publish_editions()
+    Parrot { crew, full, spooky, reduced } = parrot
+    expect crew.set_seasons(parrot.seasons("2090-10-15", "2090-10-01")).status() == 200
+    expect crew.ann.post("{stage_path}/follow", `{"version":1}`).status() == 403
+    expect_switch(crew.follow(), 2, full, [0, 1, 0])
+    expect_refused(crew.follow(), 409, "switching")
+    expect crew.confirm().status() == 200
+    expect_stage(crew.follow(), 3, full, [])
+
+    expect crew.set_seasons(parrot.seasons("2090-10-15", "2000-01-01")).status() == 200
+    expect_stage(crew.otto.get(stage_path), 3, full, [])
+    expect_switch(crew.follow(), 4, spooky, [0, 0, 1])
+    expect_stage(crew.confirm(), 5, spooky, [])
+
+    crew.adjust("neck", `{"in_service":false}`)
+    expect_refused(crew.follow(), 409, "halted")
+    expect_stage(crew.report_parked(), 7, none, ["technician"])
+    expect_refused(crew.follow(), 409, "held")
+    expect crew.lift(crew.sue, "technician").status() == 403
+    late = `{"version":6,"hold":"technician"}`
+    expect_refused(crew.tess.post("{stage_path}/resume", late), 409, "stale")
+    expect_stage(crew.lift(crew.tess, "technician"), 8, none, [])
+    expect_switch(crew.follow(), 9, reduced, [0, 0, 0])
+    expect_stage(crew.confirm(), 10, reduced, [])
+
+    crew.adjust("neck", `{"in_service":true,"revision":2}`)
+    expect_stage(crew.otto.get(stage_path), 10, reduced, [])
+    expect_switch(crew.follow(), 11, spooky, [7, 1, 9])
+    expect_stage(crew.confirm(), 12, spooky, [])
+
+    expect crew.switch(full).status() == 200
+    expect_stage(crew.confirm(), 14, full, ["supervisor"])
+    kill()
+    start([])
+    expect_refused(crew.follow(), 409, "held")
+    expect_stage(crew.report_parked(), 15, none, ["supervisor", "technician"])
+    expect_stage(crew.lift(crew.sue, "supervisor"), 16, none, ["technician"])
+    expect_refused(crew.lift(crew.sue, "supervisor"), 409, "not_held")
+    expect_refused(crew.follow(), 409, "held")
+    expect_stage(crew.lift(crew.tess, "technician"), 17, none, [])
+    expect_switch(crew.follow(), 18, spooky, [0, 1, 0])
+    expect_stage(crew.confirm(), 19, spooky, [])
+
+    closing = server_time().round_up(1s) + 5s
+    expect crew.set_seasons(parrot.seasons(time.format(closing), "2000-01-01")).status() == 200
+    wait(closing - 100ms - server_time())
+    expect_stage(crew.follow(), 19, spooky, [])
+    wait(closing - server_time())
+    expect_stage(crew.otto.get(stage_path), 19, spooky, [])
+    expect_switch(crew.follow(), 20, "parked", [11, 1, 0])
+    expect server_time() < closing + 1s
+  })
+}
+
+test "of a follow and another request at the same version, only one goes through" {
+  with_server(() => {
+    Parrot { crew, full, spooky, .. } = publish_editions()
+    expect crew.set_seasons([always([full])]).status() == 200
+    by_hand = json.object().put("version", 1).put("to", spooky).finish()
+    rivals = [
+      (crew.otto, "follow", `{"version":1}`),
+      (crew.otto, "follow", `{"version":1}`),
+      (crew.sue, "switch", by_hand),
+      (crew.tess, "parked", `{"version":1}`),
+    ]
+
+    replies = simulate(
+      only: [],
+      () => tasks.map(rivals, ((client, step, body)) => client.post("{stage_path}/{step}", body)),
+    )
+
+    expect replies.map(reply => reply.status()).sorted() == [200, 409, 409, 409]
+    won = replies.find_where(reply => reply.status() == 200) else panic("one got 200")
+    power_loss()
+    start([])
+    expect crew.otto.get(stage_path).body == replies[won].body
+    expect crew.holds() == ["[]", "[]", `["supervisor"]`, `["technician"]`][won]
+  })
+}
+
+test "a follow that races with a failed joint falls back or is halted" {
+  with_server(() => {
+    Parrot { crew, spooky, reduced, .. } = publish_editions()
+    expect crew.set_seasons([always([spooky, reduced])]).status() == 200
+    (reply, _) = simulate(
+      only: [],
+      () => tasks.all(
+        () => crew.otto.post("{stage_path}/follow", `{"version":1}`),
+        () => crew.adjust("neck", `{"in_service":false}`),
+      ),
+    )
+
+    expect [(spooky, "halted"), (reduced, "switching")].has(
+      (reply.text_at("switch.to"), crew.status())
+    )
+  })
+}
+
+test "whatever fails, a switch or a report is never saved without its hold" {
+  with_server(() => {
+    Parrot { crew, full, spooky, .. } = publish_editions()
+    expect crew.set_seasons([always([full])]).status() == 200
+    (client, step, body) = each(
+      (crew.sue, "switch", json.object().put("version", 1).put("to", spooky).finish()),
+      (crew.tess, "parked", crew.at_version().finish()),
+    )
+
+    reply = simulate(() => client.post("{stage_path}/{step}", body))
+    power_loss()
+    start([])
+    is_saved = crew.otto.get(stage_path).int_at("version") == 2
+    if reply.end is :status(200) { expect is_saved }
+    if is_saved and step == "switch" { expect crew.confirm().status() == 200 }
+    if is_saved {
+      expect_refused(crew.follow(), 409, "held")
+    } else {
+      expect_switch(crew.follow(), 2, full, [0, 1, 0])
+    }
   })
 }

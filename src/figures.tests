@@ -292,17 +292,7 @@ test "whatever fails, a change is never saved without using up its revision" {
 
 // Has README.md's parrot play its everyday greeting. Returns the crew, and the track's path.
 fn play_first_show() -> (Crew, Text) {
-  crew = scenes.hire_crew()
-  show = `
-    {"figure":"parrot","soundtrack":"hello","ticks":12,
-      "positions":{"neck":[{"tick":0,"position":10},{"tick":4,"position":30},{"tick":9,"position":10}]},
-      "layers":{"everyday":[{"gesture":"wave","start":{"pinned":1}}],
-        "halloween":[{"gesture":"wave","start":{"after":6}}]}}
-    `
-
-  expect crew.tess.post("/figures", parrot.replace(`"park":5`, `"park":0`)).status() == 201
-  expect crew.ann.put("/gestures/wave", scenes.wave(16, 2)).status() == 200
-  expect crew.ann.put("/shows/greeting", show).status() == 200
+  crew = scenes.draft_first_show()
   id = crew.publish(everyday)
   crew.play(id)
   (crew, "/figures/parrot/releases/{id}/track")

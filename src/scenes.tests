@@ -68,6 +68,22 @@ pub fn open_park() -> Crew {
   crew
 }
 
+// Hires the crew, and drafts README.md's greeting for its parrot.
+pub fn draft_first_show() -> Crew {
+  crew = hire_crew()
+  show = `
+    {"figure":"parrot","soundtrack":"hello","ticks":12,
+      "positions":{"neck":[{"tick":0,"position":10},{"tick":4,"position":30},{"tick":9,"position":10}]},
+      "layers":{"everyday":[{"gesture":"wave","start":{"pinned":1}}],
+        "halloween":[{"gesture":"wave","start":{"after":6}}]}}
+    `
+
+  expect crew.tess.post("/figures", parrot.replace(`"park":5`, `"park":0`)).status() == 201
+  expect crew.ann.put("/gestures/wave", wave(16, 2)).status() == 200
+  expect crew.ann.put("/shows/greeting", show).status() == 200
+  crew
+}
+
 // Returns the new release's id.
 pub fn Crew.publish(self, edition: Str, show: Str = "greeting") -> Text {
   @sue.post("/shows/{show}/releases", edition).text_at("id")
