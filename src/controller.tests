@@ -1,7 +1,8 @@
 // A controller that plays every tick of two figures' stages, and keeps its own account of what each
 // reply should be. It shares no code with the server, and judges safety only by playing the motion.
 import json { Json }
-import server/scenarios { kill, start }
+import time
+import server/scenarios { checkpoint, kill, move_clock, Reply, start }
 import ./scenes { Crew, greeting, open_park, wave, with_server }
 
 with scenarios
@@ -20,7 +21,17 @@ data Machine is Json { joints: List<Limits> }
 data Motion is Json { positions: Map<Text, List<Int>> }
 data Cut { leave_at: Int, bridge_ticks: Int, enter_at: Int }
 data Plan { from: Text, to: Text, crossing: Cut, bridge: Map<Text, List<Int>> }
-data Orders is Json { version: Int, status: Text, release: Text? = none, switch: Plan? = none }
+
+data Orders is Json {
+  version: Int,
+  status: Text,
+  release: Text? = none,
+  switch: Plan? = none,
+  holds: List<Text>,
+}
+
+// Times are in hours since the scene began.
+data Booking { name: Text, hours: (Int, Int), releases: List<Text> }
 
 // Standing parked is an act of one tick, with no soundtrack, that leaves out every joint.
 data Act { id: Text, soundtrack: Text?, without: List<Text>, lanes: Map<Text, List<Int>> }
@@ -33,6 +44,9 @@ data Rig {
   releases: List<Act> = [],
   doing: Doing = :halted,
   version: Int = 0,
+  holds: Set<Text> = Set(),
+  bookings: List<Booking> = [],
+  calendar_revision: Int = 0,
 }
 
 fn Act.ticks(self) -> Int { @lanes["wing"].size }
@@ -80,12 +94,14 @@ fn Rig.can_go_on(self) -> Bool {
   }
 }
 
+fn are_in_step(from: Act, to: Act) -> Bool {
+  to.soundtrack is not none and from.soundtrack == to.soundtrack and from.ticks() == to.ticks()
+}
+
 // Tries each length of bridge in turn.
 fn Rig.shortest_cut(self, from: Act, to: Act, leave_at: Int) -> Cut {
-  in_step =
-    to.soundtrack is not none and from.soundtrack == to.soundtrack and from.ticks() == to.ticks()
   for steps in 1..200 {
-    enter_at = if in_step { (leave_at + steps) % to.ticks() } else { 0 }
+    enter_at = if are_in_step(from, to) { (leave_at + steps) % to.ticks() } else { 0 }
     is_reached = @joints.all(joint => {
       (to.lanes[joint.name][enter_at] - from.lanes[joint.name][leave_at]).abs()
         <= joint.max_speed * steps
@@ -98,11 +114,12 @@ fn Rig.shortest_cut(self, from: Act, to: Act, leave_at: Int) -> Cut {
 }
 
 fn Rig.orders(self) -> Orders {
+  (version, holds) = (@version, @holds.keys().sorted())
   match @doing {
-    :performing(act) if act.id == "parked" => Orders { version: @version, status: "parked" }
-    :performing(act) => Orders { version: @version, status: "playing", release: act.id }
-    :switching(_, plan, _) => Orders { version: @version, status: "switching", switch: plan }
-    :halted => Orders { version: @version, status: "halted" }
+    :performing(act) if act.id == "parked" => Orders { version, status: "parked", holds }
+    :performing(act) => Orders { version, status: "playing", release: act.id, holds }
+    :switching(_, plan, _) => Orders { version, status: "switching", switch: plan, holds }
+    :halted => Orders { version, status: "halted", holds }
   }
 }
 
@@ -160,9 +177,12 @@ fn Rig.publish(edit self, crew: Crew, edition: Edition) {
 
 fn Rig.seen(self) -> json.Writer { json.object().put("version", @version) }
 
-// Both numbers wrap around, and the act after the last release is standing parked.
+// The number wraps around, and the act after the last release is standing parked.
+fn Rig.act(self, number: Int) -> Act { @releases.get(number % (@releases.size + 1)) else @parked() }
+
+// The tick wraps around too.
 fn Rig.switch(edit self, crew: Crew, act: Int, tick: Int?) {
-  to = @releases.get(act % (@releases.size + 1)) else @parked()
+  to = @act(act)
   (path, body) = ("/figures/{@name}/stage/switch", @seen().put("to", to.id))
   :performing(from) = copy @doing else {
     expect crew.sue.post(path, body.finish()).text_at("error") == @orders().status
@@ -179,6 +199,11 @@ fn Rig.switch(edit self, crew: Crew, act: Int, tick: Int?) {
     return
   }
 
+  @begin(reply, from, to, leave_at)
+  @holds.add("supervisor")
+}
+
+fn Rig.begin(edit self, reply: Reply, from: Act, to: Act, leave_at: Int?) {
   cuts = List.filled_by(from.ticks(), at => @shortest_cut(from, to, at))
   plan = json.decode<Orders>(reply.body).switch else panic("a switch has a plan")
   expect plan.from == from.id and plan.to == to.id
@@ -202,6 +227,105 @@ fn Rig.confirm(edit self, crew: Crew) {
 fn Rig.park(edit self, crew: Crew) {
   expect crew.tess.post("/figures/{@name}/stage/parked", @seen().finish()).status() == 200
   @enter(:performing(@parked()))
+  @holds.add("technician")
+}
+
+fn Rig.lift(edit self, crew: Crew, hold: Str) {
+  client = if hold == "supervisor" { crew.sue } else { crew.tess }
+  reply = client.post("/figures/{@name}/stage/resume", @seen().put("hold", hold).finish())
+  if @holds.swap_remove(hold) {
+    expect reply.status() == 200
+    @version += 1
+  } else {
+    expect reply.text_at("error") == "not_held"
+  }
+}
+
+const first_hour = time.parse("2027-03-01T09:00:00Z") else panic("that's a time")
+const last_hour = 8
+
+fn stamp(hour: Int) -> Text { "{time.Timestamp.of(first_hour + 1h * hour)}" }
+
+// A season's first hour and length, its best act, and those to fall back on.
+data Wish { begins: Few, length: Few, best: Few, others: [Few; 2] }
+type Wishes = List<Wish> where it.size <= 4
+
+fn Rig.book(edit self, crew: Crew, wishes: [Wish]) {
+  @bookings = List.filled_by(wishes.size, at => {
+    Wish { begins, length, best, others } = wishes[at]
+    Booking {
+      name: "season-{at}",
+      hours: (begins % 3, begins % 3 + 1 + length % 5),
+      releases: Set.of([best, others[0], others[1]].map(act => @act(act).id)).keys(),
+    }
+  })
+
+  seasons = @bookings.map(it => {
+    scenes.season(it.name, stamp(it.hours.0), stamp(it.hours.1), it.releases)
+  })
+
+  path = "/figures/{@name}/calendar?revision={@calendar_revision}"
+  @calendar_revision += 1
+  expect crew.sue.put(path, scenes.calendar(seasons)).int_at("revision") == @calendar_revision
+}
+
+// Lists everything that could play in this hour, and takes the first.
+fn Rig.due(self, hour: Int) -> (Text?, Act) {
+  var offers = List<(Text?, Act)>()
+  for booking in @bookings.filter(it => it.hours.0 <= hour < it.hours.1) {
+    for id in booking.releases {
+      act = @releases.first_where(release => release.id == id) else @parked()
+      if @can_play(act) { offers.push((booking.name, act)) }
+    }
+  }
+
+  offers.first() else (none, @parked())
+}
+
+fn Rig.check_plan(self, crew: Crew, without: Part?) {
+  var supposed = copy self, path = "/figures/{@name}/plan?begins={stamp(0)}&ends={stamp(last_hour)}"
+  if without is some(part) {
+    supposed.joints[@find(part.name)].in_service = false
+    path += "&without={part.name}"
+  }
+
+  hourly = List.filled_by(last_hour + 1, hour => supposed.due(hour))
+  var stretches = List<(Text?, Text, Text)>()
+  for hour in 0..last_hour {
+    (season, act) = hourly[hour]
+    if hour + 1 == last_hour or hourly[hour + 1] != hourly[hour] {
+      stretches.push((season, act.id, stamp(hour + 1)))
+    }
+  }
+
+  scenes.expect_plan(crew.otto.get(path), stamp(0), stretches)
+}
+
+fn Rig.follow(edit self, crew: Crew) {
+  reply = crew.otto.post("/figures/{@name}/stage/follow", @seen().finish())
+  :performing(from) = copy @doing else {
+    expect reply.text_at("error") == @orders().status
+    return
+  }
+
+  if not @holds.is_empty() or @bookings.is_empty() {
+    expect reply.text_at("error") == if @holds.is_empty() { "no_calendar" } else { "held" }
+    return
+  }
+
+  (_, to) = @due((checkpoint().at - first_hour.ms()) / 3_600_000)
+  if to.id != from.id {
+    @begin(reply, from, to, if are_in_step(from, to) { none } else { from.ticks() - 1 })
+  }
+
+  expect json.decode<Orders>(reply.body) == @orders()
+}
+
+// The staff clear whatever is in the way, which a generated day would seldom do by chance.
+fn Rig.hand_over(edit self, crew: Crew) {
+  if @doing is :halted { @park(crew) } else { @confirm(crew) }
+  for hold in @holds.keys() { @lift(crew, hold) }
+  @follow(crew)
 }
 
 fn Rig.delete(edit self, crew: Crew, release: Int) {
@@ -209,7 +333,8 @@ fn Rig.delete(edit self, crew: Crew, release: Int) {
   at = release % @releases.size
   (id, orders) = (@releases[at].id, @orders())
   reply = crew.sue.delete("/figures/{@name}/releases/{id}")
-  if [orders.release, orders.switch?.from, orders.switch?.to].has(id) {
+  is_booked = @bookings.any(booking => booking.releases.has(id))
+  if is_booked or [orders.release, orders.switch?.from, orders.switch?.to].has(id) {
     expect reply.text_at("error") == "in_use"
   } else {
     expect reply.status() == 204
@@ -296,6 +421,7 @@ fn set_up(crew: Crew) -> List<Rig> {
 type Few = Int where 0 <= it <= 23
 type Bird = parrot | toucan
 type Part = wing | neck
+type Holder = supervisor | technician
 
 type Event =
   | publish(Edition)
@@ -310,6 +436,11 @@ type Event =
   | set_park(Few)
   | set_in_service(Part, Bool)
   | send_back(Few)
+  | book(Wishes)
+  | follow
+  | hand_over
+  | lift(Holder)
+  | next_hour
   | restart
 
 fn Rig.undergo(edit self, crew: Crew, event: Event) {
@@ -329,6 +460,11 @@ fn Rig.undergo(edit self, crew: Crew, event: Event) {
     :set_park(n) => @adjust(crew, "neck", joint => joint.park = 5 + n % 2 * 20)
     :set_in_service(part, works) => @adjust(crew, part.name, joint => joint.in_service = works)
     :send_back(reading) => @send_back(crew, reading)
+    :book(wishes) => @book(crew, wishes)
+    :follow => @follow(crew)
+    :hand_over => @hand_over(crew)
+    :lift(holder) => @lift(crew, holder.name)
+    :next_hour => move_clock(1h)
     :restart => {
       kill()
       start([])
@@ -346,6 +482,25 @@ test "whatever the staff do, no figure is harmed, and none is halted without nee
     for (bird, event) in day {
       rigs[Int(bird)].undergo(crew, event)
       for rig in rigs { rig.check(crew) }
+    }
+  })
+}
+
+test "whatever the staff do, the plan and each follow have the first choice that can play" (
+  wishes: Wishes,
+  day: Day,
+) {
+  set_time_limit(5m)
+  with_server(() => {
+    crew = open_park()
+    var rigs = set_up(crew)
+    for edit rig in rigs { rig.book(crew, wishes) }
+    for (bird, event) in day {
+      edit rig = rigs[Int(bird)]
+      rig.undergo(crew, event)
+      for without in [none, some(Part.wing), some(Part.neck)] { rig.check_plan(crew, without) }
+      rig.hand_over(crew)
+      rig.check(crew)
     }
   })
 }
