@@ -1,5 +1,6 @@
 #!/usr/bin/env python3
-"""Runs the largest figure, gesture, show and bridge through the built server, and prints the times."""
+"""Runs the largest figure, gesture, show, bridge and calendar through the built server, and prints the times."""
+import datetime
 import json
 import os
 import subprocess
@@ -8,6 +9,7 @@ import urllib.request
 
 JOINTS = [f"joint-{n}" for n in range(64)]
 TICKS, GESTURE_TICKS, CUES = 30_000, 3_000, 1_000
+SEASONS, CHOICES = 500, 8
 SPEED = 60
 token = ""
 
@@ -72,6 +74,36 @@ def run_through():
     return stage, high, high_track
 
 
+def follow_calendar(fallback):
+    """Falls back to this release, past every choice of a full calendar whose seasons all cover today."""
+    # These break their limit only at the last joint, so finding that out takes the longest.
+    raised = {JOINTS[-1]: [{"tick": 0, "position": 10**6}]}
+    call("PUT", "/shows/raised", {"figure": "dragon", "soundtrack": "roar", "ticks": TICKS, "positions": raised})
+    ids = [call("POST", "/shows/raised/releases", {"layers": []})["id"] for _ in range(CHOICES)]
+    today = datetime.date.today()
+    days = [f"{today + datetime.timedelta(sign * (n + 2))}T00:00:00Z" for sign in (-1, 1) for n in range(SEASONS)]
+    days.sort()
+    seasons = [
+        {"name": f"{n:064}", "begins": days[SEASONS - 1 - n], "ends": days[SEASONS + n], "releases": ids}
+        for n in range(SEASONS)
+    ]
+    seasons[-1]["releases"] = ids[1:] + [fallback]
+    call("PUT", "/figures/dragon/calendar?revision=0", {"seasons": seasons})
+    assert call("GET", "/figures/dragon/calendar") == {"revision": 1, "seasons": seasons}
+    plan = f"/figures/dragon/plan?begins={days[0]}&ends={days[-1]}"
+    assert len(call("GET", plan)["stretches"]) == 2 * SEASONS - 1
+    assert [it["release"] for it in call("GET", f"{plan}&without={JOINTS[-1]}")["stretches"]] == ["parked"]
+
+    call("PATCH", f"/figures/dragon/joints/{JOINTS[-1]}", {"max": 999_999})
+    assert [it["release"] for it in call("GET", plan)["stretches"]] == [fallback]
+    call("POST", "/figures/dragon/stage/resume", {"version": 4, "hold": "supervisor"})
+    call("POST", "/figures/dragon/stage/switched", {"version": 5})
+    switch = call("POST", "/figures/dragon/stage/follow", {"version": 6})["switch"]
+    assert switch["to"] == fallback and switch["crossing"]["bridge_ticks"] > 29_000
+    call("POST", "/figures/dragon/stage/switched", {"version": 7})
+    assert call("POST", "/figures/dragon/stage/follow", {"version": 8})["version"] == 8
+
+
 server = start()
 try:
     stage, release, track = run_through()
@@ -83,6 +115,8 @@ try:
     assert call("GET", "/figures/dragon/stage") == stage
     assert [joint["revision"] for joint in call("GET", "/figures/dragon")["joints"]] == [3] + [1] * 63
     assert call("GET", f"/figures/dragon/releases/{release}/track")["positions"] == track
+
+    follow_calendar(stage["switch"]["from"])
 
     server.terminate()
     assert server.wait(20) == 0, "the server didn't stop cleanly"
