@@ -56,3 +56,17 @@ pub spec fn is_due(state: State, figure: Str, joints: [Joint], time: Time, due: 
       and every season in seasons { is_passed_over(state, figure, joints, season, time) }
   }
 }
+
+// The harm: the plan promises one thing, and `follow` does another.
+pub proof fn only_one_is_due(
+  state: State,
+  figure: Str,
+  joints: [Joint],
+  time: Time,
+  planned: Due,
+  followed: Due,
+) {
+  require is_due(state, figure, joints, time, planned)
+  require is_due(state, figure, joints, time, followed)
+  claim planned == followed
+}

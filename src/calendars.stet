@@ -84,6 +84,12 @@ fn get_plan(_: SignedIn<Text>, request: Request, figure: Name, wanted: PlanWante
 
 // Returns today's limits, as if this joint were out of service too.
 fn joints_without(figure: Figure, without: Text?) -> List<Joint> {
+  claim if succeeds {
+    result.size == figure.joints.size and every at, joint in figure.joints {
+      result[at] == if joint.name == without { Joint { ..joint, in_service: false } } else { joint }
+    }
+  }
+
   some(name) = without else return figure.joints
   if not figure.has_joint(name) { fail names.unknown("joint", name) }
   figure.joints.map(joint => Joint { ..joint, in_service: joint.in_service and joint.name != name })

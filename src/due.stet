@@ -1,6 +1,7 @@
 // Works out what a figure's calendar says should be on stage.
 import ./agenda
 import ./joint { Joint }
+import ./safety
 import ./season { Season, Time }
 import ./stage { parked_name }
 import ./state { State }
@@ -34,9 +35,17 @@ fn find(state: State, figure: Str, joints: [Joint], time: Time, edit tried: Trie
   claim agenda.is_due(state, figure, joints, time, result)
 
   if state.calendars.get(figure) is some(calendar) {
-    for season in calendar.seasons {
+    for done, season in calendar.seasons {
+      invariant every earlier in 0..done {
+        agenda.is_passed_over(state, figure, joints, calendar.seasons[earlier], time)
+      }
+
       if not season.begins <= time < season.ends { continue }
-      for choice in season.releases {
+      for rank, choice in season.releases {
+        invariant every better in 0..rank {
+          not agenda.can_play(state, figure, joints, season.releases[better])
+        }
+
         if can_play(state, figure, joints, choice, edit tried) {
           return Due { season: season.name, release: choice }
         }
@@ -49,6 +58,23 @@ fn find(state: State, figure: Str, joints: [Joint], time: Time, edit tried: Trie
 
 pub fn at(state: State, figure: Str, joints: [Joint], time: Time) -> Due {
   claim agenda.is_due(state, figure, joints, time, result)
+
+  // The harm: a figure is sent to a track that would break it, or stands idle without being told to
+  // while a season has something that it could play.
+  claim result.release == parked_name
+    or (state.releases.row((figure, result.release)) is some(release)
+      and safety.is_safe_track(joints, release.lanes()))
+
+  claim if result.release == parked_name {
+    every season in agenda.seasons_of(state, figure) {
+      if agenda.covers(season, time)
+          and season.releases.any(id => agenda.can_play(state, figure, joints, id)) {
+        any closure in agenda.seasons_of(state, figure) {
+          agenda.covers(closure, time) and closure.releases.has(parked_name)
+        }
+      }
+    }
+  }
 
   var tried = Tried()
   find(state, figure, joints, time, edit tried)
@@ -73,29 +99,40 @@ fn next_change(seasons: [Season], time: Time, limit: Time) -> Time {
 
 pub data Stretch { begins: Time, ends: Time, due: Due }
 
+spec fn are_in_order(stretches: [Stretch]) -> Bool {
+  (every stretch in stretches { stretch.begins < stretch.ends })
+    and every next in 1..stretches.size {
+      stretches[next - 1].ends == stretches[next].begins
+        and stretches[next - 1].due != stretches[next].due
+    }
+}
+
+spec fn is_due_throughout(state: State, figure: Str, joints: [Joint], stretch: Stretch) -> Bool {
+  every time: Time {
+    if stretch.begins <= time < stretch.ends {
+      agenda.is_due(state, figure, joints, time, stretch.due)
+    }
+  }
+}
+
 pub fn plan(state: State, figure: Str, joints: [Joint], begins: Time, ends: Time) -> List<Stretch> {
   require begins < ends
 
   // The stretches cover exactly the period, in order, and no two neighbors could be merged.
   claim result.first()?.begins == begins and result.last()?.ends == ends
-  claim every stretch in result { stretch.begins < stretch.ends }
-  claim every next in 1..result.size {
-    result[next - 1].ends == result[next].begins and result[next - 1].due != result[next].due
-  }
-
-  claim every stretch in result {
-    every time: Time {
-      if stretch.begins <= time < stretch.ends {
-        agenda.is_due(state, figure, joints, time, stretch.due)
-      }
-    }
-  }
+  claim are_in_order(result)
+  claim every stretch in result { is_due_throughout(state, figure, joints, stretch) }
 
   seasons = state.calendar_of(figure).seasons
   var stretches = List<Stretch>(), tried = Tried(), from = begins
   while from < ends {
+    invariant from <= ends and from == (stretches.last()?.ends else begins)
+    invariant (stretches.first()?.begins else begins) == begins and are_in_order(stretches)
+    invariant every stretch in stretches { is_due_throughout(state, figure, joints, stretch) }
+
     due = find(state, figure, joints, from, edit tried)
     until = next_change(seasons, from, ends)
+    prove is_due_throughout(state, figure, joints, Stretch { begins: from, ends: until, due })
     if stretches.last()?.due == due {
       stretches[stretches.size - 1].ends = until
     } else {

@@ -4,6 +4,7 @@ import json { Json }
 import server/http { Request, Response, SignedIn }
 import server/verbs { Verbs }
 import ./access
+import ./agenda
 import ./curve { Tick, max_ticks }
 import ./due
 import ./joint { Joints }
@@ -240,6 +241,22 @@ fn follow(caller: SignedIn<Text>, request: Request, figure: Name, seen: Seen) ->
 
 // Returns none if what's due is on stage already.
 fn switch_to_due(state: State, figure: Str, stage: Stage, now: Time) -> Switch? {
+  // The harm: the calendar undoes a supervisor's choice, or starts a figure that's being worked on.
+  claim if succeeds { stage.holds.is_empty() and stage.phase is :performing(_) }
+
+  // What it switches to, or leaves on stage, is what's due.
+  claim if succeeds and stage.phase is :performing(act) {
+    state.figures.row(figure) is some(limited)
+      and name_of(result?.to else act) == due.at(state, figure, limited.joints, now).release
+  }
+
+  // A switch that isn't in step lets the song finish.
+  claim if succeeds
+      and result is some(switch)
+      and not share_a_soundtrack(state, figure, switch.from, switch.to) {
+    switch.crossing.leave_at == orders.lane_of(state, figure, switch.from, 0).size - 1
+  }
+
   on_stage = act_to_leave(stage)
   if not stage.holds.is_empty() { fail error.conflict("a hold stands", code: "held") }
   if state.calendar_of(figure).seasons.is_empty() {

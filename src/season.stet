@@ -6,7 +6,12 @@ import ./names { Name }
 // Whole seconds since 1970, in the years 0 to 9999. It's read with any offset, and written with Z.
 pub type Time = distinct Int where -62_167_219_200 <= it <= 253_402_300_799
 
-pub fn second_of(moment: Moment) -> Time { Time(moment.seconds()) }
+pub fn second_of(moment: Moment) -> Time {
+  // `follow` and its rule both ask this, so neither would notice a season that began early.
+  claim 0 <= moment.micros() - Int(result) * 1_000_000 < 1_000_000
+
+  Time(moment.seconds())
+}
 
 pub Time is Shown {
   fn text(self) -> Text { "{time.Timestamp.of(Moment.from_seconds(Int(self)))}" }
@@ -43,5 +48,10 @@ pub data Calendar { revision: Int = 0, seasons: Seasons = [] }
 pub Calendar is Json
 
 pub fn Calendar.names(self, release: Str) -> Bool {
+  // The route and the rule both ask this, so neither would notice a season that it missed.
+  claim result == any season in @seasons {
+    any choice in season.releases { choice == release }
+  }
+
   @seasons.any(season => season.releases.has(release))
 }
