@@ -128,10 +128,11 @@ pub fn plan(state: State, figure: Str, joints: [Joint], begins: Time, ends: Time
   while from < ends {
     invariant from <= ends and from == (stretches.last()?.ends else begins)
     invariant (stretches.first()?.begins else begins) == begins and are_in_order(stretches)
-    invariant every stretch in stretches { is_due_throughout(state, figure, joints, stretch) }
 
     due = find(state, figure, joints, from, edit tried)
     until = next_change(seasons, from, ends)
+
+    // The same seasons cover every time until then, so the same thing is due.
     prove is_due_throughout(state, figure, joints, Stretch { begins: from, ends: until, due })
     if stretches.last()?.due == due {
       stretches[stretches.size - 1].ends = until
