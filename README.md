@@ -2,8 +2,8 @@
 
 An HTTP service that releases animatronic performances. Technicians set each figure's limits, and
 animators draft shows from shared gestures. The service adds the layers together, finds violations,
-and plans safe switches. A supervisor publishes the tracks, and an operator (a person, or the
-figure's controller) plays them. NOTES.md has the rules.
+and plans safe switches. A supervisor publishes the tracks and plans the seasons, and an operator (a
+person, or the figure's controller) plays them. NOTES.md has the rules.
 
 ## Running it
 
@@ -47,6 +47,38 @@ api GET /figures/parrot/releases/$REDUCED/track
 api GET /figures/parrot/releases/$FULL/track   # It's suspended, since it moves the neck.
 ```
 
+## A season, from planning to fallback
+This carries on from the first show. Its Halloween is a long one, so that it covers today.
+
+```sh
+# Mend the neck, and plan a Halloween that can fall back on the reduced edition.
+api PATCH /figures/parrot/joints/neck '{"in_service":true,"revision":2}'
+SPOOKY=$(api POST /shows/greeting/releases '{"layers":["everyday","halloween"]}' | field id)
+api PUT '/figures/parrot/calendar?revision=0' '{"seasons":[
+  {"name":"closed","begins":"2090-10-15T00:00:00Z","ends":"2090-10-16T00:00:00Z","releases":["parked"]},
+  {"name":"halloween","begins":"2000-01-01T00:00:00Z","ends":"2090-10-31T20:00:00-04:00",
+   "releases":["'$SPOOKY'","'$REDUCED'"]},
+  {"name":"always","begins":"2000-01-01T00:00:00Z","ends":"2091-01-01T00:00:00Z","releases":["'$FULL'"]}]}'
+
+# Look for gaps. Without its neck, the parrot would have nothing to play after Halloween.
+PERIOD='begins=2090-10-01T00:00:00Z&ends=2091-01-01T00:00:00Z'
+api GET "/figures/parrot/plan?$PERIOD"
+api GET "/figures/parrot/plan?$PERIOD&without=neck"
+
+# The supervisor lifts the hold that their own switch placed, and the controller takes over.
+api POST /figures/parrot/stage/resume '{"version":5,"hold":"supervisor"}'
+api POST /figures/parrot/stage/follow '{"version":6}'   # It begins a switch to SPOOKY.
+api POST /figures/parrot/stage/switched '{"version":7}'
+
+# The neck fails, which halts the parrot. A technician parks it, and says when their hands are out.
+api PATCH /figures/parrot/joints/neck '{"in_service":false}'
+api POST /figures/parrot/stage/parked '{"version":9}'
+api POST /figures/parrot/stage/follow '{"version":10}'  # It's held.
+api POST /figures/parrot/stage/resume '{"version":10,"hold":"technician"}'
+api POST /figures/parrot/stage/follow '{"version":11}'  # It falls back on REDUCED, with no supervisor.
+api POST /figures/parrot/stage/switched '{"version":12}'
+```
+
 ## How it works
 - **Units.** Time is in ticks, at whatever rate the controller plays them. Positions are whole
   numbers, and `max_speed` is the most that a joint may move in one tick. Shows loop.
@@ -73,6 +105,22 @@ api GET /figures/parrot/releases/$FULL/track   # It's suspended, since it moves 
 - **Halts.** If a technician's change makes what's on stage unsafe, the figure is `halted` until a
   technician has parked it. The operator only learns that by reading the stage, so this is no
   emergency stop.
+- **The calendar** lists seasons, which may overlap. Each covers `begins` up to, but not including,
+  `ends`, and has `releases`, best first. What's **due** is the first that's `"parked"` or isn't
+  suspended, going through the seasons that cover the time in their listed order. If there's none,
+  `"parked"` is due, from no season. A release can't be deleted while a season names it.
+- **Times** are whole seconds, like `2090-10-01T00:00:00Z`. They may be sent with an offset (in a
+  query, write its `+` as `%2B`), and replies use `Z`.
+- **The plan** has `stretches` that say what's due over a period, under today's limits, whatever the
+  stage is doing. With `without`, it answers as if that joint were out of service too.
+- **Following.** The service never begins a switch unasked, so a controller keeps calling `follow`.
+  That gets 409 `stale`, `halted`, `switching`, `held` or `no_calendar`, the first that applies.
+  Otherwise it begins a switch to what's due by the server's clock, unless that's on stage already.
+  One that's in step takes the earliest of the shortest bridges. Any other leaves at the old track's
+  last tick, so that the song finishes, or gets 422 `no_safe_moment`.
+- **Holds.** A supervisor's own switch places a `supervisor` hold, and a report that the figure is
+  parked places a `technician` hold. The stage lists its `holds`. They refuse `follow` and nothing
+  else, and each stands until someone with its job lifts it by `resume`.
 - **A full server.** There's no quota, so drafts and releases can fill it. **A change of limits that
   gets 507 has changed nothing and halted nothing, so the technician has to stop the figure by hand.**
 
@@ -94,19 +142,29 @@ Lists take `limit`, and `from`, which is the last page's `next`.
 | `POST /shows/:name/releases` | supervisor | The same, and optionally `fingerprint` |
 | `GET /figures/:figure/releases`, with `/:id` or `/:id/track` | signed in | |
 | `DELETE /figures/:figure/releases/:id` | supervisor | |
+| `GET /figures/:figure/calendar` | signed in | |
+| `PUT /figures/:figure/calendar` | supervisor | `?revision=`, which is 0 at first, and `seasons`, each with `name`, `begins`, `ends` and `releases` |
+| `GET /figures/:figure/plan` | signed in | `?begins=&ends=`, and optionally `without` |
 | `GET /figures/:figure/stage` | signed in | |
 | `GET /figures/:figure/moments` | signed in | `?to=`, and optionally `max_bridge`. It lists the shortest bridge from each tick |
 | `POST /figures/:figure/stage/switch` | supervisor | The stage's `version`, `to`, and optionally `leave_at`. Without that, it takes the shortest bridge |
+| `POST /figures/:figure/stage/follow` | operator | The stage's `version` |
 | `POST /figures/:figure/stage/switched` | operator | The stage's `version` |
 | `POST /figures/:figure/stage/parked` | technician | The stage's `version` |
+| `POST /figures/:figure/stage/resume` | the hold's job | The stage's `version`, and `hold` |
 
 Names are 1 to 64 lower-case letters, digits, `-` or `_`, and positions are within ±1,000,000. A
 figure has up to 64 joints, a gesture 3,000 ticks, and a show 30,000 ticks, 64 layers and 1,000
-cues. A bridge is under 30,000 ticks, and a draft's JSON is at most 8 MiB.
+cues. A bridge is under 30,000 ticks. A calendar has up to 500 seasons, each with 1 to 8 releases.
+The JSON of a draft or a calendar is at most 8 MiB.
+
+`follow` checks each suspended release that it passes over, while other changes wait. That takes up
+to 9 ms for one of the largest size, so it would run out of time behind some 500 of those.
 
 ## What makes sure of it
-The claims are stated in terms of three modules that never run: src/safety.stet says what's safe,
-src/score.stet what a draft means, and src/orders.stet what a stage tells a figure to do.
+The claims are stated in terms of four modules that never run: src/safety.stet says what's safe,
+src/score.stet what a draft means, src/orders.stet what a stage tells a figure to do, and
+src/agenda.stet what's due.
 
 **Proved**
 - **Limits.** The check of a track passes it exactly when every joint is within its travel and speed
@@ -142,22 +200,36 @@ src/score.stet what a draft means, and src/orders.stet what a stage tells a figu
   starts from an empty server, so the rule is also checked on every change, and a change that breaks
   it isn't saved. No route changes a figure's parked pose without changing its stage's version, so
   a technician's report that it's parked can only mean one pose.
+- **What's due** is the supervisor's first choice that isn't suspended, or else `"parked"`, and only
+  one answer fits that. A plan's stretches cover exactly its period, in order, with like neighbors
+  merged, and each has what's due at every second of it. `without` takes just that joint out of
+  service. Giving the plan the stored limits, and copying it into the reply, are only tested.
+- **Following.** No route begins a switch, other than a supervisor's under their own hold, unless no
+  hold stands and it's to what's due at the time of the change. `follow` leaves an act on stage only
+  if it's due, and a switch of its that isn't in step leaves at the last tick. That it refuses only
+  when it should, with which error, and its choice of bridge in step, are only tested.
+- **Holds.** No route lets anyone place or lift a hold without its job. That only `resume` lifts
+  one, and that every report and every switch by hand places one, are only tested.
+- **Calendars.** No route saves one under anything but its next revision, lets a season name a
+  release that its figure doesn't have, or deletes a release that a season names.
 - **Jobs and drafts.** No route edits a release, or lets anyone but a technician change limits, an
-  animator change drafts, a supervisor publish or begin a switch, or an admin give out jobs. None
-  saves a draft under a revision that has been used, or deletes a gesture that a show uses.
+  animator change drafts, a supervisor publish or set a calendar, a supervisor or an operator begin a
+  switch, or an admin give out jobs. None saves a draft under a revision that has been used, or
+  deletes a gesture that a show uses.
 
 The proofs take the store's and the server library's word for what they do, and the staff's word for
 where a figure is. They're about calls that return, so they don't rule out a panic or a request that
 runs out of time. Those about a reply stop at its record: passing in the names from the URL, and
 writing the JSON, are only tested.
 
-**Only tested:** the details of each violation; fingerprints; the status and the ids in a stage's
-reply; that each route which takes a revision or a version refuses a stale one; sign-in; removing
-people and replacing the admin; races; that acknowledged changes survive crashes and disk faults;
-that a change of limits which gets 507 has no effect; and that data from before joints had revisions
-still opens. src/controller.tests plays every tick of two figures and three shows through random days
-of edits, and works out for itself which switches, suspensions and halts there should be.
-test/largest.py runs the largest inputs through the built server.
+**Only tested:** the details of each violation; fingerprints; the status, the ids and the holds in a
+stage's reply; reading and writing times; that each route which takes a revision or a version refuses
+a stale one; sign-in; removing people and replacing the admin; races; that acknowledged changes
+survive crashes and disk faults; that a change of limits which gets 507 has no effect; and that data
+from before joints had revisions, or figures had calendars, still opens. src/controller.tests plays
+every tick of two figures and three shows through random days of edits, and works out for itself
+which switches, suspensions, halts, holds and plans there should be. test/largest.py runs the largest
+inputs through the built server.
 
 **Not checked:** a change of a person's jobs, or one that only restricts a joint, needs no revision,
 so the later of two wins (NOTES.md, rule 7).
