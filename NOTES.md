@@ -1,5 +1,11 @@
 # Notes
 
+## Open question
+- Should an `ease` that's too short be refused, or lengthened? An eased bridge is up to half as fast
+  again in its middle as an even one, so the ticket's formula can break a speed limit, even at a
+  length that the list of moments offers. Rule 2 outranks it. Today such a switch gets 422
+  `no_safe_moment`, since the supervisor chose the length to suit the scene.
+
 ## Rules that must always hold
 1. No released track that's handed out takes a joint past its travel or speed limits, as they are today, at
    any tick, including where the show loops.
@@ -21,6 +27,8 @@
 11. What's due is never suspended, and is the supervisor's first choice that can play. The plan and
     `follow` agree on it.
 12. Only someone with a hold's job lifts it.
+13. An eased bridge never turns back, and never goes past its end.
+14. A switch's bridge is the same every time that it's read, even after a restart.
 
 ## Other rules
 - No show holds up a technician's change. If it makes the live show unsafe, the figure is halted
@@ -57,6 +65,9 @@
 - A change of limits during a switch halts the figure if it makes the old show, the bridge or the
   new show unsafe, since the service doesn't know which is playing. Undoing the change doesn't lift
   a halt.
+- An eased bridge is judged by its rounded positions, with the steps onto it and off it, both when it
+  begins and when limits change. It's never lengthened or made even to fit.
+- An `ease` of null gets 400. A `leave_at` of null counts as none, so with `ease` it gets 400 too.
 - A technician may report a figure parked at any time, which ends its show or its switch. They read
   the stage's version first, and then the positions to park at.
 - A new parked position gives the stage a new version, even if its show or its switch goes on. An
