@@ -1,4 +1,4 @@
-// Timed joint positions, and the straight lines between them.
+// Timed joint positions, and the straight or eased motion between them.
 import json { Json }
 import ./joint { Position }
 import ./names { Name }
@@ -29,6 +29,11 @@ pub spec fn on_line(from: Int, to: Int, step: Int, steps: Int) -> Int {
   (2 * (from * (steps - step) + to * step) + steps).floor_div(2 * steps)
 }
 
+// The same, when the share of the way that's done is 3u² − 2u³, where u is `step` / `steps`.
+pub spec fn on_ease(from: Int, to: Int, step: Int, steps: Int) -> Int {
+  on_line(from, to, 3 * step * step * steps - 2 * step * step * step, steps * steps * steps)
+}
+
 // Where a curve is at any tick.
 pub spec fn position_at(keys: [Key], tick: Int) -> Int {
   next = keys.find_where(key => key.tick > tick) else return (keys.last()?.position else 0)
@@ -49,6 +54,15 @@ pub fn between(from: Int, to: Int, step: Int, steps: Int) -> Int {
   claim result == on_line(from, to, step, steps)
 
   from + ((to - from) * step + steps / 2).floor_div(steps)
+}
+
+// Like `between`, but it starts and ends softly. It works in exact fractions, so that halves go up.
+// Over a joint's whole travel, those fit in an Int for up to 16,000 steps.
+pub fn eased(from: Int, to: Int, step: Int, steps: Int) -> Int {
+  require steps > 0
+  claim result == on_ease(from, to, step, steps)
+
+  between(from, to, step * step * (3 * steps - 2 * step), steps * steps * steps)
 }
 
 // Returns the position at each tick. It holds still before the first key and after the last.

@@ -21,3 +21,14 @@ test "keys have to be in order, with no two at one tick" {
 }
 
 expect length(Map.of_pairs([("wing", keys([(0, 0), (9, 0)])), ("neck", keys([(4, 0)]))])) == 10
+
+test "eased motion starts and ends softly, and halves go up in either direction" {
+  expect List.filled_by(6, step => eased(0, 10, step, 5)) == [0, 1, 4, 6, 9, 10]
+  expect List.filled_by(5, step => eased(16, 0, step, 4)) == [16, 14, 8, 3, 0]
+  expect List.filled_by(5, step => eased(0, -16, step, 4)) == [0, -2, -8, -13, -16]
+}
+
+test "eased motion is exact over the whole travel, in the most steps" {
+  expect [1, 500, 1_000].map(step => eased(-1_000_000, 1_000_000, step, 1_001))
+    == [-999_994, -1_499, 999_994]
+}
