@@ -19,6 +19,9 @@ pub type Curves = Map<Name, Curve> where it.size <= 64, "must have at most 64 jo
 
 pub Key is Json
 
+// A joint moves at one speed, or starts and ends softly and is faster in between.
+pub type Pace = even | eased
+
 // The whole number that's nearest to the straight line, `step` of `steps` along it. Halves go up.
 pub spec fn on_line(from: Int, to: Int, step: Int, steps: Int) -> Int {
   claim if steps > 0 {

@@ -136,3 +136,22 @@ test "data from before calendars opens in the middle of its switch, with no seas
     expect confirmed.text_at("release") == id and confirmed.json_at("holds") == "[]"
   })
 }
+
+// The build from before eased bridges saved this in the same way. A supervisor had begun to park
+// the parrot from tick 4 of the everyday greeting.
+const before_easing = embed "../test/before-easing/"
+
+test "a switch that was saved before eased bridges keeps its even one, and is judged by it" {
+  with_old_data(before_easing, () => {
+    tess = signed_in("tess")
+    stage = tess.get(stage_path)
+    expect stage.int_at("version") == 4 and stage.json_at("holds") == `["supervisor"]`
+    expect stage.json_at("switch.crossing") == `{"leave_at":4,"bridge_ticks":5,"enter_at":0}`
+    expect stage.json_at("switch.bridge") == `{"wing":[7,5,4,3,1],"neck":[25,20,15,10,5]}`
+
+    // Eased, the neck would move by 7.
+    expect tess.put("/people/tess/jobs", `{"jobs":["technician"]}`).status() == 200
+    expect tess.patch("/figures/parrot/joints/neck", `{"max_speed":5}`).status() == 200
+    expect tess.get(stage_path).body == stage.body
+  })
+}

@@ -2,7 +2,7 @@
 // the stored rows alone, and is kept apart from `State.is_stage_safe`, which decides on a halt, so
 // that one slip can't change both.
 import ./joint { Joint }
-import ./safety { can_reach }
+import ./safety { can_move }
 import ./stage { Act, Phase, Switch }
 import ./state { State }
 
@@ -31,7 +31,7 @@ pub spec fn may_switch(state: State, figure: Str, joints: [Joint], switch: Switc
     and every at in 0..joints.size {
       lane_of(state, figure, switch.from, at).get(switch.crossing.leave_at) is some(start)
         and lane_of(state, figure, switch.to, at).get(switch.crossing.enter_at) is some(end)
-        and can_reach(joints[at], start, end, switch.crossing.bridge_ticks + 1)
+        and can_move(joints[at], start, end, switch.crossing.bridge_ticks + 1, switch.pace)
     }
 }
 

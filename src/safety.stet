@@ -1,5 +1,6 @@
 // What "safe" means, in SPEC.md's words. Only claims use this module. The code has its own tests of
 // the same limits, and they're kept apart so that one slip can't change both.
+import ./curve { on_ease, Pace }
 import ./joint { Joint }
 
 pub spec fn may_stand(joint: Joint, position: Int) -> Bool {
@@ -51,7 +52,17 @@ pub spec fn can_reach(joint: Joint, start: Int, end: Int, steps: Int) -> Bool {
   end - start <= joint.max_speed * steps and start - end <= joint.max_speed * steps
 }
 
-// So where there isn't time, no bridge of that length is safe, whatever its shape.
+// The joint isn't too fast at any step, if it goes from `start` to `end` at this pace.
+pub spec fn can_move(joint: Joint, start: Int, end: Int, steps: Int, pace: Pace) -> Bool {
+  match pace {
+    :even => can_reach(joint, start, end, steps)
+    :eased => every step in 0..steps {
+      may_step(joint, on_ease(start, end, step, steps), on_ease(start, end, step + 1, steps))
+    }
+  }
+}
+
+// Where a joint can't reach its end in time, no bridge of that length is safe, whatever its shape.
 pub proof fn safe_switch_has_time(joint: Joint, start: Int, bridge: [Int], end: Int) {
   require is_safe_switch(joint, start, bridge, end)
   claim can_reach(joint, start, end, bridge.size + 1)

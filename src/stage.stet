@@ -1,5 +1,6 @@
 // What a figure is doing, as far as the service knows.
 import json { Json }
+import ./curve { Pace }
 import ./transition { Crossing }
 
 // Standing parked is a track of one tick. It keeps its pose, since the figure doesn't move just
@@ -18,7 +19,7 @@ pub fn name_of(act: Act) -> Text {
 
 // A switch can't be called off or replaced, since the operator may have begun it. It ends when they
 // confirm it.
-pub data Switch { from: Act, to: Act, crossing: Crossing }
+pub data Switch { from: Act, to: Act, crossing: Crossing, pace: Pace = :even }
 
 // A figure is halted when what it was doing is no longer safe. Its pose is then unknown.
 pub type Phase = performing(Act) | switching(Switch) | halted

@@ -149,8 +149,11 @@ pub fn State.bridges_of(self, figure: Str, joints: [Joint], switch: Switch) -> L
 
   from = try @track_of(figure, joints, switch.from)
   to = try @track_of(figure, joints, switch.to)
-  if not transition.can_cross(joints, from.value, to.value, switch.crossing) { return none }
-  transition.bridges(joints, from.value, to.value, switch.crossing)
+  if not transition.can_cross(joints, from.value, to.value, switch.crossing, switch.pace) {
+    return none
+  }
+
+  transition.bridges(joints, from.value, to.value, switch.crossing, switch.pace)
 }
 
 // Returns whether what the figure has been told to do obeys its current limits.

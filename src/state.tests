@@ -1,6 +1,6 @@
 // These tests break each rule in `State.rules` on purpose. The routes never do, so nothing else
 // would notice if a rule were weakened or removed.
-import ./curve { Key }
+import ./curve { Key, Pace }
 import ./edition { Edition }
 import ./joint { Joint }
 import ./release { About }
@@ -212,6 +212,25 @@ test "a supervisor begins a safe switch from what's on stage, and an operator en
     state => enter(edit state, switch_to_first(:parked([0]), 0)),
   )
   expect not is_allowed_from(switching, user, state => state.releases.remove(("parrot", "first")))
+}
+
+test "a switch is judged at its own pace, which nobody changes once it has begun" {
+  var state = park()
+  state.releases.put(("parrot", "high"), wing_release([30]))
+  (pace, bridge_ticks) = (each(Pace.all), each(2, 3))
+  crossing = Crossing { leave_at: 0, bridge_ticks, enter_at: 0 }
+  switch = Switch { from: :parked([0]), to: :release("high"), crossing, pace }
+  expect is_allowed_from(
+    state,
+    "sue",
+    after => enter_held(edit after, :switching(switch), :supervisor),
+  ) == (pace is :even or bridge_ticks == 3)
+
+  enter_held(edit state, :switching(switch), :supervisor)
+  reshaped = Switch { ..switch, pace: if pace is :even { :eased } else { :even } }
+  for user in ["tess", "sue", "otto"] {
+    expect not is_allowed_from(state, user, after => enter(edit after, :switching(reshaped)))
+  }
 }
 
 test "only a technician gives a stage a new version while its show goes on" {

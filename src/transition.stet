@@ -1,6 +1,6 @@
 // Finds safe moments to switch from one track to another, and the motion that joins them.
 import json { Json }
-import ./curve { Tick, max_ticks }
+import ./curve { Pace, Tick, max_ticks }
 import ./joint { Joint }
 import ./safety { is_safe_switch, is_safe_track }
 
@@ -12,15 +12,38 @@ pub Crossing is Json
 // The new track either starts at its first tick, or keeps time with a soundtrack that plays on.
 pub type Entry = from_the_top | in_step
 
-// Returns whether every joint has time to get from the old track to the new one.
-pub fn can_cross(joints: [Joint], from: [List<Int>], to: [List<Int>], crossing: Crossing) -> Bool {
-  claim result == has_time(joints, from, to, crossing)
+// Returns whether every joint has time to get from the old track to the new one, at this pace.
+pub fn can_cross(
+  joints: [Joint],
+  from: [List<Int>],
+  to: [List<Int>],
+  crossing: Crossing,
+  pace: Pace,
+) -> Bool {
+  claim result == has_time(joints, from, to, crossing, pace)
 
   if from.size != joints.size or to.size != joints.size { return false }
   for at, joint in joints {
     start = from[at].get(crossing.leave_at) else return false
     end = to[at].get(crossing.enter_at) else return false
-    if (end - start).abs() > joint.max_speed * (crossing.bridge_ticks + 1) { return false }
+    is_slow_enough = match pace {
+      :even => (end - start).abs() <= joint.max_speed * (crossing.bridge_ticks + 1)
+      :eased => can_ease(joint, start, end, crossing.bridge_ticks + 1)
+    }
+
+    if not is_slow_enough { return false }
+  }
+
+  true
+}
+
+// Rounding decides which step is the largest, so this looks at them all.
+fn can_ease(joint: Joint, start: Int, end: Int, steps: Int) -> Bool {
+  claim result == safety.can_move(joint, start, end, steps, :eased)
+
+  for step in 0..steps {
+    moved = curve.eased(start, end, step + 1, steps) - curve.eased(start, end, step, steps)
+    if moved.abs() > joint.max_speed { return false }
   }
 
   true
@@ -31,12 +54,18 @@ pub spec fn has_time(
   from: [List<Int>],
   to: [List<Int>],
   crossing: Crossing,
+  pace: Pace,
 ) -> Bool {
   from.size == joints.size and to.size == joints.size and every at in 0..joints.size {
     crossing.leave_at < from[at].size
       and crossing.enter_at < to[at].size
-      and (to[at][crossing.enter_at] - from[at][crossing.leave_at]).abs()
-        <= joints[at].max_speed * (crossing.bridge_ticks + 1)
+      and safety.can_move(
+        joints[at],
+        from[at][crossing.leave_at],
+        to[at][crossing.enter_at],
+        crossing.bridge_ticks + 1,
+        pace,
+      )
   }
 }
 
@@ -69,7 +98,7 @@ pub spec fn is_shortest(
   crossing: Crossing,
 ) -> Bool {
   crossing.enter_at == tick_after(to, entry, crossing.leave_at, crossing.bridge_ticks)
-    and has_time(joints, from, to, crossing)
+    and has_time(joints, from, to, crossing, :even)
     and every ticks in 0..crossing.bridge_ticks {
       not is_long_enough(joints, from, to, entry, crossing.leave_at, ticks)
     }
@@ -86,7 +115,7 @@ pub fn shortest(
 ) -> Crossing? {
   proved require is_safe_track(joints, to)
   claim if result is some(crossing) {
-    has_time(joints, from, to, crossing) and crossing.leave_at == leave_at
+    has_time(joints, from, to, crossing, :even) and crossing.leave_at == leave_at
   }
 
   claim if result is some(crossing) and entry is :in_step {
@@ -107,7 +136,7 @@ pub fn shortest(
     invariant if best is some(found) {
       found.leave_at == leave_at
         and found.enter_at == tick_after(to, entry, leave_at, high)
-        and has_time(joints, from, to, found)
+        and has_time(joints, from, to, found, :even)
     }
 
     bridge_ticks = (low + high) / 2
@@ -117,7 +146,7 @@ pub fn shortest(
     }
 
     crossing = Crossing { leave_at, bridge_ticks, enter_at }
-    if can_cross(joints, from, to, crossing) {
+    if can_cross(joints, from, to, crossing, :even) {
       best = crossing
       high = bridge_ticks
     } else {
@@ -186,9 +215,10 @@ pub fn bridges(
   from: [List<Int>],
   to: [List<Int>],
   crossing: Crossing,
+  pace: Pace,
 ) -> List<List<Int>> {
   proved require is_safe_track(joints, from) and is_safe_track(joints, to)
-  proved require has_time(joints, from, to, crossing)
+  proved require has_time(joints, from, to, crossing, pace)
   claim result.size == joints.size
   claim every at in 0..joints.size {
     result[at].size == crossing.bridge_ticks
@@ -202,7 +232,7 @@ pub fn bridges(
 
   // The limits don't come into its shape.
   claim every at in 0..joints.size {
-    is_straight(from[at][crossing.leave_at], result[at], to[at][crossing.enter_at])
+    has_pace(from[at][crossing.leave_at], result[at], to[at][crossing.enter_at], pace)
   }
 
   // So a joint that both editions leave out stays parked, even if it's in service.
@@ -219,20 +249,24 @@ pub fn bridges(
       from[at][crossing.leave_at],
       to[at][crossing.enter_at],
       crossing.bridge_ticks,
+      pace,
     )
   })
 }
 
-pub spec fn is_straight(start: Int, bridge: [Int], end: Int) -> Bool {
+pub spec fn has_pace(start: Int, bridge: [Int], end: Int, pace: Pace) -> Bool {
   every at in 0..bridge.size {
-    bridge[at] == curve.on_line(start, end, at + 1, bridge.size + 1)
+    bridge[at] == match pace {
+      :even => curve.on_line(start, end, at + 1, bridge.size + 1)
+      :eased => curve.on_ease(start, end, at + 1, bridge.size + 1)
+    }
   }
 }
 
-// Moves at an even speed, and returns the positions strictly between `start` and `end` in time.
-fn bridge(joint: Joint, start: Int, end: Int, ticks: Tick) -> List<Int> {
-  require (end - start).abs() <= joint.max_speed * (ticks + 1)
-  claim result.size == ticks and is_straight(start, result, end)
+// Returns the positions strictly between `start` and `end` in time.
+fn bridge(joint: Joint, start: Int, end: Int, ticks: Tick, pace: Pace) -> List<Int> {
+  proved require safety.can_move(joint, start, end, ticks + 1, pace)
+  claim result.size == ticks and has_pace(start, result, end, pace)
   claim if safety.may_stand(joint, start) and safety.may_stand(joint, end) {
     is_safe_switch(joint, start, result, end)
   }
@@ -241,7 +275,10 @@ fn bridge(joint: Joint, start: Int, end: Int, ticks: Tick) -> List<Int> {
     every position in result { position == start }
   }
 
-  List.filled_by(ticks, at => curve.between(start, end, at + 1, ticks + 1))
+  List.filled_by(ticks, at => match pace {
+    :even => curve.between(start, end, at + 1, ticks + 1)
+    :eased => curve.eased(start, end, at + 1, ticks + 1)
+  })
 }
 
 // The new track can't outrun a joint, so if one bridge is long enough, every longer one is.

@@ -34,9 +34,31 @@ test "the supervisor's tick is taken, or else the earliest that has the shortest
 }
 
 test "a bridge moves at an even speed" {
-  expect bridge(wing, 0, -30, 2) == [-10, -20]
-  expect bridge(wing, 5, 15, 3) == [8, 10, 13]
-  expect bridge(wing, 5, 15, 0).is_empty()
+  expect bridge(wing, 0, -30, 2, :even) == [-10, -20]
+  expect bridge(wing, 5, 15, 3, :even) == [8, 10, 13]
+  expect bridge(wing, 5, 15, 0, :even).is_empty()
+}
+
+test "an eased bridge starts and ends softly" {
+  expect bridge(wing, 0, 10, 4, :eased) == [1, 4, 6, 9]
+  expect bridge(wing, 16, 0, 3, :eased) == [14, 8, 3]
+  expect bridge(wing, 7, 7, 2, :eased) == [7, 7]
+}
+
+test "an eased bridge is too fast where an even one of its length isn't" {
+  expect can_cross([wing], [[0]], [[60]], crossing(0, 5, 0), :even)
+  expect not can_cross([wing], [[0]], [[60]], crossing(0, 5, 0), :eased)
+  expect can_cross([wing], [[0]], [[60]], crossing(0, 8, 0), :eased)
+}
+
+test "an eased bridge is judged by its rounded positions, with the steps onto it and off it" {
+  // Before rounding, the middle step is over 10 in both. After it, they're 6, 16 and 6, 17.
+  expect can_cross([wing], [[0]], [[22]], crossing(0, 2, 0), :eased)
+  expect not can_cross([wing], [[0]], [[23]], crossing(0, 2, 0), :eased)
+
+  // Halves go up, so only the first step is too fast on the way up, and the last on the way down.
+  expect not can_cross([wing], [[0]], [[21]], crossing(0, 1, 0), :eased)
+  expect not can_cross([wing], [[21]], [[0]], crossing(0, 1, 0), :eased)
 }
 
 type Step = Int where -3 <= it <= 3
