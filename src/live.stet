@@ -16,7 +16,7 @@ import ./safety { is_safe_track }
 import ./season { second_of, Time }
 import ./stage { Act, Hold, name_of, parked_name, Stage, Switch }
 import ./state { database, job_of, Lanes, State }
-import ./transition { Crossing, Entry }
+import ./transition { Crossing, Ease, Entry }
 
 pub fn add_routes(edit router: http.Router<Text>) {
   // These go through every tick of the tracks that are on stage.
@@ -168,6 +168,17 @@ fn Ends.switch_at(self, leave_at: Tick?) -> Switch {
   Switch { from: @from, to: @to, crossing }
 }
 
+// A bridge that would be too fast is refused, since a longer one might not suit the scene.
+fn Ends.eased_switch_at(self, leave_at: Tick, ticks: Ease) -> Switch {
+  crossing = transition.eased(@joints, @from_track.value, @to_track.value, @entry, leave_at, ticks)
+    else fail error.new(
+      422,
+      "no eased bridge of that length can join the two from there",
+      code: "no_safe_moment",
+    )
+  Switch { from: @from, to: @to, crossing, pace: :eased }
+}
+
 data MomentsWanted is http.Query { to: Text, max_bridge: Tick = max_ticks - 1 }
 data Moments is Json { version: Int, entry: Entry, moments: List<Crossing> }
 
@@ -198,8 +209,11 @@ fn stage_at(state: State, figure: Str, version: Int) -> Stage {
   stage
 }
 
-// With no `leave_at`, it takes the earliest of the moments that have the shortest bridge.
-data NewSwitch is Json { version: Int, to: Text, leave_at: Tick? }
+// With no `leave_at`, it takes the earliest of the moments that have the shortest bridge. `ease`
+// is optional twice over so that a null can be refused.
+data NewSwitch is Json { version: Int, to: Text, leave_at: Tick?, ease: Ease?? }
+  where ease is none or (ease is some(some(_)) and leave_at is not none),
+    "ease must be a whole number, and come with leave_at"
 
 fn begin_switch(
   caller: SignedIn<Text>,
@@ -210,7 +224,11 @@ fn begin_switch(
   database.write(request, caller, (state, tx) => {
     access.require_job(state, tx, :supervisor)
     var stage = stage_at(state, figure, new.version)
-    switch = find_ends(state, figure, new.to).switch_at(new.leave_at)
+    ends = find_ends(state, figure, new.to)
+    switch = match (new.leave_at, new.ease) {
+      (some(leave_at), some(some(ticks))) => ends.eased_switch_at(leave_at, ticks)
+      else => ends.switch_at(new.leave_at)
+    }
 
     // A repeat mustn't be sent this bridge, which may have become unsafe by then.
     tx.mark_response_secret()

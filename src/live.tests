@@ -1,8 +1,12 @@
 import tasks
-import server/scenarios { power_loss, set_disk_fault, start }
-import ./scenes { always, everyday, halloween, open_park, stage_path, with_server, without_neck }
+import server/scenarios { power_loss, Reply, set_disk_fault, start }
+import ./scenes {
+  always, draft_first_show, everyday, halloween, open_park, stage_path, with_server, without_neck,
+}
 
 with scenarios
+
+const salute = `{"figure":"parrot","soundtrack":"hush","ticks":1,"positions":{"wing":[{"tick":0,"position":27}]}}`
 
 test "a new parked position halts a parked figure, until a technician has moved it there" {
   with_server(() => {
@@ -115,7 +119,6 @@ test "a joint that fails halts the full show, and the reduced edition takes over
 test "a lower speed limit halts a switch whose bridge is now too fast" {
   with_server(() => {
     crew = open_park()
-    salute = `{"figure":"parrot","soundtrack":"hush","ticks":1,"positions":{"wing":[{"tick":0,"position":27}]}}`
     expect crew.ann.put("/shows/salute", salute).status() == 200
     expect crew.switch(crew.publish(`{"layers":[]}`, "salute")).json_at("switch.bridge.wing")
       == "[9,18]"
@@ -371,5 +374,155 @@ test "a repeated follow isn't sent a bridge that has become unsafe" {
     expect otto.post("{stage_path}/follow", `{"version":1}`).text_at("status") == "switching"
     crew.adjust("neck", `{"in_service":false}`)
     expect otto.post("{stage_path}/follow", `{"version":1}`).text_at("error") == "already_done"
+  })
+}
+
+fn expect_crossing(reply: Reply, leave_at: Tick, bridge_ticks: Tick, enter_at: Tick) {
+  expect reply.json_at("switch.crossing")
+    == json.encode(Crossing { leave_at, bridge_ticks, enter_at })
+}
+
+test "a supervisor eases README.md's parrot into its shows, between them and out of them" {
+  with_server(() => {
+    crew = draft_first_show()
+    full = crew.publish(everyday)
+    reduced = crew.publish(`{"layers":["everyday","halloween"],"without":["neck"]}`)
+    path = "{stage_path}/switch"
+
+    // Case 1
+    asked = `{"version":1,"to":"FULL","leave_at":0,"ease":4}`.replace("FULL", full)
+    for ease in ["0", "1001", "2.5", `"slow"`, "null"] {
+      expect crew.sue.post(path, asked.replace(`"ease":4`, `"ease":` + ease)).status() == 400
+    }
+
+    for leave_at in ["", `"leave_at":null,`] {
+      expect crew.sue.post(path, asked.replace(`"leave_at":0,`, leave_at)).status() == 400
+    }
+
+    expect crew.otto.post(path, asked).status() == 403
+    expect crew.otto.get(stage_path).body == `{"version":1,"status":"parked","holds":[]}`
+
+    // Case 2
+    expect crew.sue.post(path, asked).body
+      == `{"version":2,"status":"switching","switch":{"from":"parked","to":"FULL","crossing":{"leave_at":0,"bridge_ticks":4,"enter_at":0},"bridge":{"wing":[0,0,0,0],"neck":[1,4,6,9]}},"holds":["supervisor"]}`.replace(
+        "FULL",
+        full,
+      )
+    expect crew.confirm().text_at("release") == full
+
+    // Case 3
+    in_step = crew.ease(reduced, 3, 9)
+    expect_crossing(in_step, 3, 9, 1)
+    expect in_step.json_at("switch.bridge")
+      == `{"wing":[16,14,13,10,8,6,3,2,0],"neck":[24,22,20,16,13,9,5,3,1]}`
+    power_loss()
+    start([])
+    expect crew.otto.get(stage_path).body == in_step.body and in_step.int_at("version") == 4
+    expect crew.confirm().text_at("release") == reduced
+
+    // Case 4
+    refused = crew.ease("parked", 12, 3)
+    expect refused.status() == 422 and refused.text_at("error") == "no_safe_moment"
+    parking = crew.ease("parked", 3, 3)
+    expect_crossing(parking, 3, 3, 0)
+    expect parking.json_at("switch.bridge") == `{"wing":[14,8,3],"neck":[0,0,0]}`
+    expect crew.confirm().int_at("version") == 7
+
+    // Case 5
+    even = crew.switch(full)
+    expect_crossing(even, 0, 1, 0)
+    expect even.json_at("switch.bridge.neck") == "[5]" and crew.confirm().status() == 200
+
+    // Case 6
+    slowest = crew.ease("parked", 4, 1_000)
+    expect_crossing(slowest, 4, 1_000, 0)
+    for (joint, positions) in [("neck", [30, 25, 15, 5, 0]), ("wing", [8, 7, 4, 1, 0])] {
+      expect slowest.int_at("switch.bridge.{joint}.size") == 1_000
+      expect [1, 250, 500, 750, 1_000].map(
+        tick => slowest.int_at("switch.bridge.{joint}.{tick - 1}")
+      ) == positions
+    }
+
+    expect crew.confirm().int_at("version") == 11
+  })
+}
+
+test "an eased switch that would be too fast is refused, even at a length that's safe when even" {
+  with_server(() => {
+    crew = draft_first_show()
+    expect crew.switch(crew.publish(everyday)).status() == 200
+    expect crew.confirm().status() == 200 and crew.lift(crew.sue, "supervisor").status() == 200
+    expect crew.sue.get("/figures/parrot/moments?to=parked").int_at("moments.4.bridge_ticks") == 5
+
+    seen = crew.otto.get(stage_path).body
+    for ticks in 1..=7 {
+      refused = crew.ease("parked", 4, ticks)
+      expect refused.status() == 422 and refused.text_at("error") == "no_safe_moment"
+      expect crew.otto.get(stage_path).body == seen
+    }
+
+    expect crew.ease("parked", 4, 8).json_at("switch.bridge.neck") == "[29,26,22,17,13,8,4,1]"
+  })
+}
+
+test "a lower speed limit halts an eased switch by its fastest step, and never reshapes it" {
+  with_server(() => {
+    crew = open_park()
+    expect crew.ann.put("/shows/salute", salute).status() == 200
+    begun = crew.ease(crew.publish(`{"layers":[]}`, "salute"), 0, 4)
+    expect begun.json_at("switch.bridge.wing") == "[3,10,17,24]"
+
+    power_loss()
+    start([])
+    crew.adjust("wing", `{"max_speed":7}`)
+    expect crew.otto.get(stage_path).body == begun.body
+    expect crew.lift(crew.sue, "supervisor").json_at("switch") == begun.json_at("switch")
+
+    // An even bridge of this length would still be safe.
+    crew.adjust("wing", `{"max_speed":6}`)
+    expect crew.status() == "halted" and crew.confirm().status() == 409
+  })
+}
+
+test "an eased switch is refused for the same reasons as any other, and so is its repeat" {
+  with_server(() => {
+    crew = open_park()
+    (id, path) = (crew.publish(everyday), "{stage_path}/switch")
+    expect crew.ease("nothing", 0, 9).text_at("error") == "unknown_release"
+    expect crew.otto.post("{stage_path}/follow", `{"version":1,"ease":9}`).status() == 400
+
+    sue = crew.sue.with_header("idempotency-key", "k")
+    body = crew.at_version().put("to", id).put("leave_at", 0).put("ease", 9).finish()
+    expect sue.post(path, body).status() == 200
+    expect sue.post(path, body).text_at("error") == "already_done"
+    expect crew.sue.post(path, body).text_at("error") == "stale"
+    expect crew.ease("parked", 0, 9).text_at("error") == "switching"
+
+    crew.adjust("neck", `{"in_service":false}`)
+    expect crew.ease("parked", 0, 9).text_at("error") == "halted"
+    expect crew.report_parked().status() == 200
+    expect crew.ease(id, 0, 9).text_at("error") == "suspended"
+  })
+}
+
+test "an eased switch that races with a lower speed limit is refused or halted" {
+  with_server(() => {
+    crew = open_park()
+    expect crew.ann.put("/shows/salute", salute).status() == 200
+    id = crew.publish(`{"layers":[]}`, "salute")
+    body = crew.at_version().put("to", id).put("leave_at", 0).put("ease", 4).finish()
+    (reply, _) = simulate(
+      only: [],
+      () => tasks.all(
+        () => crew.sue.post("{stage_path}/switch", body),
+        () => crew.adjust("wing", `{"max_speed":6}`),
+      ),
+    )
+
+    if reply.status() == 200 {
+      expect crew.status() == "halted"
+    } else {
+      expect reply.text_at("error") == "no_safe_moment" and crew.status() == "parked"
+    }
   })
 }

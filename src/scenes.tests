@@ -104,6 +104,11 @@ pub fn Crew.switch(self, to: Str) -> Reply {
   @sue.post("{stage_path}/switch", @at_version().put("to", to).finish())
 }
 
+pub fn Crew.ease(self, to: Str, leave_at: Int, ticks: Int) -> Reply {
+  body = @at_version().put("to", to).put("leave_at", leave_at).put("ease", ticks)
+  @sue.post("{stage_path}/switch", body.finish())
+}
+
 pub fn Crew.confirm(self) -> Reply { @otto.post("{stage_path}/switched", @at_version().finish()) }
 
 pub fn Crew.play(self, to: Str) {

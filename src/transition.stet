@@ -9,6 +9,9 @@ import ./safety { is_safe_switch, is_safe_track }
 pub data Crossing { leave_at: Tick, bridge_ticks: Tick, enter_at: Tick }
 pub Crossing is Json
 
+// How many ticks a supervisor may ask an eased bridge to take.
+pub type Ease = Int where 1 <= it <= 1_000
+
 // The new track either starts at its first tick, or keeps time with a soundtrack that plays on.
 pub type Entry = from_the_top | in_step
 
@@ -104,6 +107,36 @@ pub spec fn is_shortest(
     }
 }
 
+fn crossing_from(to: [List<Int>], entry: Entry, leave_at: Tick, bridge_ticks: Tick) -> Crossing {
+  enter_at = match entry {
+    :from_the_top => 0
+    :in_step => (leave_at + bridge_ticks + 1) % to[0].size
+  }
+
+  Crossing { leave_at, bridge_ticks, enter_at }
+}
+
+// Returns the crossing that leaves at this tick by an eased bridge of just this length, or none if
+// there's no such tick or a joint would be too fast.
+pub fn eased(
+  joints: [Joint],
+  from: [List<Int>],
+  to: [List<Int>],
+  entry: Entry,
+  leave_at: Tick,
+  ticks: Ease,
+) -> Crossing? {
+  claim if result is some(crossing) {
+    crossing.leave_at == leave_at
+      and crossing.bridge_ticks == ticks
+      and crossing.enter_at == tick_after(to, entry, leave_at, ticks)
+      and has_time(joints, from, to, crossing, :eased)
+  }
+
+  crossing = crossing_from(to, entry, leave_at, ticks)
+  if can_cross(joints, from, to, crossing, :eased) { crossing } else { none }
+}
+
 // Returns the crossing with the shortest bridge that leaves at this tick, or none if even the
 // longest would be too fast.
 pub fn shortest(
@@ -140,12 +173,7 @@ pub fn shortest(
     }
 
     bridge_ticks = (low + high) / 2
-    enter_at = match entry {
-      :from_the_top => 0
-      :in_step => (leave_at + bridge_ticks + 1) % to[0].size
-    }
-
-    crossing = Crossing { leave_at, bridge_ticks, enter_at }
+    crossing = crossing_from(to, entry, leave_at, bridge_ticks)
     if can_cross(joints, from, to, crossing, :even) {
       best = crossing
       high = bridge_ticks
