@@ -214,6 +214,45 @@ fn Rig.begin(edit self, reply: Reply, from: Act, to: Act, leave_at: Int?) {
   @enter(:switching(from, plan, to))
 }
 
+// Counts up to the nearest whole number, in units of 1 / (n + 1)³.
+fn eased_position(start: Int, end: Int, k: Int, n: Int) -> Int {
+  whole = (n + 1).pow(3)
+  exact = start * whole + (end - start) * (3 * k.pow(2) * (n + 1) - 2 * k.pow(3))
+  var position = min(start, end)
+  while 2 * (exact - position * whole) >= whole { position += 1 }
+  position
+}
+
+// Works out the whole switch first, and expects a refusal if playing it would harm a joint.
+fn Rig.ease(edit self, crew: Crew, act: Int, tick: Int, ticks: Int) {
+  to = @act(act)
+  (path, body) = ("/figures/{@name}/stage/switch", @seen().put("to", to.id).put("ease", ticks))
+  :performing(from) = copy @doing else {
+    expect crew.sue.post(path, body.put("leave_at", tick).finish()).text_at("error")
+      == @orders().status
+    return
+  }
+
+  leave_at = tick % from.ticks()
+  enter_at = if are_in_step(from, to) { (leave_at + 1 + ticks) % to.ticks() } else { 0 }
+  bridge = Map.of(@joints, joint => {
+    (start, end) = (from.lanes[joint.name][leave_at], to.lanes[joint.name][enter_at])
+    (joint.name, List.filled_by(ticks, at => eased_position(start, end, at + 1, ticks)))
+  })
+
+  crossing = Cut { leave_at, bridge_ticks: ticks, enter_at }
+  var begun = copy self
+  begun.enter(:switching(from, Plan { from: from.id, to: to.id, crossing, bridge }, to))
+  begun.holds.add("supervisor")
+  reply = crew.sue.post(path, body.put("leave_at", leave_at).finish())
+  if begun.can_go_on() {
+    expect json.decode<Orders>(reply.body) == begun.orders()
+    self = begun
+  } else {
+    expect reply.text_at("error") == if @can_play(to) { "no_safe_moment" } else { "suspended" }
+  }
+}
+
 fn Rig.confirm(edit self, crew: Crew) {
   reply = crew.otto.post("/figures/{@name}/stage/switched", @seen().finish())
   if copy @doing is :switching(_, _, to) {
@@ -426,6 +465,7 @@ type Holder = supervisor | technician
 type Event =
   | publish(Edition)
   | switch(Few, Few?)
+  | ease(Few, Few, Few)
   | confirm
   | park
   | delete(Few)
@@ -447,6 +487,7 @@ fn Rig.undergo(edit self, crew: Crew, event: Event) {
   match event {
     :publish(edition) => @publish(crew, edition)
     :switch(act, tick) => @switch(crew, act, tick.map(at => Int(at)))
+    :ease(act, tick, ticks) => @ease(crew, act, tick, 1 + ticks)
     :confirm => @confirm(crew)
     :park => @park(crew)
     :delete(release) => @delete(crew, release)
@@ -528,5 +569,32 @@ test "a switch between any two acts goes on as a joint is slowed, until it would
     }
 
     rigs[Int(Bird.parrot)].check(crew)
+  })
+}
+
+test "the shortest eased switch between any two acts goes on until a joint is slowed too much" {
+  set_time_limit(5m)
+  (from, part) = (each(0..=Edition.all.size), each(Part.all))
+  with_server(() => {
+    crew = open_park()
+    var rigs = set_up(crew)
+    edit rig = rigs[Int(Bird.toucan)]
+    for to in 0..=Edition.all.size {
+      rig.adjust(crew, part.name, joint => joint.max_speed = 12)
+      rig.park(crew)
+      rig.switch(crew, from, none)
+      rig.confirm(crew)
+      for ticks in 1..24 {
+        rig.ease(crew, to, 6, ticks)
+        if rig.doing is :switching(_, _, _) { break }
+      }
+
+      expect rig.doing is :switching(_, _, _)
+      for speed in reverse 1..12 {
+        rig.adjust(crew, part.name, joint => joint.max_speed = speed)
+        rig.check(crew)
+        if rig.doing is :halted { break }
+      }
+    }
   })
 }
