@@ -2,15 +2,18 @@
 """Runs the largest figure, gesture, show, bridge and calendar through the built server, and prints the times."""
 import datetime
 import json
+import math
 import os
 import subprocess
 import time
 import urllib.request
+from fractions import Fraction
 
 JOINTS = [f"joint-{n}" for n in range(64)]
 TICKS, GESTURE_TICKS, CUES = 30_000, 3_000, 1_000
 SEASONS, CHOICES = 500, 8
 SPEED = 60
+EASE = 1_000
 token = ""
 
 
@@ -104,6 +107,26 @@ def follow_calendar(fallback):
     assert call("POST", "/figures/dragon/stage/follow", {"version": 8})["version"] == 8
 
 
+def ease(old, new):
+    """Crosses most of every joint's travel by the longest eased bridge, which needs faster joints."""
+    for joint in call("GET", "/figures/dragon")["joints"]:
+        call("PATCH", f"/figures/dragon/joints/{joint['name']}", {"max_speed": 3_000, "revision": joint["revision"]})
+    switch = call("POST", "/figures/dragon/stage/switch", {"version": 8, "to": new, "leave_at": TICKS - 1, "ease": EASE})["switch"]
+    assert switch["crossing"] == {"leave_at": TICKS - 1, "bridge_ticks": EASE, "enter_at": EASE}
+
+    leaving, joining = (call("GET", f"/figures/dragon/releases/{it}/track")["positions"] for it in (old, new))
+    shares = [3 * u**2 - 2 * u**3 for u in (Fraction(k, EASE + 1) for k in range(1, EASE + 1))]
+    for joint in JOINTS:
+        begin, end = leaving[joint][TICKS - 1], joining[joint][EASE]
+        assert switch["bridge"][joint] == [math.floor(begin + (end - begin) * share + Fraction(1, 2)) for share in shares]
+
+    # An even bridge would need only 1,780 or so.
+    call("PATCH", f"/figures/dragon/joints/{JOINTS[-1]}", {"max_speed": 2_700})
+    assert call("GET", "/figures/dragon/stage")["switch"] == switch
+    call("PATCH", f"/figures/dragon/joints/{JOINTS[-1]}", {"max_speed": 2_600})
+    assert call("GET", "/figures/dragon/stage")["status"] == "halted"
+
+
 server = start()
 try:
     stage, release, track = run_through()
@@ -117,6 +140,7 @@ try:
     assert call("GET", f"/figures/dragon/releases/{release}/track")["positions"] == track
 
     follow_calendar(stage["switch"]["from"])
+    ease(stage["switch"]["from"], release)
 
     server.terminate()
     assert server.wait(20) == 0, "the server didn't stop cleanly"
