@@ -34,7 +34,53 @@ pub spec fn on_line(from: Int, to: Int, step: Int, steps: Int) -> Int {
 
 // The same, when the share of the way that's done is 3u² − 2u³, where u is `step` / `steps`.
 pub spec fn on_ease(from: Int, to: Int, step: Int, steps: Int) -> Int {
-  on_line(from, to, 3 * step * step * steps - 2 * step * step * step, steps * steps * steps)
+  on_line(from, to, eased_share(step, steps), steps * steps * steps)
+}
+
+// 3u² − 2u³, times `steps` cubed.
+pub spec fn eased_share(step: Int, steps: Int) -> Int {
+  3 * step * step * steps - 2 * step * step * step
+}
+
+pub proof fn ease_joins_its_ends(from: Int, to: Int, steps: Int) {
+  require steps > 0
+  claim on_ease(from, to, 0, steps) == from and on_ease(from, to, steps, steps) == to
+}
+
+pub proof fn ease_goes_one_way(from: Int, to: Int, step: Int, steps: Int) {
+  require 0 <= step < steps
+
+  spec now = on_ease(from, to, step, steps)
+  spec next = on_ease(from, to, step + 1, steps)
+  claim if from <= to { from <= now <= next <= to } else { from >= now >= next >= to }
+
+  share_grows(step, steps)
+  line_goes_one_way(
+    from,
+    to,
+    eased_share(step, steps),
+    eased_share(step + 1, steps),
+    steps * steps * steps,
+  )
+}
+
+proof fn share_grows(step: Int, steps: Int) {
+  require 0 <= step < steps
+  claim 0 <= eased_share(step, steps) <= eased_share(step + 1, steps) <= steps * steps * steps
+
+  spec left = steps - step - 1
+  prove eased_share(step, steps) == step * step * (step + 3 * left + 3)
+  prove eased_share(step + 1, steps) - eased_share(step, steps)
+    == 6 * step * left + 3 * step + 3 * left + 1
+  prove steps * steps * steps - eased_share(step + 1, steps) == left * left * (left + 3 * step + 3)
+}
+
+proof fn line_goes_one_way(from: Int, to: Int, early: Int, late: Int, steps: Int) {
+  require 0 <= early <= late <= steps and steps > 0
+
+  spec now = on_line(from, to, early, steps)
+  spec next = on_line(from, to, late, steps)
+  claim if from <= to { from <= now <= next <= to } else { from >= now >= next >= to }
 }
 
 // Where a curve is at any tick.

@@ -69,6 +69,7 @@ fn describe_switch(state: State, name: Str, switch: Switch) -> SwitchReply {
         result.bridge.get(joint.name) is some(bridge)
           and orders.crosses_safely(state, name, switch, at, joint, bridge)
           and orders.spares_unused(state, name, switch, joint, bridge)
+          and orders.keeps_pace(state, name, switch, at, bridge)
       }
   }
 

@@ -5,6 +5,7 @@ import ./joint { Joint }
 import ./safety { can_move }
 import ./stage { Act, Phase, Switch }
 import ./state { State }
+import ./transition { has_pace }
 
 // The positions that the figure's joint at this index loops through in an act.
 pub spec fn lane_of(state: State, figure: Str, act: Act, at: Int) -> [Int] {
@@ -78,6 +79,14 @@ pub spec fn spares_unused(
   } else {
     true
   }
+}
+
+// The bridge of the joint at this index has the switch's pace, and an eased one goes only one way.
+pub spec fn keeps_pace(state: State, figure: Str, switch: Switch, at: Int, bridge: [Int]) -> Bool {
+  lane_of(state, figure, switch.from, at).get(switch.crossing.leave_at) is some(start)
+    and lane_of(state, figure, switch.to, at).get(switch.crossing.enter_at) is some(end)
+    and has_pace(start, bridge, end, switch.pace)
+    and (switch.pace is :even or safety.goes_one_way(start, bridge, end))
 }
 
 // The joint at this index plays the old act, this bridge and the new act, and is never past its

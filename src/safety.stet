@@ -48,6 +48,14 @@ pub spec fn is_safe_switch(joint: Joint, start: Int, bridge: [Int], end: Int) ->
     }
 }
 
+// The bridge never turns back, and never goes past its end.
+pub spec fn goes_one_way(start: Int, bridge: [Int], end: Int) -> Bool {
+  every at in 0..bridge.size {
+    was = if at == 0 { start } else { bridge[at - 1] }
+    start <= was <= bridge[at] <= end or start >= was >= bridge[at] >= end
+  }
+}
+
 pub spec fn can_reach(joint: Joint, start: Int, end: Int, steps: Int) -> Bool {
   end - start <= joint.max_speed * steps and start - end <= joint.max_speed * steps
 }

@@ -144,6 +144,7 @@ pub fn State.bridges_of(self, figure: Str, joints: [Joint], switch: Switch) -> L
     bridges.size == joints.size and every at in 0..joints.size {
       orders.crosses_safely(self, figure, switch, at, joints[at], bridges[at])
         and orders.spares_unused(self, figure, switch, joints[at], bridges[at])
+        and orders.keeps_pace(self, figure, switch, at, bridges[at])
     }
   }
 
@@ -192,6 +193,28 @@ pub proof fn limits_never_reshape_a_bridge(
   claim if state.bridges_of(figure, was, switch) returns some(sent)
       and state.bridges_of(figure, now, switch) returns some(checked) {
     sent == checked
+  }
+}
+
+// The harm: a controller reads the stage again in mid-switch, and gets another bridge. Nothing
+// comes into it but the saved switch and its releases, which never change.
+pub proof fn a_bridge_reads_the_same(
+  earlier: State,
+  later: State,
+  figure: Str,
+  was: [Joint],
+  now: [Joint],
+  switch: Switch,
+) {
+  require every act in [switch.from, switch.to] {
+    if act is :release(id) {
+      earlier.releases.row((figure, id)) == later.releases.row((figure, id))
+    }
+  }
+
+  claim if earlier.bridges_of(figure, was, switch) returns some(first)
+      and later.bridges_of(figure, now, switch) returns some(second) {
+    first == second
   }
 }
 

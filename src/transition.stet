@@ -263,6 +263,12 @@ pub fn bridges(
     has_pace(from[at][crossing.leave_at], result[at], to[at][crossing.enter_at], pace)
   }
 
+  claim if pace is :eased {
+    every at in 0..joints.size {
+      safety.goes_one_way(from[at][crossing.leave_at], result[at], to[at][crossing.enter_at])
+    }
+  }
+
   // So a joint that both editions leave out stays parked, even if it's in service.
   claim every at in 0..joints.size {
     start = from[at][crossing.leave_at]
@@ -272,13 +278,11 @@ pub fn bridges(
   }
 
   List.filled_by(joints.size, at => {
-    bridge(
-      joints[at],
-      from[at][crossing.leave_at],
-      to[at][crossing.enter_at],
-      crossing.bridge_ticks,
-      pace,
-    )
+    (start, end) = (from[at][crossing.leave_at], to[at][crossing.enter_at])
+    match pace {
+      :even => even_bridge(joints[at], start, end, crossing.bridge_ticks)
+      :eased => eased_bridge(joints[at], start, end, crossing.bridge_ticks)
+    }
   })
 }
 
@@ -291,10 +295,10 @@ pub spec fn has_pace(start: Int, bridge: [Int], end: Int, pace: Pace) -> Bool {
   }
 }
 
-// Returns the positions strictly between `start` and `end` in time.
-fn bridge(joint: Joint, start: Int, end: Int, ticks: Tick, pace: Pace) -> List<Int> {
-  proved require safety.can_move(joint, start, end, ticks + 1, pace)
-  claim result.size == ticks and has_pace(start, result, end, pace)
+// Moves at an even speed, and returns the positions strictly between `start` and `end` in time.
+fn even_bridge(joint: Joint, start: Int, end: Int, ticks: Tick) -> List<Int> {
+  require (end - start).abs() <= joint.max_speed * (ticks + 1)
+  claim result.size == ticks and has_pace(start, result, end, :even)
   claim if safety.may_stand(joint, start) and safety.may_stand(joint, end) {
     is_safe_switch(joint, start, result, end)
   }
@@ -303,10 +307,21 @@ fn bridge(joint: Joint, start: Int, end: Int, ticks: Tick, pace: Pace) -> List<I
     every position in result { position == start }
   }
 
-  List.filled_by(ticks, at => match pace {
-    :even => curve.between(start, end, at + 1, ticks + 1)
-    :eased => curve.eased(start, end, at + 1, ticks + 1)
-  })
+  List.filled_by(ticks, at => curve.between(start, end, at + 1, ticks + 1))
+}
+
+// The same, but it starts and ends softly.
+fn eased_bridge(joint: Joint, start: Int, end: Int, ticks: Tick) -> List<Int> {
+  proved require safety.can_move(joint, start, end, ticks + 1, :eased)
+  claim result.size == ticks and has_pace(start, result, end, :eased)
+  claim safety.goes_one_way(start, result, end)
+  claim if safety.may_stand(joint, start) and safety.may_stand(joint, end) {
+    is_safe_switch(joint, start, result, end)
+  }
+
+  positions = List.filled_by(ticks, at => curve.eased(start, end, at + 1, ticks + 1))
+  proof eased_steps_are_the_bridges(joint, start, positions, end)
+  positions
 }
 
 // The new track can't outrun a joint, so if one bridge is long enough, every longer one is.
@@ -364,5 +379,67 @@ pub proof fn no_safe_bridge_is_missed(
     safety.can_reach(joints[at], from[at][leave_at], to[at][enter_at], ticks + 1)
   } by {
     safety.safe_switch_has_time(joints[at], from[at][leave_at], motion[at], to[at][enter_at])
+  }
+}
+
+proof fn eased_steps_are_the_bridges(joint: Joint, start: Int, bridge: [Int], end: Int) {
+  require has_pace(start, bridge, end, :eased)
+  claim if is_safe_switch(joint, start, bridge, end) {
+    safety.can_move(joint, start, end, bridge.size + 1, :eased)
+  }
+
+  claim if safety.can_move(joint, start, end, bridge.size + 1, :eased)
+      and safety.may_stand(joint, start)
+      and safety.may_stand(joint, end) {
+    is_safe_switch(joint, start, bridge, end)
+  }
+
+  claim safety.goes_one_way(start, bridge, end)
+
+  spec steps = bridge.size + 1
+  curve.ease_joins_its_ends(start, end, steps)
+  prove every step in 0..steps {
+    curve.on_ease(start, end, step, steps) == (if step == 0 { start } else { bridge[step - 1] })
+      and curve.on_ease(start, end, step + 1, steps)
+        == (if step == bridge.size { end } else { bridge[step] })
+  }
+
+  prove safety.goes_one_way(start, bridge, end) by {
+    prove every at in 0..bridge.size {
+      was = if at == 0 { start } else { bridge[at - 1] }
+      start <= was <= bridge[at] <= end or start >= was >= bridge[at] >= end
+    } by {
+      curve.ease_goes_one_way(start, end, at, steps)
+    }
+  }
+}
+
+// The harm: the eased motion that the supervisor asked for would have been safe, and is refused.
+pub proof fn no_safe_ease_is_refused(
+  joints: [Joint],
+  from: [List<Int>],
+  to: [List<Int>],
+  entry: Entry,
+  leave_at: Tick,
+  ticks: Ease,
+  motion: [List<Int>],
+) {
+  require is_safe_track(joints, from) and is_safe_track(joints, to)
+  require motion.size == joints.size > 0
+  require every at in 0..joints.size {
+    motion[at].size == ticks
+      and from[at].get(leave_at) is some(start)
+      and to[at].get(tick_after(to, entry, leave_at, ticks)) is some(end)
+      and has_pace(start, motion[at], end, :eased)
+      and is_safe_switch(joints[at], start, motion[at], end)
+  }
+
+  claim if eased(joints, from, to, entry, leave_at, ticks) returns found { found is not none }
+
+  spec enter_at = tick_after(to, entry, leave_at, ticks)
+  prove every at in 0..joints.size {
+    safety.can_move(joints[at], from[at][leave_at], to[at][enter_at], ticks + 1, :eased)
+  } by {
+    eased_steps_are_the_bridges(joints[at], from[at][leave_at], motion[at], to[at][enter_at])
   }
 }

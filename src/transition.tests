@@ -34,15 +34,15 @@ test "the supervisor's tick is taken, or else the earliest that has the shortest
 }
 
 test "a bridge moves at an even speed" {
-  expect bridge(wing, 0, -30, 2, :even) == [-10, -20]
-  expect bridge(wing, 5, 15, 3, :even) == [8, 10, 13]
-  expect bridge(wing, 5, 15, 0, :even).is_empty()
+  expect even_bridge(wing, 0, -30, 2) == [-10, -20]
+  expect even_bridge(wing, 5, 15, 3) == [8, 10, 13]
+  expect even_bridge(wing, 5, 15, 0).is_empty()
 }
 
 test "an eased bridge starts and ends softly" {
-  expect bridge(wing, 0, 10, 4, :eased) == [1, 4, 6, 9]
-  expect bridge(wing, 16, 0, 3, :eased) == [14, 8, 3]
-  expect bridge(wing, 7, 7, 2, :eased) == [7, 7]
+  expect eased_bridge(wing, 0, 10, 4) == [1, 4, 6, 9]
+  expect eased_bridge(wing, 16, 0, 3) == [14, 8, 3]
+  expect eased_bridge(wing, 7, 7, 2) == [7, 7]
 }
 
 test "an eased bridge is too fast where an even one of its length isn't" {
