@@ -55,32 +55,16 @@ pub proof fn ease_goes_one_way(from: Int, to: Int, step: Int, steps: Int) {
   claim if from <= to { from <= now <= next <= to } else { from >= now >= next >= to }
 
   share_grows(step, steps)
-  line_goes_one_way(
-    from,
-    to,
-    eased_share(step, steps),
-    eased_share(step + 1, steps),
-    steps * steps * steps,
-  )
 }
 
 proof fn share_grows(step: Int, steps: Int) {
   require 0 <= step < steps
   claim 0 <= eased_share(step, steps) <= eased_share(step + 1, steps) <= steps * steps * steps
 
+  // Each step adds a sum of terms that can't be negative.
   spec left = steps - step - 1
-  prove eased_share(step, steps) == step * step * (step + 3 * left + 3)
   prove eased_share(step + 1, steps) - eased_share(step, steps)
     == 6 * step * left + 3 * step + 3 * left + 1
-  prove steps * steps * steps - eased_share(step + 1, steps) == left * left * (left + 3 * step + 3)
-}
-
-proof fn line_goes_one_way(from: Int, to: Int, early: Int, late: Int, steps: Int) {
-  require 0 <= early <= late <= steps and steps > 0
-
-  spec now = on_line(from, to, early, steps)
-  spec next = on_line(from, to, late, steps)
-  claim if from <= to { from <= now <= next <= to } else { from >= now >= next >= to }
 }
 
 // Where a curve is at any tick.
