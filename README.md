@@ -79,6 +79,22 @@ api POST /figures/parrot/stage/follow '{"version":11}'  # It falls back on REDUC
 api POST /figures/parrot/stage/switched '{"version":12}'
 ```
 
+## An eased switch
+This carries on from the season. `ease` is how many ticks the bridge should take.
+
+```sh
+# Mend the neck, and ease back into the full show, in step with the soundtrack.
+api PATCH /figures/parrot/joints/neck '{"in_service":true,"revision":4}'
+api POST /figures/parrot/stage/switch '{"version":13,"to":"'$FULL'","leave_at":3,"ease":9}'
+api POST /figures/parrot/stage/switched '{"version":14}'
+
+# Park from tick 4, where the neck is at 30. An even bridge would go 25, 20, 15, 10, 5, but an eased
+# one of 5 ticks is too fast in its middle, and is refused. With 8, it goes 29, 26, 22, 17, 13, 8, 4, 1.
+api POST /figures/parrot/stage/switch '{"version":15,"to":"parked","leave_at":4,"ease":5}'
+api POST /figures/parrot/stage/switch '{"version":15,"to":"parked","leave_at":4,"ease":8}'
+api POST /figures/parrot/stage/switched '{"version":16}'
+```
+
 ## How it works
 - **Units.** Time is in ticks, at whatever rate the controller plays them. Positions are whole
   numbers, and `max_speed` is the most that a joint may move in one tick. Shows loop.
@@ -102,6 +118,12 @@ api POST /figures/parrot/stage/switched '{"version":12}'
   old track through `leave_at`, then the `bridge`, then the new track from `enter_at`, and confirms.
   Two releases with the same soundtrack and length switch `in_step`, so the sound plays on. Any
   other starts `from_the_top`. `"parked"` stands for a track of one tick, in place of a release's id.
+- **Eased bridges.** A bridge is as short as it can be, and moves at an even pace, unless the switch
+  has an `ease` of n. Then at tick k of n, counting from 1, each joint has gone 3u² − 2u³ of the way
+  from its position at `leave_at` to its position at `enter_at`, where u is k / (n + 1). Positions
+  are rounded to the nearest whole number, and halves go up. If any step would break a speed limit,
+  the switch gets 422 `no_safe_moment`. The list of moments is for even bridges, and an eased one
+  takes about half as long again to go as far.
 - **Halts.** If a technician's change makes what's on stage unsafe, the figure is `halted` until a
   technician has parked it. The operator only learns that by reading the stage, so this is no
   emergency stop.
@@ -147,7 +169,7 @@ Lists take `limit`, and `from`, which is the last page's `next`.
 | `GET /figures/:figure/plan` | signed in | `?begins=&ends=`, and optionally `without` |
 | `GET /figures/:figure/stage` | signed in | |
 | `GET /figures/:figure/moments` | signed in | `?to=`, and optionally `max_bridge`. It lists the shortest bridge from each tick |
-| `POST /figures/:figure/stage/switch` | supervisor | The stage's `version`, `to`, and optionally `leave_at`. Without that, it takes the shortest bridge |
+| `POST /figures/:figure/stage/switch` | supervisor | The stage's `version`, `to`, and optionally `leave_at`. Without that, it takes the shortest bridge. With it, optionally `ease`, from 1 to 1,000 |
 | `POST /figures/:figure/stage/follow` | operator | The stage's `version` |
 | `POST /figures/:figure/stage/switched` | operator | The stage's `version` |
 | `POST /figures/:figure/stage/parked` | technician | The stage's `version` |
@@ -184,6 +206,12 @@ src/agenda.stet what's due.
   reply, and the new track is safe at every tick. One that both editions leave out stays parked on
   the bridge. A change of limits never reshapes a bridge, so the one that's checked again is the
   one that the operator already has.
+- **Eased bridges.** All of that holds for an eased bridge too. In the stage's reply, it has the
+  positions that the formula gives, never turns back and never goes past its end. Its check passes
+  exactly when that motion is safe, and gives the tick and the length that were asked for, and the
+  tick to enter at. Any bridge is the same whenever it's worked out from the same saved switch and
+  releases. Reading `ease` from the request, saving the switch as eased, and reading it back after a
+  restart are only tested.
 - **Moments.** The search finds every tick from which some safe motion of under 30,000 ticks could
   join the new track, and the shortest bridge from each. A switch is in step exactly when both
   releases have one soundtrack and length. Filtering by `max_bridge`, and saving the chosen moment
@@ -226,7 +254,7 @@ writing the JSON, are only tested.
 stage's reply; reading and writing times; that each route which takes a revision or a version refuses
 a stale one; sign-in; removing people and replacing the admin; races; that acknowledged changes
 survive crashes and disk faults; that a change of limits which gets 507 has no effect; and that data
-from before joints had revisions, or figures had calendars, still opens. src/controller.tests plays
+from before revisions of joints, calendars or eased bridges still opens. src/controller.tests plays
 every tick of two figures and three shows through random days of edits, and works out for itself
 which switches, suspensions, halts, holds and plans there should be. test/largest.py runs the largest
 inputs through the built server.
