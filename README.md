@@ -193,8 +193,8 @@ src/agenda.stet what's due.
   limits at every tick, including where it loops, and every joint that's out of service is parked.
 - **Tracks.** A release's track can only be read through that check, which also requires each joint
   that the edition leaves out to be parked. The track's reply is refused exactly when the release
-  is missing or breaks the limits that are stored now. Otherwise it has each published lane under
-  its own joint's name.
+  is missing or breaks the limits that are stored now. Otherwise it has each joint's published
+  positions under that joint's name.
 - **Mixing.** At every tick, each joint of an edition is at the show's own position plus the offsets
   of the cues that are playing, or is parked if it's left out. An edition passes its preview exactly
   when it's safe, no cue runs past the end, and the figure has every joint that its gestures move.
@@ -204,46 +204,47 @@ src/agenda.stet what's due.
   any other gesture is adjusted.
 - **Bridges.** A joint that plays the old track, the bridge that's under its name in the stage's
   reply, and the new track is safe at every tick. One that both editions leave out stays parked on
-  the bridge. A change of limits never reshapes a bridge, so the one that's checked again is the
-  one that the operator already has.
-- **Eased bridges.** All of that holds for an eased bridge too. In the stage's reply, it has the
-  positions that the formula gives, never turns back and never goes past its end. Its check passes
-  exactly when that motion is safe, and gives the tick and the length that were asked for, and the
-  tick to enter at. Any bridge is the same whenever it's worked out from the same saved switch and
-  releases. Reading `ease` from the request, saving the switch as eased, and reading it back after a
-  restart are only tested.
-- **Moments.** The search finds every tick from which some safe motion of under 30,000 ticks could
-  join the new track, and the shortest bridge from each. A switch is in step exactly when both
-  releases have one soundtrack and length. Filtering by `max_bridge`, and saving the chosen moment
-  as the switch, are only tested.
+  the bridge. The same saved switch and releases always give the same bridge, so a change of limits
+  never reshapes the one that the operator already has.
+- **Eased bridges** are as safe as any other. In the stage's reply, one has the positions that the
+  formula gives, never turns back and never goes past its end. The check of an `ease` passes exactly
+  when that motion is safe.
+- **Moments.** The search finds every tick from which a safe bridge of under 30,000 ticks could join
+  the new track, and the shortest bridge from each. Filtering by `max_bridge` is only tested.
+- **Keeping time.** Two releases count as in step exactly when they have one soundtrack and length.
+  A bridge that's worked out in step, even or eased, joins the new track at the tick that the
+  soundtrack has reached. Any other joins it at tick 0.
 - **Halts.** A change of limits halts the figure exactly when what's on its stage breaks them, or it
   was halted already, and leaves other figures alone. Reading the new limits from the request is
   only tested.
 - **Revisions.** The check of a change to a joint passes it exactly when it names the current
-  revision or only restricts, and then adds 1. Without that revision, it makes no track safe for the
-  joint that wasn't. No route changes a joint without adding 1 to its revision, or starts one at
-  anything but 1. That the route makes this check, with the revision from the request or with none,
-  is only tested.
-- **The stage.** No route leaves a figure with orders that break its current limits. That proof
+  revision or only restricts. Without that revision, a change never lets the joint do anything that
+  it couldn't do before. Revisions start at 1, and no route changes a joint without adding 1. That
+  the route makes the check, with the revision from the request, is only tested.
+- **The stage.** No route leaves a stage telling a figure to break its current limits. That proof
   starts from an empty server, so the rule is also checked on every change, and a change that breaks
-  it isn't saved. No route changes a figure's parked pose without changing its stage's version, so
-  a technician's report that it's parked can only mean one pose.
-- **What's due** is the supervisor's first choice that isn't suspended, or else `"parked"`, and only
-  one answer fits that. A plan's stretches cover exactly its period, in order, with like neighbors
-  merged, and each has what's due at every second of it. `without` takes just that joint out of
-  service. Giving the plan the stored limits, and copying it into the reply, are only tested.
-- **Following.** No route begins a switch, other than a supervisor's under their own hold, unless no
-  hold stands and it's to what's due at the time of the change. `follow` leaves an act on stage only
-  if it's due, and a switch of its that isn't in step leaves at the last tick. That it refuses only
-  when it should, with which error, and its choice of bridge in step, are only tested.
+  it isn't saved. No route changes a figure's parked pose without changing its stage's version.
+- **What's due** is the supervisor's first choice that isn't suspended, or else `"parked"`. A plan
+  has what's due at every second of its period, in order, and starts a new stretch only where that
+  or its season changes. `without` takes just that joint out of service. Giving the plan the stored
+  limits, and copying it into the reply, are only tested.
+- **Following.** Apart from a supervisor's own switch, a switch begins only when no hold stands, and
+  only to what's due at that moment. `follow` answers without switching only if what's due is on
+  stage already. Unless it's in step, it chooses to leave at the old track's last tick. When it
+  refuses, with which error, and which moment it picks in step, are only tested.
 - **Holds.** No route lets anyone place or lift a hold without its job. That only `resume` lifts
   one, and that every report and every switch by hand places one, are only tested.
-- **Calendars.** No route saves one under anything but its next revision, lets a season name a
-  release that its figure doesn't have, or deletes a release that a season names.
+- **Calendars.** No route saves one under anything but its next revision, or deletes a release that
+  a season names. A season can name only its figure's releases: it's proved that each is looked up,
+  but the lookup itself is only tested.
 - **Jobs and drafts.** No route edits a release, or lets anyone but a technician change limits, an
   animator change drafts, a supervisor publish or set a calendar, a supervisor or an operator begin a
   switch, or an admin give out jobs. None saves a draft under a revision that has been used, or
   deletes a gesture that a show uses.
+
+A saved switch is proved safe, but not to be the one that was asked for. So it's only tested that a
+supervisor's switch has the release, the `leave_at` and the `ease` that they sent, and that a switch
+or a list of moments that should be in step is worked out that way.
 
 The proofs take the store's and the server library's word for what they do, and the staff's word for
 where a figure is. They're about calls that return, so they don't rule out a panic or a request that
@@ -251,13 +252,13 @@ runs out of time. Those about a reply stop at its record: passing in the names f
 writing the JSON, are only tested.
 
 **Only tested:** the details of each violation; fingerprints; the status, the ids and the holds in a
-stage's reply; reading and writing times; that each route which takes a revision or a version refuses
-a stale one; sign-in; removing people and replacing the admin; races; that acknowledged changes
-survive crashes and disk faults; that a change of limits which gets 507 has no effect; and that data
-from before revisions of joints, calendars or eased bridges still opens. src/controller.tests plays
-every tick of two figures and three shows through random days of edits, and works out for itself
-which switches, suspensions, halts, holds and plans there should be. test/largest.py runs the largest
-inputs through the built server.
+stage's reply; reading and writing times; that each route which takes a revision or a version
+refuses a stale one; sign-in; removing people and replacing the admin; races; that acknowledged
+changes, such as a switch and its bridge, survive restarts, crashes and disk faults; that a change
+of limits which gets 507 has no effect; and that data from before revisions of joints, calendars or
+eased bridges still opens. src/controller.tests plays every tick of two figures and three shows
+through random days of edits, and works out for itself which switches, suspensions, halts, holds and
+plans there should be. test/largest.py runs the largest inputs through the built server.
 
 **Not checked:** a change of a person's jobs, or one that only restricts a joint, needs no revision,
 so the later of two wins (NOTES.md, rule 7).
