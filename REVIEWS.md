@@ -36,3 +36,47 @@ README.md or NOTES.md names each of these gaps, but they could hurt someone. The
 - A removed person's name counts as unused. Restarting with it as `ADMIN_NAME` replaces the admin.
 - A journal that's cut short after a clean stop is refused. One that's cut short after a kill opens
   without the changes that were cut off, and only the log says so. That's how the store starts.
+
+## 2027-01-09, a second look (142f2c8)
+**No bug was found.** This looked where the review above didn't, again on the built server.
+
+### What was tried
+- Accounts: odd passwords, names that are awkward in a URL, sign-ins after a new password or a
+  logout and a kill, a name that's given to someone new, two people with one idempotency key, and
+  replacing the admin twice among 300 people.
+- Input: a joint or layer that's named twice, a cue with two starts, misspelled fields, leap seconds,
+  the years 0 and 9999, made-up cursors, another figure's cursor, and HEAD on a suspended track.
+- Calendars: seasons that begin and end on the real clock, in another time zone, and a season that
+  mixes its figure's releases with another's, which gets 422. That covers by hand the access test's
+  note that no calendar PUT worked with two `releases`.
+- 300 races each of two calendars with a release's deletion, a show with its gesture's deletion, and
+  publishing by fingerprint with an edit of the gesture.
+- 1,000 different gestures of the greatest length in one show, which mixed in 1.4 s. Behind 48 such
+  previews at once, or 16 publishings, a technician waited for at most 0.3 s.
+- 40 kills and stops while the largest releases were being published and deleted, and limits changed.
+  No acknowledged change was lost. Also a restart and deletions with memory full, the three folders
+  of older data, and a data folder that's a link, or is moved, replaced or removed while in use.
+
+### For the owner to decide
+These are in addition to the four above. The worst is first.
+1. **Should a repeated confirmation say `playing` once the figure is halted?** An operator sends
+   `switched` with an idempotency key, and a technician then takes the neck out of service, which
+   halts the parrot. The operator's retry gets the first reply again, with 200 and `playing`, and only
+   the header `x-already-done` marks it as old. README.md does say that an operator only learns of a
+   halt by reading the stage, but this reply looks just like the stage.
+2. **Should parking a figure work even when memory is full?** With `STET_MEMORY=600M` just filled by
+   another figure's releases, a supervisor's switch of the parrot to `"parked"` got 507, and so did a
+   `follow` into a closed season that had an idempotency key. Each went through 10 s later. NOTES.md
+   warns of this only for the largest switches, and this one has a bridge of one tick.
+3. **Should a change of limits halt a figure that could no longer be parked?** A show holds a joint
+   40,000 from its parked position, and a technician lowers its `max_speed` to 1. The show is still
+   safe and plays on, but a switch to `"parked"` gets 422 `no_safe_moment`, since a bridge is under
+   30,000 ticks. The technician is given no warning.
+
+### Also seen
+- If the data folder is swapped for a copy while the server runs, the next change can still get 200.
+  It's saved in the folder that was moved away, so a restart on the copy doesn't have it. Later
+  changes get 503. That's how the store works, so stop the server before moving its data.
+- `/healthz` goes on answering `ok` while every change gets that 503.
+- An unknown name in a query is ignored, though one in a body gets 400. So a plan with `withot=neck`
+  is the full plan, and `?fingerprint=` on a publishing isn't checked.
