@@ -259,6 +259,31 @@ test "a supervisor's switch and a technician's report each place a hold, which i
   })
 }
 
+test "a supervisor can't start a figure that a technician has their hands in" {
+  with_server(() => {
+    crew = draft_first_show()
+    full = crew.publish(everyday)
+    held = crew.report_parked().body
+    for refused in [
+      crew.switch(full),
+      crew.ease(full, 0, 4),
+      crew.switch("parked"),
+      crew.switch("nothing"),
+      crew.ease(full, 99, 4),
+    ] {
+      expect refused.status() == 409 and refused.text_at("error") == "held"
+    }
+
+    late = json.object().put("version", 1).put("to", full).finish()
+    expect crew.sue.post("{stage_path}/switch", late).text_at("error") == "stale"
+    expect crew.otto.get(stage_path).body == held
+    expect crew.sue.get("/figures/parrot/moments?to={full}").status() == 200
+
+    crew.adjust("neck", `{"park":1,"revision":1}`)
+    expect crew.switch(full).text_at("error") == "halted"
+  })
+}
+
 test "a hold is lifted by its own job, at the current version, and the other one stays" {
   with_server(() => {
     crew = open_park()
