@@ -315,6 +315,16 @@ pub State is saved_state.Stored {
       tx.keeps_rule("an operator switches only to what's due, and under no hold", as_planned)
     proved require kept_as_planned
 
+    // The harm: a figure starts to move while someone has their hands in it.
+    is_clear = stages.all_changes(before.stages, (_, was, now) => {
+      now?.phase is not some(:switching(_))
+        or now?.phase == was?.phase
+        or not (is_held(was, :technician) or is_held(now, :technician))
+    })
+
+    kept_clear = tx.keeps_rule("no switch begins under a technician's hold", is_clear)
+    proved require kept_clear
+
     by_holder = stages.all_changes(before.stages, (_, was, now) => {
       Hold.all.all(hold => {
         is_held(was, hold) == is_held(now, hold) or before.has_job(tx.user_id, job_of(hold))

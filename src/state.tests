@@ -261,6 +261,23 @@ test "a technician parks a figure only under their hold" {
   expect not is_allowed_from(halted, "tess", state => enter(edit state, parked))
 }
 
+test "no switch begins under a technician's hold, but one that's under way can end" {
+  begun = switch_to_first(:parked([0]), 1)
+  var held = park()
+  held.jobs.put("boss", Job.all)
+  enter_held(edit held, :performing(:parked([0])), :technician)
+  is_lifted_too = each(false, true)
+  expect not is_allowed_from(held, "boss", state => {
+    enter_held(edit state, begun, :supervisor)
+    if is_lifted_too {
+      expect state.stages.update("parrot", stage => { stage.holds.swap_remove(:technician) })
+    }
+  })
+
+  enter(edit held, begun)
+  expect is_allowed_from(held, "otto", state => enter(edit state, :performing(:release("first"))))
+}
+
 test "only someone with a hold's job places or lifts it" {
   (user, hold) = (each("ann", "tess", "sue", "otto", ""), each(Hold.all))
   parked = Phase.performing(:parked([0]))
