@@ -29,6 +29,8 @@
 12. Only someone with a hold's job lifts it.
 13. An eased bridge never turns back, and never goes past its end.
 14. A switch's bridge is the same every time that it's read, even after a restart.
+15. No switch begins, whoever asks, while any technician's hold stands, even when requests race or the
+    server restarts.
 
 ## Other rules
 - No show holds up a technician's change. If it makes the live show unsafe, the figure is halted

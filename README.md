@@ -141,8 +141,11 @@ api POST /figures/parrot/stage/switched '{"version":16}'
   One that's in step takes the earliest of the shortest bridges. Any other leaves at the old track's
   last tick, so that the song finishes, or gets 422 `no_safe_moment`.
 - **Holds.** A supervisor's own switch places a `supervisor` hold, and a report that the figure is
-  parked places a `technician` hold. The stage lists its `holds`. They refuse `follow` and nothing
-  else, and each stands until someone with its job lifts it by `resume`.
+  parked places a `technician` hold. The stage lists its `holds`, and each stands until someone with
+  its job lifts it by `resume`. A `supervisor` hold refuses only `follow`. **While a `technician` hold
+  stands, every switch gets 409 `held`,** even one to `"parked"`. That comes after `stale`, `halted`
+  and `switching`, and before the release or the moment is judged. A switch that's already under way
+  can still be confirmed.
 - **A full server.** There's no quota, so drafts and releases can fill it. **A change of limits that
   gets 507 has changed nothing and halted nothing, so the technician has to stop the figure by hand.**
 
@@ -232,7 +235,7 @@ src/agenda.stet what's due.
   only to what's due at that moment. `follow` answers without switching only if what's due is on
   stage already. Unless it's in step, it chooses to leave at the old track's last tick. When it
   refuses, with which error, and which moment it picks in step, are only tested.
-- **Holds.** No route lets anyone place or lift a hold without its job. That only `resume` lifts
+- **Holds.** No route begins a switch while a technician's hold stands, or lets anyone place or lift a hold without its job. That only `resume` lifts
   one, and that every report and every switch by hand places one, are only tested.
 - **Calendars.** No route saves one under anything but its next revision, or deletes a release that
   a season names. A season can name only its figure's releases: it's proved that each is looked up,

@@ -61,6 +61,8 @@ fn Rig.enter(edit self, take doing: Doing) {
   @version += 1
 }
 
+fn Rig.is_worked_on(self) -> Bool { @holds.has("technician") }
+
 fn harms(joint: Limits, played: [Int]) -> Bool {
   for tick, position in played {
     if position < joint.min or position > joint.max { return true }
@@ -194,8 +196,8 @@ fn Rig.switch(edit self, crew: Crew, act: Int, tick: Int?) {
     path,
     (if leave_at is some(at) { body.put("leave_at", at) } else { body }).finish(),
   )
-  if not @can_play(to) {
-    expect reply.text_at("error") == "suspended"
+  if @is_worked_on() or not @can_play(to) {
+    expect reply.text_at("error") == if @is_worked_on() { "held" } else { "suspended" }
     return
   }
 
@@ -245,7 +247,9 @@ fn Rig.ease(edit self, crew: Crew, act: Int, tick: Int, ticks: Int) {
   begun.enter(:switching(from, Plan { from: from.id, to: to.id, crossing, bridge }, to))
   begun.holds.add("supervisor")
   reply = crew.sue.post(path, body.put("leave_at", leave_at).finish())
-  if begun.can_go_on() {
+  if @is_worked_on() {
+    expect reply.text_at("error") == "held"
+  } else if begun.can_go_on() {
     expect json.decode<Orders>(reply.body) == begun.orders()
     self = begun
   } else {
@@ -557,6 +561,7 @@ test "a switch between any two acts goes on as a joint is slowed, until it would
     for to in 0..=Edition.all.size {
       rig.adjust(crew, part.name, joint => joint.max_speed = 12)
       rig.park(crew)
+      rig.lift(crew, "technician")
       rig.switch(crew, from, none)
       rig.confirm(crew)
       rig.switch(crew, to, leave_at)
@@ -582,6 +587,7 @@ test "the shortest eased switch between any two acts goes on until a joint is sl
     for to in 0..=Edition.all.size {
       rig.adjust(crew, part.name, joint => joint.max_speed = 12)
       rig.park(crew)
+      rig.lift(crew, "technician")
       rig.switch(crew, from, none)
       rig.confirm(crew)
       for ticks in 1..24 {

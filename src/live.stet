@@ -210,6 +210,16 @@ fn stage_at(state: State, figure: Str, version: Int) -> Stage {
   stage
 }
 
+// A halt or an unconfirmed switch is reported ahead of a hold.
+fn check_clear(stage: Stage) {
+  claim succeeds == (stage.phase is :performing(_) and not stage.holds.has(:technician))
+
+  _ = act_to_leave(stage)
+  if stage.holds.has(:technician) {
+    fail error.conflict("a technician's hold stands", code: "held")
+  }
+}
+
 // With no `leave_at`, it takes the earliest of the moments that have the shortest bridge. `ease`
 // is optional twice over so that a null can be refused.
 data NewSwitch is Json { version: Int, to: Text, leave_at: Tick?, ease: Ease?? }
@@ -225,6 +235,7 @@ fn begin_switch(
   database.write(request, caller, (state, tx) => {
     access.require_job(state, tx, :supervisor)
     var stage = stage_at(state, figure, new.version)
+    check_clear(stage)
     ends = find_ends(state, figure, new.to)
     switch = match (new.leave_at, new.ease) {
       (some(leave_at), some(some(ticks))) => ends.eased_switch_at(leave_at, ticks)

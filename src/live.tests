@@ -108,6 +108,7 @@ test "a joint that fails halts the full show, and the reduced edition takes over
     crew.adjust("neck", `{"in_service":false}`)
     expect crew.switch(reduced).text_at("error") == "halted"
     expect crew.tess.post("{stage_path}/parked", crew.at_version().finish()).status() == 200
+    expect crew.lift(crew.tess, "technician").status() == 200
     expect crew.switch(full).text_at("error") == "suspended"
     crew.play(reduced)
 
@@ -247,12 +248,17 @@ test "a supervisor's switch and a technician's report each place a hold, which i
     expect crew.switch("nothing").status() == 422 and crew.holds() == "[]"
     expect crew.report_parked().json_at("holds") == `["technician"]`
     expect crew.report_parked().body == `{"version":3,"status":"parked","holds":["technician"]}`
+    expect crew.lift(crew.tess, "technician").status() == 200
+
+    for version in [5, 7] {
+      begun = crew.switch(id)
+      expect begun.int_at("version") == version and begun.json_at("holds") == `["supervisor"]`
+      expect crew.confirm().json_at("holds") == `["supervisor"]`
+    }
 
     both = `["supervisor","technician"]`
-    begun = crew.switch(id)
-    expect begun.int_at("version") == 4 and begun.json_at("holds") == both
-    expect crew.confirm().json_at("holds") == both
-    crew.adjust("neck", `{"in_service":false}`)
+    expect crew.report_parked().json_at("holds") == both
+    crew.adjust("neck", `{"park":6,"revision":1}`)
     power_loss()
     start([])
     expect crew.status() == "halted" and crew.holds() == both
@@ -284,11 +290,34 @@ test "a supervisor can't start a figure that a technician has their hands in" {
   })
 }
 
+test "a switch that races with a technician's report never outlasts it, even after a restart" {
+  with_server(() => {
+    crew = open_park()
+    id = crew.publish(everyday)
+
+    // The supervisor may guess the version that the report will give.
+    body = json.object().put("version", each(1, 2)).put("to", id).finish()
+    (switched, reported) = simulate(
+      only: [],
+      () => tasks.all(
+        () => crew.sue.post("{stage_path}/switch", body),
+        () => crew.tess.post("{stage_path}/parked", `{"version":1}`),
+      ),
+    )
+
+    expect [switched.status(), reported.status()].sorted() == [200, 409]
+    power_loss()
+    start([])
+    expect crew.switch(id).text_at("error")
+      == if reported.status() == 200 { "held" } else { "switching" }
+  })
+}
+
 test "a hold is lifted by its own job, at the current version, and the other one stays" {
   with_server(() => {
     crew = open_park()
-    expect crew.report_parked().status() == 200
     crew.play(crew.publish(everyday))
+    expect crew.report_parked().status() == 200
     (hold, other) = each(("supervisor", "technician"), ("technician", "supervisor"))
     (holder, outsider) = if hold == "supervisor" {
       (crew.sue, crew.tess)
@@ -307,7 +336,7 @@ test "a hold is lifted by its own job, at the current version, and the other one
     expect holder.post("/figures/toucan/stage/resume", late).status() == 404
 
     lifted = crew.lift(holder, hold)
-    expect lifted.int_at("version") == 5 and lifted.text_at("status") == "playing"
+    expect lifted.int_at("version") == 5 and lifted.text_at("status") == "parked"
     expect lifted.json_at("holds") == json.encode([other])
     expect holder.post(path, late).text_at("error") == "stale"
     expect crew.lift(holder, hold).text_at("error") == "not_held"
@@ -526,6 +555,8 @@ test "an eased switch is refused for the same reasons as any other, and so is it
     crew.adjust("neck", `{"in_service":false}`)
     expect crew.ease("parked", 0, 9).text_at("error") == "halted"
     expect crew.report_parked().status() == 200
+    expect crew.ease(id, 0, 9).text_at("error") == "held"
+    expect crew.lift(crew.tess, "technician").status() == 200
     expect crew.ease(id, 0, 9).text_at("error") == "suspended"
   })
 }

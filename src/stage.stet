@@ -24,8 +24,8 @@ pub data Switch { from: Act, to: Act, crossing: Crossing, pace: Pace = :even }
 // A figure is halted when what it was doing is no longer safe. Its pose is then unknown.
 pub type Phase = performing(Act) | switching(Switch) | halted
 
-// A hold keeps the calendar from undoing a supervisor's choice, or from starting a figure that a
-// technician has their hands in. Replies list them in this order, which is alphabetical.
+// A hold keeps the calendar from undoing a supervisor's choice, or anyone from starting a figure
+// that a technician has their hands in. Replies list them in this order, which is alphabetical.
 pub type Hold = supervisor | technician
 pub Hold is Json
 
