@@ -376,6 +376,18 @@ test "a technician's hold isn't lifted by someone who hasn't seen the latest rep
   })
 }
 
+test "a technician who has finished leaves another's hold standing" {
+  with_server(() => {
+    crew = open_park()
+    tom = scenes.hire("tom", "technician")
+    expect crew.set_seasons([always([crew.publish(everyday)])]).status() == 200
+    expect tom.post("{stage_path}/parked", `{"version":1}`).status() == 200
+    expect crew.report_parked().status() == 200
+    expect crew.lift(crew.tess, "technician").json_at("holds") == `["technician"]`
+    expect crew.follow().text_at("error") == "held"
+  })
+}
+
 test "following is refused for the first reason that applies, even if nothing would change" {
   with_server(() => {
     crew = open_park()
