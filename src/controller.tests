@@ -2,7 +2,7 @@
 // reply should be. It shares no code with the server, and judges safety only by playing the motion.
 import json { Json }
 import time
-import server/scenarios { checkpoint, kill, move_clock, Reply, start }
+import server/scenarios { checkpoint, kill, move_clock, Reply, start, TestClient }
 import ./scenes { Crew, greeting, open_park, wave, with_server }
 
 with scenarios
@@ -37,6 +37,12 @@ data Booking { name: Text, hours: (Int, Int), releases: List<Text> }
 data Act { id: Text, soundtrack: Text?, without: List<Text>, lanes: Map<Text, List<Int>> }
 type Doing = performing(Act) | switching(Act, Plan, Act) | halted
 
+type Technician = tess | tom
+
+fn Technician.client(self, crew: Crew) -> TestClient {
+  if self is :tess { crew.tess } else { crew.tom }
+}
+
 data Rig {
   name: Text,
   joints: List<Limits>,
@@ -44,7 +50,8 @@ data Rig {
   releases: List<Act> = [],
   doing: Doing = :halted,
   version: Int = 0,
-  holds: Set<Text> = Set(),
+  has_supervisor_hold: Bool = false,
+  at_work: Set<Technician> = Set(),
   bookings: List<Booking> = [],
   calendar_revision: Int = 0,
 }
@@ -61,7 +68,14 @@ fn Rig.enter(edit self, take doing: Doing) {
   @version += 1
 }
 
-fn Rig.is_worked_on(self) -> Bool { @holds.has("technician") }
+fn Rig.is_worked_on(self) -> Bool { not @at_work.is_empty() }
+
+fn Rig.holds(self) -> List<Text> {
+  var holds = List<Text>()
+  if @has_supervisor_hold { holds.push("supervisor") }
+  if @is_worked_on() { holds.push("technician") }
+  holds
+}
 
 fn harms(joint: Limits, played: [Int]) -> Bool {
   for tick, position in played {
@@ -116,7 +130,7 @@ fn Rig.shortest_cut(self, from: Act, to: Act, leave_at: Int) -> Cut {
 }
 
 fn Rig.orders(self) -> Orders {
-  (version, holds) = (@version, @holds.keys().sorted())
+  (version, holds) = (@version, @holds())
   match @doing {
     :performing(act) if act.id == "parked" => Orders { version, status: "parked", holds }
     :performing(act) => Orders { version, status: "playing", release: act.id, holds }
@@ -202,7 +216,7 @@ fn Rig.switch(edit self, crew: Crew, act: Int, tick: Int?) {
   }
 
   @begin(reply, from, to, leave_at)
-  @holds.add("supervisor")
+  @has_supervisor_hold = true
 }
 
 fn Rig.begin(edit self, reply: Reply, from: Act, to: Act, leave_at: Int?) {
@@ -245,7 +259,7 @@ fn Rig.ease(edit self, crew: Crew, act: Int, tick: Int, ticks: Int) {
   crossing = Cut { leave_at, bridge_ticks: ticks, enter_at }
   var begun = copy self
   begun.enter(:switching(from, Plan { from: from.id, to: to.id, crossing, bridge }, to))
-  begun.holds.add("supervisor")
+  begun.has_supervisor_hold = true
   reply = crew.sue.post(path, body.put("leave_at", leave_at).finish())
   if @is_worked_on() {
     expect reply.text_at("error") == "held"
@@ -267,16 +281,25 @@ fn Rig.confirm(edit self, crew: Crew) {
   }
 }
 
-fn Rig.park(edit self, crew: Crew) {
-  expect crew.tess.post("/figures/{@name}/stage/parked", @seen().finish()).status() == 200
+fn Rig.park(edit self, crew: Crew, by: Technician) {
+  expect by.client(crew).post("/figures/{@name}/stage/parked", @seen().finish()).status() == 200
   @enter(:performing(@parked()))
-  @holds.add("technician")
+  @at_work.add(by)
 }
 
-fn Rig.lift(edit self, crew: Crew, hold: Str) {
-  client = if hold == "supervisor" { crew.sue } else { crew.tess }
-  reply = client.post("/figures/{@name}/stage/resume", @seen().put("hold", hold).finish())
-  if @holds.swap_remove(hold) {
+fn Rig.lift_supervisor(edit self, crew: Crew) {
+  was_held = replace(edit @has_supervisor_hold, false)
+  @resume(crew.sue, @seen().put("hold", "supervisor"), was_held)
+}
+
+fn Rig.lift_technician(edit self, crew: Crew, by: Technician) {
+  was_held = @at_work.swap_remove(by)
+  @resume(by.client(crew), @seen().put("hold", "technician"), was_held)
+}
+
+fn Rig.resume(edit self, client: TestClient, take body: json.Writer, was_held: Bool) {
+  reply = client.post("/figures/{@name}/stage/resume", body.finish())
+  if was_held {
     expect reply.status() == 200
     @version += 1
   } else {
@@ -351,8 +374,8 @@ fn Rig.follow(edit self, crew: Crew) {
     return
   }
 
-  if not @holds.is_empty() or @bookings.is_empty() {
-    expect reply.text_at("error") == if @holds.is_empty() { "no_calendar" } else { "held" }
+  if not @holds().is_empty() or @bookings.is_empty() {
+    expect reply.text_at("error") == if @holds().is_empty() { "no_calendar" } else { "held" }
     return
   }
 
@@ -366,8 +389,9 @@ fn Rig.follow(edit self, crew: Crew) {
 
 // The staff clear whatever is in the way, which a generated day would seldom do by chance.
 fn Rig.hand_over(edit self, crew: Crew) {
-  if @doing is :halted { @park(crew) } else { @confirm(crew) }
-  for hold in @holds.keys() { @lift(crew, hold) }
+  if @doing is :halted { @park(crew, :tess) } else { @confirm(crew) }
+  if @has_supervisor_hold { @lift_supervisor(crew) }
+  for technician in @at_work.keys() { @lift_technician(crew, technician) }
   @follow(crew)
 }
 
@@ -464,14 +488,13 @@ fn set_up(crew: Crew) -> List<Rig> {
 type Few = Int where 0 <= it <= 23
 type Bird = parrot | toucan
 type Part = wing | neck
-type Holder = supervisor | technician
 
 type Event =
   | publish(Edition)
   | switch(Few, Few?)
   | ease(Few, Few, Few)
   | confirm
-  | park
+  | park(Technician)
   | delete(Few)
   | redraft(Few)
   | set_speed(Part, Few)
@@ -483,7 +506,8 @@ type Event =
   | book(Wishes)
   | follow
   | hand_over
-  | lift(Holder)
+  | lift_supervisor
+  | lift_technician(Technician)
   | next_hour
   | restart
 
@@ -493,7 +517,7 @@ fn Rig.undergo(edit self, crew: Crew, event: Event) {
     :switch(act, tick) => @switch(crew, act, tick.map(at => Int(at)))
     :ease(act, tick, ticks) => @ease(crew, act, tick, 1 + ticks)
     :confirm => @confirm(crew)
-    :park => @park(crew)
+    :park(by) => @park(crew, by)
     :delete(release) => @delete(crew, release)
     :redraft(n) => {
       revision = crew.ann.get("/gestures/wave").int_at("revision")
@@ -508,7 +532,8 @@ fn Rig.undergo(edit self, crew: Crew, event: Event) {
     :book(wishes) => @book(crew, wishes)
     :follow => @follow(crew)
     :hand_over => @hand_over(crew)
-    :lift(holder) => @lift(crew, holder.name)
+    :lift_supervisor => @lift_supervisor(crew)
+    :lift_technician(by) => @lift_technician(crew, by)
     :next_hour => move_clock(1h)
     :restart => {
       kill()
@@ -550,6 +575,35 @@ test "whatever the staff do, the plan and each follow have the first choice that
   })
 }
 
+// Two reports and a `resume` seldom meet in a generated day, so a shift has little else.
+type Step = park(Technician) | lift(Technician) | switch(Few) | restart
+type Shift = List<Step> where 30 <= it.size <= 40
+
+test "however technicians come and go, nothing starts until the last is clear" (shift: Shift) {
+  set_time_limit(5m)
+  with_server(() => {
+    crew = open_park()
+    rigs = set_up(crew)
+    var rig = copy rigs[Int(Bird.parrot)]
+    rig.book(crew, [Wish { begins: 0, length: 0, best: 0, others: [0, 0] }])
+    rig.lift_supervisor(crew)
+    for step in shift {
+      rig.undergo(crew, match step {
+        :park(by) => :park(by)
+        :lift(by) => :lift_technician(by)
+        :switch(act) => :switch(act, none)
+        :restart => :restart
+      })
+
+      rig.follow(crew)
+      rig.confirm(crew)
+      rig.check(crew)
+    }
+
+    rigs[Int(Bird.toucan)].check(crew)
+  })
+}
+
 // A generated day seldom lowers a limit to just the edge in the middle of a switch.
 test "a switch between any two acts goes on as a joint is slowed, until it would be too fast" {
   set_time_limit(5m)
@@ -560,8 +614,8 @@ test "a switch between any two acts goes on as a joint is slowed, until it would
     edit rig = rigs[Int(Bird.toucan)]
     for to in 0..=Edition.all.size {
       rig.adjust(crew, part.name, joint => joint.max_speed = 12)
-      rig.park(crew)
-      rig.lift(crew, "technician")
+      rig.park(crew, :tess)
+      rig.lift_technician(crew, :tess)
       rig.switch(crew, from, none)
       rig.confirm(crew)
       rig.switch(crew, to, leave_at)
@@ -586,8 +640,8 @@ test "the shortest eased switch between any two acts goes on until a joint is sl
     edit rig = rigs[Int(Bird.toucan)]
     for to in 0..=Edition.all.size {
       rig.adjust(crew, part.name, joint => joint.max_speed = 12)
-      rig.park(crew)
-      rig.lift(crew, "technician")
+      rig.park(crew, :tess)
+      rig.lift_technician(crew, :tess)
       rig.switch(crew, from, none)
       rig.confirm(crew)
       for ticks in 1..24 {

@@ -60,7 +60,7 @@ test "an old reading doesn't put a broken joint back in service" {
     (neck, id) = ("/figures/parrot/joints/neck", crew.publish(everyday))
     reading = crew.tess.get("/figures/parrot").json_at("joints.1")
 
-    tom = hire("tom", "technician")
+    tom = crew.tom
     expect tom.patch(neck, `{"max":35}`).status() == 200
     cracked = tom.patch(neck, `{"in_service":false}`).body
 
@@ -255,7 +255,7 @@ test "a request that's wrong in another way isn't called stale, and isn't counte
 test "a joint that's taken out while someone sends back a reading ends up out of service" {
   with_server(() => {
     crew = open_park()
-    (neck, tom) = ("/figures/parrot/joints/neck", hire("tom", "technician"))
+    (neck, tom) = ("/figures/parrot/joints/neck", crew.tom)
     edited = crew.tess.get("/figures/parrot").json_at("joints.1").replace("-40", each("-35", "-45"))
     (sent_back, taken_out) = simulate(
       only: [],

@@ -361,13 +361,12 @@ test "a hold that's lifted during a switch leaves it going, and a repeat isn't s
 test "a technician's hold isn't lifted by someone who hasn't seen the latest report" {
   with_server(() => {
     crew = open_park()
-    tom = scenes.hire("tom", "technician")
     expect crew.report_parked().int_at("version") == 2
     (lifted, reported) = simulate(
       only: [],
       () => tasks.all(
         () => crew.tess.post("{stage_path}/resume", `{"version":2,"hold":"technician"}`),
-        () => tom.post("{stage_path}/parked", `{"version":2}`),
+        () => crew.tom.post("{stage_path}/parked", `{"version":2}`),
       ),
     )
 
@@ -379,9 +378,8 @@ test "a technician's hold isn't lifted by someone who hasn't seen the latest rep
 test "a technician who has finished leaves another's hold standing" {
   with_server(() => {
     crew = open_park()
-    tom = scenes.hire("tom", "technician")
     expect crew.set_seasons([always([crew.publish(everyday)])]).status() == 200
-    expect tom.post("{stage_path}/parked", `{"version":1}`).status() == 200
+    expect crew.tom.post("{stage_path}/parked", `{"version":1}`).status() == 200
     expect crew.report_parked().status() == 200
     expect crew.lift(crew.tess, "technician").json_at("holds") == `["technician"]`
     expect crew.follow().text_at("error") == "held"

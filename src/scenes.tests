@@ -46,13 +46,20 @@ pub const everyday = `{"layers":["everyday"]}`
 pub const halloween = `{"layers":["everyday","halloween"]}`
 pub const without_neck = `{"layers":["everyday"],"without":["neck"]}`
 
-pub data Crew { ann: TestClient, tess: TestClient, sue: TestClient, otto: TestClient }
+pub data Crew {
+  ann: TestClient,
+  tess: TestClient,
+  tom: TestClient,
+  sue: TestClient,
+  otto: TestClient,
+}
 
-// Hires one person for each job.
+// Hires two technicians, and one person for each other job.
 pub fn hire_crew() -> Crew {
   Crew {
     ann: hire("ann", "animator"),
     tess: hire("tess", "technician"),
+    tom: hire("tom", "technician"),
     sue: hire("sue", "supervisor"),
     otto: hire("otto", "operator"),
   }
