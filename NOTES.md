@@ -31,6 +31,7 @@
 14. A switch's bridge is the same every time that it's read, even after a restart.
 15. No switch begins, whoever asks, while any technician's hold stands, even when requests race or the
     server restarts.
+16. A technician's named hold is lifted only by them, or by a technician who names them.
 
 ## Other rules
 - No show holds up a technician's change. If it makes the live show unsafe, the figure is halted
@@ -76,8 +77,11 @@
   operator whose confirmation is then `stale` reads the stage again, and doesn't replay the bridge.
 - A switch that's repeated under one idempotency key gets 409 `already_done`, and not its bridge. So
   does a `follow` that began a switch, and a `resume` that was answered during one.
-- A hold belongs to a job, so any technician may lift the one that another placed. It can be lifted
-  during a halt or a switch, and a confirmation that's then `stale` is sent again, as above.
+- A hold can be lifted during a halt or a switch, and a confirmation that's then `stale` is sent
+  again, as above.
+- A `person` has to be spelled just as it is in `held_by`, capitals and all.
+- Someone who's given a removed technician's name doesn't take over their hold. If both have one,
+  `held_by` has the name twice, and a `person` lifts the older.
 - A `hold` that's neither `supervisor` nor `technician` gets 400.
 - A season keeps its releases from being deleted even after it has ended, until it's taken off the
   calendar.

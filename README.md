@@ -140,12 +140,17 @@ api POST /figures/parrot/stage/switched '{"version":16}'
   Otherwise it begins a switch to what's due by the server's clock, unless that's on stage already.
   One that's in step takes the earliest of the shortest bridges. Any other leaves at the old track's
   last tick, so that the song finishes, or gets 422 `no_safe_moment`.
-- **Holds.** A supervisor's own switch places a `supervisor` hold, and a report that the figure is
-  parked places a `technician` hold. The stage lists its `holds`, and each stands until someone with
-  its job lifts it by `resume`. A `supervisor` hold refuses only `follow`. **While a `technician` hold
-  stands, every switch gets 409 `held`,** even one to `"parked"`. That comes after `stale`, `halted`
-  and `switching`, and before the release or the moment is judged. A switch that's already under way
-  can still be confirmed.
+- **Holds.** A supervisor's own switch places a `supervisor` hold, which refuses only `follow`. A
+  report that the figure is parked places that technician's own hold, once however often they report.
+  The stage's `holds` lists `technician` while any of those stands, and `held_by` has their names,
+  sorted. **Until the last is lifted, every switch gets 409 `held`,** even one to `"parked"`. That
+  comes after `stale`, `halted` and `switching`, and before the release or the moment is judged. A
+  switch that's already under way can still be confirmed.
+- **Lifting a hold** takes a `resume`. Removing a person, or their job, lifts nothing. Any supervisor
+  may lift the `supervisor` hold. A technician lifts their own, or in its place that of the `person`
+  whom they name, and gets 409 `not_held` if there's none. A hold that was saved before they had
+  names isn't in `held_by`, and is lifted by a `resume` with no `person`, from any technician who has
+  none of their own.
 - **A full server.** There's no quota, so drafts and releases can fill it. **A change of limits that
   gets 507 has changed nothing and halted nothing, so the technician has to stop the figure by hand.**
 
@@ -176,7 +181,7 @@ Lists take `limit`, and `from`, which is the last page's `next`.
 | `POST /figures/:figure/stage/follow` | operator | The stage's `version` |
 | `POST /figures/:figure/stage/switched` | operator | The stage's `version` |
 | `POST /figures/:figure/stage/parked` | technician | The stage's `version` |
-| `POST /figures/:figure/stage/resume` | the hold's job | The stage's `version`, and `hold` |
+| `POST /figures/:figure/stage/resume` | the hold's job | The stage's `version`, and `hold`. With `technician`, optionally `person` |
 
 Names are 1 to 64 lower-case letters, digits, `-` or `_`, and positions are within ±1,000,000. A
 figure has up to 64 joints, a gesture 3,000 ticks, and a show 30,000 ticks, 64 layers and 1,000

@@ -28,6 +28,7 @@ data Orders is Json {
   release: Text? = none,
   switch: Plan? = none,
   holds: List<Text>,
+  held_by: List<Text>,
 }
 
 // Times are in hours since the scene began.
@@ -131,11 +132,12 @@ fn Rig.shortest_cut(self, from: Act, to: Act, leave_at: Int) -> Cut {
 
 fn Rig.orders(self) -> Orders {
   (version, holds) = (@version, @holds())
+  held_by = Technician.all.filter(it => @at_work.has(it)).map<Text>(it => it.name)
   match @doing {
-    :performing(act) if act.id == "parked" => Orders { version, status: "parked", holds }
-    :performing(act) => Orders { version, status: "playing", release: act.id, holds }
-    :switching(_, plan, _) => Orders { version, status: "switching", switch: plan, holds }
-    :halted => Orders { version, status: "halted", holds }
+    :performing(act) if act.id == "parked" => Orders { version, status: "parked", holds, held_by }
+    :performing(act) => Orders { version, status: "playing", release: act.id, holds, held_by }
+    :switching(_, plan, _) => Orders { version, status: "switching", switch: plan, holds, held_by }
+    :halted => Orders { version, status: "halted", holds, held_by }
   }
 }
 
@@ -292,9 +294,11 @@ fn Rig.lift_supervisor(edit self, crew: Crew) {
   @resume(crew.sue, @seen().put("hold", "supervisor"), was_held)
 }
 
-fn Rig.lift_technician(edit self, crew: Crew, by: Technician) {
-  was_held = @at_work.swap_remove(by)
-  @resume(by.client(crew), @seen().put("hold", "technician"), was_held)
+fn Rig.lift_technician(edit self, crew: Crew, by: Technician, person: Technician? = none) {
+  was_held = @at_work.swap_remove(person else by)
+  var body = @seen().put("hold", "technician")
+  if person is some(named) { body = body.put("person", named.name) }
+  @resume(by.client(crew), body, was_held)
 }
 
 fn Rig.resume(edit self, client: TestClient, take body: json.Writer, was_held: Bool) {
@@ -507,7 +511,7 @@ type Event =
   | follow
   | hand_over
   | lift_supervisor
-  | lift_technician(Technician)
+  | lift_technician(Technician, Technician?)
   | next_hour
   | restart
 
@@ -533,7 +537,7 @@ fn Rig.undergo(edit self, crew: Crew, event: Event) {
     :follow => @follow(crew)
     :hand_over => @hand_over(crew)
     :lift_supervisor => @lift_supervisor(crew)
-    :lift_technician(by) => @lift_technician(crew, by)
+    :lift_technician(by, person) => @lift_technician(crew, by, person)
     :next_hour => move_clock(1h)
     :restart => {
       kill()
@@ -576,7 +580,7 @@ test "whatever the staff do, the plan and each follow have the first choice that
 }
 
 // Two reports and a `resume` seldom meet in a generated day, so a shift has little else.
-type Step = park(Technician) | lift(Technician) | switch(Few) | restart
+type Step = park(Technician) | lift(Technician, Technician?) | switch(Few) | restart
 type Shift = List<Step> where 30 <= it.size <= 40
 
 test "however technicians come and go, nothing starts until the last is clear" (shift: Shift) {
@@ -590,7 +594,7 @@ test "however technicians come and go, nothing starts until the last is clear" (
     for step in shift {
       rig.undergo(crew, match step {
         :park(by) => :park(by)
-        :lift(by) => :lift_technician(by)
+        :lift(by, person) => :lift_technician(by, person)
         :switch(act) => :switch(act, none)
         :restart => :restart
       })

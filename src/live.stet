@@ -14,7 +14,7 @@ import ./release { Track }
 import ./releases
 import ./safety { is_safe_track }
 import ./season { second_of, Time }
-import ./stage { Act, Hold, name_of, parked_name, Stage, Switch }
+import ./stage { Act, Hold, HoldKind, name_of, parked_name, Person, Stage, Switch }
 import ./state { database, job_of, Lanes, State }
 import ./transition { Crossing, Ease, Entry }
 
@@ -39,22 +39,31 @@ data StageReply is Json {
   status: Status,
   release: Text? = none,
   switch: SwitchReply? = none,
-  holds: List<Hold>,
+  holds: List<HoldKind>,
+  held_by: List<Text>,
 }
 
 fn describe(state: State, figure: Str) -> Response {
   stage = error.found(state.stages.get(figure))
-  (version, holds) = (stage.version, Hold.all.filter(hold => stage.holds.has(hold)))
+  (version, holds) = (stage.version, HoldKind.all.filter(kind => stage.has_hold(kind)))
+  held_by = stage.holders().map(person => person.name).sorted()
   http.json_of(200, match stage.phase {
-    :performing(:parked(_)) => StageReply { version, status: :parked, holds }
-    :performing(:release(id)) => StageReply { version, status: :playing, release: id, holds }
+    :performing(:parked(_)) => StageReply { version, status: :parked, holds, held_by }
+    :performing(:release(id)) => StageReply {
+      version,
+      status: :playing,
+      release: id,
+      holds,
+      held_by,
+    }
     :switching(switch) => StageReply {
       version,
       status: :switching,
       switch: describe_switch(state, figure, switch),
       holds,
+      held_by,
     }
-    :halted => StageReply { version, status: :halted, holds }
+    :halted => StageReply { version, status: :halted, holds, held_by }
   })
 }
 
@@ -212,10 +221,10 @@ fn stage_at(state: State, figure: Str, version: Int) -> Stage {
 
 // A halt or an unconfirmed switch is reported ahead of a hold.
 fn check_clear(stage: Stage) {
-  claim succeeds == (stage.phase is :performing(_) and not stage.holds.has(:technician))
+  claim succeeds == (stage.phase is :performing(_) and not stage.has_hold(:technician))
 
   _ = act_to_leave(stage)
-  if stage.holds.has(:technician) {
+  if stage.has_hold(:technician) {
     fail error.conflict("a technician's hold stands", code: "held")
   }
 }
@@ -327,22 +336,26 @@ fn confirm_parked(caller: SignedIn<Text>, request: Request, figure: Name, seen: 
     tx.allow_when_full()
     var stage = stage_at(state, figure, seen.version)
     stage.enter(:performing(error.found(state.figures.get(figure)).parked()))
-    stage.holds.add(:technician)
+    member = tx.members.get(tx.user_id) else panic("the caller is a member")
+    stage.holds.add(:named(Person { id: tx.user_id, name: member.name }))
     state.stages.put(figure, stage)
     describe(state, figure)
   })
 }
 
-data Lift is Json { version: Int, hold: Hold }
+// `person` is optional twice over so that a null can be refused.
+data Lift is Json { version: Int, hold: HoldKind, person: Text?? }
+  where person is none or (person is some(some(_)) and hold is :technician),
+    "person must be text, and come with the technician hold"
 
 fn resume(caller: SignedIn<Text>, request: Request, figure: Name, lift: Lift) -> Response {
   database.write(request, caller, (state, tx) => {
     access.require_job(state, tx, job_of(lift.hold))
     tx.allow_when_full()
     var stage = stage_at(state, figure, lift.version)
-    if not stage.holds.swap_remove(lift.hold) {
-      fail error.conflict("there's no such hold", code: "not_held")
-    }
+    lifted = hold_to_lift(stage, lift, tx.user_id)
+      else fail error.conflict("there's no such hold", code: "not_held")
+    stage.holds.retain(hold => hold != lifted)
 
     // The reply then has a bridge, which a repeat mustn't be sent.
     if stage.phase is :switching(_) { tx.mark_response_secret() }
@@ -350,4 +363,36 @@ fn resume(caller: SignedIn<Text>, request: Request, figure: Name, lift: Lift) ->
     state.stages.put(figure, stage)
     describe(state, figure)
   })
+}
+
+spec fn may_lift(stage: Stage, lift: Lift, caller_id: Str, hold: Hold) -> Bool {
+  hold.kind() == lift.hold and match (hold, lift.person) {
+    (:supervisor, _) => true
+    (:named(owner), some(name)) => owner.name == name
+    (:named(owner), none) => owner.id == caller_id
+    (:unnamed, some(_)) => false
+    (:unnamed, none) => not any other in stage.holds {
+      other is :named(owner) and owner.id == caller_id
+    }
+  }
+}
+
+// Returns none if no such hold stands.
+fn hold_to_lift(stage: Stage, lift: Lift, caller_id: Str) -> Hold? {
+  claim (result is not none) == any hold in stage.holds { may_lift(stage, lift, caller_id, hold) }
+  claim if result is some(hold) {
+    stage.holds.has(hold) and may_lift(stage, lift, caller_id, hold)
+  }
+
+  holders = stage.holders()
+  hold: Hold = match (lift.hold, lift.person) {
+    (:supervisor, _) => :supervisor
+    (:technician, some(name)) => :named(try holders.first_where(person => person.name == name))
+    (:technician, none) => match holders.first_where(person => person.id == caller_id) {
+      some(caller) => :named(caller)
+      none => :unnamed
+    }
+  }
+
+  if stage.holds.has(hold) { hold } else { none }
 }

@@ -12,9 +12,11 @@ test "a new parked position halts a parked figure, until a technician has moved 
   with_server(() => {
     crew = open_park()
     crew.adjust("neck", `{"max":20,"in_service":false}`)
-    expect crew.otto.get(stage_path).body == `{"version":1,"status":"parked","holds":[]}`
+    expect crew.otto.get(stage_path).body
+      == `{"version":1,"status":"parked","holds":[],"held_by":[]}`
     crew.adjust("neck", `{"park":6,"revision":2}`)
-    expect crew.otto.get(stage_path).body == `{"version":2,"status":"halted","holds":[]}`
+    expect crew.otto.get(stage_path).body
+      == `{"version":2,"status":"halted","holds":[],"held_by":[]}`
 
     // Whoever parked it at 6 hasn't seen this.
     crew.adjust("neck", `{"park":7,"revision":3}`)
@@ -22,7 +24,7 @@ test "a new parked position halts a parked figure, until a technician has moved 
 
     expect crew.sue.post("{stage_path}/parked", `{"version":3}`).status() == 403
     expect crew.tess.post("{stage_path}/parked", `{"version":3}`).body
-      == `{"version":4,"status":"parked","holds":["technician"]}`
+      == `{"version":4,"status":"parked","holds":["technician"],"held_by":["tess"]}`
     expect crew.otto.get("/figures/toucan/stage").status() == 404
   })
 }
@@ -247,7 +249,8 @@ test "a supervisor's switch and a technician's report each place a hold, which i
     id = crew.publish(everyday)
     expect crew.switch("nothing").status() == 422 and crew.holds() == "[]"
     expect crew.report_parked().json_at("holds") == `["technician"]`
-    expect crew.report_parked().body == `{"version":3,"status":"parked","holds":["technician"]}`
+    expect crew.report_parked().body
+      == `{"version":3,"status":"parked","holds":["technician"],"held_by":["tess"]}`
     expect crew.lift(crew.tess, "technician").status() == 200
 
     for version in [5, 7] {
@@ -371,7 +374,11 @@ test "a technician's hold isn't lifted by someone who hasn't seen the latest rep
     )
 
     expect [lifted.status(), reported.status()].sorted() == [200, 409]
-    expect crew.holds() == if reported.status() == 200 { `["technician"]` } else { "[]" }
+    expect_held_by(
+      crew.otto.get(stage_path),
+      3,
+      if reported.status() == 200 { ["tess", "tom"] } else { [] },
+    )
   })
 }
 
@@ -383,6 +390,78 @@ test "a technician who has finished leaves another's hold standing" {
     expect crew.report_parked().status() == 200
     expect crew.lift(crew.tess, "technician").json_at("holds") == `["technician"]`
     expect crew.follow().text_at("error") == "held"
+  })
+}
+
+fn expect_held_by(reply: Reply, version: Int, names: [Text]) {
+  expect reply.int_at("version") == version and reply.json_at("held_by") == json.encode(names)
+  expect reply.json_at("holds") == if names.is_empty() { "[]" } else { `["technician"]` }
+}
+
+test "each technician has their own hold, which outlasts a restart and their removal" {
+  with_server(() => {
+    crew = draft_first_show()
+    full = crew.publish(everyday)
+    expect crew.set_seasons([always([full])]).status() == 200
+    expect_held_by(crew.otto.get(stage_path), 1, [])
+    expect_held_by(crew.tom.post("{stage_path}/parked", `{"version":1}`), 2, ["tom"])
+
+    // Case 2
+    for version in [3, 4] {
+      expect_held_by(crew.report_parked(), version, ["tess", "tom"])
+    }
+
+    left = crew.lift(crew.tess, "technician")
+    expect_held_by(left, 5, ["tom"])
+    expect crew.lift(crew.tess, "technician").text_at("error") == "not_held"
+    power_loss()
+    start([])
+    expect crew.otto.get(stage_path).body == left.body
+    expect crew.follow().text_at("error") == "held" and crew.switch(full).text_at("error") == "held"
+
+    // Case 3
+    root = scenes.signed_in("root")
+    expect root.put("/people/tom/jobs", `{"jobs":[]}`).status() == 200
+    expect crew.lift(crew.tom, "technician").status() == 403
+    expect root.delete("/people/tom").status() == 204
+    expect crew.otto.get(stage_path).body == left.body
+
+    (path, body) = ("{stage_path}/resume", `{"version":5,"hold":"technician","person":"tom"}`)
+    expect crew.sue.post(path, body).status() == 403
+    for person in [`"tom"`, "null"] {
+      other_hold = body.replace("technician", "supervisor").replace(`"tom"`, person)
+      expect crew.sue.post(path, other_hold).status() == 400
+    }
+
+    for person in ["7", "null", "true", `["tom"]`] {
+      expect crew.tess.post(path, body.replace(`"tom"`, person)).status() == 400
+    }
+
+    for person in ["tim", "tess", "Tom", ""] {
+      refused = crew.lift_for(crew.tess, person)
+      expect refused.status() == 409 and refused.text_at("error") == "not_held"
+    }
+
+    expect_held_by(crew.tess.post(path, body), 6, [])
+  })
+}
+
+test "someone who is given a removed technician's name isn't given their hold" {
+  with_server(() => {
+    crew = open_park()
+    expect crew.tom.post("{stage_path}/parked", `{"version":1}`).status() == 200
+    expect scenes.signed_in("root").delete("/people/tom").status() == 204
+    namesake = scenes.hire("tom", "technician")
+    expect crew.lift(namesake, "technician").text_at("error") == "not_held"
+    expect_held_by(namesake.post("{stage_path}/parked", `{"version":2}`), 3, ["tom", "tom"])
+    expect_held_by(crew.lift(namesake, "technician"), 4, ["tom"])
+
+    // Naming them lifts the older hold.
+    expect namesake.post("{stage_path}/parked", `{"version":4}`).status() == 200
+    power_loss()
+    start([])
+    expect_held_by(crew.lift_for(crew.tess, "tom"), 6, ["tom"])
+    expect_held_by(crew.lift(namesake, "technician"), 7, [])
   })
 }
 
@@ -407,7 +486,7 @@ test "following is refused for the first reason that applies, even if nothing wo
       expect crew.follow().text_at("error") == "held" and crew.lift(client, hold).status() == 200
     }
 
-    expect crew.follow().body == `{"version":6,"status":"parked","holds":[]}`
+    expect crew.follow().body == `{"version":6,"status":"parked","holds":[],"held_by":[]}`
     expect crew.set_seasons([]).status() == 200 and crew.follow().text_at("error") == "no_calendar"
   })
 }
@@ -464,11 +543,12 @@ test "a supervisor eases README.md's parrot into its shows, between them and out
     }
 
     expect crew.otto.post(path, asked).status() == 403
-    expect crew.otto.get(stage_path).body == `{"version":1,"status":"parked","holds":[]}`
+    expect crew.otto.get(stage_path).body
+      == `{"version":1,"status":"parked","holds":[],"held_by":[]}`
 
     // Case 2
     expect crew.sue.post(path, asked).body
-      == `{"version":2,"status":"switching","switch":{"from":"parked","to":"FULL","crossing":{"leave_at":0,"bridge_ticks":4,"enter_at":0},"bridge":{"wing":[0,0,0,0],"neck":[1,4,6,9]}},"holds":["supervisor"]}`.replace(
+      == `{"version":2,"status":"switching","switch":{"from":"parked","to":"FULL","crossing":{"leave_at":0,"bridge_ticks":4,"enter_at":0},"bridge":{"wing":[0,0,0,0],"neck":[1,4,6,9]}},"holds":["supervisor"],"held_by":[]}`.replace(
         "FULL",
         full,
       )

@@ -53,6 +53,9 @@ fn set_up_staff(name: Str) -> Customer {
     == 200
   expect all.post("{stage}/parked", `{"version":6}`).status() == 200
   expect all.post("{stage}/resume", `{"version":7,"hold":"technician"}`).status() == 200
+  expect all.post("{stage}/parked", `{"version":8}`).status() == 200
+  named = json.object().put("version", 9).put("hold", "technician").put("person", name)
+  expect all.post("{stage}/resume", named.finish()).status() == 200
 
   Customer {
     people: [all, idle],
@@ -153,5 +156,52 @@ test "a switch that was saved before eased bridges keeps its even one, and is ju
     expect tess.put("/people/tess/jobs", `{"jobs":["technician"]}`).status() == 200
     expect tess.patch("/figures/parrot/joints/neck", `{"max_speed":5}`).status() == 200
     expect tess.get(stage_path).body == stage.body
+  })
+}
+
+// The build from before holds had names saved this in the same way. Its admin reported the parrot
+// parked, under an idempotency key. They reported a toucan parked too, and then began a switch of
+// it.
+const before_named_holds = embed "../test/before-named-holds/"
+
+test "a hold that was saved with no name is lifted by a technician who has none of their own" {
+  with_old_data(before_named_holds, () => {
+    tess = signed_in("tess")
+    expect tess.put("/people/tess/jobs", `{"jobs":["technician","supervisor"]}`).status() == 200
+    expect tess.get(stage_path).body
+      == `{"version":2,"status":"parked","holds":["technician"],"held_by":[]}`
+    expect tess.post("{stage_path}/switch", `{"version":2,"to":"parked"}`).text_at("error")
+      == "held"
+
+    resume = "{stage_path}/resume"
+    for person in ["root", "tess", ""] {
+      named = json.object().put("version", 2).put("hold", "technician").put("person", person)
+      expect tess.post(resume, named.finish()).text_at("error") == "not_held"
+    }
+
+    expect tess.post("{stage_path}/parked", `{"version":2}`).json_at("held_by") == `["tess"]`
+    kill()
+    start([])
+    expect tess.post(resume, `{"version":3,"hold":"technician"}`).body
+      == `{"version":4,"status":"parked","holds":["technician"],"held_by":[]}`
+    expect tess.post(resume, `{"version":4,"hold":"technician"}`).body
+      == `{"version":5,"status":"parked","holds":[],"held_by":[]}`
+    expect tess.post("{stage_path}/switch", `{"version":5,"to":"parked"}`).status() == 200
+  })
+}
+
+test "a switch that was begun under a technician's hold can be confirmed, but not followed by another" {
+  with_old_data(before_named_holds, () => {
+    (tess, stage) = (signed_in("tess"), "/figures/toucan/stage")
+    jobs = `{"jobs":["technician","supervisor","operator"]}`
+    expect tess.put("/people/tess/jobs", jobs).status() == 200
+    expect tess.post("{stage}/switch", `{"version":3,"to":"parked"}`).text_at("error")
+      == "switching"
+    confirmed = tess.post("{stage}/switched", `{"version":3}`)
+    expect confirmed.json_at("holds") == `["supervisor","technician"]`
+    expect tess.post("{stage}/switch", `{"version":4,"to":"parked"}`).text_at("error") == "held"
+
+    lifted = tess.post("{stage}/resume", `{"version":4,"hold":"technician"}`)
+    expect lifted.text_at("status") == "playing" and lifted.json_at("holds") == `["supervisor"]`
   })
 }

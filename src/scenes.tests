@@ -134,6 +134,11 @@ pub fn Crew.lift(self, by: TestClient, hold: Str) -> Reply {
   by.post("{stage_path}/resume", @at_version().put("hold", hold).finish())
 }
 
+pub fn Crew.lift_for(self, by: TestClient, person: Str) -> Reply {
+  body = @at_version().put("hold", "technician").put("person", person)
+  by.post("{stage_path}/resume", body.finish())
+}
+
 pub const calendar_path = "/figures/parrot/calendar"
 
 // A season as it's sent. A date stands for its midnight in UTC.

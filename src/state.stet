@@ -11,7 +11,7 @@ import ./release { Release, Track }
 import ./safety { is_safe_loop, is_safe_track }
 import ./season { Calendar, second_of }
 import ./show { Show }
-import ./stage { Act, Hold, name_of, parked_name, Stage, Switch }
+import ./stage { Act, Hold, HoldKind, name_of, parked_name, Stage, Switch }
 import ./transition
 
 // The role in server/members of those who manage people. It brings no job with it.
@@ -23,11 +23,11 @@ pub Job is Json
 
 pub type Jobs = List<Job> where Set.of(it).size == it.size, "must not repeat a job"
 
-pub fn job_of(hold: Hold) -> Job {
+pub fn job_of(kind: HoldKind) -> Job {
   // The route and the rule both ask this, so they'd agree on a wrong answer.
-  claim result.name == hold.name
+  claim result.name == kind.name
 
-  match hold {
+  match kind {
     :supervisor => :supervisor
     :technician => :technician
   }
@@ -326,13 +326,21 @@ pub State is saved_state.Stored {
     proved require kept_clear
 
     by_holder = stages.all_changes(before.stages, (_, was, now) => {
-      Hold.all.all(hold => {
-        is_held(was, hold) == is_held(now, hold) or before.has_job(tx.user_id, job_of(hold))
-      })
+      all_missing(was, now, hold => before.has_job(tx.user_id, job_of(hold.kind())))
+        and all_missing(now, was, hold => before.has_job(tx.user_id, job_of(hold.kind())))
     })
 
     kept_by_holder = tx.keeps_rule("only someone with a hold's job places or lifts it", by_holder)
     proved require kept_by_holder
+
+    are_own = stages.all_changes(before.stages, (_, was, now) => {
+      all_missing(now, was, hold => {
+        hold is :supervisor or (hold is :named(person) and person.id == tx.user_id)
+      })
+    })
+
+    kept_own = tx.keeps_rule("a technician places only their own hold", are_own)
+    proved require kept_own
 
     // A report that a figure is parked names only a version. If that could mean two poses, the next
     // bridge might start from the one that the figure isn't in.
@@ -412,7 +420,13 @@ fn counts_changes(was: [Joint], now: [Joint]) -> Bool {
   }
 }
 
-fn is_held(stage: Stage?, hold: Hold) -> Bool { stage is some(found) and found.holds.has(hold) }
+fn is_held(stage: Stage?, kind: HoldKind) -> Bool { stage is some(found) and found.has_hold(kind) }
+
+// Returns whether each hold that `stage` has, and `other` lacks, passes the test.
+fn all_missing(stage: Stage?, other: Stage?, passes: fn(Hold) -> Bool) -> Bool {
+  some(found) = stage else return true
+  found.holds.all(hold => (other is some(compared) and compared.holds.has(hold)) or passes(hold))
+}
 
 // Returns the jobs that may take a stage from `was` to `now`.
 fn jobs_to_move(was: Stage?, now: Stage) -> List<Job> {
@@ -429,7 +443,7 @@ fn jobs_to_move(was: Stage?, now: Stage) -> List<Job> {
   // A technician halts a figure, adds one, or parks it under their hold. They may also give it a
   // new parked pose, or lift that hold, while it goes on.
   goes_on = was?.phase == now.phase
-  is_parked = now.phase is :performing(:parked(_)) and (was is none or now.holds.has(:technician))
+  is_parked = now.phase is :performing(:parked(_)) and (was is none or now.has_hold(:technician))
   if now.phase is :halted or is_parked or goes_on { jobs.push(:technician) }
 
   if goes_on and is_held(was, :supervisor) and not now.holds.has(:supervisor) {

@@ -5,7 +5,7 @@ import ./edition { Edition }
 import ./joint { Joint }
 import ./release { About }
 import ./season { Season }
-import ./stage { Phase }
+import ./stage { Person, Phase }
 import ./transition { Crossing }
 import ./show { Cue, Layers }
 
@@ -79,6 +79,11 @@ fn set_wing(edit state: State, joint: Joint) {
 fn enter(edit state: State, take phase: Phase) {
   expect state.stages.update("parrot", stage => stage.enter(phase))
 }
+
+fn hold_of(user: Text) -> Hold { :named(Person { id: user, name: user }) }
+
+// One of each kind.
+fn every_hold() -> List<Hold> { [:supervisor, hold_of("tess"), :unnamed] }
 
 fn enter_held(edit state: State, take phase: Phase, hold: Hold) {
   enter(edit state, phase)
@@ -166,7 +171,7 @@ test "a figure is only told to do what's safe" {
   expect not is_allowed("tess", state => set_wing(edit state, Joint { ..wing, park: 1 }))
   expect not is_allowed(
     "tess",
-    state => enter_held(edit state, :performing(:parked([1])), :technician),
+    state => enter_held(edit state, :performing(:parked([1])), hold_of("tess")),
   )
   expect not is_allowed("tess", state => state.figures.put("toucan", Figure { joints: [wing] }))
   expect is_allowed("tess", state => {
@@ -257,7 +262,7 @@ test "a technician parks a figure only under their hold" {
   var halted = park()
   enter(edit halted, :halted)
   parked = Phase.performing(:parked([0]))
-  expect is_allowed_from(halted, "tess", state => enter_held(edit state, parked, :technician))
+  expect is_allowed_from(halted, "tess", state => enter_held(edit state, parked, hold_of("tess")))
   expect not is_allowed_from(halted, "tess", state => enter(edit state, parked))
 }
 
@@ -265,12 +270,13 @@ test "no switch begins under a technician's hold, but one that's under way can e
   begun = switch_to_first(:parked([0]), 1)
   var held = park()
   held.jobs.put("boss", Job.all)
-  enter_held(edit held, :performing(:parked([0])), :technician)
+  hold = each(hold_of("tess"), hold_of("boss"), Hold.unnamed)
+  enter_held(edit held, :performing(:parked([0])), hold)
   is_lifted_too = each(false, true)
   expect not is_allowed_from(held, "boss", state => {
     enter_held(edit state, begun, :supervisor)
     if is_lifted_too {
-      expect state.stages.update("parrot", stage => { stage.holds.swap_remove(:technician) })
+      expect state.stages.update("parrot", stage => { stage.holds.swap_remove(hold) })
     }
   })
 
@@ -279,16 +285,22 @@ test "no switch begins under a technician's hold, but one that's under way can e
 }
 
 test "only someone with a hold's job places or lifts it" {
-  (user, hold) = (each("ann", "tess", "sue", "otto", ""), each(Hold.all))
+  (user, hold) = (each("ann", "tess", "sue", "otto", ""), each(every_hold()))
   parked = Phase.performing(:parked([0]))
   var held = park()
-  for placed in Hold.all { enter_held(edit held, parked, placed) }
+  for placed in every_hold() { enter_held(edit held, parked, placed) }
   expect is_allowed_from(held, user, state => {
     enter(edit state, parked)
     expect state.stages.update("parrot", stage => { stage.holds.swap_remove(hold) })
   }) == (user == if hold is :supervisor { "sue" } else { "tess" })
 
   expect not is_allowed("tess", state => enter_held(edit state, :halted, :supervisor))
+}
+
+test "a technician places only their own hold" {
+  hold = each(hold_of("tess"), hold_of("tom"), Hold.unnamed)
+  expect is_allowed("tess", state => enter_held(edit state, :performing(:parked([0])), hold))
+    == (hold == hold_of("tess"))
 }
 
 // A calendar with one season, which covers the time of every change in these tests.
@@ -333,7 +345,7 @@ test "an operator switches only to what's due, and under no hold" {
   expect later.calendars.update("parrot", calendar => { calendar.seasons[0].begins = 1 })
   expect not is_allowed_from(later, user, state => enter(edit state, begun))
 
-  hold = each(Hold.all)
+  hold = each(every_hold())
   enter_held(edit planned, :performing(:parked([0])), hold)
   expect is_allowed_from(planned, user, state => enter(edit state, begun))
     == (user == "sue" and hold is :supervisor)

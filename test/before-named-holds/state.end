@@ -1,0 +1,2 @@
+
+1953133008 7296 15 2 5131
