@@ -520,6 +520,39 @@ test "a repeated follow isn't sent a bridge that has become unsafe" {
   })
 }
 
+test "no retry of a step that succeeded is answered with the stage as it was" {
+  with_server(() => {
+    crew = draft_first_show()
+    expect crew.set_seasons([always([crew.publish(everyday)])]).status() == 200
+    expect_crossing(crew.follow(), 0, 1, 0)
+    steps = [
+      (crew.otto, "switched", `{"version":2}`, "playing"),
+      (crew.otto, "follow", `{"version":3}`, "playing"),
+      (crew.tess, "parked", `{"version":4}`, "parked"),
+      (crew.tess, "resume", `{"version":5,"hold":"technician"}`, "parked"),
+    ]
+
+    for (client, step, body, status) in steps {
+      if step == "parked" { crew.adjust("neck", `{"in_service":false}`) }
+      first = client.with_header("idempotency-key", step).post("{stage_path}/{step}", body)
+      expect first.text_at("status") == status
+    }
+
+    if each(false, true) {
+      power_loss()
+      start([])
+    }
+
+    for (client, step, body, _) in steps {
+      retry = client.with_header("idempotency-key", step).post("{stage_path}/{step}", body)
+      expect retry.status() == 409 and retry.text_at("error") == "already_done"
+    }
+
+    expect_held_by(crew.otto.get(stage_path), 6, [])
+    expect crew.status() == "parked"
+  })
+}
+
 fn expect_crossing(reply: Reply, leave_at: Tick, bridge_ticks: Tick, enter_at: Tick) {
   expect reply.json_at("switch.crossing")
     == json.encode(Crossing { leave_at, bridge_ticks, enter_at })

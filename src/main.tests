@@ -1,8 +1,9 @@
 // Tests of the whole server, across its routes.
 import json
+import time
 import server/access_test { Customer }
 import server/request_search
-import server/scenarios { kill, start }
+import server/scenarios { as_user, checkpoint, kill, move_clock, start }
 import ./scenes {
   everyday, greeting, halloween, parrot, signed_in, stage_path, wave, with_server, without_neck,
 }
@@ -82,13 +83,13 @@ test "no sequence of requests breaks a rule or causes a panic" (seed: request_se
   request_search.run(with_server, seed, set_up_staff, except: versioned.map<Str>(route => route))
 }
 
-fn with_old_data(saved: [(Str, [u8])], scene: fn()) {
+fn with_old_data(saved: [(Str, [u8])], autostart: Bool = true, scene: fn()) {
   paths = saved.map(((name, _)) => "data/{name}")
   files = List.filled_by(paths.size, at => (paths[at][..], saved[at].1))
 
   // A scene can't check a password that was hashed outside it, so this names a new admin.
   settings: [Str] = ["ADMIN_NAME=tess", "ADMIN_PASSWORD=tess password"]
-  scenarios.run(main, settings: settings, files: files, scene)
+  scenarios.run(main, autostart: autostart, settings: settings, files: files, scene)
 }
 
 // The build from before joints had revisions saved this, and only its trailing zeros were cut. It's
@@ -203,5 +204,19 @@ test "a switch that was begun under a technician's hold can be confirmed, but no
 
     lifted = tess.post("{stage}/resume", `{"version":4,"hold":"technician"}`)
     expect lifted.text_at("status") == "playing" and lifted.json_at("holds") == `["supervisor"]`
+  })
+}
+
+test "a retry isn't sent the stage that an earlier build kept for it" {
+  with_old_data(before_named_holds, autostart: false, () => {
+    // A minute after it was saved, its admin is still signed in.
+    soon_after = time.parse("2027-01-09T12:13:19Z") else panic("that's a time")
+    move_clock(soon_after - Moment.from_ms(checkpoint().at))
+    start(["ADMIN_NAME=root"])
+    root = as_user("root").with_header("authorization", "Bearer [REDACTED]")
+    lifted = root.post("{stage_path}/resume", `{"version":2,"hold":"technician"}`)
+    retry = root.with_header("idempotency-key", "k").post("{stage_path}/parked", `{"version":1}`)
+    expect retry.status() == 409 and retry.text_at("error") == "already_done"
+    expect retry.header("x-already-done") == "1" and root.get(stage_path).body == lifted.body
   })
 }
