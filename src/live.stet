@@ -19,6 +19,11 @@ import ./state { database, job_of, Lanes, State }
 import ./transition { Crossing, Ease, Entry }
 
 pub fn add_routes(edit router: http.Router<Text>) {
+  // The harm: a retry is sent the reply that was kept for it, and someone takes that for the stage.
+  claim before http.answers(by, _, answer) {
+    if by is :route(route) and route.writes and answer is :passed(reply) { not reply.is_repeat }
+  }
+
   // These go through every tick of the tracks that are on stage.
   router.with(http.Options { cpu: 5s }, group => {
     group.read("GET /figures/:figure/stage", get_stage)
