@@ -32,6 +32,7 @@
 15. No switch begins, whoever asks, while any technician's hold stands, even when requests race or the
     server restarts.
 16. A technician's named hold is lifted only by them, or by a technician who names them.
+17. A retry is never answered with an old stage.
 
 ## Other rules
 - No show holds up a technician's change. If it makes the live show unsafe, the figure is halted
@@ -75,8 +76,8 @@
   the stage's version first, and then the positions to park at.
 - A new parked position gives the stage a new version, even if its show or its switch goes on. An
   operator whose confirmation is then `stale` reads the stage again, and doesn't replay the bridge.
-- A switch that's repeated under one idempotency key gets 409 `already_done`, and not its bridge. So
-  does a `follow` that began a switch, and a `resume` that was answered during one.
+- An idempotency key lasts a day. A later repeat is a new request, so it's `stale` if the stage has
+  moved on.
 - A hold can be lifted during a halt or a switch, and a confirmation that's then `stale` is sent
   again, as above.
 - A `person` has to be spelled just as it is in `held_by`, capitals and all.

@@ -151,6 +151,8 @@ api POST /figures/parrot/stage/switched '{"version":16}'
   whom they name, and gets 409 `not_held` if there's none. A hold that was saved before they had
   names isn't in `held_by`, and is lifted by a `resume` with no `person`, from any technician who has
   none of their own.
+- **Retries.** Once a `POST` to the stage has succeeded, a repeat under its `Idempotency-Key` changes
+  nothing and gets 409 `already_done`, so read the stage to see what it's doing now.
 - **A full server.** There's no quota, so drafts and releases can fill it. **A change of limits that
   gets 507 has changed nothing and halted nothing, so the technician has to stop the figure by hand.**
 

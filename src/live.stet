@@ -2,6 +2,7 @@
 import error
 import json { Json }
 import server/http { Request, Response, SignedIn }
+import server/saved_state { Tx }
 import server/verbs { Verbs }
 import ./access
 import ./agenda
@@ -177,7 +178,17 @@ fn Ends.moments(self) -> List<Crossing> {
   transition.moments(@joints, @from_track.value, @to_track.value, @entry)
 }
 
+spec fn Ends.has_time(self, switch: Switch) -> Bool {
+  switch.from == @from
+    and switch.to == @to
+    and transition.has_time(
+      @joints, @from_track.value, @to_track.value, switch.crossing, switch.pace,
+    )
+}
+
 fn Ends.switch_at(self, leave_at: Tick?) -> Switch {
+  claim if succeeds { @has_time(result) }
+
   crossing = transition.choose(@moments(), leave_at)
     else fail error.new(422, "no bridge can join the two from there", code: "no_safe_moment")
   Switch { from: @from, to: @to, crossing }
@@ -185,6 +196,8 @@ fn Ends.switch_at(self, leave_at: Tick?) -> Switch {
 
 // A bridge that would be too fast is refused, since a longer one might not suit the scene.
 fn Ends.eased_switch_at(self, leave_at: Tick, ticks: Ease) -> Switch {
+  claim if succeeds { @has_time(result) }
+
   crossing = transition.eased(@joints, @from_track.value, @to_track.value, @entry, leave_at, ticks)
     else fail error.new(
       422,
@@ -211,6 +224,29 @@ fn list_moments(
       moments: ends.moments().filter(crossing => crossing.bridge_ticks <= wanted.max_bridge),
     }
   })
+}
+
+// Makes a change, and replies with the stage. A retry is refused, since the stage may have moved
+// on.
+inline fn take_step(
+  request: Request,
+  caller: SignedIn<Text>,
+  figure: Str,
+  step: pure fn(edit State, edit Tx) fails error.Error,
+) -> Response {
+  response = database.write(request, caller, (state, tx) => {
+    step(edit state, edit tx)
+    tx.mark_response_secret()
+    describe(state, figure)
+  })
+
+  // An earlier build may have kept its reply.
+  if response.is_repeat {
+    http.add_response_header("x-already-done", "1")
+    fail error.conflict("this was already done, so read the stage", code: "already_done")
+  }
+
+  response
 }
 
 fn stage_at(state: State, figure: Str, version: Int) -> Stage {
@@ -246,7 +282,7 @@ fn begin_switch(
   figure: Name,
   new: NewSwitch,
 ) -> Response {
-  database.write(request, caller, (state, tx) => {
+  take_step(request, caller, figure, (state, tx) => {
     access.require_job(state, tx, :supervisor)
     var stage = stage_at(state, figure, new.version)
     check_clear(stage)
@@ -256,12 +292,9 @@ fn begin_switch(
       else => ends.switch_at(new.leave_at)
     }
 
-    // A repeat mustn't be sent this bridge, which may have become unsafe by then.
-    tx.mark_response_secret()
     stage.enter(:switching(switch))
     stage.holds.add(:supervisor)
     state.stages.put(figure, stage)
-    describe(state, figure)
   })
 }
 
@@ -269,17 +302,13 @@ data Seen is Json { version: Int }
 
 // The operator asks for whatever the calendar says is due.
 fn follow(caller: SignedIn<Text>, request: Request, figure: Name, seen: Seen) -> Response {
-  database.write(request, caller, (state, tx) => {
+  take_step(request, caller, figure, (state, tx) => {
     access.require_job(state, tx, :operator)
     var stage = stage_at(state, figure, seen.version)
     if switch_to_due(state, figure, stage, second_of(tx.now)) is some(switch) {
-      // As with any switch, a repeat mustn't be sent this bridge.
-      tx.mark_response_secret()
       stage.enter(:switching(switch))
       state.stages.put(figure, stage)
     }
-
-    describe(state, figure)
   })
 }
 
@@ -322,7 +351,7 @@ fn confirm_switched(
   figure: Name,
   seen: Seen,
 ) -> Response {
-  database.write(request, caller, (state, tx) => {
+  take_step(request, caller, figure, (state, tx) => {
     access.require_job(state, tx, :operator)
     tx.allow_when_full()
     var stage = stage_at(state, figure, seen.version)
@@ -330,13 +359,12 @@ fn confirm_switched(
       stage.phase else fail error.conflict("no switch is under way", code: "not_switching")
     stage.enter(:performing(switch.to))
     state.stages.put(figure, stage)
-    describe(state, figure)
   })
 }
 
 // A technician vouches that the figure has stopped, and stands in its parked pose.
 fn confirm_parked(caller: SignedIn<Text>, request: Request, figure: Name, seen: Seen) -> Response {
-  database.write(request, caller, (state, tx) => {
+  take_step(request, caller, figure, (state, tx) => {
     access.require_job(state, tx, :technician)
     tx.allow_when_full()
     var stage = stage_at(state, figure, seen.version)
@@ -344,7 +372,6 @@ fn confirm_parked(caller: SignedIn<Text>, request: Request, figure: Name, seen: 
     member = tx.members.get(tx.user_id) else panic("the caller is a member")
     stage.holds.add(:named(Person { id: tx.user_id, name: member.name }))
     state.stages.put(figure, stage)
-    describe(state, figure)
   })
 }
 
@@ -354,19 +381,15 @@ data Lift is Json { version: Int, hold: HoldKind, person: Text?? }
     "person must be text, and come with the technician hold"
 
 fn resume(caller: SignedIn<Text>, request: Request, figure: Name, lift: Lift) -> Response {
-  database.write(request, caller, (state, tx) => {
+  take_step(request, caller, figure, (state, tx) => {
     access.require_job(state, tx, job_of(lift.hold))
     tx.allow_when_full()
     var stage = stage_at(state, figure, lift.version)
     lifted = hold_to_lift(stage, lift, tx.user_id)
       else fail error.conflict("there's no such hold", code: "not_held")
     stage.holds.retain(hold => hold != lifted)
-
-    // The reply then has a bridge, which a repeat mustn't be sent.
-    if stage.phase is :switching(_) { tx.mark_response_secret() }
     stage.version += 1
     state.stages.put(figure, stage)
-    describe(state, figure)
   })
 }
 

@@ -553,6 +553,21 @@ test "no retry of a step that succeeded is answered with the stage as it was" {
   })
 }
 
+test "of a report and its retry at once, only one is sent the stage" {
+  with_server(() => {
+    crew = open_park()
+    tess = crew.tess.with_header("idempotency-key", "k")
+    replies = simulate(
+      only: [],
+      () => tasks.map_index(2, _ => tess.post("{stage_path}/parked", `{"version":1}`)),
+    ).sorted_by(reply => reply.status())
+
+    expect_held_by(replies[0], 2, ["tess"])
+    expect replies[1].text_at("error") == "already_done"
+    expect crew.otto.get(stage_path).body == replies[0].body
+  })
+}
+
 fn expect_crossing(reply: Reply, leave_at: Tick, bridge_ticks: Tick, enter_at: Tick) {
   expect reply.json_at("switch.crossing")
     == json.encode(Crossing { leave_at, bridge_ticks, enter_at })
