@@ -1,7 +1,8 @@
 #!/usr/bin/env python3
-"""Fills the built server's memory with one figure's releases, and then parks another."""
+"""Fills the built server's memory with one figure's releases, and then works another's stage."""
 import json
 import os
+import shutil
 import subprocess
 import sys
 import urllib.error
@@ -9,6 +10,7 @@ import urllib.request
 
 STAGE = "/figures/parrot/stage"
 JOINTS = [f"joint-{n}" for n in range(64)]
+LENGTHS = [30_000, 2_000, 100]
 tokens = {}
 
 
@@ -67,19 +69,22 @@ def open_park():
 def fill_memory():
     joints = [{"name": name, "min": 0, "max": 10**6, "max_speed": 1000, "park": 0} for name in JOINTS]
     call("tess", "POST", "/figures", {"name": "dragon", "joints": joints})
-    lengths = [30_000, 2_000, 100]
-    for ticks in lengths:
+    for ticks in LENGTHS:
         positions = {name: keys((0, 10**6)) for name in JOINTS}
         call("ann", "PUT", f"/shows/hold-{ticks}", {"figure": "dragon", "soundtrack": "roar", "ticks": ticks, "positions": positions})
 
-    for ticks in lengths:
-        for _ in range(10_000):
-            status, _ = send("sue", "POST", f"/shows/hold-{ticks}/releases", {"layers": []})
-            if status != 201:
-                break
+    for ticks in LENGTHS:
+        publish_until_refused(ticks)
 
-        # Mixing the longest can be stopped for lack of memory before there's anything to save.
-        assert status == 507 or (status, ticks) == (503, lengths[0]), f"publishing {ticks} ticks got {status}"
+
+def publish_until_refused(ticks):
+    for _ in range(10_000):
+        status, _ = send("sue", "POST", f"/shows/hold-{ticks}/releases", {"layers": []})
+        if status != 201:
+            break
+
+    # Mixing the longest can be stopped for lack of memory before there's anything to save.
+    assert status == 507 or (status, ticks) == (503, LENGTHS[0]), f"publishing {ticks} ticks got {status}"
 
 
 def park_by_hand(_full):
@@ -92,8 +97,30 @@ def park_by_calendar(_full):
     assert step("otto", "switched")["status"] == "parked"
 
 
+def take_every_step(full):
+    """Whatever changes a small figure's stage goes through, with a key or without, each time straight after a refusal."""
+    steps = [
+        ("otto", "follow", {}),
+        ("otto", "switched", {}),
+        ("sue", "switch", {"to": full}),
+        ("tess", "parked", {}),
+        ("tess", "resume", {"hold": "technician"}),
+        ("sue", "switch", {"to": full, "leave_at": 0, "ease": 1_000}),
+        ("sue", "resume", {"hold": "supervisor"}),
+        ("otto", "switched", {}),
+    ]
+    for has_keys in [True, False]:
+        for number, (who, name, body) in enumerate(steps):
+            publish_until_refused(LENGTHS[-1])
+            step(who, name, f"step-{number}" if has_keys else None, **body)
+
+    publish_until_refused(LENGTHS[-1])
+    call("tess", "PATCH", "/figures/parrot/joints/neck", {"in_service": False}, key="neck")
+    assert call("otto", "GET", STAGE)["status"] == "halted"
+
+
 failures = []
-for scene in [park_by_hand, park_by_calendar]:
+for scene in [park_by_hand, park_by_calendar, take_every_step]:
     settings = {"ADMIN_NAME": "root", "ADMIN_PASSWORD": "a long password", "STET_MEMORY": "600M", "DATA": scene.__name__}
     server = subprocess.Popen([os.environ["PROGRAM"]], env=os.environ | settings, stdout=subprocess.PIPE, stderr=subprocess.DEVNULL)
     try:
@@ -106,5 +133,6 @@ for scene in [park_by_hand, park_by_calendar]:
     finally:
         server.kill()
         server.wait()
+        shutil.rmtree(settings["DATA"])
 
 sys.exit("\n".join(failures) or 0)
