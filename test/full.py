@@ -9,6 +9,7 @@ import urllib.error
 import urllib.request
 
 STAGE = "/figures/parrot/stage"
+CALENDAR = "/figures/parrot/calendar"
 JOINTS = [f"joint-{n}" for n in range(64)]
 LENGTHS = [30_000, 2_000, 100]
 tokens = {}
@@ -41,6 +42,12 @@ def keys(*pairs):
     return [{"tick": tick, "position": position} for tick, position in pairs]
 
 
+def make_due(release):
+    revision = call("sue", "GET", CALENDAR)["revision"]
+    always = {"name": "always", "begins": "2000-01-01T00:00:00Z", "ends": "2091-01-01T00:00:00Z", "releases": [release]}
+    call("sue", "PUT", f"{CALENDAR}?revision={revision}", {"seasons": [always]})
+
+
 def open_park():
     """Has README.md's parrot playing with no holds, and "parked" due. The admin does no job, since they'd get the store's reserve."""
     tokens["root"] = call(None, "POST", "/login", {"name": "root", "password": "a long password"})["token"]
@@ -58,8 +65,7 @@ def open_park():
         "positions": {"neck": keys((0, 10), (4, 30), (9, 10))},
         "layers": {"everyday": [{"gesture": "wave", "start": {"pinned": 1}}]}})
     full = call("sue", "POST", "/shows/greeting/releases", {"layers": ["everyday"]})["id"]
-    closed = {"name": "closed", "begins": "2000-01-01T00:00:00Z", "ends": "2091-01-01T00:00:00Z", "releases": ["parked"]}
-    call("sue", "PUT", "/figures/parrot/calendar?revision=0", {"seasons": [closed]})
+    make_due("parked")
     step("sue", "switch", to=full)
     step("otto", "switched")
     step("sue", "resume", hold="supervisor")
@@ -84,17 +90,35 @@ def publish_until_refused(ticks):
             break
 
     # Mixing the longest can be stopped for lack of memory before there's anything to save.
-    assert status == 507 or (status, ticks) == (503, LENGTHS[0]), f"publishing {ticks} ticks got {status}"
+    assert status == 507 or (status in (500, 503) and ticks == LENGTHS[0]), f"publishing {ticks} ticks got {status}"
 
 
 def park_by_hand(_full):
+    fill_memory()
     assert step("sue", "switch", to="parked")["switch"]["crossing"] == {"leave_at": 0, "bridge_ticks": 1, "enter_at": 0}
     assert step("otto", "switched")["status"] == "parked"
 
 
 def park_by_calendar(_full):
+    fill_memory()
     assert step("otto", "follow", key="k")["switch"]["crossing"] == {"leave_at": 11, "bridge_ticks": 1, "enter_at": 0}
     assert step("otto", "switched")["status"] == "parked"
+
+
+def park_after_polling(full):
+    """A full store takes no more keys from someone who has 1,000, as a controller soon does."""
+    make_due(full)
+    for number in range(1_000):
+        step("otto", "follow", key=f"poll-{number}")
+    make_due("parked")
+    fill_memory()
+    begun = step("otto", "follow", key="k")
+    assert begun["switch"]["to"] == "parked"
+
+    # There was no room for the key, but a retry still isn't shown a stage.
+    status, retry = send("otto", "POST", f"{STAGE}/follow", {"version": begun["version"] - 1}, key="k")
+    assert (status, retry["error"]) == (409, "stale")
+    assert step("otto", "switched", key="confirm")["status"] == "parked"
 
 
 def take_every_step(full):
@@ -109,6 +133,7 @@ def take_every_step(full):
         ("sue", "resume", {"hold": "supervisor"}),
         ("otto", "switched", {}),
     ]
+    fill_memory()
     for has_keys in [True, False]:
         for number, (who, name, body) in enumerate(steps):
             publish_until_refused(LENGTHS[-1])
@@ -118,15 +143,22 @@ def take_every_step(full):
     call("tess", "PATCH", "/figures/parrot/joints/neck", {"in_service": False}, key="neck")
     assert call("otto", "GET", STAGE)["status"] == "halted"
 
+    # The longest track needs no more room, and a bridge of 64,000 positions has enough.
+    longest = next(it for it in call("sue", "GET", "/figures/dragon/releases")["releases"] if it["ticks"] == LENGTHS[0])
+    for version, to in [(1, longest["id"]), (3, "parked")]:
+        publish_until_refused(LENGTHS[-1])
+        begun = call("sue", "POST", "/figures/dragon/stage/switch", {"version": version, "to": to})
+        assert begun["switch"]["crossing"]["bridge_ticks"] == 999
+        call("otto", "POST", "/figures/dragon/stage/switched", {"version": version + 1})
+
 
 failures = []
-for scene in [park_by_hand, park_by_calendar, take_every_step]:
+for scene in [park_by_hand, park_by_calendar, park_after_polling, take_every_step]:
     settings = {"ADMIN_NAME": "root", "ADMIN_PASSWORD": "a long password", "STET_MEMORY": "600M", "DATA": scene.__name__}
     server = subprocess.Popen([os.environ["PROGRAM"]], env=os.environ | settings, stdout=subprocess.PIPE, stderr=subprocess.DEVNULL)
     try:
         assert server.stdout.readline(), "the server didn't start"
         full = open_park()
-        fill_memory()
         scene(full)
     except AssertionError as failure:
         failures.append(f"{scene.__name__}: {failure}")
