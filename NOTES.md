@@ -1,6 +1,10 @@
 # Notes
 
 ## Open question
+- Which gives way when there's no room for an idempotency key: the step, or its retry's `already_done`?
+  Once memory is 70% full, the store takes no more keys from someone who has used 1,000 in a day, as a
+  controller that polls soon has. Today a step that changes the stage then goes through without its
+  key, so that the figure can be parked. Its retry changes nothing, but gets 409 `stale`.
 - Should an `ease` that's too short be refused, or lengthened? An eased bridge is up to half as fast
   again in its middle as an even one, so the ticket's formula can break a speed limit, even at a
   length that the list of moments offers. Rule 2 outranks it. Today such a switch gets 422
@@ -46,8 +50,8 @@
 - A technician can take any number of joints out of service, and a reduced edition can leave out any
   number.
 - A switch may skip the cues that fall on its bridge, pinned or not. Skipping a cue doesn't move it.
-- Drafts and releases have no quota, so they can fill the server. The largest tracks and switches are
-  then refused for lack of memory, and on a full disk a change of limits is refused too.
+- Drafts and releases have no quota, so they can fill the server. The largest tracks and bridges are
+  then refused for lack of memory, and on a full disk a switch or a change of limits can be too.
 - Only the admin manages people. They have no job until they give themselves one, and can't remove
   themselves.
 - To replace the admin, restart with an `ADMIN_NAME` that hasn't been used before. The old admin

@@ -155,6 +155,10 @@ api POST /figures/parrot/stage/switched '{"version":16}'
   nothing and gets 409 `already_done`, so read the stage to see what it's doing now.
 - **A full server.** There's no quota, so drafts and releases can fill it. **A change of limits that
   gets 507 has changed nothing and halted nothing, so the technician has to stop the figure by hand.**
+  When memory is full, a step that changes a stage still goes through, if it fits in the 2% or so of
+  `STET_MEMORY` that's left. Tracks of any length do. A bridge of over some 500 positions (joints
+  times ticks) for each MB may get 507, so at `STET_MEMORY=600M`, 64 joints can have about 5,000
+  ticks. A `follow` that changes nothing may get 507 if it has a key, so carry on calling.
 
 ## Routes
 Anyone who's signed in may read all but the people. Errors are `{"error": code, "message": text}`.

@@ -226,19 +226,25 @@ fn list_moments(
   })
 }
 
-// Makes a change, and replies with the stage. A retry is refused, since the stage may have moved
-// on.
-inline fn take_step(
-  request: Request,
-  caller: SignedIn<Text>,
-  figure: Str,
-  step: pure fn(edit State, edit Tx) fails error.Error,
-) -> Response {
+type Step = pure fn(edit State, edit Tx) fails error.Error
+
+// Replies with the stage. A retry is refused, since the stage may have moved on.
+inline fn take_step(request: Request, caller: SignedIn<Text>, figure: Str, step: Step) -> Response {
   response = database.write(request, caller, (state, tx) => {
-    step(edit state, edit tx)
+    // The store's reserve is for moving a stage on, and not for the keys of a controller's polls.
+    if moves_stage(edit state, edit tx, figure, step) { tx.allow_when_full() }
     tx.mark_response_secret()
     describe(state, figure)
-  })
+  }) catch refusal {
+    if refusal.cause is not :no_memory or not refusal.had_no_effect() { fail refusal }
+
+    // A full store takes no more keys from someone who has many, so the stage moves on without one.
+    database.change(caller, (state, tx) => {
+      if not moves_stage(edit state, edit tx, figure, step) { fail refusal }
+      tx.allow_when_full()
+      describe(state, figure)
+    })
+  }
 
   // An earlier build may have kept its reply.
   if response.is_repeat {
@@ -247,6 +253,13 @@ inline fn take_step(
   }
 
   response
+}
+
+// Takes the step, and returns whether it changed the stage.
+inline fn moves_stage(edit state: State, edit tx: Tx, figure: Str, step: Step) -> Bool {
+  seen = state.stages.get(figure)?.version
+  step(edit state, edit tx)
+  state.stages.get(figure)?.version != seen
 }
 
 fn stage_at(state: State, figure: Str, version: Int) -> Stage {
@@ -353,7 +366,6 @@ fn confirm_switched(
 ) -> Response {
   take_step(request, caller, figure, (state, tx) => {
     access.require_job(state, tx, :operator)
-    tx.allow_when_full()
     var stage = stage_at(state, figure, seen.version)
     :switching(switch) =
       stage.phase else fail error.conflict("no switch is under way", code: "not_switching")
@@ -366,7 +378,6 @@ fn confirm_switched(
 fn confirm_parked(caller: SignedIn<Text>, request: Request, figure: Name, seen: Seen) -> Response {
   take_step(request, caller, figure, (state, tx) => {
     access.require_job(state, tx, :technician)
-    tx.allow_when_full()
     var stage = stage_at(state, figure, seen.version)
     stage.enter(:performing(error.found(state.figures.get(figure)).parked()))
     member = tx.members.get(tx.user_id) else panic("the caller is a member")
@@ -383,7 +394,6 @@ data Lift is Json { version: Int, hold: HoldKind, person: Text?? }
 fn resume(caller: SignedIn<Text>, request: Request, figure: Name, lift: Lift) -> Response {
   take_step(request, caller, figure, (state, tx) => {
     access.require_job(state, tx, job_of(lift.hold))
-    tx.allow_when_full()
     var stage = stage_at(state, figure, lift.version)
     lifted = hold_to_lift(stage, lift, tx.user_id)
       else fail error.conflict("there's no such hold", code: "not_held")
