@@ -1,4 +1,4 @@
-import server/scenarios { Reply }
+import server/scenarios { Reply, fill_in_path, served_routes, stored_rows }
 import ./scenes { always, draft_first_show, everyday, expect_plan, plan_path, with_server }
 
 with scenarios
@@ -24,5 +24,43 @@ test "a misplaced or misspelled query is refused, and nothing is published" {
     expect_unknown(crew.sue.get("/figures/parrot/moments?to={full}&max_brige=1"), "max_brige")
     expect crew.sue.get("/figures?limit=1").status() == 200
     expect crew.sue.get("/healthz?probe=1").status() == 200
+  })
+}
+
+// This is from README.md's list of routes.
+table documented_names(route: Str) -> Str {
+  "GET /figures" or "GET /gestures" or "GET /shows" => "from limit"
+  "GET /figures/:figure/releases"             => "from limit"
+  "PUT /gestures/:gesture" or "DELETE /gestures/:gesture" => "revision"
+  "PUT /shows/:show" or "DELETE /shows/:show" => "revision"
+  "PUT /figures/:figure/calendar"             => "revision"
+  "GET /figures/:figure/plan"                 => "begins ends without"
+  "GET /figures/:figure/moments"              => "to max_bridge"
+  else                                        => ""
+}
+
+test "every route refuses just the names that it doesn't take, and saves nothing" {
+  names = "from limit revision begins ends without to max_bridge fingerprint version figure Limit"
+  with_server(() => {
+    _ = draft_first_show()
+    root = scenes.signed_in("root")
+    expect root.put(
+      "/people/root/jobs",
+      `{"jobs":["animator","technician","supervisor","operator"]}`,
+    ).status() == 200
+    (routes, saved) =
+      (served_routes().filter(((_, pattern)) => pattern != "/healthz"), stored_rows())
+    expect routes.size > 30
+    for (method, pattern) in routes {
+      path = fill_in_path(pattern, ["parrot"])[0]
+      for name in names.words() {
+        reply = root.call(method, "{path}?{name}=1", "")
+        is_refused = reply.status() == 400 and reply.text_at("error") == "unknown_name"
+        expect is_refused == not documented_names("{method} {pattern}").words().has(name)
+        if is_refused { expect_unknown(reply, name) }
+      }
+    }
+
+    expect stored_rows() == saved
   })
 }
