@@ -91,4 +91,6 @@
 - A season keeps its releases from being deleted even after it has ended, until it's taken off the
   calendar.
 - A time may have a fraction that's all zeros, as in `2090-10-01T00:00:00.000Z`.
+- A query's unknown name is refused after 401, and after the 403 of an admin's route, but before the
+  caller's job or the body is looked at. Only the first is named.
 - A plan goes `without` one joint at a time. An empty name is an unknown joint.

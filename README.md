@@ -162,7 +162,9 @@ api POST /figures/parrot/stage/switched '{"version":16}'
 
 ## Routes
 Anyone who's signed in may read all but the people. Errors are `{"error": code, "message": text}`.
-Lists take `limit`, and `from`, which is the last page's `next`.
+Lists take `limit`, and `from`, which is the last page's `next`. On every route but `/healthz`, a query
+name that the route doesn't take gets 400 `unknown_name`, with that name in the message, and nothing
+changes. A `?` below marks a query, and other inputs go in the body.
 
 | Route | Who | Input |
 |-|-|-|
@@ -180,9 +182,9 @@ Lists take `limit`, and `from`, which is the last page's `next`.
 | `DELETE /figures/:figure/releases/:id` | supervisor | |
 | `GET /figures/:figure/calendar` | signed in | |
 | `PUT /figures/:figure/calendar` | supervisor | `?revision=`, which is 0 at first, and `seasons`, each with `name`, `begins`, `ends` and `releases` |
-| `GET /figures/:figure/plan` | signed in | `?begins=&ends=`, and optionally `without` |
+| `GET /figures/:figure/plan` | signed in | `?begins=&ends=`, and optionally `&without=` |
 | `GET /figures/:figure/stage` | signed in | |
-| `GET /figures/:figure/moments` | signed in | `?to=`, and optionally `max_bridge`. It lists the shortest bridge from each tick |
+| `GET /figures/:figure/moments` | signed in | `?to=`, and optionally `&max_bridge=`. It lists the shortest bridge from each tick |
 | `POST /figures/:figure/stage/switch` | supervisor | The stage's `version`, `to`, and optionally `leave_at`. Without that, it takes the shortest bridge. With it, optionally `ease`, from 1 to 1,000 |
 | `POST /figures/:figure/stage/follow` | operator | The stage's `version` |
 | `POST /figures/:figure/stage/switched` | operator | The stage's `version` |

@@ -55,11 +55,11 @@ fn put_calendar(
   })
 }
 
-data PlanWanted { begins: Time, ends: Time, without: Text? }
+pub data PlanWanted { begins: Time, ends: Time, without: Text? }
   where begins < ends, "must end after it begins"
 
 // An empty `without` is refused, since the full plan would hide the gaps that were asked about.
-PlanWanted is http.Query { null_is_none = false }
+pub PlanWanted is http.Query { null_is_none = false }
 
 data StretchReply { begins: Time, ends: Time, season: Text?, release: Text }
 StretchReply is Json { writes_null = true }

@@ -207,7 +207,8 @@ fn Ends.eased_switch_at(self, leave_at: Tick, ticks: Ease) -> Switch {
   Switch { from: @from, to: @to, crossing, pace: :eased }
 }
 
-data MomentsWanted is http.Query { to: Text, max_bridge: Tick = max_ticks - 1 }
+pub data MomentsWanted { to: Text, max_bridge: Tick = max_ticks - 1 }
+pub MomentsWanted is http.Query
 data Moments is Json { version: Int, entry: Entry, moments: List<Crossing> }
 
 fn list_moments(

@@ -14,6 +14,7 @@ import ./calendars
 import ./drafts
 import ./figures
 import ./live
+import ./queries
 import ./releases
 import ./state { admin_role, database }
 
@@ -54,6 +55,7 @@ pub fn main() {
         http.coded_errors,
         add_routes,
         store: database.upkeep(),
+        order: queries.KnownNamesOnly {},
       )
     })
   }

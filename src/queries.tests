@@ -1,4 +1,4 @@
-import server/scenarios { Reply, fill_in_path, served_routes, stored_rows }
+import server/scenarios { Reply, anonymous, fill_in_path, served_routes, stored_rows }
 import ./scenes { always, draft_first_show, everyday, expect_plan, plan_path, with_server }
 
 with scenarios
@@ -62,5 +62,29 @@ test "every route refuses just the names that it doesn't take, and saves nothing
     }
 
     expect stored_rows() == saved
+  })
+}
+
+test "a name is judged as the route would read it, and only once the route and the caller are known" {
+  with_server(() => {
+    sue = draft_first_show().sue
+    for query in ["", "&", "%6Cimit=1", "limit=1&&from="] {
+      expect sue.get("/figures?{query}").status() == 200
+    }
+
+    expect sue.get("/figures?%6Cimit=0").text_at("field") == "limit"
+    expect sue.call("HEAD", "/figures?limit=1", "").status() == 200
+    expect sue.call("HEAD", "/figures?limt=1", "").status() == 400
+    expect sue.get("/figures?=1").status() == 400
+    for name in ["limt", "limit[]", "?limit", "x;limit"] {
+      for query in [name, "{name}=", "limit=1&{name}=1"] {
+        expect_unknown(sue.get("/figures?{query}"), name)
+      }
+    }
+
+    expect anonymous().get("/figures?limt=1").status() == 401
+    expect sue.get("/people/sue?limt=1").status() == 403
+    expect sue.get("/puppets?limt=1").status() == 404
+    expect sue.delete("/figures?limt=1").status() == 405
   })
 }
