@@ -5,10 +5,6 @@
   Once memory is 70% full, the store takes no more keys from someone who has used 1,000 in a day, as a
   controller that polls soon has. Today a step that changes the stage then goes through without its
   key, so that the figure can be parked. Its retry changes nothing, but gets 409 `stale`.
-- Should an `ease` that's too short be refused, or lengthened? An eased bridge is up to half as fast
-  again in its middle as an even one, so the ticket's formula can break a speed limit, even at a
-  length that the list of moments offers. Rule 2 outranks it. Today such a switch gets 422
-  `no_safe_moment`, since the supervisor chose the length to suit the scene.
 
 ## Rules that must always hold
 1. No released track that's handed out takes a joint past its travel or speed limits, as they are today, at
@@ -74,7 +70,8 @@
   new show unsafe, since the service doesn't know which is playing. Undoing the change doesn't lift
   a halt.
 - An eased bridge is judged by its rounded positions, with the steps onto it and off it, both when it
-  begins and when limits change. It's never lengthened or made even to fit.
+  begins and when limits change. An `ease` that's too short gets 422 `no_safe_moment`, even at a length
+  that the list of moments offers. It's never lengthened or made even to fit.
 - An `ease` of null gets 400. A `leave_at` of null counts as none, so with `ease` it gets 400 too.
 - A technician may report a figure parked at any time, which ends its show or its switch. They read
   the stage's version first, and then the positions to park at.
