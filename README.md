@@ -152,7 +152,8 @@ api POST /figures/parrot/stage/switched '{"version":16}'
   names isn't in `held_by`, and is lifted by a `resume` with no `person`, from any technician who has
   none of their own.
 - **Retries.** Once a `POST` to the stage has succeeded, a repeat under its `Idempotency-Key` changes
-  nothing and gets 409 `already_done`, so read the stage to see what it's doing now.
+  nothing and gets 409 `already_done`, so read the stage to see what it's doing now. On a nearly full
+  server it may get 409 `stale` instead (NOTES.md's open question).
 - **A full server.** There's no quota, so drafts and releases can fill it. **A change of limits that
   gets 507 has changed nothing and halted nothing, so the technician has to stop the figure by hand.**
   When memory is full, a step that changes a stage still goes through, if it fits in the 2% or so of
@@ -248,8 +249,14 @@ src/agenda.stet what's due.
   only to what's due at that moment. `follow` answers without switching only if what's due is on
   stage already. Unless it's in step, it chooses to leave at the old track's last tick. When it
   refuses, with which error, and which moment it picks in step, are only tested.
-- **Holds.** No route begins a switch while a technician's hold stands, or lets anyone place or lift a hold without its job. That only `resume` lifts
-  one, and that every report and every switch by hand places one, are only tested.
+- **Holds.** No route begins a switch while a technician's hold stands, lets anyone place or lift a
+  hold without its job, or lets a technician place any but their own. The hold that `resume` picks is
+  the caller's, or that of the person whom they name, and it picks one whenever there is one. It picks
+  an unnamed hold only for a caller who names nobody and has none. That it then lifts just that one,
+  that nothing else lifts any, and that every report and every switch by hand places one under the
+  right name, are only tested.
+- **Retries.** None of the stage's routes that write answers with a reply that was kept from an
+  earlier request. That the retry gets `already_done`, and changes nothing, is only tested.
 - **Calendars.** No route saves one under anything but its next revision, or deletes a release that
   a season names. A season can name only its figure's releases: it's proved that each is looked up,
   but the lookup itself is only tested.
@@ -267,14 +274,16 @@ where a figure is. They're about calls that return, so they don't rule out a pan
 runs out of time. Those about a reply stop at its record: passing in the names from the URL, and
 writing the JSON, are only tested.
 
-**Only tested:** the details of each violation; fingerprints; the status, the ids and the holds in a
-stage's reply; reading and writing times; that each route which takes a revision or a version
-refuses a stale one; sign-in; removing people and replacing the admin; races; that acknowledged
-changes, such as a switch and its bridge, survive restarts, crashes and disk faults; that a change
-of limits which gets 507 has no effect; and that data from before revisions of joints, calendars or
-eased bridges still opens. src/controller.tests plays every tick of two figures and three shows
-through random days of edits, and works out for itself which switches, suspensions, halts, holds and
-plans there should be. test/largest.py runs the largest inputs through the built server.
+**Only tested:** the details of each violation; fingerprints; the status, the ids, the holds and the
+names in a stage's reply; reading and writing times; that each route which takes a revision or a
+version refuses a stale one; that each route refuses a query's unknown names; sign-in; removing people
+and replacing the admin; races; that acknowledged changes, such as a switch and its bridge, survive
+restarts, crashes and disk faults; that a change of limits which gets 507 has no effect; and that data
+from before revisions of joints, calendars, eased bridges or named holds still opens.
+src/controller.tests plays every tick of two figures and three shows through random days of edits, and
+works out for itself which switches, suspensions, halts, holds and plans there should be.
+test/largest.py runs the largest inputs through the built server, and test/full.py takes each step of
+a stage with its memory full. The size of bridge that fits then was measured by hand.
 
 **Not checked:** a change of a person's jobs, or one that only restricts a joint, needs no revision,
 so the later of two wins (NOTES.md, rule 7).
