@@ -122,7 +122,7 @@ test "data from before joints had revisions opens with each at 1, and is otherwi
 }
 
 // The build from before calendars saved this in the same way. The parrot was reported parked, and
-// then a supervisor began a switch to the everyday greeting. Today, each would place a hold.
+// then a supervisor began a switch to the everyday greeting. Neither placed a hold then.
 const before_calendars = embed "../test/before-calendars/"
 
 test "data from before calendars opens in the middle of its switch, with no seasons or holds" {
