@@ -1,11 +1,5 @@
 # Notes
 
-## Open question
-- Which gives way when there's no room for an idempotency key: the step, or its retry's `already_done`?
-  Once memory is 70% full, the store takes no more keys from someone who has used 1,000 in a day, as a
-  controller that polls soon has. Today a step that changes the stage then goes through without its
-  key, so that the figure can be parked. Its retry changes nothing, but gets 409 `stale`.
-
 ## Rules that must always hold
 1. No released track that's handed out takes a joint past its travel or speed limits, as they are today, at
    any tick, including where the show loops.
@@ -79,6 +73,9 @@
   operator whose confirmation is then `stale` reads the stage again, and doesn't replay the bridge.
 - An idempotency key lasts a day. A later repeat is a new request, so it's `stale` if the stage has
   moved on.
+- When there's no room for its idempotency key, a step that changes a stage goes through without it.
+  Its retry changes nothing, and gets 409 `stale`. Once memory is 70% full, there's no room for the
+  keys of anyone but the admin who has used 1,000 in a day, as a controller that polls soon has.
 - A hold can be lifted during a halt or a switch, and a confirmation that's then `stale` is sent
   again, as above.
 - A `person` has to be spelled just as it is in `held_by`, capitals and all.

@@ -153,7 +153,7 @@ api POST /figures/parrot/stage/switched '{"version":16}'
   none of their own.
 - **Retries.** Once a `POST` to the stage has succeeded, a repeat under its `Idempotency-Key` changes
   nothing and gets 409 `already_done`, so read the stage to see what it's doing now. On a nearly full
-  server it may get 409 `stale` instead (NOTES.md's open question).
+  server it may get 409 `stale` instead, if there was no room for its key.
 - **A full server.** There's no quota, so drafts and releases can fill it. **A change of limits that
   gets 507 has changed nothing and halted nothing, so the technician has to stop the figure by hand.**
   When memory is full, a step that changes a stage still goes through, if it fits in the 2% or so of
