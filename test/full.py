@@ -1,83 +1,13 @@
 #!/usr/bin/env python3
 """Fills the built server's memory with one figure's releases, and then works another's stage."""
-import json
-import os
-import shutil
-import subprocess
-import sys
-import urllib.error
-import urllib.request
+from support.park import STAGE, call, draft_hold, make_due, park_by_calendar, park_by_hand, run, send, step
 
-STAGE = "/figures/parrot/stage"
-CALENDAR = "/figures/parrot/calendar"
-JOINTS = [f"joint-{n}" for n in range(64)]
 LENGTHS = [30_000, 2_000, 100]
-tokens = {}
-
-
-def send(who, method, path, body=None, key=None):
-    data = None if body is None else json.dumps(body).encode()
-    headers = {"content-type": "application/json"}
-    headers |= {"authorization": f"Bearer {tokens[who]}"} if who else {}
-    headers |= {"idempotency-key": key} if key else {}
-    try:
-        with urllib.request.urlopen(urllib.request.Request(os.environ["URL"] + path, data, headers, method=method)) as reply:
-            return reply.status, json.load(reply)
-    except urllib.error.HTTPError as refusal:
-        return refusal.code, json.load(refusal)
-
-
-def call(who, method, path, body=None, key=None):
-    status, reply = send(who, method, path, body, key)
-    assert status < 300, f"{method} {path} got {status} {reply}"
-    return reply
-
-
-def step(who, name, key=None, **body):
-    version = call(who, "GET", STAGE)["version"]
-    return call(who, "POST", f"{STAGE}/{name}", body | {"version": version}, key)
-
-
-def keys(*pairs):
-    return [{"tick": tick, "position": position} for tick, position in pairs]
-
-
-def make_due(release):
-    revision = call("sue", "GET", CALENDAR)["revision"]
-    always = {"name": "always", "begins": "2000-01-01T00:00:00Z", "ends": "2091-01-01T00:00:00Z", "releases": [release]}
-    call("sue", "PUT", f"{CALENDAR}?revision={revision}", {"seasons": [always]})
-
-
-def open_park():
-    """Has README.md's parrot playing with no holds, and "parked" due. The admin does no job, since they'd get the store's reserve."""
-    tokens["root"] = call(None, "POST", "/login", {"name": "root", "password": "a long password"})["token"]
-    for name, job in [("ann", "animator"), ("tess", "technician"), ("sue", "supervisor"), ("otto", "operator")]:
-        login = {"name": name, "password": f"{name} password"}
-        call("root", "POST", "/people", login | {"jobs": [job]})
-        tokens[name] = call(None, "POST", "/login", login)["token"]
-
-    call("tess", "POST", "/figures", {"name": "parrot", "joints": [
-        {"name": "wing", "min": 0, "max": 90, "max_speed": 10, "park": 0},
-        {"name": "neck", "min": -40, "max": 40, "max_speed": 5, "park": 0}]})
-    call("ann", "PUT", "/gestures/wave", {"offsets": {"wing": keys((0, 0), (2, 16), (4, 0))}})
-    call("ann", "PUT", "/shows/greeting", {
-        "figure": "parrot", "soundtrack": "hello", "ticks": 12,
-        "positions": {"neck": keys((0, 10), (4, 30), (9, 10))},
-        "layers": {"everyday": [{"gesture": "wave", "start": {"pinned": 1}}]}})
-    full = call("sue", "POST", "/shows/greeting/releases", {"layers": ["everyday"]})["id"]
-    make_due("parked")
-    step("sue", "switch", to=full)
-    step("otto", "switched")
-    step("sue", "resume", hold="supervisor")
-    return full
 
 
 def fill_memory():
-    joints = [{"name": name, "min": 0, "max": 10**6, "max_speed": 1000, "park": 0} for name in JOINTS]
-    call("tess", "POST", "/figures", {"name": "dragon", "joints": joints})
     for ticks in LENGTHS:
-        positions = {name: keys((0, 10**6)) for name in JOINTS}
-        call("ann", "PUT", f"/shows/hold-{ticks}", {"figure": "dragon", "soundtrack": "roar", "ticks": ticks, "positions": positions})
+        draft_hold(ticks)
 
     for ticks in LENGTHS:
         publish_until_refused(ticks)
@@ -93,16 +23,14 @@ def publish_until_refused(ticks):
     assert status == 507 or (status in (500, 503) and ticks == LENGTHS[0]), f"publishing {ticks} ticks got {status}"
 
 
-def park_by_hand(_full):
+def switch_to_parked(_full):
     fill_memory()
-    assert step("sue", "switch", to="parked")["switch"]["crossing"] == {"leave_at": 0, "bridge_ticks": 1, "enter_at": 0}
-    assert step("otto", "switched")["status"] == "parked"
+    park_by_hand()
 
 
-def park_by_calendar(_full):
+def follow_to_parked(_full):
     fill_memory()
-    assert step("otto", "follow", key="k")["switch"]["crossing"] == {"leave_at": 11, "bridge_ticks": 1, "enter_at": 0}
-    assert step("otto", "switched")["status"] == "parked"
+    park_by_calendar()
 
 
 def park_after_polling(full):
@@ -152,19 +80,4 @@ def take_every_step(full):
         call("otto", "POST", "/figures/dragon/stage/switched", {"version": version + 1})
 
 
-failures = []
-for scene in [park_by_hand, park_by_calendar, park_after_polling, take_every_step]:
-    settings = {"ADMIN_NAME": "root", "ADMIN_PASSWORD": "a long password", "STET_MEMORY": "600M", "DATA": scene.__name__}
-    server = subprocess.Popen([os.environ["PROGRAM"]], env=os.environ | settings, stdout=subprocess.PIPE, stderr=subprocess.DEVNULL)
-    try:
-        assert server.stdout.readline(), "the server didn't start"
-        full = open_park()
-        scene(full)
-    except AssertionError as failure:
-        failures.append(f"{scene.__name__}: {failure}")
-    finally:
-        server.kill()
-        server.wait()
-        shutil.rmtree(settings["DATA"])
-
-sys.exit("\n".join(failures) or 0)
+run([switch_to_parked, follow_to_parked, park_after_polling, take_every_step])

@@ -1,0 +1,119 @@
+"""What the scripts about memory share. Each scene gets a new server, with a limit on its memory."""
+import json
+import os
+import shutil
+import subprocess
+import sys
+import urllib.error
+import urllib.request
+
+STAGE = "/figures/parrot/stage"
+CALENDAR = "/figures/parrot/calendar"
+JOINTS = [f"joint-{n}" for n in range(64)]
+tokens = {}
+settings = {"ADMIN_NAME": "root", "ADMIN_PASSWORD": "a long password", "DATA": "data"}
+server = None
+
+
+def start():
+    global server
+    server = subprocess.Popen([os.environ["PROGRAM"]], env=os.environ | settings, stdout=subprocess.PIPE, stderr=subprocess.DEVNULL)
+    assert server.stdout.readline(), "the server didn't start"
+
+
+def kill():
+    server.kill()
+    server.wait()
+
+
+def run(scenes, memory="600M"):
+    """Calls each scene with the id of the release that the parrot is playing, and exits with their failures."""
+    settings["STET_MEMORY"] = memory
+    failures = []
+    for scene in scenes:
+        try:
+            start()
+            scene(open_park())
+        except AssertionError as failure:
+            failures.append(f"{scene.__name__}: {failure}")
+        finally:
+            kill()
+            shutil.rmtree(settings["DATA"])
+
+    sys.exit("\n".join(failures) or 0)
+
+
+def send(who, method, path, body=None, key=None):
+    data = body if body is None or isinstance(body, bytes) else json.dumps(body).encode()
+    headers = {"content-type": "application/json"}
+    headers |= {"authorization": f"Bearer {tokens[who]}"} if who else {}
+    headers |= {"idempotency-key": key} if key else {}
+    try:
+        with urllib.request.urlopen(urllib.request.Request(os.environ["URL"] + path, data, headers, method=method)) as reply:
+            return reply.status, json.loads(reply.read() or "null")
+    except urllib.error.HTTPError as refusal:
+        return refusal.code, json.load(refusal)
+
+
+def call(who, method, path, body=None, key=None):
+    status, reply = send(who, method, path, body, key)
+    assert status < 300, f"{method} {path} got {status} {reply}"
+    return reply
+
+
+def step(who, name, key=None, **body):
+    version = call(who, "GET", STAGE)["version"]
+    return call(who, "POST", f"{STAGE}/{name}", body | {"version": version}, key)
+
+
+def keys(*pairs):
+    return [{"tick": tick, "position": position} for tick, position in pairs]
+
+
+def make_due(release):
+    revision = call("sue", "GET", CALENDAR)["revision"]
+    always = {"name": "always", "begins": "2000-01-01T00:00:00Z", "ends": "2091-01-01T00:00:00Z", "releases": [release]}
+    call("sue", "PUT", f"{CALENDAR}?revision={revision}", {"seasons": [always]})
+
+
+def open_park():
+    """Has README.md's parrot playing with no holds, and "parked" due. There's a dragon too."""
+    tokens["root"] = call(None, "POST", "/login", {"name": "root", "password": "a long password"})["token"]
+    for name, job in [("ann", "animator"), ("tess", "technician"), ("sue", "supervisor"), ("otto", "operator")]:
+        login = {"name": name, "password": f"{name} password"}
+        call("root", "POST", "/people", login | {"jobs": [job]})
+        tokens[name] = call(None, "POST", "/login", login)["token"]
+
+    call("tess", "POST", "/figures", {"name": "parrot", "joints": [
+        {"name": "wing", "min": 0, "max": 90, "max_speed": 10, "park": 0},
+        {"name": "neck", "min": -40, "max": 40, "max_speed": 5, "park": 0}]})
+    call("ann", "PUT", "/gestures/wave", {"offsets": {"wing": keys((0, 0), (2, 16), (4, 0))}})
+    call("ann", "PUT", "/shows/greeting", {
+        "figure": "parrot", "soundtrack": "hello", "ticks": 12,
+        "positions": {"neck": keys((0, 10), (4, 30), (9, 10))},
+        "layers": {"everyday": [{"gesture": "wave", "start": {"pinned": 1}}]}})
+    full = call("sue", "POST", "/shows/greeting/releases", {"layers": ["everyday"]})["id"]
+    make_due("parked")
+    step("sue", "switch", to=full)
+    step("otto", "switched")
+    step("sue", "resume", hold="supervisor")
+
+    joints = [{"name": name, "min": 0, "max": 10**6, "max_speed": 1000, "park": 0} for name in JOINTS]
+    call("tess", "POST", "/figures", {"name": "dragon", "joints": joints})
+    return full
+
+
+def draft_hold(ticks):
+    """Drafts a show that holds all of the dragon's joints at 1,000,000."""
+    positions = {name: keys((0, 10**6)) for name in JOINTS}
+    call("ann", "PUT", f"/shows/hold-{ticks}", {"figure": "dragon", "soundtrack": "roar", "ticks": ticks, "positions": positions})
+
+
+def park_by_hand():
+    assert step("sue", "switch", to="parked")["switch"]["crossing"] == {"leave_at": 0, "bridge_ticks": 1, "enter_at": 0}
+    assert step("otto", "switched")["status"] == "parked"
+
+
+def park_by_calendar():
+    assert step("otto", "follow", key="k")["switch"]["crossing"] == {"leave_at": 11, "bridge_ticks": 1, "enter_at": 0}
+    assert step("otto", "switched")["status"] == "parked"
