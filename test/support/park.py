@@ -26,6 +26,14 @@ def kill():
     server.wait()
 
 
+def restart(cleanly=False):
+    if cleanly:
+        server.terminate()
+        assert server.wait(20) == 0, "the server didn't stop cleanly"
+    kill()
+    start()
+
+
 def run(scenes, memory="600M"):
     """Calls each scene with the id of the release that the parrot is playing, and exits with their failures."""
     settings["STET_MEMORY"] = memory
@@ -34,7 +42,7 @@ def run(scenes, memory="600M"):
         try:
             start()
             scene(open_park())
-        except AssertionError as failure:
+        except (AssertionError, OSError) as failure:
             failures.append(f"{scene.__name__}: {failure}")
         finally:
             kill()
@@ -70,6 +78,29 @@ def keys(*pairs):
     return [{"tick": tick, "position": position} for tick, position in pairs]
 
 
+def zigzags(joints, size):
+    """Gives each of the dragon's first joints a key at every tick, at 0, 1, 0, 1 and so on."""
+    return {name: keys(*((tick, tick % 2) for tick in range(size))) for name in JOINTS[:joints]}
+
+
+def putter(who, kind, body):
+    """Returns a function that saves this draft under a number."""
+    data = json.dumps(body).encode()
+    return lambda number: send(who, "PUT", f"/{kind}/{number}", data)
+
+
+def fill(add, most=100_000):
+    """Calls `add` with 0, 1, 2 and so on until it's refused for lack of memory, and returns how many were accepted."""
+    for number in range(most):
+        status, reply = add(number)
+        if status >= 300:
+            # The library can stop a large request for lack of memory before there's anything to save.
+            assert status in (500, 503, 507), f"number {number} got {status} {reply}"
+            return number
+
+    return most
+
+
 def make_due(release):
     revision = call("sue", "GET", CALENDAR)["revision"]
     always = {"name": "always", "begins": "2000-01-01T00:00:00Z", "ends": "2091-01-01T00:00:00Z", "releases": [release]}
@@ -79,6 +110,7 @@ def make_due(release):
 def open_park():
     """Has README.md's parrot playing with no holds, and "parked" due. There's a dragon too."""
     tokens["root"] = call(None, "POST", "/login", {"name": "root", "password": "a long password"})["token"]
+    call("root", "PUT", "/people/root/jobs", {"jobs": ["animator", "technician", "supervisor", "operator"]})
     for name, job in [("ann", "animator"), ("tess", "technician"), ("sue", "supervisor"), ("otto", "operator")]:
         login = {"name": name, "password": f"{name} password"}
         call("root", "POST", "/people", login | {"jobs": [job]})
@@ -117,3 +149,7 @@ def park_by_hand():
 def park_by_calendar():
     assert step("otto", "follow", key="k")["switch"]["crossing"] == {"leave_at": 11, "bridge_ticks": 1, "enter_at": 0}
     assert step("otto", "switched")["status"] == "parked"
+
+
+def report_parked():
+    assert step("tess", "parked")["held_by"] == ["tess"]

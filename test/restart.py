@@ -1,0 +1,36 @@
+#!/usr/bin/env python3
+"""Fills the built server's memory with large gestures, and starts it again with no more."""
+from support.park import call, fill, park_by_hand, putter, report_parked, restart, run, send, zigzags
+
+LARGE = {"offsets": zigzags(64, 300)}
+
+
+def fill_and_restart(who, cleanly):
+    accepted = fill(putter(who, "gestures", LARGE))
+    assert accepted >= 500, f"only {accepted} were accepted"
+    assert send(who, "GET", f"/gestures/{accepted}")[0] == 404
+
+    restart(cleanly)
+    for number in [0, accepted - 1]:
+        assert call(who, "GET", f"/gestures/{number}")["offsets"] == LARGE["offsets"]
+    assert send(who, "GET", f"/gestures/{accepted}")[0] == 404
+    park_by_hand()
+
+
+def killed_when_full(_full):
+    fill_and_restart("ann", cleanly=False)
+
+
+def killed_when_nearly_full(_full):
+    fill(putter("ann", "gestures", LARGE), most=900)
+    restart()
+    report_parked()
+
+
+def stopped_when_the_admin_filled_it(_full):
+    fill_and_restart("root", cleanly=True)
+    revision = call("ann", "GET", "/gestures/0")["revision"]
+    assert send("ann", "DELETE", f"/gestures/0?revision={revision}")[0] == 204
+
+
+run([killed_when_full, killed_when_nearly_full, stopped_when_the_admin_filled_it])
