@@ -61,6 +61,22 @@ pub fn Figure.name_lanes(self, take lanes: List<List<Int>>) -> Lanes {
 }
 
 pub data Draft { revision: Int, show: Frozen<Show> }
+
+// This trims a show's lists as they're read, as `SavedGesture` does a gesture's.
+pub data SavedDraft { revision: Int, show: Frozen<Show> }
+
+pub Draft is StandIn {
+  fn stand_in(self) -> SavedDraft { SavedDraft { revision: @revision, show: @show } }
+
+  fn from_stand_in(take saved: SavedDraft) -> Draft? {
+    Draft { revision: saved.revision, show: Frozen.of(copy saved.show.value) }
+  }
+}
+
+pub proof fn a_draft_reads_back(draft: Draft) {
+  claim Draft.from_stand_in(draft.stand_in()) == draft
+}
+
 pub data DraftIndexes { gesture: store.Index<Text> }
 
 pub DraftIndexes is store.Indexes<Text, Draft> {
