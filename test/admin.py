@@ -1,0 +1,46 @@
+#!/usr/bin/env python3
+"""Has the admin, whom the store lets into its reserve, fill the built server's memory."""
+from support.park import STAGE, call, draft_hold, fill, park_by_calendar, park_by_hand, report_parked, restart, run, send, step
+
+
+def publish(_number):
+    return send("root", "POST", "/shows/hold-2000/releases", {"layers": []})
+
+
+def fill_with_releases():
+    draft_hold(2_000)
+    accepted = fill(publish)
+    assert accepted >= 300, f"only {accepted} were accepted"
+
+
+def switch_to_parked(_full):
+    fill_with_releases()
+    park_by_hand()
+
+
+def follow_to_parked(_full):
+    fill_with_releases()
+    park_by_calendar()
+
+
+def hold_through_a_restart(_full):
+    fill_with_releases()
+    report_parked()
+    restart()
+    version = call("sue", "GET", STAGE)["version"]
+    status, refusal = send("sue", "POST", f"{STAGE}/switch", {"version": version, "to": "parked"})
+    assert (status, refusal["error"]) == (409, "held")
+    assert step("tess", "resume", hold="technician")["holds"] == []
+
+
+def restrict_and_remove(_full):
+    fill_with_releases()
+    assert send("tess", "PATCH", "/figures/parrot/joints/neck", {"in_service": False})[0] == 200
+    assert call("otto", "GET", STAGE)["status"] == "halted"
+    assert send("root", "PUT", "/people/ann/jobs", {"jobs": []})[0] == 200
+    assert send("root", "DELETE", "/people/ann")[0] == 204
+    release = call("sue", "GET", "/figures/dragon/releases")["releases"][0]["id"]
+    assert send("sue", "DELETE", f"/figures/dragon/releases/{release}")[0] == 204
+
+
+run([switch_to_parked, follow_to_parked, hold_through_a_restart, restrict_and_remove])
