@@ -1,7 +1,11 @@
 // A scene can only pretend that memory is short. The scripts in test/ really fill it.
+import json
 import runtime
-import server/scenarios { kill, set_disk_fault, start }
-import ./scenes { everyday, open_park, stage_path, with_server }
+import server/scenarios { kill, set_disk_fault, start, TestClient }
+import ./scenes {
+  always, calendar, calendar_path, everyday, greeting, open_park, parrot, season, signed_in,
+  stage_path, wave, with_server,
+}
 
 with scenarios
 
@@ -18,5 +22,72 @@ test "a server that's short of memory starts with all of its data, even on a ful
     if is_disk_full { set_disk_fault(:full) }
     start([])
     expect paths.map(path => crew.otto.get(path).body) == seen
+  })
+}
+
+// Opens the park with the parrot parked and due to be, and returns someone with all four jobs.
+fn all_rounder(name: Str) -> TestClient {
+  expect open_park().set_seasons([always(["parked"])]).status() == 200
+  jobs = `{"jobs":["animator","technician","supervisor","operator"]}`
+  expect signed_in("root").put("/people/{name}/jobs", jobs).status() == 200
+  signed_in(name)
+}
+
+type Addition = gesture | longer_gesture | show | release | figure | calendar | poll
+
+fn longer_flap() -> Text {
+  keys = List.filled_by(20, tick => json.object().put("tick", tick).put("position", 0).finish())
+  `{"offsets":{"wing":[KEYS]}}`.replace("KEYS", keys.join(","))
+}
+
+fn longer_calendar() -> Text {
+  calendar(List.filled_by(20, n => season("year-{n}", "2000-01-01", "2091-01-01", ["parked"])))
+}
+
+fn add(by: TestClient, addition: Addition) -> scenarios.Reply {
+  match addition {
+    :gesture => by.put("/gestures/bow", wave(8, 2))
+    :longer_gesture => by.put("/gestures/flap?revision=2", longer_flap())
+    :show => by.put("/shows/farewell", greeting)
+    :release => by.post("/shows/greeting/releases", everyday)
+    :figure => by.post("/figures", parrot.replace("parrot", "toucan"))
+    :calendar => by.put("{calendar_path}?revision=1", longer_calendar())
+    :poll => by.with_header("idempotency-key", "poll").post("{stage_path}/follow", `{"version":1}`)
+  }
+}
+
+fn everything(by: TestClient) -> List<Text> {
+  lists = ["/gestures", "/gestures/flap", "/shows", "/figures", "/figures/parrot/releases"]
+  lists.map(path => by.get(path).body) + [by.get(calendar_path).body, by.get(stage_path).body]
+}
+
+test "nobody, not even the admin, adds to a full server" {
+  (name, addition) = (each("sue", "root"), each(Addition.all))
+  with_server(() => {
+    person = all_rounder(name)
+    before = everything(person)
+    runtime.simulate_memory_shortage(true)
+    refusal = add(person, addition)
+    expect refusal.status() == 507 and refusal.text_at("error") == "memory"
+    expect everything(person) == before
+
+    runtime.simulate_memory_shortage(false)
+    expect add(person, addition).status() < 300
+  })
+}
+
+test "a full server still answers a retry, a poll with no key, and a request that's wrong" {
+  name = each("sue", "root")
+  with_server(() => {
+    person = all_rounder(name)
+    keyed = person.with_header("idempotency-key", "k")
+    published = add(keyed, :release)
+    expect published.status() == 201
+
+    runtime.simulate_memory_shortage(true)
+    expect add(keyed, :release).body == published.body
+    expect person.post("{stage_path}/follow", `{"version":1}`).status() == 200
+    expect person.put("/gestures/wave", wave(8, 2)).text_at("error") == "stale"
+    expect person.post("/figures", parrot).text_at("error") == "taken"
   })
 }

@@ -1,5 +1,7 @@
 #!/usr/bin/env python3
 """Has the admin, whom the store lets into its reserve, fill the built server's memory."""
+from concurrent.futures import ThreadPoolExecutor
+
 from support.park import STAGE, call, draft_hold, fill, park_by_calendar, park_by_hand, report_parked, restart, run, send, step
 
 
@@ -43,4 +45,15 @@ def restrict_and_remove(_full):
     assert send("sue", "DELETE", f"/figures/dragon/releases/{release}")[0] == 204
 
 
-run([switch_to_parked, follow_to_parked, hold_through_a_restart, restrict_and_remove])
+def publish_all_at_once(_full):
+    """Requests that each found room mustn't take more than there is between them."""
+    draft_hold(2_000)
+    fill(publish, most=370)
+    with ThreadPoolExecutor(100) as pool:
+        list(pool.map(lambda _: fill(publish), range(100)))
+    fill(publish)
+    park_by_hand()
+    report_parked()
+
+
+run([switch_to_parked, follow_to_parked, hold_through_a_restart, restrict_and_remove, publish_all_at_once])
