@@ -8,6 +8,7 @@ import ./drafts { Replaces, Saved }
 import ./due
 import ./joint { Joint }
 import ./names { Name }
+import ./room
 import ./season { Calendar, Seasons, Time }
 import ./state { database, Figure }
 
@@ -38,7 +39,7 @@ fn put_calendar(
   replaces: Replaces,
   new: NewCalendar,
 ) -> Response {
-  database.write(request, caller, (state, tx) => {
+  room.write(request, caller, (state, tx) => {
     access.require_job(state, tx, :supervisor)
     if not state.figures.has(figure) { fail error.not_found() }
     current = state.calendar_of(figure).revision

@@ -7,6 +7,7 @@ import ./access
 import ./gesture { Gesture, Offsets }
 import ./lists { Names, Wanted }
 import ./names { Name }
+import ./room
 import ./show { Show }
 import ./state { database, Draft, State }
 
@@ -59,7 +60,7 @@ fn put_gesture(
   replaces: Replaces,
   new: NewGesture,
 ) -> Response {
-  database.write(request, caller, (state, tx) => {
+  room.write(request, caller, (state, tx) => {
     access.require_job(state, tx, :animator)
     check_revision(state.gestures.get(gesture)?.revision, replaces)
     revision = state.next_revision()
@@ -104,7 +105,7 @@ fn put_show(
   replaces: Replaces,
   new: Show,
 ) -> Response {
-  database.write(request, caller, (state, tx) => {
+  room.write(request, caller, (state, tx) => {
     access.require_job(state, tx, :animator)
     check_revision(state.shows.get(show)?.revision, replaces)
     check_references(state, new)

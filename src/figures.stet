@@ -8,6 +8,7 @@ import ./joint { Joint, Joints }
 import ./lists { Names, Wanted }
 import ./names { Name }
 import ./orders
+import ./room
 import ./safety { is_safe_loop }
 import ./stage { Stage }
 import ./state { database, Figure, State }
@@ -26,7 +27,7 @@ pub fn add_routes(edit router: http.Router<Text>) {
 data FigureBody is Json { name: Name, joints: Joints }
 
 fn add(caller: SignedIn<Text>, request: Request, new: FigureBody) -> Response {
-  database.write(request, caller, (state, tx) => {
+  room.write(request, caller, (state, tx) => {
     access.require_job(state, tx, :technician)
     if state.figures.has(new.name) { fail error.conflict("that name is in use", code: "taken") }
 

@@ -13,6 +13,7 @@ import ./names { Name }
 import ./orders
 import ./release { Track }
 import ./releases
+import ./room
 import ./safety { is_safe_track }
 import ./season { second_of, Time }
 import ./stage { Act, Hold, HoldKind, name_of, parked_name, Person, Stage, Switch }
@@ -231,9 +232,15 @@ type Step = pure fn(edit State, edit Tx) fails error.Error
 
 // Replies with the stage. A retry is refused, since the stage may have moved on.
 inline fn take_step(request: Request, caller: SignedIn<Text>, figure: Str, step: Step) -> Response {
+  lacks_room_for_key = room.is_short_for_key(request, caller)
   response = database.write(request, caller, (state, tx) => {
     // The store's reserve is for moving a stage on, and not for the keys of a controller's polls.
-    if moves_stage(edit state, edit tx, figure, step) { tx.allow_when_full() }
+    if moves_stage(edit state, edit tx, figure, step) {
+      tx.allow_when_full()
+    } else if lacks_room_for_key {
+      fail room.refusal()
+    }
+
     tx.mark_response_secret()
     describe(state, figure)
   }) catch refusal {

@@ -10,6 +10,7 @@ import ./lists { Wanted }
 import ./mix { Gestures, Placed }
 import ./names { Name }
 import ./release { About, Release }
+import ./room
 import ./safety { is_safe_loop }
 import ./show { Show }
 import ./state { database, Figure, Lanes, State }
@@ -125,7 +126,7 @@ fn publish(caller: SignedIn<Text>, request: Request, show: Name, new: NewRelease
     Prepared.refused(e)
   }
 
-  database.write(request, caller, (state, tx) => {
+  room.write(request, caller, (state, tx) => {
     access.require_job(state, tx, :supervisor)
     rehearsal = match prepared {
       :ready(rehearsal) => rehearsal
