@@ -7,7 +7,8 @@ import server/saved_state { Edit, OpenStore }
 import server/slots
 import ./state { admin_role, database, State }
 
-// The store lets the admin's changes into its reserve, so they have to stop sooner.
+// The store lets the admin's changes into its reserve, so they have to stop sooner. New drafts stop
+// here too, while there's still room to read a large one and to refuse it cleanly.
 const short_percent = 70
 
 // This is well short of full, since serving takes some memory too.
@@ -43,9 +44,12 @@ pub fn refusal() -> error.Error {
 pub inline fn write(
   request: Request,
   caller: SignedIn<Text>,
+  is_new_draft: Bool = false,
   change: Edit<State, Response>,
 ) -> Response {
-  if caller.role < admin_role { return database.write(request, caller, change) }
+  if caller.role < admin_role {
+    return write_unless(is_new_draft and is_short(), request, caller, change)
+  }
 
   // A change can't measure memory. These take turns, so that two can't count on the same room.
   slots.run_when_free(

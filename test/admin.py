@@ -11,7 +11,7 @@ def publish(_number):
 
 def fill_with_releases():
     draft_hold(2_000)
-    accepted = fill(publish)
+    accepted = fill(publish, refusals=[507])
     assert accepted >= 300, f"only {accepted} were accepted"
 
 

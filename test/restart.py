@@ -6,7 +6,7 @@ LARGE = {"offsets": zigzags(64, 300)}
 
 
 def fill_and_restart(who, cleanly):
-    accepted = fill(putter(who, "gestures", LARGE))
+    accepted = fill(putter(who, "gestures", LARGE), refusals=[507])
     assert accepted >= 500, f"only {accepted} were accepted"
     assert send(who, "GET", f"/gestures/{accepted}")[0] == 404
 
@@ -21,6 +21,13 @@ def killed_when_full(_full):
     fill_and_restart("ann", cleanly=False)
 
 
+def other_work_goes_on(_full):
+    fill(putter("ann", "gestures", LARGE))
+    revision = call("ann", "GET", "/gestures/0")["revision"]
+    call("ann", "PUT", f"/gestures/0?revision={revision}", {"offsets": zigzags(64, 600)})
+    call("sue", "POST", "/shows/greeting/releases", {"layers": ["everyday"], "without": ["neck"]})
+
+
 def killed_when_nearly_full(_full):
     fill(putter("ann", "gestures", LARGE), most=900)
     restart()
@@ -33,4 +40,4 @@ def stopped_when_the_admin_filled_it(_full):
     assert send("ann", "DELETE", f"/gestures/0?revision={revision}")[0] == 204
 
 
-run([killed_when_full, killed_when_nearly_full, stopped_when_the_admin_filled_it])
+run([killed_when_full, other_work_goes_on, killed_when_nearly_full, stopped_when_the_admin_filled_it])

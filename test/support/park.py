@@ -89,13 +89,13 @@ def putter(who, kind, body):
     return lambda number: send(who, "PUT", f"/{kind}/{number}", data)
 
 
-def fill(add, most=100_000):
+# The library can stop a large request for lack of memory before there's anything to save.
+def fill(add, most=100_000, refusals=(500, 503, 507)):
     """Calls `add` with 0, 1, 2 and so on until it's refused for lack of memory, and returns how many were accepted."""
     for number in range(most):
         status, reply = add(number)
         if status >= 300:
-            # The library can stop a large request for lack of memory before there's anything to save.
-            assert status in (500, 503, 507), f"number {number} got {status} {reply}"
+            assert status in refusals, f"number {number} got {status} {reply}"
             return number
 
     return most
