@@ -27,6 +27,10 @@
     server restarts.
 16. A technician's named hold is lifted only by them, or by a technician who names them.
 17. A retry is never answered with an old stage.
+18. Drafts that were accepted don't keep the server from starting again with the same memory, within
+    the limits that README.md gives.
+19. A full server still lets a small figure be parked and held, whoever filled it, and also after a
+    restart.
 
 ## Other rules
 - No show holds up a technician's change. If it makes the live show unsafe, the figure is halted
@@ -42,6 +46,8 @@
 - A switch may skip the cues that fall on its bridge, pinned or not. Skipping a cue doesn't move it.
 - Drafts and releases have no quota, so they can fill the server. The largest tracks and bridges are
   then refused for lack of memory, and on a full disk a switch or a change of limits can be too.
+- Once memory is 70% full, the admin can't save a draft or a calendar even if it's smaller than the
+  one that it replaces. Someone else with that job can.
 - Only the admin manages people. They have no job until they give themselves one, and can't remove
   themselves.
 - To replace the admin, restart with an `ADMIN_NAME` that hasn't been used before. The old admin

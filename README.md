@@ -160,6 +160,16 @@ api POST /figures/parrot/stage/switched '{"version":16}'
   `STET_MEMORY` that's left. Tracks of any length do. A bridge of over some 500 positions (joints
   times ticks) for each MB may get 507, so at `STET_MEMORY=600M`, 64 joints can have about 5,000
   ticks. A `follow` that changes nothing may get 507 if it has a key, so carry on calling.
+- **What's refused first.** Once memory is 70% full, a new draft gets 507, and so does any draft,
+  release, figure or calendar from the admin. Other additions are refused at 75%. A request that's too
+  large to read or mix in what's left gets 500 or 503 instead. Deleting, and managing people, still
+  work. New people, and the idempotency keys of the admin's other changes, can come out of that last
+  2%, but at 600M it would take thousands.
+- **A restart** needs the same `STET_MEMORY` as the server had. Reading the journal can leave gaps in
+  memory where rows were deleted, so if over 60% is in use then, the server rewrites the journal and
+  reads it again. That takes room on the disk for a second copy. Without it the gaps stay, and
+  may leave too little memory to work a stage or to start. `STET_MEMORY` doesn't limit the first
+  reading, which took up to 95% of it in trials with many deletions, so give a container some more.
 
 ## Routes
 Anyone who's signed in may read all but the people. Errors are `{"error": code, "message": text}`.
@@ -264,6 +274,8 @@ src/agenda.stet what's due.
   animator change drafts, a supervisor publish or set a calendar, a supervisor or an operator begin a
   switch, or an admin give out jobs. None saves a draft under a revision that has been used, or
   deletes a gesture that a show uses.
+- **Saved drafts.** Trimming a gesture or a show as it's read from the disk doesn't change it. That it
+  saves memory is only tested.
 
 A saved switch is proved safe, but not to be the one that was asked for. So it's only tested that a
 supervisor's switch has the release, the `leave_at` and the `ease` that they sent, and that a switch
@@ -283,7 +295,9 @@ from before revisions of joints, calendars, eased bridges or named holds still o
 src/controller.tests plays every tick of two figures and three shows through random days of edits, and
 works out for itself which switches, suspensions, halts, holds and plans there should be.
 test/largest.py runs the largest inputs through the built server, and test/full.py takes each step of
-a stage with its memory full. The size of bridge that fits then was measured by hand.
+a stage with its memory full. The size of bridge that fits then was measured by hand. Nothing about
+memory is proved: test/admin.py has the admin fill it, and test/restart.py, test/reload.py and
+test/churn.py restart a server that's full of large gestures, of each kind of row, and of replacements.
 
 **Not checked:** a change of a person's jobs, or one that only restricts a joint, needs no revision,
 so the later of two wins (NOTES.md, rule 7).
