@@ -300,4 +300,4 @@ memory is proved: test/admin.py has the admin fill it, and test/restart.py, test
 test/churn.py restart a server that's full of large gestures, of each kind of row, and of replacements.
 
 **Not checked:** a change of a person's jobs, or one that only restricts a joint, needs no revision,
-so the later of two wins (NOTES.md, rule 7).
+so the later of two wins (NOTES.md, rule 6).
