@@ -1,10 +1,10 @@
 import json
 import tasks
 import time
-import server/scenarios { anonymous, checkpoint, kill, power_loss, Reply, start, wait }
+import server/scenarios { anonymous, checkpoint, kill, power_loss, start, wait }
 import ./scenes {
-  Crew, always, halloween, calendar, calendar_path, everyday, expect_plan, open_park, plan_path,
-  season, stage_path, with_server, without_neck,
+  always, calendar, calendar_path, Crew, everyday, expect_plan, expect_refused, expect_stage,
+  halloween, open_park, plan_path, season, stage_path, with_server, without_neck,
 }
 
 with scenarios
@@ -14,7 +14,7 @@ test "a supervisor replaces the calendar that they saw, and the stage is left al
     crew = open_park()
     id = crew.publish(everyday)
     crew.adjust("neck", `{"in_service":false}`)
-    (stage, body) = (crew.otto.get(stage_path).body, calendar([always([id, "parked"])]))
+    (stage, body) = (crew.stage().body, calendar([always([id, "parked"])]))
     for client in [crew.ann, crew.tess, crew.otto] {
       expect client.put("{calendar_path}?revision=0", body).status() == 403
     }
@@ -29,7 +29,7 @@ test "a supervisor replaces the calendar that they saw, and the stage is left al
     expect crew.ann.get(calendar_path).json_at("seasons") == "[{always([id, "parked"])}]"
     expect crew.set_seasons([]).status() == 200
     expect crew.ann.get(calendar_path).body == `{"revision":2,"seasons":[]}`
-    expect crew.otto.get(stage_path).body == stage
+    expect crew.stage().body == stage
 
     expect anonymous().get(calendar_path).status() == 401
     expect crew.sue.get("/figures/toucan/calendar").status() == 404
@@ -62,8 +62,7 @@ test "seasons that make no sense are refused" {
     expect crew.set_seasons(closures(501)).status() == 400
     expect crew.sue.put(calendar_path, "\{}").status() == 400
     for unknown in ["", "Parked", "x".repeat(9_000)] {
-      reply = crew.set_seasons([always(["parked", unknown])])
-      expect reply.status() == 422 and reply.text_at("error") == "unknown_release"
+      expect_refused(crew.set_seasons([always(["parked", unknown])]), 422, "unknown_release")
     }
 
     expect crew.set_seasons(closures(499) + [always(ids[..8])]).body == `{"revision":1}`
@@ -152,8 +151,7 @@ test "a plan needs a period that goes forward, and one joint that the figure has
     path = plan_path("2090-01-01T02:00:00%2B02:00", "2090-01-01T00:00:01Z")
     expect_plan(ann.get(path), "2090-01-01", [(none, "parked", "2090-01-01T00:00:01Z")])
     for joint in ["tail", "Neck", ""] {
-      reply = ann.get("{path}&without={joint}")
-      expect reply.status() == 422 and reply.text_at("error") == "unknown_joint"
+      expect_refused(ann.get("{path}&without={joint}"), 422, "unknown_joint")
     }
 
     expect ann.get(path.replace("parrot", "toucan")).status() == 404
@@ -182,25 +180,6 @@ fn Parrot.seasons(self, closed_begins: Str, halloween_begins: Str) -> List<Text>
 }
 
 fn server_time() -> Moment { Moment.from_ms(checkpoint().at) }
-
-fn expect_refused(reply: Reply, status: Int, code: Str) {
-  expect reply.status() == status and reply.text_at("error") == code
-}
-
-fn expect_stage(reply: Reply, version: Int, playing: Text?, holds: [Text]) {
-  expect reply.status() == 200 and reply.int_at("version") == version
-  expect reply.text_at("status") == if playing is none { "parked" } else { "playing" }
-  if playing is some(id) { expect reply.text_at("release") == id }
-  expect reply.json_at("holds") == json.encode(holds)
-}
-
-fn expect_switch(reply: Reply, version: Int, to: Str, crossing: [Int; 3]) {
-  expect reply.status() == 200 and reply.int_at("version") == version
-  expect reply.text_at("switch.to") == to and reply.json_at("holds") == "[]"
-  for at, field in ["leave_at", "bridge_ticks", "enter_at"] {
-    expect reply.int_at("switch.crossing.{field}") == crossing[at]
-  }
-}
 
 test "a year is planned, and its gaps are found before anything breaks" {
   with_server(() => {
@@ -255,52 +234,52 @@ test "a controller follows the calendar through a new season, a broken neck, hol
     Parrot { crew, full, spooky, reduced } = parrot
     expect crew.set_seasons(parrot.seasons("2090-10-15", "2090-10-01")).status() == 200
     expect crew.ann.post("{stage_path}/follow", `{"version":1}`).status() == 403
-    expect_switch(crew.follow(), 2, full, [0, 1, 0])
+    expect_stage(crew.follow(), 2, :switching(full, [0, 1, 0]))
     expect_refused(crew.follow(), 409, "switching")
     expect crew.confirm().status() == 200
-    expect_stage(crew.follow(), 3, full, [])
+    expect_stage(crew.follow(), 3, :playing(full))
 
     expect crew.set_seasons(parrot.seasons("2090-10-15", "2000-01-01")).status() == 200
-    expect_stage(crew.otto.get(stage_path), 3, full, [])
-    expect_switch(crew.follow(), 4, spooky, [0, 0, 1])
-    expect_stage(crew.confirm(), 5, spooky, [])
+    expect_stage(crew.stage(), 3, :playing(full))
+    expect_stage(crew.follow(), 4, :switching(spooky, [0, 0, 1]))
+    expect_stage(crew.confirm(), 5, :playing(spooky))
 
     crew.adjust("neck", `{"in_service":false}`)
     expect_refused(crew.follow(), 409, "halted")
-    expect_stage(crew.report_parked(), 7, none, ["technician"])
+    expect_stage(crew.report_parked(), 7, :parked, held_by: ["tess"])
     expect_refused(crew.follow(), 409, "held")
     expect crew.lift(crew.sue, "technician").status() == 403
     late = `{"version":6,"hold":"technician"}`
     expect_refused(crew.tess.post("{stage_path}/resume", late), 409, "stale")
-    expect_stage(crew.lift(crew.tess, "technician"), 8, none, [])
-    expect_switch(crew.follow(), 9, reduced, [0, 0, 0])
-    expect_stage(crew.confirm(), 10, reduced, [])
+    expect_stage(crew.lift(crew.tess, "technician"), 8, :parked)
+    expect_stage(crew.follow(), 9, :switching(reduced, [0, 0, 0]))
+    expect_stage(crew.confirm(), 10, :playing(reduced))
 
     crew.adjust("neck", `{"in_service":true,"revision":2}`)
-    expect_stage(crew.otto.get(stage_path), 10, reduced, [])
-    expect_switch(crew.follow(), 11, spooky, [7, 1, 9])
-    expect_stage(crew.confirm(), 12, spooky, [])
+    expect_stage(crew.stage(), 10, :playing(reduced))
+    expect_stage(crew.follow(), 11, :switching(spooky, [7, 1, 9]))
+    expect_stage(crew.confirm(), 12, :playing(spooky))
 
     expect crew.switch(full).status() == 200
-    expect_stage(crew.confirm(), 14, full, ["supervisor"])
+    expect_stage(crew.confirm(), 14, :playing(full), supervisor_hold: true)
     kill()
     start([])
     expect_refused(crew.follow(), 409, "held")
-    expect_stage(crew.report_parked(), 15, none, ["supervisor", "technician"])
-    expect_stage(crew.lift(crew.sue, "supervisor"), 16, none, ["technician"])
+    expect_stage(crew.report_parked(), 15, :parked, held_by: ["tess"], supervisor_hold: true)
+    expect_stage(crew.lift(crew.sue, "supervisor"), 16, :parked, held_by: ["tess"])
     expect_refused(crew.lift(crew.sue, "supervisor"), 409, "not_held")
     expect_refused(crew.follow(), 409, "held")
-    expect_stage(crew.lift(crew.tess, "technician"), 17, none, [])
-    expect_switch(crew.follow(), 18, spooky, [0, 1, 0])
-    expect_stage(crew.confirm(), 19, spooky, [])
+    expect_stage(crew.lift(crew.tess, "technician"), 17, :parked)
+    expect_stage(crew.follow(), 18, :switching(spooky, [0, 1, 0]))
+    expect_stage(crew.confirm(), 19, :playing(spooky))
 
     closing = server_time().round_up(1s) + 5s
     expect crew.set_seasons(parrot.seasons(time.format(closing), "2000-01-01")).status() == 200
     wait(closing - 100ms - server_time())
-    expect_stage(crew.follow(), 19, spooky, [])
+    expect_stage(crew.follow(), 19, :playing(spooky))
     wait(closing - server_time())
-    expect_stage(crew.otto.get(stage_path), 19, spooky, [])
-    expect_switch(crew.follow(), 20, "parked", [11, 1, 0])
+    expect_stage(crew.stage(), 19, :playing(spooky))
+    expect_stage(crew.follow(), 20, :switching("parked", [11, 1, 0]))
     expect server_time() < closing + 1s
   })
 }
@@ -326,7 +305,7 @@ test "of a follow and another request at the same version, only one goes through
     won = replies.find_where(reply => reply.status() == 200) else panic("one got 200")
     power_loss()
     start([])
-    expect crew.otto.get(stage_path).body == replies[won].body
+    expect crew.stage().body == replies[won].body
     expect crew.holds() == ["[]", "[]", `["supervisor"]`, `["technician"]`][won]
   })
 }
@@ -361,13 +340,13 @@ test "whatever fails, a switch or a report is never saved without its hold" {
     reply = simulate(() => client.post("{stage_path}/{step}", body))
     power_loss()
     start([])
-    is_saved = crew.otto.get(stage_path).int_at("version") == 2
+    is_saved = crew.stage().int_at("version") == 2
     if reply.end is :status(200) { expect is_saved }
     if is_saved and step == "switch" { expect crew.confirm().status() == 200 }
     if is_saved {
       expect_refused(crew.follow(), 409, "held")
     } else {
-      expect_switch(crew.follow(), 2, full, [0, 1, 0])
+      expect_stage(crew.follow(), 2, :switching(full, [0, 1, 0]))
     }
   })
 }

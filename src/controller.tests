@@ -608,57 +608,43 @@ test "however technicians come and go, nothing starts until the last is clear" (
   })
 }
 
-// A generated day seldom lowers a limit to just the edge in the middle of a switch.
+// A generated day seldom lowers a limit to just the edge in the middle of a switch. So this has
+// `begin` switch the toucan from one act to each in turn, and then slows a joint until it's halted.
+fn slow_each_switch(from: Int, part: Part, begin: fn(edit Rig, Crew, Int)) {
+  crew = open_park()
+  var rigs = set_up(crew)
+  edit rig = rigs[Int(Bird.toucan)]
+  for to in 0..=Edition.all.size {
+    rig.adjust(crew, part.name, joint => joint.max_speed = 12)
+    rig.park(crew, :tess)
+    rig.lift_technician(crew, :tess)
+    rig.switch(crew, from, none)
+    rig.confirm(crew)
+    begin(edit rig, crew, to)
+    expect rig.doing is :switching(_, _, _)
+    for speed in reverse 1..12 {
+      rig.adjust(crew, part.name, joint => joint.max_speed = speed)
+      rig.check(crew)
+      if rig.doing is :halted { break }
+    }
+  }
+
+  rigs[Int(Bird.parrot)].check(crew)
+}
+
 test "a switch between any two acts goes on as a joint is slowed, until it would be too fast" {
   set_time_limit(5m)
   (from, part, leave_at) = (each(0..=Edition.all.size), each(Part.all), each(none, some(6)))
-  with_server(() => {
-    crew = open_park()
-    var rigs = set_up(crew)
-    edit rig = rigs[Int(Bird.toucan)]
-    for to in 0..=Edition.all.size {
-      rig.adjust(crew, part.name, joint => joint.max_speed = 12)
-      rig.park(crew, :tess)
-      rig.lift_technician(crew, :tess)
-      rig.switch(crew, from, none)
-      rig.confirm(crew)
-      rig.switch(crew, to, leave_at)
-      expect rig.doing is :switching(_, _, _)
-      for speed in reverse 1..12 {
-        rig.adjust(crew, part.name, joint => joint.max_speed = speed)
-        rig.check(crew)
-        if rig.doing is :halted { break }
-      }
-    }
-
-    rigs[Int(Bird.parrot)].check(crew)
-  })
+  with_server(() => slow_each_switch(from, part, (rig, crew, to) => rig.switch(crew, to, leave_at)))
 }
 
 test "the shortest eased switch between any two acts goes on until a joint is slowed too much" {
   set_time_limit(5m)
   (from, part) = (each(0..=Edition.all.size), each(Part.all))
-  with_server(() => {
-    crew = open_park()
-    var rigs = set_up(crew)
-    edit rig = rigs[Int(Bird.toucan)]
-    for to in 0..=Edition.all.size {
-      rig.adjust(crew, part.name, joint => joint.max_speed = 12)
-      rig.park(crew, :tess)
-      rig.lift_technician(crew, :tess)
-      rig.switch(crew, from, none)
-      rig.confirm(crew)
-      for ticks in 1..24 {
-        rig.ease(crew, to, 6, ticks)
-        if rig.doing is :switching(_, _, _) { break }
-      }
-
-      expect rig.doing is :switching(_, _, _)
-      for speed in reverse 1..12 {
-        rig.adjust(crew, part.name, joint => joint.max_speed = speed)
-        rig.check(crew)
-        if rig.doing is :halted { break }
-      }
+  with_server(() => slow_each_switch(from, part, (rig, crew, to) => {
+    for ticks in 1..24 {
+      rig.ease(crew, to, 6, ticks)
+      if rig.doing is :switching(_, _, _) { break }
     }
-  })
+  }))
 }

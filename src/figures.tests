@@ -1,7 +1,10 @@
 import json
 import tasks
 import server/scenarios { anonymous, kill, power_loss, start }
-import ./scenes { Crew, everyday, hire, open_park, parrot, stage_path, with_server, without_neck }
+import ./scenes {
+  Crew, everyday, expect_refused, expect_stage, hire, open_park, parrot, stage_path, with_server,
+  without_neck,
+}
 
 with scenarios
 
@@ -74,7 +77,6 @@ test "an old reading doesn't put a broken joint back in service" {
 type Named = no_revision | earlier | current | later
 
 // Each of the neck's limits, its value, and whether it may be lowered, left out or raised unseen.
-// up.
 const nudges: List<(Text, Int, [Bool; 3])> = [
   ("min", -40, [false, true, true]),
   ("max", 40, [true, true, false]),
@@ -118,7 +120,7 @@ test "of all the ways to change a joint, just those that restrict it need no cur
         revision += 1
         expect reply.status() == 200 and reply.int_at("revision") == revision
       } else {
-        expect reply.status() == 409 and reply.text_at("error") == "stale"
+        expect_refused(reply, 409, "stale")
         expect reply.text_at("message") == "the current revision is {revision}"
         expect [tess.get("/figures/parrot").body, tess.get(stage_path).body] == was
       }
@@ -290,12 +292,12 @@ test "whatever fails, a change is never saved without using up its revision" {
   })
 }
 
-// Has README.md's parrot play its everyday greeting. Returns the crew, and the track's path.
+// Has README.md's parrot play its everyday greeting. Returns the crew, and the release's id.
 fn play_first_show() -> (Crew, Text) {
   crew = scenes.draft_first_show()
   id = crew.publish(everyday)
   crew.play(id)
-  (crew, "/figures/parrot/releases/{id}/track")
+  (crew, id)
 }
 
 fn Crew.revisions(self, figure: Str = "parrot") -> [Int; 2] {
@@ -305,24 +307,23 @@ fn Crew.revisions(self, figure: Str = "parrot") -> [Int; 2] {
 
 fn Crew.neck(self, field: Str) -> Text { @otto.get("/figures/parrot").json_at("joints.1.{field}") }
 
-fn Crew.stage(self) -> (Text, Int) { (@status(), @otto.get(stage_path).int_at("version")) }
-
 fn Crew.expect_revised(self, change: Str, revision: Int) {
   reply = @tess.patch("/figures/parrot/joints/neck", change)
   expect reply.status() == 200 and reply.int_at("revision") == revision
 }
 
 fn Crew.expect_stale(self, change: Str) {
-  reply = @tess.patch("/figures/parrot/joints/neck", change)
-  expect reply.status() == 409 and reply.text_at("error") == "stale"
+  expect_refused(@tess.patch("/figures/parrot/joints/neck", change), 409, "stale")
 }
 
 test "technicians work on a playing parrot from old and new readings, and then copy it" {
   with_server(() => {
-    (crew, track) = play_first_show()
+    (crew, id) = play_first_show()
+    track = "/figures/parrot/releases/{id}/track"
     expect crew.revisions() == [1, 1]
     crew.expect_revised(`{"max":30}`, 2)
-    expect crew.revisions() == [1, 2] and crew.stage() == ("playing", 3)
+    expect crew.revisions() == [1, 2]
+    expect_stage(crew.stage(), 3, :playing(id), supervisor_hold: true)
 
     for change in [`{"max":40}`, `{"max":40,"revision":1}`, `{"max":40,"revision":9}`] {
       crew.expect_stale(change)
@@ -332,12 +333,13 @@ test "technicians work on a playing parrot from old and new readings, and then c
     crew.expect_revised(`{"max":40,"revision":2}`, 3)
 
     crew.expect_revised(`{"in_service":false,"revision":1}`, 4)
-    expect crew.stage() == ("halted", 4)
+    expect_stage(crew.stage(), 4, :halted, supervisor_hold: true)
     crew.expect_stale(
       `{"name":"neck","min":-35,"max":40,"max_speed":5,"park":0,"in_service":true,"revision":3}`
     )
     expect crew.neck("in_service") == "false" and crew.neck("min") == "-40"
-    expect crew.otto.get(track).text_at("error") == "suspended" and crew.stage() == ("halted", 4)
+    expect crew.otto.get(track).text_at("error") == "suspended"
+    expect_stage(crew.stage(), 4, :halted, supervisor_hold: true)
 
     crew.expect_revised(`{"in_service":false}`, 5)
     crew.expect_stale(`{"in_service":true,"revision":4}`)

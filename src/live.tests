@@ -1,7 +1,8 @@
 import tasks
-import server/scenarios { power_loss, Reply, set_disk_fault, start }
+import server/scenarios { power_loss, set_disk_fault, start }
 import ./scenes {
-  always, draft_first_show, everyday, halloween, open_park, stage_path, with_server, without_neck,
+  always, draft_first_show, everyday, expect_refused, expect_stage, halloween, open_park,
+  stage_path, with_server, without_neck,
 }
 
 with scenarios
@@ -12,11 +13,9 @@ test "a new parked position halts a parked figure, until a technician has moved 
   with_server(() => {
     crew = open_park()
     crew.adjust("neck", `{"max":20,"in_service":false}`)
-    expect crew.otto.get(stage_path).body
-      == `{"version":1,"status":"parked","holds":[],"held_by":[]}`
+    expect crew.stage().body == `{"version":1,"status":"parked","holds":[],"held_by":[]}`
     crew.adjust("neck", `{"park":6,"revision":2}`)
-    expect crew.otto.get(stage_path).body
-      == `{"version":2,"status":"halted","holds":[],"held_by":[]}`
+    expect crew.stage().body == `{"version":2,"status":"halted","holds":[],"held_by":[]}`
 
     // Whoever parked it at 6 hasn't seen this.
     crew.adjust("neck", `{"park":7,"revision":3}`)
@@ -58,7 +57,7 @@ test "a figure goes from parked to a show, once the operator confirms it" {
 
     power_loss()
     start([])
-    expect crew.otto.get(stage_path).body == begun.body
+    expect crew.stage().body == begun.body
     expect crew.switch("parked").text_at("error") == "switching"
     expect crew.sue.post("{stage_path}/switched", `{"version":2}`).status() == 403
     expect crew.confirm().text_at("release") == id
@@ -158,7 +157,7 @@ test "of two switches at once, only one begins" {
     }))
 
     expect statuses.sorted() == [200, 409]
-    expect statuses.find(200) == ids.find(crew.otto.get(stage_path).text_at("switch.to"))
+    expect statuses.find(200) == ids.find(crew.stage().text_at("switch.to"))
   })
 }
 
@@ -232,14 +231,26 @@ test "a change of limits that gets 507 has changed nothing and halted nothing" {
   })
 }
 
-test "a repeated switch isn't sent a bridge that has become unsafe" {
+test "a repeated switch, follow or resume isn't sent a bridge that has become unsafe" {
   with_server(() => {
     crew = open_park()
-    sue = crew.sue.with_header("idempotency-key", "k")
-    body = crew.at_version().put("to", crew.publish(everyday)).finish()
-    expect sue.post("{stage_path}/switch", body).status() == 200
+    id = crew.publish(everyday)
+    expect crew.set_seasons([always([id])]).status() == 200
+    (client, step, body) = each(
+      (crew.sue, "switch", json.object().put("version", 1).put("to", id).finish()),
+      (crew.otto, "follow", json.object().put("version", 1).finish()),
+      (crew.sue, "resume", json.object().put("version", 2).put("hold", "supervisor").finish()),
+    )
+
+    // A hold that's lifted during a switch leaves it going.
+    begun = if step == "resume" { crew.switch(id).json_at("switch") } else { none }
+    keyed = client.with_header("idempotency-key", "k")
+    first = keyed.post("{stage_path}/{step}", body)
+    expect first.status() == 200 and first.text_at("status") == "switching"
+    if begun is some(switch) { expect first.json_at("switch") == switch }
+
     crew.adjust("neck", `{"in_service":false}`)
-    expect sue.post("{stage_path}/switch", body).text_at("error") == "already_done"
+    expect_refused(keyed.post("{stage_path}/{step}", body), 409, "already_done")
   })
 }
 
@@ -280,12 +291,12 @@ test "a supervisor can't start a figure that a technician has their hands in" {
       crew.switch("nothing"),
       crew.ease(full, 99, 4),
     ] {
-      expect refused.status() == 409 and refused.text_at("error") == "held"
+      expect_refused(refused, 409, "held")
     }
 
     late = json.object().put("version", 1).put("to", full).finish()
     expect crew.sue.post("{stage_path}/switch", late).text_at("error") == "stale"
-    expect crew.otto.get(stage_path).body == held
+    expect crew.stage().body == held
     expect crew.sue.get("/figures/parrot/moments?to={full}").status() == 200
 
     crew.adjust("neck", `{"park":1,"revision":1}`)
@@ -345,19 +356,7 @@ test "a hold is lifted by its own job, at the current version, and the other one
     expect crew.lift(holder, hold).text_at("error") == "not_held"
     power_loss()
     start([])
-    expect crew.otto.get(stage_path).body == lifted.body
-  })
-}
-
-test "a hold that's lifted during a switch leaves it going, and a repeat isn't sent its bridge" {
-  with_server(() => {
-    crew = open_park()
-    begun = crew.switch(crew.publish(everyday))
-    sue = crew.sue.with_header("idempotency-key", "k")
-    (path, body) = ("{stage_path}/resume", `{"version":2,"hold":"supervisor"}`)
-    expect sue.post(path, body).json_at("switch") == begun.json_at("switch")
-    crew.adjust("neck", `{"in_service":false}`)
-    expect sue.post(path, body).text_at("error") == "already_done"
+    expect crew.stage().body == lifted.body
   })
 }
 
@@ -374,11 +373,8 @@ test "a technician's hold isn't lifted by someone who hasn't seen the latest rep
     )
 
     expect [lifted.status(), reported.status()].sorted() == [200, 409]
-    expect_held_by(
-      crew.otto.get(stage_path),
-      3,
-      if reported.status() == 200 { ["tess", "tom"] } else { [] },
-    )
+    held_by: List<Text> = if reported.status() == 200 { ["tess", "tom"] } else { [] }
+    expect_stage(crew.stage(), 3, :parked, held_by)
   })
 }
 
@@ -393,38 +389,35 @@ test "a technician who has finished leaves another's hold standing" {
   })
 }
 
-fn expect_held_by(reply: Reply, version: Int, names: [Text]) {
-  expect reply.int_at("version") == version and reply.json_at("held_by") == json.encode(names)
-  expect reply.json_at("holds") == if names.is_empty() { "[]" } else { `["technician"]` }
-}
-
 test "each technician has their own hold, which outlasts a restart and their removal" {
   with_server(() => {
     crew = draft_first_show()
     full = crew.publish(everyday)
     expect crew.set_seasons([always([full])]).status() == 200
-    expect_held_by(crew.otto.get(stage_path), 1, [])
-    expect_held_by(crew.tom.post("{stage_path}/parked", `{"version":1}`), 2, ["tom"])
+    expect_stage(crew.stage(), 1, :parked)
+    expect_stage(crew.tom.post("{stage_path}/parked", `{"version":1}`), 2, :parked, held_by: [
+      "tom",
+    ])
 
-    // Case 2
+    // A second report adds no second hold.
     for version in [3, 4] {
-      expect_held_by(crew.report_parked(), version, ["tess", "tom"])
+      expect_stage(crew.report_parked(), version, :parked, held_by: ["tess", "tom"])
     }
 
     left = crew.lift(crew.tess, "technician")
-    expect_held_by(left, 5, ["tom"])
+    expect_stage(left, 5, :parked, held_by: ["tom"])
     expect crew.lift(crew.tess, "technician").text_at("error") == "not_held"
     power_loss()
     start([])
-    expect crew.otto.get(stage_path).body == left.body
+    expect crew.stage().body == left.body
     expect crew.follow().text_at("error") == "held" and crew.switch(full).text_at("error") == "held"
 
-    // Case 3
+    // Once tom is gone, another technician has to name him.
     root = scenes.signed_in("root")
     expect root.put("/people/tom/jobs", `{"jobs":[]}`).status() == 200
     expect crew.lift(crew.tom, "technician").status() == 403
     expect root.delete("/people/tom").status() == 204
-    expect crew.otto.get(stage_path).body == left.body
+    expect crew.stage().body == left.body
 
     (path, body) = ("{stage_path}/resume", `{"version":5,"hold":"technician","person":"tom"}`)
     expect crew.sue.post(path, body).status() == 403
@@ -438,11 +431,10 @@ test "each technician has their own hold, which outlasts a restart and their rem
     }
 
     for person in ["tim", "tess", "Tom", ""] {
-      refused = crew.lift_for(crew.tess, person)
-      expect refused.status() == 409 and refused.text_at("error") == "not_held"
+      expect_refused(crew.lift_for(crew.tess, person), 409, "not_held")
     }
 
-    expect_held_by(crew.tess.post(path, body), 6, [])
+    expect_stage(crew.tess.post(path, body), 6, :parked)
   })
 }
 
@@ -453,15 +445,17 @@ test "someone who is given a removed technician's name isn't given their hold" {
     expect scenes.signed_in("root").delete("/people/tom").status() == 204
     namesake = scenes.hire("tom", "technician")
     expect crew.lift(namesake, "technician").text_at("error") == "not_held"
-    expect_held_by(namesake.post("{stage_path}/parked", `{"version":2}`), 3, ["tom", "tom"])
-    expect_held_by(crew.lift(namesake, "technician"), 4, ["tom"])
+    expect_stage(namesake.post("{stage_path}/parked", `{"version":2}`), 3, :parked, held_by: [
+      "tom", "tom",
+    ])
+    expect_stage(crew.lift(namesake, "technician"), 4, :parked, held_by: ["tom"])
 
     // Naming them lifts the older hold.
     expect namesake.post("{stage_path}/parked", `{"version":4}`).status() == 200
     power_loss()
     start([])
-    expect_held_by(crew.lift_for(crew.tess, "tom"), 6, ["tom"])
-    expect_held_by(crew.lift(namesake, "technician"), 7, [])
+    expect_stage(crew.lift_for(crew.tess, "tom"), 6, :parked, held_by: ["tom"])
+    expect_stage(crew.lift(namesake, "technician"), 7, :parked)
   })
 }
 
@@ -503,28 +497,18 @@ test "following lets the song finish, even if only an earlier tick has a bridge"
 
     expect crew.set_seasons([always(["parked"])]).status() == 200
     refused = crew.follow()
-    expect refused.status() == 422 and refused.text_at("error") == "no_safe_moment"
-    expect crew.otto.get(stage_path).int_at("version") == 3
+    expect_refused(refused, 422, "no_safe_moment")
+    expect crew.stage().int_at("version") == 3
     expect crew.switch("parked").int_at("switch.crossing.leave_at") == 0
-  })
-}
-
-test "a repeated follow isn't sent a bridge that has become unsafe" {
-  with_server(() => {
-    crew = open_park()
-    expect crew.set_seasons([always([crew.publish(everyday)])]).status() == 200
-    otto = crew.otto.with_header("idempotency-key", "k")
-    expect otto.post("{stage_path}/follow", `{"version":1}`).text_at("status") == "switching"
-    crew.adjust("neck", `{"in_service":false}`)
-    expect otto.post("{stage_path}/follow", `{"version":1}`).text_at("error") == "already_done"
   })
 }
 
 test "no retry of a step that succeeded is answered with the stage as it was" {
   with_server(() => {
     crew = draft_first_show()
-    expect crew.set_seasons([always([crew.publish(everyday)])]).status() == 200
-    expect_crossing(crew.follow(), 0, 1, 0)
+    full = crew.publish(everyday)
+    expect crew.set_seasons([always([full])]).status() == 200
+    expect_stage(crew.follow(), 2, :switching(full, [0, 1, 0]))
     steps = [
       (crew.otto, "switched", `{"version":2}`, "playing"),
       (crew.otto, "follow", `{"version":3}`, "playing"),
@@ -544,12 +528,14 @@ test "no retry of a step that succeeded is answered with the stage as it was" {
     }
 
     for (client, step, body, _) in steps {
-      retry = client.with_header("idempotency-key", step).post("{stage_path}/{step}", body)
-      expect retry.status() == 409 and retry.text_at("error") == "already_done"
+      expect_refused(
+        client.with_header("idempotency-key", step).post("{stage_path}/{step}", body),
+        409,
+        "already_done",
+      )
     }
 
-    expect_held_by(crew.otto.get(stage_path), 6, [])
-    expect crew.status() == "parked"
+    expect_stage(crew.stage(), 6, :parked)
   })
 }
 
@@ -562,15 +548,10 @@ test "of a report and its retry at once, only one is sent the stage" {
       () => tasks.map_index(2, _ => tess.post("{stage_path}/parked", `{"version":1}`)),
     ).sorted_by(reply => reply.status())
 
-    expect_held_by(replies[0], 2, ["tess"])
+    expect_stage(replies[0], 2, :parked, held_by: ["tess"])
     expect replies[1].text_at("error") == "already_done"
-    expect crew.otto.get(stage_path).body == replies[0].body
+    expect crew.stage().body == replies[0].body
   })
-}
-
-fn expect_crossing(reply: Reply, leave_at: Tick, bridge_ticks: Tick, enter_at: Tick) {
-  expect reply.json_at("switch.crossing")
-    == json.encode(Crossing { leave_at, bridge_ticks, enter_at })
 }
 
 test "a supervisor eases README.md's parrot into its shows, between them and out of them" {
@@ -580,7 +561,7 @@ test "a supervisor eases README.md's parrot into its shows, between them and out
     reduced = crew.publish(`{"layers":["everyday","halloween"],"without":["neck"]}`)
     path = "{stage_path}/switch"
 
-    // Case 1
+    // A request that's wrong, or isn't a supervisor's, changes nothing.
     asked = `{"version":1,"to":"FULL","leave_at":0,"ease":4}`.replace("FULL", full)
     for ease in ["0", "1001", "2.5", `"slow"`, "null"] {
       expect crew.sue.post(path, asked.replace(`"ease":4`, `"ease":` + ease)).status() == 400
@@ -591,10 +572,9 @@ test "a supervisor eases README.md's parrot into its shows, between them and out
     }
 
     expect crew.otto.post(path, asked).status() == 403
-    expect crew.otto.get(stage_path).body
-      == `{"version":1,"status":"parked","holds":[],"held_by":[]}`
+    expect crew.stage().body == `{"version":1,"status":"parked","holds":[],"held_by":[]}`
 
-    // Case 2
+    // From parked into a show.
     expect crew.sue.post(path, asked).body
       == `{"version":2,"status":"switching","switch":{"from":"parked","to":"FULL","crossing":{"leave_at":0,"bridge_ticks":4,"enter_at":0},"bridge":{"wing":[0,0,0,0],"neck":[1,4,6,9]}},"holds":["supervisor"],"held_by":[]}`.replace(
         "FULL",
@@ -602,32 +582,32 @@ test "a supervisor eases README.md's parrot into its shows, between them and out
       )
     expect crew.confirm().text_at("release") == full
 
-    // Case 3
+    // From one edition to another, in step, and through a restart.
     in_step = crew.ease(reduced, 3, 9)
-    expect_crossing(in_step, 3, 9, 1)
+    expect_stage(in_step, 4, :switching(reduced, [3, 9, 1]), supervisor_hold: true)
     expect in_step.json_at("switch.bridge")
       == `{"wing":[16,14,13,10,8,6,3,2,0],"neck":[24,22,20,16,13,9,5,3,1]}`
     power_loss()
     start([])
-    expect crew.otto.get(stage_path).body == in_step.body and in_step.int_at("version") == 4
+    expect crew.stage().body == in_step.body
     expect crew.confirm().text_at("release") == reduced
 
-    // Case 4
+    // Back to parked, from a tick that the track has.
     refused = crew.ease("parked", 12, 3)
-    expect refused.status() == 422 and refused.text_at("error") == "no_safe_moment"
+    expect_refused(refused, 422, "no_safe_moment")
     parking = crew.ease("parked", 3, 3)
-    expect_crossing(parking, 3, 3, 0)
+    expect_stage(parking, 6, :switching("parked", [3, 3, 0]), supervisor_hold: true)
     expect parking.json_at("switch.bridge") == `{"wing":[14,8,3],"neck":[0,0,0]}`
     expect crew.confirm().int_at("version") == 7
 
-    // Case 5
+    // Without `ease`, the bridge is even.
     even = crew.switch(full)
-    expect_crossing(even, 0, 1, 0)
+    expect_stage(even, 8, :switching(full, [0, 1, 0]), supervisor_hold: true)
     expect even.json_at("switch.bridge.neck") == "[5]" and crew.confirm().status() == 200
 
-    // Case 6
+    // The longest ease.
     slowest = crew.ease("parked", 4, 1_000)
-    expect_crossing(slowest, 4, 1_000, 0)
+    expect_stage(slowest, 10, :switching("parked", [4, 1_000, 0]), supervisor_hold: true)
     for (joint, positions) in [("neck", [30, 25, 15, 5, 0]), ("wing", [8, 7, 4, 1, 0])] {
       expect slowest.int_at("switch.bridge.{joint}.size") == 1_000
       expect [1, 250, 500, 750, 1_000].map(
@@ -646,11 +626,11 @@ test "an eased switch that would be too fast is refused, even at a length that's
     expect crew.confirm().status() == 200 and crew.lift(crew.sue, "supervisor").status() == 200
     expect crew.sue.get("/figures/parrot/moments?to=parked").int_at("moments.4.bridge_ticks") == 5
 
-    seen = crew.otto.get(stage_path).body
+    seen = crew.stage().body
     for ticks in 1..=7 {
       refused = crew.ease("parked", 4, ticks)
-      expect refused.status() == 422 and refused.text_at("error") == "no_safe_moment"
-      expect crew.otto.get(stage_path).body == seen
+      expect_refused(refused, 422, "no_safe_moment")
+      expect crew.stage().body == seen
     }
 
     expect crew.ease("parked", 4, 8).json_at("switch.bridge.neck") == "[29,26,22,17,13,8,4,1]"
@@ -667,7 +647,7 @@ test "a lower speed limit halts an eased switch by its fastest step, and never r
     power_loss()
     start([])
     crew.adjust("wing", `{"max_speed":7}`)
-    expect crew.otto.get(stage_path).body == begun.body
+    expect crew.stage().body == begun.body
     expect crew.lift(crew.sue, "supervisor").json_at("switch") == begun.json_at("switch")
 
     // An even bridge of this length would still be safe.

@@ -5,7 +5,8 @@ import server/access_test { Customer }
 import server/request_search
 import server/scenarios { as_user, checkpoint, kill, move_clock, start }
 import ./scenes {
-  everyday, greeting, halloween, parrot, signed_in, stage_path, wave, with_server, without_neck,
+  everyday, expect_refused, greeting, halloween, parrot, signed_in, stage_path, wave, with_server,
+  without_neck,
 }
 
 with scenarios
@@ -216,7 +217,7 @@ test "a retry isn't sent the stage that an earlier build kept for it" {
     root = as_user("root").with_header("authorization", "Bearer [REDACTED]")
     lifted = root.post("{stage_path}/resume", `{"version":2,"hold":"technician"}`)
     retry = root.with_header("idempotency-key", "k").post("{stage_path}/parked", `{"version":1}`)
-    expect retry.status() == 409 and retry.text_at("error") == "already_done"
+    expect_refused(retry, 409, "already_done")
     expect retry.header("x-already-done") == "1" and root.get(stage_path).body == lifted.body
   })
 }

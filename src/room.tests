@@ -3,8 +3,8 @@ import json
 import runtime
 import server/scenarios { kill, set_disk_fault, start, TestClient }
 import ./scenes {
-  always, calendar, calendar_path, everyday, greeting, open_park, parrot, season, signed_in,
-  stage_path, wave, with_server,
+  always, calendar, calendar_path, everyday, expect_refused, greeting, open_park, parrot, season,
+  signed_in, stage_path, wave, with_server,
 }
 
 with scenarios
@@ -68,7 +68,7 @@ test "nobody, not even the admin, adds to a full server" {
     before = everything(person)
     runtime.simulate_memory_shortage(true)
     refusal = add(person, addition)
-    expect refusal.status() == 507 and refusal.text_at("error") == "memory"
+    expect_refused(refusal, 507, "memory")
     expect everything(person) == before
 
     runtime.simulate_memory_shortage(false)

@@ -102,9 +102,11 @@ pub fn Crew.adjust(self, joint: Str, patch: Str) {
 
 pub const stage_path = "/figures/parrot/stage"
 
+pub fn Crew.stage(self) -> Reply { @otto.get(stage_path) }
+
 // A request's body, begun with the stage's current version.
 pub fn Crew.at_version(self) -> json.Writer {
-  json.object().put("version", @otto.get(stage_path).int_at("version"))
+  json.object().put("version", @stage().int_at("version"))
 }
 
 pub fn Crew.switch(self, to: Str) -> Reply {
@@ -122,9 +124,9 @@ pub fn Crew.play(self, to: Str) {
   expect @switch(to).status() == 200 and @confirm().status() == 200
 }
 
-pub fn Crew.status(self) -> Text { @otto.get(stage_path).text_at("status") }
+pub fn Crew.status(self) -> Text { @stage().text_at("status") }
 
-pub fn Crew.holds(self) -> Text { @otto.get(stage_path).json_at("holds") }
+pub fn Crew.holds(self) -> Text { @stage().json_at("holds") }
 
 pub fn Crew.report_parked(self) -> Reply {
   @tess.post("{stage_path}/parked", @at_version().finish())
@@ -137,6 +139,47 @@ pub fn Crew.lift(self, by: TestClient, hold: Str) -> Reply {
 pub fn Crew.lift_for(self, by: TestClient, person: Str) -> Reply {
   body = @at_version().put("hold", "technician").put("person", person)
   by.post("{stage_path}/resume", body.finish())
+}
+
+pub fn expect_refused(reply: Reply, status: Int, code: Str) {
+  expect reply.status() == status and reply.text_at("error") == code
+}
+
+// A switch has its target, and then its `leave_at`, `bridge_ticks` and `enter_at`.
+pub type Activity = parked | playing(Text) | switching(Text, [Int; 3]) | halted
+
+// Expects a reply to be this stage, with no holds but those that are given.
+pub fn expect_stage(
+  reply: Reply,
+  version: Int,
+  activity: Activity,
+  held_by: [Text] = [],
+  supervisor_hold: Bool = false,
+) {
+  expect reply.status() == 200 and reply.int_at("version") == version
+  match activity {
+    :parked => expect reply.text_at("status") == "parked"
+    :playing(id) => expect reply.text_at("status") == "playing" and reply.text_at("release") == id
+    :switching(to, crossing) => {
+      expect reply.text_at("status") == "switching" and reply.text_at("switch.to") == to
+      expect reply.json_at("switch.crossing") == crossing_json(crossing)
+    }
+    :halted => expect reply.text_at("status") == "halted"
+  }
+
+  var holds = List<Text>()
+  if supervisor_hold { holds.push("supervisor") }
+  if not held_by.is_empty() { holds.push("technician") }
+  expect reply.json_at("holds") == json.encode(holds)
+  expect reply.json_at("held_by") == json.encode(held_by)
+}
+
+pub fn crossing_json(crossing: [Int; 3]) -> Text {
+  json.object()
+    .put("leave_at", crossing[0])
+    .put("bridge_ticks", crossing[1])
+    .put("enter_at", crossing[2])
+    .finish()
 }
 
 pub const calendar_path = "/figures/parrot/calendar"
