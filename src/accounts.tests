@@ -1,5 +1,5 @@
 import server/scenarios { anonymous, as_user, start }
-import ./scenes { hire, signed_in, parrot, with_server }
+import ./scenes { hire, signed_in, macaw, with_server }
 
 with scenarios
 
@@ -18,10 +18,10 @@ test "only an admin manages people" {
 test "a change of jobs applies to a session that's already open" {
   with_server(() => {
     (root, ann) = (signed_in("root"), hire("ann", "animator"))
-    expect ann.post("/figures", parrot).text_at("error") == "not_your_job"
-    expect root.post("/figures", parrot).text_at("error") == "not_your_job"
+    expect ann.post("/figures", macaw).text_at("error") == "not_your_job"
+    expect root.post("/figures", macaw).text_at("error") == "not_your_job"
     expect root.put("/people/ann/jobs", `{"jobs":["animator","technician"]}`).status() == 200
-    expect ann.post("/figures", parrot).status() == 201
+    expect ann.post("/figures", macaw).status() == 201
   })
 }
 
@@ -29,7 +29,7 @@ test "someone who is removed is signed out, and the admin can't be the one" {
   with_server(() => {
     (root, ann) = (signed_in("root"), hire("ann", "animator"))
     expect root.delete("/people/ann").status() == 204
-    expect ann.get("/figures/parrot").status() == 401
+    expect ann.get("/figures/macaw").status() == 401
     expect root.delete("/people/root").status() == 409
   })
 }
@@ -41,7 +41,7 @@ test "whatever someone is named, the admin can find them, take their jobs and re
     path = "/people/{name.percent_encode()}"
     expect root.get(path).json_at("jobs") == `["technician"]`
     expect root.put("{path}/jobs", `{"jobs":[]}`).status() == 200
-    expect tess.post("/figures", parrot).text_at("error") == "not_your_job"
+    expect tess.post("/figures", macaw).text_at("error") == "not_your_job"
     expect root.delete(path).status() == 204
     expect tess.get("/figures").status() == 401
   })

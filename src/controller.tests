@@ -3,7 +3,7 @@
 import json { Json }
 import time
 import server/scenarios { checkpoint, kill, move_clock, Reply, start, TestClient }
-import ./scenes { Crew, greeting, open_park, wave, with_server }
+import ./scenes { Crew, macaw, medley, open_with_macaw, wave, with_server }
 
 with scenarios
 
@@ -156,24 +156,24 @@ fn Rig.check(self, crew: Crew) {
   }
 }
 
-// The encore has the greeting's soundtrack but not its length, and the lullaby has only its length.
+// The encore has the medley's soundtrack but not its length, and the lullaby has only its length.
 const encore = `
-  {"figure":"parrot","soundtrack":"hello","ticks":10,
+  {"figure":"macaw","soundtrack":"hello","ticks":10,
     "positions":{"wing":[{"tick":0,"position":18}]},
     "layers":{"everyday":[{"gesture":"flap","start":{"pinned":2}}]}}
   `
 
 const lullaby = `
-  {"figure":"parrot","soundtrack":"hush","ticks":24,
+  {"figure":"macaw","soundtrack":"hush","ticks":24,
     "positions":{"neck":[{"tick":0,"position":-30},{"tick":12,"position":-6},{"tick":23,"position":-28}]}}
   `
 
-table Edition  | show: Str  | soundtrack: Str | layers: Str          | without: Str {
-  everyday     | "greeting" | "hello"         | "everyday"           | ""
-  halloween    | "greeting" | "hello"         | "everyday halloween" | ""
-  without_neck | "greeting" | "hello"         | "everyday"           | "neck"
-  short        | "encore"   | "hello"         | "everyday"           | ""
-  hushed       | "lullaby"  | "hush"          | ""                   | ""
+table Edition  | show: Str | soundtrack: Str | layers: Str          | without: Str {
+  everyday     | "medley"  | "hello"         | "everyday"           | ""
+  halloween    | "medley"  | "hello"         | "everyday halloween" | ""
+  without_neck | "medley"  | "hello"         | "everyday"           | "neck"
+  short        | "encore"  | "hello"         | "everyday"           | ""
+  hushed       | "lullaby" | "hush"          | ""                   | ""
 }
 
 fn Rig.publish(edit self, crew: Crew, edition: Edition) {
@@ -460,7 +460,7 @@ fn Rig.send_back(edit self, crew: Crew, reading: Int) {
 
 Limits is Json
 
-// The toucan has the parrot's joints in the other order, with other limits. Both have every edition
+// The toucan has the macaw's joints in the other order, with other limits. Both have every edition
 // released, and are playing the Halloween one.
 fn set_up(crew: Crew) -> List<Rig> {
   toucan = `
@@ -470,9 +470,9 @@ fn set_up(crew: Crew) -> List<Rig> {
     `
 
   expect crew.tess.post("/figures", toucan).status() == 201
-  ["parrot", "toucan"].map(name => {
-    for (title, show) in [("greeting", greeting), ("encore", encore), ("lullaby", lullaby)] {
-      expect crew.ann.put("/shows/{name}-{title}", show.replace("parrot", name)).status() == 200
+  ["macaw", "toucan"].map(name => {
+    for (title, show) in [("medley", medley), ("encore", encore), ("lullaby", lullaby)] {
+      expect crew.ann.put("/shows/{name}-{title}", show.replace("macaw", name)).status() == 200
     }
 
     var rig = Rig {
@@ -490,7 +490,7 @@ fn set_up(crew: Crew) -> List<Rig> {
 }
 
 type Few = Int where 0 <= it <= 23
-type Bird = parrot | toucan
+type Bird = macaw | toucan
 type Part = wing | neck
 
 type Event =
@@ -551,7 +551,7 @@ type Day = List<(Bird, Event)> where it.size <= 24
 test "whatever the staff do, no figure is harmed, and none is halted without need" (day: Day) {
   set_time_limit(5m)
   with_server(() => {
-    crew = open_park()
+    crew = open_with_macaw()
     var rigs = set_up(crew)
     for (bird, event) in day {
       rigs[Int(bird)].undergo(crew, event)
@@ -566,7 +566,7 @@ test "whatever the staff do, the plan and each follow have the first choice that
 ) {
   set_time_limit(5m)
   with_server(() => {
-    crew = open_park()
+    crew = open_with_macaw()
     var rigs = set_up(crew)
     for edit rig in rigs { rig.book(crew, wishes) }
     for (bird, event) in day {
@@ -586,9 +586,9 @@ type Shift = List<Step> where 30 <= it.size <= 40
 test "however technicians come and go, nothing starts until the last is clear" (shift: Shift) {
   set_time_limit(5m)
   with_server(() => {
-    crew = open_park()
+    crew = open_with_macaw()
     rigs = set_up(crew)
-    var rig = copy rigs[Int(Bird.parrot)]
+    var rig = copy rigs[Int(Bird.macaw)]
     rig.book(crew, [Wish { begins: 0, length: 0, best: 0, others: [0, 0] }])
     rig.lift_supervisor(crew)
     for step in shift {
@@ -611,7 +611,7 @@ test "however technicians come and go, nothing starts until the last is clear" (
 // A generated day seldom lowers a limit to just the edge in the middle of a switch. So this has
 // `begin` switch the toucan from one act to each in turn, and then slows a joint until it's halted.
 fn slow_each_switch(from: Int, part: Part, begin: fn(edit Rig, Crew, Int)) {
-  crew = open_park()
+  crew = open_with_macaw()
   var rigs = set_up(crew)
   edit rig = rigs[Int(Bird.toucan)]
   for to in 0..=Edition.all.size {
@@ -629,7 +629,7 @@ fn slow_each_switch(from: Int, part: Part, begin: fn(edit Rig, Crew, Int)) {
     }
   }
 
-  rigs[Int(Bird.parrot)].check(crew)
+  rigs[Int(Bird.macaw)].check(crew)
 }
 
 test "a switch between any two acts goes on as a joint is slowed, until it would be too fast" {

@@ -1,6 +1,6 @@
 import tasks
 import server/scenarios { kill, start }
-import ./scenes { Crew, greeting, hire, open_park, wave, with_server }
+import ./scenes { Crew, hire, medley, open_with_macaw, wave, with_server }
 
 with scenarios
 
@@ -55,29 +55,29 @@ test "when two animators edit one revision, one wins and the other is told" {
 
 test "an animator saves, edits and deletes a show" {
   with_server(() => {
-    Crew { ann, sue, .. } = open_park()
-    longer = greeting.replace(`"ticks":24`, `"ticks":30`)
-    expect sue.put("/shows/greeting?revision=3", longer).status() == 403
-    expect ann.put("/shows/greeting", longer).text_at("error") == "stale"
-    expect ann.put("/shows/greeting?revision=3", longer).int_at("revision") == 4
-    expect sue.get("/shows/greeting").int_at("show.ticks") == 30
-    expect sue.get("/shows").json_at("names") == `["greeting"]`
+    Crew { ann, sue, .. } = open_with_macaw()
+    longer = medley.replace(`"ticks":24`, `"ticks":30`)
+    expect sue.put("/shows/medley?revision=3", longer).status() == 403
+    expect ann.put("/shows/medley", longer).text_at("error") == "stale"
+    expect ann.put("/shows/medley?revision=3", longer).int_at("revision") == 4
+    expect sue.get("/shows/medley").int_at("show.ticks") == 30
+    expect sue.get("/shows").json_at("names") == `["medley"]`
 
     expect ann.delete("/gestures/wave?revision=1").text_at("error") == "in_use"
-    expect ann.delete("/shows/greeting?revision=3").text_at("error") == "stale"
-    expect ann.delete("/shows/greeting?revision=4").status() == 204
+    expect ann.delete("/shows/medley?revision=3").text_at("error") == "stale"
+    expect ann.delete("/shows/medley?revision=4").status() == 204
     expect ann.delete("/gestures/wave?revision=1").status() == 204
   })
 }
 
 test "a show can only refer to what exists" {
   with_server(() => {
-    ann = open_park().ann
-    for (name, kind) in [("parrot", "figure"), ("neck", "joint"), ("flap", "gesture")] {
-      reply = ann.put("/shows/other", greeting.replace(name, "typo"))
+    ann = open_with_macaw().ann
+    for (name, kind) in [("macaw", "figure"), ("neck", "joint"), ("flap", "gesture")] {
+      reply = ann.put("/shows/other", medley.replace(name, "typo"))
       expect reply.text_at("error") == "unknown_{kind}" and reply.text_at("field") == "typo"
     }
 
-    expect ann.put("/shows/other", greeting.replace(`"ticks":24`, `"ticks":18`)).status() == 400
+    expect ann.put("/shows/other", medley.replace(`"ticks":24`, `"ticks":18`)).status() == 400
   })
 }

@@ -2,8 +2,8 @@ import json
 import tasks
 import server/scenarios { anonymous, kill, power_loss, start }
 import ./scenes {
-  Crew, everyday, expect_refused, expect_stage, hire, open_park, parrot, stage_path, with_server,
-  without_neck,
+  Crew, everyday, expect_refused, expect_stage, hire, macaw, open_with_macaw, open_with_parrot,
+  parrot, with_server, without_neck,
 }
 
 with scenarios
@@ -11,15 +11,15 @@ with scenarios
 test "a figure is saved once, and survives a crash" {
   with_server(() => {
     tess = hire("tess", "technician")
-    expect tess.post("/figures", parrot).status() == 201
-    expect tess.post("/figures", parrot).text_at("error") == "taken"
+    expect tess.post("/figures", macaw).status() == 201
+    expect tess.post("/figures", macaw).text_at("error") == "taken"
 
     kill()
     start([])
-    expect tess.get("/figures/parrot").int_at("joints.1.max_speed") == 5
-    expect tess.get("/figures").json_at("names") == `["parrot"]`
+    expect tess.get("/figures/macaw").int_at("joints.1.max_speed") == 5
+    expect tess.get("/figures").json_at("names") == `["macaw"]`
     expect tess.get("/figures/toucan").status() == 404
-    expect anonymous().get("/figures/parrot").status() == 401
+    expect anonymous().get("/figures/macaw").status() == 401
   })
 }
 
@@ -33,7 +33,7 @@ test "limits that make no sense are refused" {
       (`"max_speed":5`, `"max_speed":0`),
       (`"neck"`, `"wing"`),
     ] {
-      expect tess.post("/figures", parrot.replace(good, bad)).status() == 400
+      expect tess.post("/figures", macaw.replace(good, bad)).status() == 400
     }
 
     expect tess.post("/figures", `{"name":"rock","joints":[]}`).status() == 400
@@ -42,8 +42,8 @@ test "limits that make no sense are refused" {
 
 test "a technician changes some of a joint's limits, and the rest stay" {
   with_server(() => {
-    Crew { sue, tess, .. } = open_park()
-    neck = "/figures/parrot/joints/neck"
+    Crew { sue, tess, .. } = open_with_macaw()
+    neck = "/figures/macaw/joints/neck"
     expect sue.patch(neck, `{"max":50}`).status() == 403
     expect tess.patch(neck, `{"in_service":false}`).status() == 200
     expect tess.patch(neck, `{"max":50,"revision":2}`).body
@@ -53,23 +53,23 @@ test "a technician changes some of a joint's limits, and the rest stay" {
       expect tess.patch(neck, bad).status() == 400
     }
 
-    expect tess.patch("/figures/parrot/joints/tail", "\{}").status() == 404
+    expect tess.patch("/figures/macaw/joints/tail", "\{}").status() == 404
   })
 }
 
 test "an old reading doesn't put a broken joint back in service" {
   with_server(() => {
-    crew = open_park()
-    (neck, id) = ("/figures/parrot/joints/neck", crew.publish(everyday))
-    reading = crew.tess.get("/figures/parrot").json_at("joints.1")
+    crew = open_with_macaw()
+    (neck, id) = ("/figures/macaw/joints/neck", crew.publish(everyday))
+    reading = crew.tess.get("/figures/macaw").json_at("joints.1")
 
     tom = crew.tom
     expect tom.patch(neck, `{"max":35}`).status() == 200
     cracked = tom.patch(neck, `{"in_service":false}`).body
 
     expect crew.tess.patch(neck, reading.replace("-40", "-35")).status() == 409
-    expect crew.tess.get("/figures/parrot").json_at("joints.1") == cracked
-    expect crew.otto.get("/figures/parrot/releases/{id}/track").text_at("error") == "suspended"
+    expect crew.tess.get("/figures/macaw").json_at("joints.1") == cracked
+    expect crew.otto.get("/figures/macaw/releases/{id}/track").text_at("error") == "suspended"
     expect crew.switch(id).text_at("error") == "suspended"
   })
 }
@@ -90,8 +90,8 @@ test "of all the ways to change a joint, just those that restrict it need no cur
     (each(true, false), each(none, some(true), some(false)), each(Named.all))
   with_server(() => {
     tess = hire("tess", "technician")
-    expect tess.post("/figures", parrot).status() == 201
-    neck = "/figures/parrot/joints/neck"
+    expect tess.post("/figures", macaw).status() == 201
+    neck = "/figures/macaw/joints/neck"
     var revision = 1
     for ways in 0..Int(3).pow(nudges.size) {
       var reset = json.object().put("revision", revision).put("in_service", works)
@@ -114,7 +114,7 @@ test "of all the ways to change a joint, just those that restrict it need no cur
         :later => change.put("revision", revision + 1)
       }
 
-      was = [tess.get("/figures/parrot").body, tess.get(stage_path).body]
+      was = [tess.get("/figures/macaw").body, tess.get("/figures/macaw/stage").body]
       reply = tess.patch(neck, change.finish())
       if only_restricts or named is :current {
         revision += 1
@@ -122,7 +122,7 @@ test "of all the ways to change a joint, just those that restrict it need no cur
       } else {
         expect_refused(reply, 409, "stale")
         expect reply.text_at("message") == "the current revision is {revision}"
-        expect [tess.get("/figures/parrot").body, tess.get(stage_path).body] == was
+        expect [tess.get("/figures/macaw").body, tess.get("/figures/macaw/stage").body] == was
       }
     }
   })
@@ -130,15 +130,15 @@ test "of all the ways to change a joint, just those that restrict it need no cur
 
 test "a joint counts its own accepted changes, even those that alter nothing" {
   with_server(() => {
-    Crew { sue, tess, .. } = open_park()
-    neck = "/figures/parrot/joints/neck"
+    Crew { sue, tess, .. } = open_with_macaw()
+    neck = "/figures/macaw/joints/neck"
     for at, change in [`{"max":30}`, `{"max":30}`, "\{}", `{"revision":9}`] {
       expect tess.patch(neck, change).int_at("revision") == at + 2
     }
 
     expect sue.patch(neck, `{"max":20}`).status() == 403
     expect tess.patch(neck, `{"max":4}`).status() == 400
-    figure = tess.get("/figures/parrot")
+    figure = tess.get("/figures/macaw")
     expect figure.int_at("joints.0.revision") == 1 and figure.int_at("joints.1.revision") == 5
   })
 }
@@ -147,28 +147,28 @@ test "a new figure's joints start at revision 1, whatever is sent" {
   with_server(() => {
     tess = hire("tess", "technician")
     sent = "\"revision\":{each(-1, 0, 1, 7)},\"park\""
-    added = tess.post("/figures", parrot.replace(`"park"`, sent))
+    added = tess.post("/figures", macaw.replace(`"park"`, sent))
     expect added.int_at("joints.0.revision") == 1 and added.int_at("joints.1.revision") == 1
-    expect tess.get("/figures/parrot").body == added.body
+    expect tess.get("/figures/macaw").body == added.body
   })
 }
 
 test "a revision has no bearing on a fingerprint or a release" {
   with_server(() => {
-    crew = open_park()
-    track = "/figures/parrot/releases/{crew.publish(everyday)}/track"
+    crew = open_with_macaw()
+    track = "/figures/macaw/releases/{crew.publish(everyday)}/track"
     (preview, published) =
-      (crew.sue.post("/shows/greeting/preview", everyday).body, crew.otto.get(track).body)
+      (crew.sue.post("/shows/medley/preview", everyday).body, crew.otto.get(track).body)
     crew.adjust("neck", "\{}")
-    expect crew.sue.post("/shows/greeting/preview", everyday).body == preview
+    expect crew.sue.post("/shows/medley/preview", everyday).body == preview
     expect crew.otto.get(track).body == published
   })
 }
 
 test "a release is suspended for as long as it breaks a new limit" {
   with_server(() => {
-    crew = open_park()
-    path = "/figures/parrot/releases/{crew.publish(everyday)}"
+    crew = open_with_macaw()
+    path = "/figures/macaw/releases/{crew.publish(everyday)}"
     crew.adjust("neck", `{"min":5,"max":35}`)
     expect crew.otto.get("{path}/track").status() == 200
 
@@ -191,20 +191,20 @@ test "a release is suspended for as long as it breaks a new limit" {
 
 test "with a joint out of service, only a reduced edition can be published" {
   with_server(() => {
-    crew = open_park()
+    crew = open_with_macaw()
     crew.adjust("neck", `{"in_service":false}`)
-    expect crew.sue.post("/shows/greeting/preview", everyday).text_at("problems.violations.0.fault")
+    expect crew.sue.post("/shows/medley/preview", everyday).text_at("problems.violations.0.fault")
       == "not_parked"
-    expect crew.sue.post("/shows/greeting/releases", everyday).status() == 422
-    expect crew.otto.get("/figures/parrot/releases/{crew.publish(without_neck)}/track").status()
+    expect crew.sue.post("/shows/medley/releases", everyday).status() == 422
+    expect crew.otto.get("/figures/macaw/releases/{crew.publish(without_neck)}/track").status()
       == 200
   })
 }
 
 test "a reduced edition is suspended if its joint is to be parked somewhere else" {
   with_server(() => {
-    crew = open_park()
-    track = "/figures/parrot/releases/{crew.publish(without_neck)}/track"
+    crew = open_with_macaw()
+    track = "/figures/macaw/releases/{crew.publish(without_neck)}/track"
     crew.adjust("neck", `{"park":6,"revision":1}`)
     expect crew.otto.get(track).text_at("error") == "suspended"
   })
@@ -212,32 +212,32 @@ test "a reduced edition is suspended if its joint is to be parked somewhere else
 
 test "a release that races with a tighter limit is refused or suspended" {
   with_server(() => {
-    crew = open_park()
+    crew = open_with_macaw()
     (reply, _) = simulate(
       only: [],
       () => tasks.all(
-        () => crew.sue.post("/shows/greeting/releases", everyday),
+        () => crew.sue.post("/shows/medley/releases", everyday),
         () => crew.adjust("wing", `{"max":20}`),
       ),
     )
 
     if reply.status() == 201 {
-      expect crew.otto.get("/figures/parrot/releases/{reply.text_at("id")}/track").status() == 409
+      expect crew.otto.get("/figures/macaw/releases/{reply.text_at("id")}/track").status() == 409
     } else {
       expect reply.text_at("error") is "stale" | "not_publishable"
-      expect crew.otto.get("/figures/parrot/releases").int_at("releases.size") == 0
+      expect crew.otto.get("/figures/macaw/releases").int_at("releases.size") == 0
     }
   })
 }
 
 test "a request that's wrong in another way isn't called stale, and isn't counted" {
   with_server(() => {
-    Crew { sue, tess, .. } = open_park()
-    (neck, stale) = ("/figures/parrot/joints/neck", `{"max":50,"revision":9}`)
-    was = tess.get("/figures/parrot").body
+    Crew { sue, tess, .. } = open_with_macaw()
+    (neck, stale) = ("/figures/macaw/joints/neck", `{"max":50,"revision":9}`)
+    was = tess.get("/figures/macaw").body
     expect anonymous().patch(neck, stale).status() == 401
     expect sue.patch(neck, stale).status() == 403
-    expect tess.patch("/figures/parrot/joints/tail", stale).status() == 404
+    expect tess.patch("/figures/macaw/joints/tail", stale).status() == 404
     expect tess.patch("/figures/toucan/joints/neck", stale).status() == 404
     for bad in [
       `{"park":41}`,
@@ -250,15 +250,15 @@ test "a request that's wrong in another way isn't called stale, and isn't counte
       expect tess.patch(neck, bad).status() == 400
     }
 
-    expect tess.get("/figures/parrot").body == was
+    expect tess.get("/figures/macaw").body == was
   })
 }
 
 test "a joint that's taken out while someone sends back a reading ends up out of service" {
   with_server(() => {
-    crew = open_park()
-    (neck, tom) = ("/figures/parrot/joints/neck", crew.tom)
-    edited = crew.tess.get("/figures/parrot").json_at("joints.1").replace("-40", each("-35", "-45"))
+    crew = open_with_macaw()
+    (neck, tom) = ("/figures/macaw/joints/neck", crew.tom)
+    edited = crew.tess.get("/figures/macaw").json_at("joints.1").replace("-40", each("-35", "-45"))
     (sent_back, taken_out) = simulate(
       only: [],
       () => tasks.all(
@@ -267,7 +267,7 @@ test "a joint that's taken out while someone sends back a reading ends up out of
       ),
     )
 
-    expect crew.otto.get("/figures/parrot").json_at("joints.1") == taken_out.body
+    expect crew.otto.get("/figures/macaw").json_at("joints.1") == taken_out.body
     expect taken_out.json_at("in_service") == "false"
     if sent_back.status() == 200 {
       expect taken_out.int_at("revision") == 3
@@ -279,12 +279,12 @@ test "a joint that's taken out while someone sends back a reading ends up out of
 
 test "whatever fails, a change is never saved without using up its revision" {
   with_server(() => {
-    crew = open_park()
-    neck = "/figures/parrot/joints/neck"
+    crew = open_with_macaw()
+    neck = "/figures/macaw/joints/neck"
     reply = simulate(() => crew.tess.patch(neck, `{"in_service":false}`))
     power_loss()
     start([])
-    is_saved = crew.otto.get("/figures/parrot").json_at("joints.1.in_service") == "false"
+    is_saved = crew.otto.get("/figures/macaw").json_at("joints.1.in_service") == "false"
     if reply.end is :status(200) { expect is_saved }
     if reply.end is :status(507) { expect not is_saved }
     expect crew.tess.patch(neck, `{"in_service":true,"max":50,"revision":1}`).status()
@@ -292,33 +292,29 @@ test "whatever fails, a change is never saved without using up its revision" {
   })
 }
 
-// Has README.md's parrot play its everyday greeting. Returns the crew, and the release's id.
-fn play_first_show() -> (Crew, Text) {
-  crew = scenes.draft_first_show()
-  id = crew.publish(everyday)
-  crew.play(id)
-  (crew, id)
-}
-
-fn Crew.revisions(self, figure: Str = "parrot") -> [Int; 2] {
-  reply = @otto.get("/figures/{figure}")
+fn Crew.revisions(self, figure: Str? = none) -> [Int; 2] {
+  reply = @otto.get("/figures/{figure else @figure}")
   [reply.int_at("joints.0.revision"), reply.int_at("joints.1.revision")]
 }
 
-fn Crew.neck(self, field: Str) -> Text { @otto.get("/figures/parrot").json_at("joints.1.{field}") }
+fn Crew.neck(self, field: Str) -> Text {
+  @otto.get("/figures/{@figure}").json_at("joints.1.{field}")
+}
 
 fn Crew.expect_revised(self, change: Str, revision: Int) {
-  reply = @tess.patch("/figures/parrot/joints/neck", change)
+  reply = @tess.patch("/figures/{@figure}/joints/neck", change)
   expect reply.status() == 200 and reply.int_at("revision") == revision
 }
 
 fn Crew.expect_stale(self, change: Str) {
-  expect_refused(@tess.patch("/figures/parrot/joints/neck", change), 409, "stale")
+  expect_refused(@tess.patch("/figures/{@figure}/joints/neck", change), 409, "stale")
 }
 
 test "technicians work on a playing parrot from old and new readings, and then copy it" {
   with_server(() => {
-    (crew, id) = play_first_show()
+    crew = open_with_parrot()
+    id = crew.publish(everyday)
+    crew.play(id)
     track = "/figures/parrot/releases/{id}/track"
     expect crew.revisions() == [1, 1]
     crew.expect_revised(`{"max":30}`, 2)
@@ -367,7 +363,7 @@ test "technicians work on a playing parrot from old and new readings, and then c
       == [(100, 10), (90, 12)][won]
     expect crew.revisions() == [2, 7]
 
-    expect crew.tess.post("/figures", figure.body.replace("parrot", "macaw")).status() == 201
-    expect crew.revisions("macaw") == [1, 1]
+    expect crew.tess.post("/figures", figure.body.replace("parrot", "toucan")).status() == 201
+    expect crew.revisions("toucan") == [1, 1]
   })
 }

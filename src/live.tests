@@ -1,17 +1,18 @@
 import tasks
 import server/scenarios { power_loss, set_disk_fault, start }
 import ./scenes {
-  always, draft_first_show, everyday, expect_refused, expect_stage, halloween, open_park,
-  stage_path, with_server, without_neck,
+  always, everyday, expect_refused, expect_stage, halloween, halloween_without_neck,
+  open_with_macaw, open_with_parrot, with_server, without_neck,
 }
 
 with scenarios
 
-const salute = `{"figure":"parrot","soundtrack":"hush","ticks":1,"positions":{"wing":[{"tick":0,"position":27}]}}`
+const salute =
+  `{"figure":"macaw","soundtrack":"hush","ticks":1,"positions":{"wing":[{"tick":0,"position":27}]}}`
 
 test "a new parked position halts a parked figure, until a technician has moved it there" {
   with_server(() => {
-    crew = open_park()
+    crew = open_with_macaw()
     crew.adjust("neck", `{"max":20,"in_service":false}`)
     expect crew.stage().body == `{"version":1,"status":"parked","holds":[],"held_by":[]}`
     crew.adjust("neck", `{"park":6,"revision":2}`)
@@ -19,10 +20,10 @@ test "a new parked position halts a parked figure, until a technician has moved 
 
     // Whoever parked it at 6 hasn't seen this.
     crew.adjust("neck", `{"park":7,"revision":3}`)
-    expect crew.tess.post("{stage_path}/parked", `{"version":2}`).text_at("error") == "stale"
+    expect crew.step(crew.tess, "parked", `{"version":2}`).text_at("error") == "stale"
 
-    expect crew.sue.post("{stage_path}/parked", `{"version":3}`).status() == 403
-    expect crew.tess.post("{stage_path}/parked", `{"version":3}`).body
+    expect crew.step(crew.sue, "parked", `{"version":3}`).status() == 403
+    expect crew.step(crew.tess, "parked", `{"version":3}`).body
       == `{"version":4,"status":"parked","holds":["technician"],"held_by":["tess"]}`
     expect crew.otto.get("/figures/toucan/stage").status() == 404
   })
@@ -30,7 +31,7 @@ test "a new parked position halts a parked figure, until a technician has moved 
 
 test "a figure that was parked during a show or a switch isn't taken to be in a newer pose" {
   with_server(() => {
-    crew = open_park()
+    crew = open_with_macaw()
     crew.play(crew.publish(everyday))
     expect crew.switch(crew.publish(halloween)).status() == 200
     if each(false, true) { expect crew.confirm().status() == 200 }
@@ -38,19 +39,19 @@ test "a figure that was parked during a show or a switch isn't taken to be in a 
 
     // One technician parks the neck at 5, while another decides that it's to be parked at 35.
     crew.adjust("neck", `{"park":35,"revision":1}`)
-    expect crew.tess.post("{stage_path}/parked", seen).text_at("error") == "stale"
+    expect crew.step(crew.tess, "parked", seen).text_at("error") == "stale"
     expect crew.status() == status
-    expect crew.tess.post("{stage_path}/parked", crew.at_version().finish()).status() == 200
+    expect crew.step(crew.tess, "parked", crew.at_version().finish()).status() == 200
   })
 }
 
 test "a figure goes from parked to a show, once the operator confirms it" {
   with_server(() => {
-    crew = open_park()
+    crew = open_with_macaw()
     id = crew.publish(everyday)
     expect crew.confirm().text_at("error") == "not_switching"
     expect crew.switch("nothing").text_at("error") == "unknown_release"
-    expect crew.otto.post("{stage_path}/switch", `{"version":1,"to":"parked"}`).status() == 403
+    expect crew.step(crew.otto, "switch", `{"version":1,"to":"parked"}`).status() == 403
     begun = crew.switch(id)
     expect begun.text_at("switch.from") == "parked" and begun.text_at("switch.to") == id
     expect begun.json_at("switch.crossing") == `{"leave_at":0,"bridge_ticks":0,"enter_at":0}`
@@ -59,27 +60,28 @@ test "a figure goes from parked to a show, once the operator confirms it" {
     start([])
     expect crew.stage().body == begun.body
     expect crew.switch("parked").text_at("error") == "switching"
-    expect crew.sue.post("{stage_path}/switched", `{"version":2}`).status() == 403
+    expect crew.step(crew.sue, "switched", `{"version":2}`).status() == 403
     expect crew.confirm().text_at("release") == id
-    expect crew.sue.delete("/figures/parrot/releases/{id}").text_at("error") == "in_use"
+    expect crew.sue.delete("/figures/macaw/releases/{id}").text_at("error") == "in_use"
 
     crew.play("parked")
-    expect crew.sue.delete("/figures/parrot/releases/{id}").status() == 204
+    expect crew.sue.delete("/figures/macaw/releases/{id}").status() == 204
   })
 }
 
 test "editions of one soundtrack switch in step, at a moment that the supervisor picks" {
   with_server(() => {
-    crew = open_park()
+    crew = open_with_macaw()
     crew.play(crew.publish(halloween))
     reduced = crew.publish(without_neck)
-    cuts = crew.sue.get("/figures/parrot/moments?to={reduced}&max_bridge=0")
+    cuts = crew.sue.get("/figures/macaw/moments?to={reduced}&max_bridge=0")
     expect cuts.text_at("entry") == "in_step"
     expect json.decode<Moments>(cuts.body).moments.map(cut => Int(cut.leave_at))
       == [0, 1, 16, 17, 18, 19, 20, 21, 22, 23]
 
-    reply = crew.sue.post(
-      "{stage_path}/switch",
+    reply = crew.step(
+      crew.sue,
+      "switch",
       crew.at_version().put("to", reduced).put("leave_at", 6).finish(),
     )
     expect reply.json_at("switch.crossing") == `{"leave_at":6,"bridge_ticks":5,"enter_at":12}`
@@ -89,13 +91,13 @@ test "editions of one soundtrack switch in step, at a moment that the supervisor
 
 test "a show with another soundtrack starts from the top, where the bridge is shortest" {
   with_server(() => {
-    crew = open_park()
+    crew = open_with_macaw()
     crew.play(crew.publish(everyday))
-    stare = `{"figure":"parrot","soundtrack":"hush","ticks":24,"positions":{"neck":[{"tick":0,"position":40}]}}`
+    stare = `{"figure":"macaw","soundtrack":"hush","ticks":24,"positions":{"neck":[{"tick":0,"position":40}]}}`
     expect crew.ann.put("/shows/stare", stare).status() == 200
     id = crew.publish(`{"layers":[]}`, "stare")
     past_the_end = crew.at_version().put("to", id).put("leave_at", 24).finish()
-    expect crew.sue.post("{stage_path}/switch", past_the_end).text_at("error") == "no_safe_moment"
+    expect crew.step(crew.sue, "switch", past_the_end).text_at("error") == "no_safe_moment"
     expect crew.switch(id).json_at("switch.crossing")
       == `{"leave_at":6,"bridge_ticks":1,"enter_at":0}`
   })
@@ -103,12 +105,12 @@ test "a show with another soundtrack starts from the top, where the bridge is sh
 
 test "a joint that fails halts the full show, and the reduced edition takes over from parked" {
   with_server(() => {
-    crew = open_park()
+    crew = open_with_macaw()
     (full, reduced) = (crew.publish(everyday), crew.publish(without_neck))
     crew.play(full)
     crew.adjust("neck", `{"in_service":false}`)
     expect crew.switch(reduced).text_at("error") == "halted"
-    expect crew.tess.post("{stage_path}/parked", crew.at_version().finish()).status() == 200
+    expect crew.step(crew.tess, "parked", crew.at_version().finish()).status() == 200
     expect crew.lift(crew.tess, "technician").status() == 200
     expect crew.switch(full).text_at("error") == "suspended"
     crew.play(reduced)
@@ -120,7 +122,7 @@ test "a joint that fails halts the full show, and the reduced edition takes over
 
 test "a lower speed limit halts a switch whose bridge is now too fast" {
   with_server(() => {
-    crew = open_park()
+    crew = open_with_macaw()
     expect crew.ann.put("/shows/salute", salute).status() == 200
     expect crew.switch(crew.publish(`{"layers":[]}`, "salute")).json_at("switch.bridge.wing")
       == "[9,18]"
@@ -133,27 +135,26 @@ test "a lower speed limit halts a switch whose bridge is now too fast" {
 
 test "a late request can't begin or confirm a switch on a stage that has moved on" {
   with_server(() => {
-    crew = open_park()
+    crew = open_with_macaw()
     (plain, spooky) = (crew.publish(everyday), crew.publish(halloween))
     late_switch = crew.at_version().put("to", spooky).finish()
     expect crew.switch(plain).status() == 200
     late_confirmation = crew.at_version().finish()
     expect crew.confirm().status() == 200
-    expect crew.sue.post("{stage_path}/switch", late_switch).text_at("error") == "stale"
+    expect crew.step(crew.sue, "switch", late_switch).text_at("error") == "stale"
 
     expect crew.switch(spooky).status() == 200
-    expect crew.otto.post("{stage_path}/switched", late_confirmation).text_at("error") == "stale"
+    expect crew.step(crew.otto, "switched", late_confirmation).text_at("error") == "stale"
     expect crew.status() == "switching"
   })
 }
 
 test "of two switches at once, only one begins" {
   with_server(() => {
-    crew = open_park()
+    crew = open_with_macaw()
     ids = [crew.publish(everyday), crew.publish(halloween)]
     statuses = simulate(only: [], () => tasks.map(ids, id => {
-      crew.sue.post("{stage_path}/switch", json.object().put("version", 1).put("to", id).finish())
-        .status()
+      crew.step(crew.sue, "switch", json.object().put("version", 1).put("to", id).finish()).status()
     }))
 
     expect statuses.sorted() == [200, 409]
@@ -163,12 +164,12 @@ test "of two switches at once, only one begins" {
 
 test "a switch that races with a failed joint is refused or halted" {
   with_server(() => {
-    crew = open_park()
+    crew = open_with_macaw()
     body = crew.at_version().put("to", crew.publish(everyday)).finish()
     (reply, _) = simulate(
       only: [],
       () => tasks.all(
-        () => crew.sue.post("{stage_path}/switch", body),
+        () => crew.step(crew.sue, "switch", body),
         () => crew.adjust("neck", `{"in_service":false}`),
       ),
     )
@@ -183,15 +184,12 @@ test "a switch that races with a failed joint is refused or halted" {
 
 test "of a switch to a release and its deletion, only one goes through" {
   with_server(() => {
-    crew = open_park()
+    crew = open_with_macaw()
     id = crew.publish(everyday)
-    (body, path) = (crew.at_version().put("to", id).finish(), "/figures/parrot/releases/{id}")
+    (body, path) = (crew.at_version().put("to", id).finish(), "/figures/macaw/releases/{id}")
     (switched, deleted) = simulate(
       only: [],
-      () => tasks.all(
-        () => crew.sue.post("{stage_path}/switch", body),
-        () => crew.sue.delete(path),
-      ),
+      () => tasks.all(() => crew.step(crew.sue, "switch", body), () => crew.sue.delete(path)),
     )
 
     if switched.status() == 200 {
@@ -205,10 +203,10 @@ test "of a switch to a release and its deletion, only one goes through" {
 
 test "whatever fails, an acknowledged limit is kept, and is never saved without its halt" {
   with_server(() => {
-    crew = open_park()
+    crew = open_with_macaw()
     crew.play(crew.publish(everyday))
-    reply = simulate(() => crew.tess.patch("/figures/parrot/joints/neck", `{"in_service":false}`))
-    is_saved = crew.otto.get("/figures/parrot").json_at("joints.1.in_service") == "false"
+    reply = simulate(() => crew.tess.patch("/figures/macaw/joints/neck", `{"in_service":false}`))
+    is_saved = crew.otto.get("/figures/macaw").json_at("joints.1.in_service") == "false"
     if reply.end is :status(200) { expect is_saved }
     expect crew.status() == if is_saved { "halted" } else { "playing" }
   })
@@ -216,12 +214,12 @@ test "whatever fails, an acknowledged limit is kept, and is never saved without 
 
 test "a change of limits that gets 507 has changed nothing and halted nothing" {
   with_server(() => {
-    crew = open_park()
+    crew = open_with_macaw()
     crew.play(crew.publish(everyday))
-    seen = ["/figures/parrot", stage_path].map(path => (path, crew.otto.get(path).body))
+    seen = ["/figures/macaw", crew.stage_path()].map(path => (path, crew.otto.get(path).body))
 
     set_disk_fault(:full)
-    expect crew.tess.patch("/figures/parrot/joints/neck", `{"in_service":false}`).status() == 507
+    expect crew.tess.patch("/figures/macaw/joints/neck", `{"in_service":false}`).status() == 507
     for (path, body) in seen { expect crew.otto.get(path).body == body }
 
     set_disk_fault(:ok)
@@ -233,7 +231,7 @@ test "a change of limits that gets 507 has changed nothing and halted nothing" {
 
 test "a repeated switch, follow or resume isn't sent a bridge that has become unsafe" {
   with_server(() => {
-    crew = open_park()
+    crew = open_with_macaw()
     id = crew.publish(everyday)
     expect crew.set_seasons([always([id])]).status() == 200
     (client, step, body) = each(
@@ -245,18 +243,18 @@ test "a repeated switch, follow or resume isn't sent a bridge that has become un
     // A hold that's lifted during a switch leaves it going.
     begun = if step == "resume" { crew.switch(id).json_at("switch") } else { none }
     keyed = client.with_header("idempotency-key", "k")
-    first = keyed.post("{stage_path}/{step}", body)
+    first = crew.step(keyed, step, body)
     expect first.status() == 200 and first.text_at("status") == "switching"
     if begun is some(switch) { expect first.json_at("switch") == switch }
 
     crew.adjust("neck", `{"in_service":false}`)
-    expect_refused(keyed.post("{stage_path}/{step}", body), 409, "already_done")
+    expect_refused(crew.step(keyed, step, body), 409, "already_done")
   })
 }
 
 test "a supervisor's switch and a technician's report each place a hold, which is listed once" {
   with_server(() => {
-    crew = open_park()
+    crew = open_with_macaw()
     id = crew.publish(everyday)
     expect crew.switch("nothing").status() == 422 and crew.holds() == "[]"
     expect crew.report_parked().json_at("holds") == `["technician"]`
@@ -281,7 +279,7 @@ test "a supervisor's switch and a technician's report each place a hold, which i
 
 test "a supervisor can't start a figure that a technician has their hands in" {
   with_server(() => {
-    crew = draft_first_show()
+    crew = open_with_parrot()
     full = crew.publish(everyday)
     held = crew.report_parked().body
     for refused in [
@@ -295,7 +293,7 @@ test "a supervisor can't start a figure that a technician has their hands in" {
     }
 
     late = json.object().put("version", 1).put("to", full).finish()
-    expect crew.sue.post("{stage_path}/switch", late).text_at("error") == "stale"
+    expect crew.step(crew.sue, "switch", late).text_at("error") == "stale"
     expect crew.stage().body == held
     expect crew.sue.get("/figures/parrot/moments?to={full}").status() == 200
 
@@ -306,7 +304,7 @@ test "a supervisor can't start a figure that a technician has their hands in" {
 
 test "a switch that races with a technician's report never outlasts it, even after a restart" {
   with_server(() => {
-    crew = open_park()
+    crew = open_with_macaw()
     id = crew.publish(everyday)
 
     // The supervisor may guess the version that the report will give.
@@ -314,8 +312,8 @@ test "a switch that races with a technician's report never outlasts it, even aft
     (switched, reported) = simulate(
       only: [],
       () => tasks.all(
-        () => crew.sue.post("{stage_path}/switch", body),
-        () => crew.tess.post("{stage_path}/parked", `{"version":1}`),
+        () => crew.step(crew.sue, "switch", body),
+        () => crew.step(crew.tess, "parked", `{"version":1}`),
       ),
     )
 
@@ -329,7 +327,7 @@ test "a switch that races with a technician's report never outlasts it, even aft
 
 test "a hold is lifted by its own job, at the current version, and the other one stays" {
   with_server(() => {
-    crew = open_park()
+    crew = open_with_macaw()
     crew.play(crew.publish(everyday))
     expect crew.report_parked().status() == 200
     (hold, other) = each(("supervisor", "technician"), ("technician", "supervisor"))
@@ -340,7 +338,7 @@ test "a hold is lifted by its own job, at the current version, and the other one
     }
 
     (path, late) =
-      ("{stage_path}/resume", json.object().put("version", 3).put("hold", hold).finish())
+      ("{crew.stage_path()}/resume", json.object().put("version", 3).put("hold", hold).finish())
     for client in [outsider, crew.ann, crew.otto] {
       expect crew.lift(client, hold).status() == 403 and client.post(path, late).status() == 403
     }
@@ -362,13 +360,13 @@ test "a hold is lifted by its own job, at the current version, and the other one
 
 test "a technician's hold isn't lifted by someone who hasn't seen the latest report" {
   with_server(() => {
-    crew = open_park()
+    crew = open_with_macaw()
     expect crew.report_parked().int_at("version") == 2
     (lifted, reported) = simulate(
       only: [],
       () => tasks.all(
-        () => crew.tess.post("{stage_path}/resume", `{"version":2,"hold":"technician"}`),
-        () => crew.tom.post("{stage_path}/parked", `{"version":2}`),
+        () => crew.step(crew.tess, "resume", `{"version":2,"hold":"technician"}`),
+        () => crew.step(crew.tom, "parked", `{"version":2}`),
       ),
     )
 
@@ -380,9 +378,9 @@ test "a technician's hold isn't lifted by someone who hasn't seen the latest rep
 
 test "a technician who has finished leaves another's hold standing" {
   with_server(() => {
-    crew = open_park()
+    crew = open_with_macaw()
     expect crew.set_seasons([always([crew.publish(everyday)])]).status() == 200
-    expect crew.tom.post("{stage_path}/parked", `{"version":1}`).status() == 200
+    expect crew.step(crew.tom, "parked", `{"version":1}`).status() == 200
     expect crew.report_parked().status() == 200
     expect crew.lift(crew.tess, "technician").json_at("holds") == `["technician"]`
     expect crew.follow().text_at("error") == "held"
@@ -391,13 +389,12 @@ test "a technician who has finished leaves another's hold standing" {
 
 test "each technician has their own hold, which outlasts a restart and their removal" {
   with_server(() => {
-    crew = draft_first_show()
+    crew = open_with_parrot()
     full = crew.publish(everyday)
     expect crew.set_seasons([always([full])]).status() == 200
     expect_stage(crew.stage(), 1, :parked)
-    expect_stage(crew.tom.post("{stage_path}/parked", `{"version":1}`), 2, :parked, held_by: [
-      "tom",
-    ])
+    reported = crew.step(crew.tom, "parked", `{"version":1}`)
+    expect_stage(reported, 2, :parked, held_by: ["tom"])
 
     // A second report adds no second hold.
     for version in [3, 4] {
@@ -419,7 +416,8 @@ test "each technician has their own hold, which outlasts a restart and their rem
     expect root.delete("/people/tom").status() == 204
     expect crew.stage().body == left.body
 
-    (path, body) = ("{stage_path}/resume", `{"version":5,"hold":"technician","person":"tom"}`)
+    (path, body) =
+      ("{crew.stage_path()}/resume", `{"version":5,"hold":"technician","person":"tom"}`)
     expect crew.sue.post(path, body).status() == 403
     for person in [`"tom"`, "null"] {
       other_hold = body.replace("technician", "supervisor").replace(`"tom"`, person)
@@ -440,18 +438,17 @@ test "each technician has their own hold, which outlasts a restart and their rem
 
 test "someone who is given a removed technician's name isn't given their hold" {
   with_server(() => {
-    crew = open_park()
-    expect crew.tom.post("{stage_path}/parked", `{"version":1}`).status() == 200
+    crew = open_with_macaw()
+    expect crew.step(crew.tom, "parked", `{"version":1}`).status() == 200
     expect scenes.signed_in("root").delete("/people/tom").status() == 204
     namesake = scenes.hire("tom", "technician")
     expect crew.lift(namesake, "technician").text_at("error") == "not_held"
-    expect_stage(namesake.post("{stage_path}/parked", `{"version":2}`), 3, :parked, held_by: [
-      "tom", "tom",
-    ])
+    reported = crew.step(namesake, "parked", `{"version":2}`)
+    expect_stage(reported, 3, :parked, held_by: ["tom", "tom"])
     expect_stage(crew.lift(namesake, "technician"), 4, :parked, held_by: ["tom"])
 
     // Naming them lifts the older hold.
-    expect namesake.post("{stage_path}/parked", `{"version":4}`).status() == 200
+    expect crew.step(namesake, "parked", `{"version":4}`).status() == 200
     power_loss()
     start([])
     expect_stage(crew.lift_for(crew.tess, "tom"), 6, :parked, held_by: ["tom"])
@@ -461,8 +458,8 @@ test "someone who is given a removed technician's name isn't given their hold" {
 
 test "following is refused for the first reason that applies, even if nothing would change" {
   with_server(() => {
-    crew = open_park()
-    path = "{stage_path}/follow"
+    crew = open_with_macaw()
+    path = "{crew.stage_path()}/follow"
     for client in [crew.ann, crew.tess, crew.sue] {
       expect client.post(path, `{"version":9}`).status() == 403
     }
@@ -487,12 +484,12 @@ test "following is refused for the first reason that applies, even if nothing wo
 
 test "following lets the song finish, even if only an earlier tick has a bridge" {
   with_server(() => {
-    crew = scenes.hire_crew()
-    slow = `{"name":"parrot","joints":[{"name":"wing","min":0,"max":40000,"max_speed":1,"park":0}]}`
+    crew = scenes.hire_crew("crane", "sway")
+    slow = `{"name":"crane","joints":[{"name":"wing","min":0,"max":40000,"max_speed":1,"park":0}]}`
     expect crew.tess.post("/figures", slow).status() == 201
-    sway = `{"figure":"parrot","soundtrack":"hush","ticks":2,"positions":{"wing":[{"tick":0,"position":30000},{"tick":1,"position":30001}]}}`
+    sway = `{"figure":"crane","soundtrack":"hush","ticks":2,"positions":{"wing":[{"tick":0,"position":30000},{"tick":1,"position":30001}]}}`
     expect crew.ann.put("/shows/sway", sway).status() == 200
-    expect crew.set_seasons([always([crew.publish(`{"layers":[]}`, "sway")])]).status() == 200
+    expect crew.set_seasons([always([crew.publish(`{"layers":[]}`)])]).status() == 200
     expect crew.follow().status() == 200 and crew.confirm().int_at("version") == 3
 
     expect crew.set_seasons([always(["parked"])]).status() == 200
@@ -505,7 +502,7 @@ test "following lets the song finish, even if only an earlier tick has a bridge"
 
 test "no retry of a step that succeeded is answered with the stage as it was" {
   with_server(() => {
-    crew = draft_first_show()
+    crew = open_with_parrot()
     full = crew.publish(everyday)
     expect crew.set_seasons([always([full])]).status() == 200
     expect_stage(crew.follow(), 2, :switching(full, [0, 1, 0]))
@@ -518,7 +515,7 @@ test "no retry of a step that succeeded is answered with the stage as it was" {
 
     for (client, step, body, status) in steps {
       if step == "parked" { crew.adjust("neck", `{"in_service":false}`) }
-      first = client.with_header("idempotency-key", step).post("{stage_path}/{step}", body)
+      first = crew.step(client.with_header("idempotency-key", step), step, body)
       expect first.text_at("status") == status
     }
 
@@ -528,11 +525,8 @@ test "no retry of a step that succeeded is answered with the stage as it was" {
     }
 
     for (client, step, body, _) in steps {
-      expect_refused(
-        client.with_header("idempotency-key", step).post("{stage_path}/{step}", body),
-        409,
-        "already_done",
-      )
+      retry = crew.step(client.with_header("idempotency-key", step), step, body)
+      expect_refused(retry, 409, "already_done")
     }
 
     expect_stage(crew.stage(), 6, :parked)
@@ -541,11 +535,11 @@ test "no retry of a step that succeeded is answered with the stage as it was" {
 
 test "of a report and its retry at once, only one is sent the stage" {
   with_server(() => {
-    crew = open_park()
+    crew = open_with_macaw()
     tess = crew.tess.with_header("idempotency-key", "k")
     replies = simulate(
       only: [],
-      () => tasks.map_index(2, _ => tess.post("{stage_path}/parked", `{"version":1}`)),
+      () => tasks.map_index(2, _ => crew.step(tess, "parked", `{"version":1}`)),
     ).sorted_by(reply => reply.status())
 
     expect_stage(replies[0], 2, :parked, held_by: ["tess"])
@@ -556,10 +550,10 @@ test "of a report and its retry at once, only one is sent the stage" {
 
 test "a supervisor eases README.md's parrot into its shows, between them and out of them" {
   with_server(() => {
-    crew = draft_first_show()
+    crew = open_with_parrot()
     full = crew.publish(everyday)
-    reduced = crew.publish(`{"layers":["everyday","halloween"],"without":["neck"]}`)
-    path = "{stage_path}/switch"
+    reduced = crew.publish(halloween_without_neck)
+    path = "{crew.stage_path()}/switch"
 
     // A request that's wrong, or isn't a supervisor's, changes nothing.
     asked = `{"version":1,"to":"FULL","leave_at":0,"ease":4}`.replace("FULL", full)
@@ -621,7 +615,7 @@ test "a supervisor eases README.md's parrot into its shows, between them and out
 
 test "an eased switch that would be too fast is refused, even at a length that's safe when even" {
   with_server(() => {
-    crew = draft_first_show()
+    crew = open_with_parrot()
     expect crew.switch(crew.publish(everyday)).status() == 200
     expect crew.confirm().status() == 200 and crew.lift(crew.sue, "supervisor").status() == 200
     expect crew.sue.get("/figures/parrot/moments?to=parked").int_at("moments.4.bridge_ticks") == 5
@@ -639,7 +633,7 @@ test "an eased switch that would be too fast is refused, even at a length that's
 
 test "a lower speed limit halts an eased switch by its fastest step, and never reshapes it" {
   with_server(() => {
-    crew = open_park()
+    crew = open_with_macaw()
     expect crew.ann.put("/shows/salute", salute).status() == 200
     begun = crew.ease(crew.publish(`{"layers":[]}`, "salute"), 0, 4)
     expect begun.json_at("switch.bridge.wing") == "[3,10,17,24]"
@@ -658,10 +652,10 @@ test "a lower speed limit halts an eased switch by its fastest step, and never r
 
 test "an eased switch is refused for the same reasons as any other, and so is its repeat" {
   with_server(() => {
-    crew = open_park()
-    (id, path) = (crew.publish(everyday), "{stage_path}/switch")
+    crew = open_with_macaw()
+    (id, path) = (crew.publish(everyday), "{crew.stage_path()}/switch")
     expect crew.ease("nothing", 0, 9).text_at("error") == "unknown_release"
-    expect crew.otto.post("{stage_path}/follow", `{"version":1,"ease":9}`).status() == 400
+    expect crew.step(crew.otto, "follow", `{"version":1,"ease":9}`).status() == 400
 
     sue = crew.sue.with_header("idempotency-key", "k")
     body = crew.at_version().put("to", id).put("leave_at", 0).put("ease", 9).finish()
@@ -681,14 +675,14 @@ test "an eased switch is refused for the same reasons as any other, and so is it
 
 test "an eased switch that races with a lower speed limit is refused or halted" {
   with_server(() => {
-    crew = open_park()
+    crew = open_with_macaw()
     expect crew.ann.put("/shows/salute", salute).status() == 200
     id = crew.publish(`{"layers":[]}`, "salute")
     body = crew.at_version().put("to", id).put("leave_at", 0).put("ease", 4).finish()
     (reply, _) = simulate(
       only: [],
       () => tasks.all(
-        () => crew.sue.post("{stage_path}/switch", body),
+        () => crew.step(crew.sue, "switch", body),
         () => crew.adjust("wing", `{"max_speed":6}`),
       ),
     )

@@ -5,8 +5,7 @@ import server/access_test { Customer }
 import server/request_search
 import server/scenarios { as_user, checkpoint, kill, move_clock, start }
 import ./scenes {
-  everyday, expect_refused, greeting, halloween, parrot, signed_in, stage_path, wave, with_server,
-  without_neck,
+  everyday, expect_refused, halloween, macaw, medley, signed_in, wave, with_server, without_neck,
 }
 
 with scenarios
@@ -24,13 +23,12 @@ fn set_up_staff(name: Str) -> Customer {
   expect root.put("/people/{name}_gone/jobs", `{"jobs":["animator","operator"]}`).status() == 200
   expect root.delete("/people/{name}_gone").status() == 204
 
-  expect all.post("/figures", parrot.replace("parrot", name)).status() == 201
+  expect all.post("/figures", macaw.replace("macaw", name)).status() == 201
   for gesture in ["wave", "flap"] {
     expect all.put("/gestures/{name}-{gesture}", wave(4, 1)).status() == 200
   }
 
-  show =
-    greeting.replace("parrot", name).replace("wave", "{name}-wave").replace("flap", "{name}-flap")
+  show = medley.replace("macaw", name).replace("wave", "{name}-wave").replace("flap", "{name}-flap")
   expect all.put("/shows/{name}", show).status() == 200
   for (path, body) in [("/gestures/{name}-spare", wave(4, 1)), ("/shows/{name}-spare", show)] {
     expect all.delete("{path}?revision={all.put(path, body).int_at("revision")}").status() == 204
@@ -43,7 +41,7 @@ fn set_up_staff(name: Str) -> Customer {
   expect all.get("/figures/{name}/moments?to={id}").status() == 200
   calendar = scenes.calendar([scenes.always([id, reduced])])
   expect all.put("/figures/{name}/calendar?revision=0", calendar).status() == 200
-  plan = scenes.plan_path("2090-01-01", "2092-01-01").replace("parrot", name)
+  plan = scenes.plan_path(name, "2090-01-01", "2092-01-01")
   expect all.get("{plan}&without=neck").status() == 200
   stage = "/figures/{name}/stage"
   expect all.post("{stage}/follow", `{"version":1}`).status() == 200
@@ -83,6 +81,9 @@ test "no sequence of requests breaks a rule or causes a panic" (seed: request_se
   )
   request_search.run(with_server, seed, set_up_staff, except: versioned.map<Str>(route => route))
 }
+
+// Each folder of old data has README.md's parrot.
+const stage_path = "/figures/parrot/stage"
 
 fn with_old_data(saved: [(Str, [u8])], autostart: Bool = true, scene: fn()) {
   paths = saved.map(((name, _)) => "data/{name}")
@@ -134,7 +135,7 @@ test "data from before calendars opens in the middle of its switch, with no seas
     expect stage.text_at("switch.from") == "parked" and stage.text_at("switch.to") == id
     expect stage.json_at("switch.crossing") == `{"leave_at":0,"bridge_ticks":1,"enter_at":0}`
     expect stage.json_at("switch.bridge") == `{"wing":[0],"neck":[5]}`
-    expect tess.get(scenes.calendar_path).body == `{"revision":0,"seasons":[]}`
+    expect tess.get("/figures/parrot/calendar").body == `{"revision":0,"seasons":[]}`
 
     expect tess.put("/people/tess/jobs", `{"jobs":["operator"]}`).status() == 200
     confirmed = tess.post("{stage_path}/switched", `{"version":3}`)

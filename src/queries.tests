@@ -1,5 +1,5 @@
 import server/scenarios { Reply, anonymous, fill_in_path, served_routes, stored_rows }
-import ./scenes { always, draft_first_show, everyday, expect_plan, plan_path, with_server }
+import ./scenes { always, everyday, expect_plan, open_with_parrot, plan_path, with_server }
 
 with scenarios
 
@@ -9,7 +9,7 @@ fn expect_unknown(reply: Reply, name: Str) {
 
 test "a misplaced or misspelled query is refused, and nothing is published" {
   with_server(() => {
-    crew = draft_first_show()
+    crew = open_with_parrot()
     full = crew.publish(everyday)
     expect crew.set_seasons([always([full])]).status() == 200
     for (name, value) in [("fingerprint", "abc"), ("without", "neck")] {
@@ -18,7 +18,7 @@ test "a misplaced or misspelled query is refused, and nothing is published" {
 
     expect crew.sue.get("/figures/parrot/releases").int_at("releases.size") == 1
 
-    plan = plan_path("2090-10-01", "2090-11-01")
+    plan = plan_path("parrot", "2090-10-01", "2090-11-01")
     expect_unknown(crew.sue.get("{plan}&withot=neck"), "withot")
     expect_plan(crew.sue.get("{plan}&without=neck"), "2090-10-01", [(none, "parked", "2090-11-01")])
     expect_unknown(crew.sue.get("/figures/parrot/moments?to={full}&max_brige=1"), "max_brige")
@@ -42,7 +42,7 @@ table documented_names(route: Str) -> Str {
 test "every route refuses just the names that it doesn't take, and saves nothing" {
   names = "from limit revision begins ends without to max_bridge fingerprint version figure Limit"
   with_server(() => {
-    _ = draft_first_show()
+    _ = open_with_parrot()
     root = scenes.signed_in("root")
     expect root.put(
       "/people/root/jobs",
@@ -67,7 +67,7 @@ test "every route refuses just the names that it doesn't take, and saves nothing
 
 test "a name is judged as the route would read it, and only once the route and the caller are known" {
   with_server(() => {
-    sue = draft_first_show().sue
+    sue = open_with_parrot().sue
     for query in ["", "&", "%6Cimit=1", "limit=1&&from="] {
       expect sue.get("/figures?{query}").status() == 200
     }

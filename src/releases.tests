@@ -1,26 +1,28 @@
 import tasks
 import server/scenarios { TestClient, power_loss, start }
-import ./scenes { Crew, everyday, greeting, halloween, open_park, wave, with_server, without_neck }
+import ./scenes {
+  Crew, everyday, halloween, medley, open_with_macaw, wave, with_server, without_neck,
+}
 
 with scenarios
 
 test "a preview has every joint's position at every tick, for the layers that were chosen" {
   with_server(() => {
-    ann = open_park().ann
-    plain = ann.post("/shows/greeting/preview", everyday)
+    ann = open_with_macaw().ann
+    plain = ann.post("/shows/medley/preview", everyday)
     expect plain.json_at("publishable") == "true"
     expect plain.json_at("positions.wing")
       == "[0,0,6,12,18,24,18,12,6,0,0,0,0,0,0,6,12,18,24,18,12,6,0,0]"
     expect plain.json_at("positions.neck")
       == "[5,10,15,20,25,30,35,33,30,28,25,23,20,18,15,13,10,8,5,5,5,5,5,5]"
 
-    spooky = ann.post("/shows/greeting/preview", halloween)
+    spooky = ann.post("/shows/medley/preview", halloween)
     expect spooky.json_at("positions.wing").starts_with("[0,0,6,12,18,28,18,12,10,0,0,")
     expect spooky.text_at("fingerprint") != plain.text_at("fingerprint")
 
-    expect ann.post("/shows/greeting/preview", `{"layers":["easter"]}`).text_at("error")
+    expect ann.post("/shows/medley/preview", `{"layers":["easter"]}`).text_at("error")
       == "unknown_layer"
-    expect ann.post("/shows/greeting/preview", `{"layers":[],"without":["tail"]}`).text_at("error")
+    expect ann.post("/shows/medley/preview", `{"layers":[],"without":["tail"]}`).text_at("error")
       == "unknown_joint"
     expect ann.post("/shows/farewell/preview", everyday).status() == 404
   })
@@ -28,13 +30,13 @@ test "a preview has every joint's position at every tick, for the layers that we
 
 test "layers that are safe by themselves can be too fast together" {
   with_server(() => {
-    ann = open_park().ann
+    ann = open_with_macaw().ann
     expect ann.put("/gestures/flap?revision=2", wave(5, 1)).status() == 200
     for alone in [everyday, `{"layers":["halloween"]}`] {
-      expect ann.post("/shows/greeting/preview", alone).json_at("publishable") == "true"
+      expect ann.post("/shows/medley/preview", alone).json_at("publishable") == "true"
     }
 
-    both = ann.post("/shows/greeting/preview", halloween)
+    both = ann.post("/shows/medley/preview", halloween)
     expect both.json_at("publishable") == "false"
     expect both.json_at("problems.violations.0")
       == `{"joint":"wing","fault":"too_fast","first_tick":5,"last_tick":6,"worst_excess":1}`
@@ -42,19 +44,19 @@ test "layers that are safe by themselves can be too fast together" {
 }
 
 fn cue_starts(client: TestClient) -> List<Int> {
-  reply = client.post("/shows/greeting/preview", halloween)
+  reply = client.post("/shows/medley/preview", halloween)
   List.filled_by(reply.int_at("cues.size"), at => reply.int_at("cues.{at}.first_tick"))
 }
 
 test "a gesture that grows moves the cue after it, leaves a pinned one, and may overrun the show" {
   with_server(() => {
-    ann = open_park().ann
+    ann = open_with_macaw().ann
     expect cue_starts(ann) == [1, 14, 4, 7]
     expect ann.put("/gestures/flap?revision=2", wave(4, 2)).status() == 200
     expect ann.put("/gestures/wave?revision=1", wave(24, 5)).status() == 200
     expect cue_starts(ann) == [1, 14, 4, 9]
 
-    reply = ann.post("/shows/greeting/preview", everyday)
+    reply = ann.post("/shows/medley/preview", everyday)
     expect reply.json_at("publishable") == "false"
     expect reply.json_at("problems.overruns")
       == `[{"layer":"everyday","gesture":"wave","first_tick":14,"ticks":11,"pinned":true}]`
@@ -63,10 +65,10 @@ test "a gesture that grows moves the cue after it, leaves a pinned one, and may 
 
 test "a pinned cue's motion is released on its tick, however long the gesture before it is" {
   with_server(() => {
-    crew = open_park()
+    crew = open_with_macaw()
     expect crew.ann.put("/gestures/nod", wave(5, 1).replace("wing", "neck")).status() == 200
     song = `
-      {"figure":"parrot","soundtrack":"hello","ticks":12,"layers":{"everyday":[
+      {"figure":"macaw","soundtrack":"hello","ticks":12,"layers":{"everyday":[
         {"gesture":"wave","start":{"after":0}},{"gesture":"nod","start":{"pinned":6}}]}}
       `
 
@@ -74,7 +76,7 @@ test "a pinned cue's motion is released on its tick, however long the gesture be
 
     // The wave ends before the nod, during it, or after it.
     expect crew.ann.put("/gestures/wave?revision=1", wave(8, each(1, 3, 5))).status() == 200
-    track = crew.otto.get("/figures/parrot/releases/{crew.publish(everyday, "song")}/track")
+    track = crew.otto.get("/figures/macaw/releases/{crew.publish(everyday, "song")}/track")
     expect track.json_at("positions.neck") == "[5,5,5,5,5,5,5,10,5,5,5,5]"
     expect track.text_at("soundtrack") == "hello" and track.int_at("ticks") == 12
   })
@@ -82,10 +84,10 @@ test "a pinned cue's motion is released on its tick, however long the gesture be
 
 test "a gesture for a joint that the figure lacks is a problem" {
   with_server(() => {
-    ann = open_park().ann
+    ann = open_with_macaw().ann
     expect ann.put("/gestures/flap?revision=2", wave(4, 1).replace("wing", "tail")).status() == 200
-    expect ann.post("/shows/greeting/preview", everyday).json_at("publishable") == "true"
-    reply = ann.post("/shows/greeting/preview", halloween)
+    expect ann.post("/shows/medley/preview", everyday).json_at("publishable") == "true"
+    reply = ann.post("/shows/medley/preview", halloween)
     expect reply.json_at("publishable") == "false"
     expect reply.json_at("problems.missing_joints") == `["tail"]`
   })
@@ -93,9 +95,9 @@ test "a gesture for a joint that the figure lacks is a problem" {
 
 test "a reduced edition parks the joint that it leaves out, and changes nothing else" {
   with_server(() => {
-    ann = open_park().ann
-    full = ann.post("/shows/greeting/preview", everyday)
-    reduced = ann.post("/shows/greeting/preview", without_neck)
+    ann = open_with_macaw().ann
+    full = ann.post("/shows/medley/preview", everyday)
+    reduced = ann.post("/shows/medley/preview", without_neck)
     expect reduced.json_at("positions.neck") == json.encode(List.filled(24, 5))
     expect reduced.json_at("positions.wing") == full.json_at("positions.wing")
     expect reduced.json_at("cues") == full.json_at("cues")
@@ -104,12 +106,12 @@ test "a reduced edition parks the joint that it leaves out, and changes nothing 
 
 test "a release has the previewed track, whatever happens to the drafts" {
   with_server(() => {
-    crew = open_park()
-    previewed = crew.sue.post("/shows/greeting/preview", halloween)
-    expect crew.ann.post("/shows/greeting/releases", halloween).status() == 403
-    path = "/figures/parrot/releases/{crew.publish(halloween)}"
+    crew = open_with_macaw()
+    previewed = crew.sue.post("/shows/medley/preview", halloween)
+    expect crew.ann.post("/shows/medley/releases", halloween).status() == 403
+    path = "/figures/macaw/releases/{crew.publish(halloween)}"
     expect crew.ann.put("/gestures/wave?revision=1", wave(8, 2)).status() == 200
-    expect crew.ann.delete("/shows/greeting?revision=3").status() == 204
+    expect crew.ann.delete("/shows/medley?revision=3").status() == 204
 
     power_loss()
     start([])
@@ -117,7 +119,7 @@ test "a release has the previewed track, whatever happens to the drafts" {
     expect track.json_at("positions") == previewed.json_at("positions")
     expect track.json_at("cues") == previewed.json_at("cues")
     expect crew.otto.get(path).text_at("published_by") == "sue"
-    expect crew.otto.get("/figures/parrot/releases").json_at("releases.0")
+    expect crew.otto.get("/figures/macaw/releases").json_at("releases.0")
       == crew.otto.get(path).body
 
     expect crew.ann.delete(path).status() == 403
@@ -128,62 +130,61 @@ test "a release has the previewed track, whatever happens to the drafts" {
 
 test "an edition with any problem isn't published" {
   with_server(() => {
-    Crew { ann, sue, .. } = open_park()
+    Crew { ann, sue, .. } = open_with_macaw()
     gesture = each(wave(44, 4), wave(-1, 4), wave(24, 5), wave(24, 4).replace("wing", "tail"))
     expect ann.put("/gestures/wave?revision=1", gesture).status() == 200
-    expect sue.post("/shows/greeting/releases", everyday).text_at("error") == "not_publishable"
-    expect sue.get("/figures/parrot/releases").int_at("releases.size") == 0
+    expect sue.post("/shows/medley/releases", everyday).text_at("error") == "not_publishable"
+    expect sue.get("/figures/macaw/releases").int_at("releases.size") == 0
   })
 }
 
 test "a fingerprint stops an edit that came after the preview from being published" {
   with_server(() => {
-    Crew { ann, sue, .. } = open_park()
-    fingerprint = sue.post("/shows/greeting/preview", everyday).text_at("fingerprint")
+    Crew { ann, sue, .. } = open_with_macaw()
+    fingerprint = sue.post("/shows/medley/preview", everyday).text_at("fingerprint")
     seen = json.object().put("layers", ["everyday"]).put("fingerprint", fingerprint).finish()
-    expect sue.post("/shows/greeting/releases", seen).status() == 201
+    expect sue.post("/shows/medley/releases", seen).status() == 201
     expect ann.put("/gestures/wave?revision=1", wave(20, 4)).status() == 200
-    expect sue.post("/shows/greeting/releases", seen).text_at("error") == "stale"
+    expect sue.post("/shows/medley/releases", seen).text_at("error") == "stale"
   })
 }
 
 test "a fingerprint also stops the same motion from being published with another soundtrack" {
   with_server(() => {
-    Crew { ann, sue, .. } = open_park()
-    fingerprint = sue.post("/shows/greeting/preview", everyday).text_at("fingerprint")
+    Crew { ann, sue, .. } = open_with_macaw()
+    fingerprint = sue.post("/shows/medley/preview", everyday).text_at("fingerprint")
     seen = json.object().put("layers", ["everyday"]).put("fingerprint", fingerprint).finish()
-    expect ann.put("/shows/greeting?revision=3", greeting.replace("hello", "hush")).status() == 200
-    expect sue.post("/shows/greeting/releases", seen).text_at("error") == "stale"
+    expect ann.put("/shows/medley?revision=3", medley.replace("hello", "hush")).status() == 200
+    expect sue.post("/shows/medley/releases", seen).text_at("error") == "stale"
   })
 }
 
 test "a repeated request gets its release, even once the draft is gone" {
   with_server(() => {
-    crew = open_park()
+    crew = open_with_macaw()
     sue = crew.sue.with_header("idempotency-key", "k")
-    id = sue.post("/shows/greeting/releases", everyday).text_at("id")
-    expect crew.ann.delete("/shows/greeting?revision=3").status() == 204
-    expect sue.post("/shows/greeting/releases", everyday).text_at("id") == id
+    id = sue.post("/shows/medley/releases", everyday).text_at("id")
+    expect crew.ann.delete("/shows/medley?revision=3").status() == 204
+    expect sue.post("/shows/medley/releases", everyday).text_at("id") == id
   })
 }
 
 test "whatever fails, an acknowledged release is kept, and a retry doesn't publish it twice" {
   with_server(() => {
-    sue = open_park().sue
+    sue = open_with_macaw().sue
     clients = ["a", "b"].map(key => sue.with_header("idempotency-key", key))
-    replies = simulate(
-      () => tasks.map(clients, client => client.post("/shows/greeting/releases", everyday))
-    )
+    replies =
+      simulate(() => tasks.map(clients, client => client.post("/shows/medley/releases", everyday)))
     for reply in replies {
       if reply.end is :status(201) {
-        expect sue.get("/figures/parrot/releases/{reply.text_at("id")}/track").status() == 200
+        expect sue.get("/figures/macaw/releases/{reply.text_at("id")}/track").status() == 200
       }
     }
 
     for client in clients {
-      expect client.post("/shows/greeting/releases", everyday).status() == 201
+      expect client.post("/shows/medley/releases", everyday).status() == 201
     }
 
-    expect sue.get("/figures/parrot/releases").int_at("releases.size") == 2
+    expect sue.get("/figures/macaw/releases").int_at("releases.size") == 2
   })
 }

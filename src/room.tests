@@ -3,8 +3,8 @@ import json
 import runtime
 import server/scenarios { kill, set_disk_fault, start, TestClient }
 import ./scenes {
-  always, calendar, calendar_path, everyday, expect_refused, greeting, open_park, parrot, season,
-  signed_in, stage_path, wave, with_server,
+  always, calendar, everyday, expect_refused, macaw, medley, open_with_macaw, season, signed_in,
+  wave, with_server,
 }
 
 with scenarios
@@ -12,9 +12,9 @@ with scenarios
 test "a server that's short of memory starts with all of its data, even on a full disk" {
   is_disk_full = each(false, true)
   with_server(() => {
-    crew = open_park()
+    crew = open_with_macaw()
     crew.play(crew.publish(everyday))
-    paths = ["/gestures/wave", "/shows/greeting", "/figures/parrot/releases", stage_path]
+    paths = ["/gestures/wave", "/shows/medley", "/figures/macaw/releases", "/figures/macaw/stage"]
     seen = paths.map(path => crew.otto.get(path).body)
 
     kill()
@@ -25,9 +25,9 @@ test "a server that's short of memory starts with all of its data, even on a ful
   })
 }
 
-// Opens the park with the parrot parked and due to be, and returns someone with all four jobs.
+// Opens the park with the macaw parked and due to be, and returns someone with all four jobs.
 fn all_rounder(name: Str) -> TestClient {
-  expect open_park().set_seasons([always(["parked"])]).status() == 200
+  expect open_with_macaw().set_seasons([always(["parked"])]).status() == 200
   jobs = `{"jobs":["animator","technician","supervisor","operator"]}`
   expect signed_in("root").put("/people/{name}/jobs", jobs).status() == 200
   signed_in(name)
@@ -48,17 +48,18 @@ fn add(by: TestClient, addition: Addition) -> scenarios.Reply {
   match addition {
     :gesture => by.put("/gestures/bow", wave(8, 2))
     :longer_gesture => by.put("/gestures/flap?revision=2", longer_flap())
-    :show => by.put("/shows/farewell", greeting)
-    :release => by.post("/shows/greeting/releases", everyday)
-    :figure => by.post("/figures", parrot.replace("parrot", "toucan"))
-    :calendar => by.put("{calendar_path}?revision=1", longer_calendar())
-    :poll => by.with_header("idempotency-key", "poll").post("{stage_path}/follow", `{"version":1}`)
+    :show => by.put("/shows/farewell", medley)
+    :release => by.post("/shows/medley/releases", everyday)
+    :figure => by.post("/figures", macaw.replace("macaw", "toucan"))
+    :calendar => by.put("/figures/macaw/calendar?revision=1", longer_calendar())
+    :poll =>
+      by.with_header("idempotency-key", "poll").post("/figures/macaw/stage/follow", `{"version":1}`)
   }
 }
 
 fn everything(by: TestClient) -> List<Text> {
-  lists = ["/gestures", "/gestures/flap", "/shows", "/figures", "/figures/parrot/releases"]
-  lists.map(path => by.get(path).body) + [by.get(calendar_path).body, by.get(stage_path).body]
+  rows = ["/gestures", "/gestures/flap", "/shows", "/figures"].map(path => by.get(path).body)
+  rows + ["releases", "calendar", "stage"].map(part => by.get("/figures/macaw/{part}").body)
 }
 
 test "nobody, not even the admin, adds to a full server" {
@@ -86,8 +87,8 @@ test "a full server still answers a retry, a poll with no key, and a request tha
 
     runtime.simulate_memory_shortage(true)
     expect add(keyed, :release).body == published.body
-    expect person.post("{stage_path}/follow", `{"version":1}`).status() == 200
+    expect person.post("/figures/macaw/stage/follow", `{"version":1}`).status() == 200
     expect person.put("/gestures/wave", wave(8, 2)).text_at("error") == "stale"
-    expect person.post("/figures", parrot).text_at("error") == "taken"
+    expect person.post("/figures", macaw).text_at("error") == "taken"
   })
 }

@@ -1,4 +1,5 @@
 // What the scenes share. A scene runs the real server on a simulated network, disk and clock.
+// Most begin with `open_with_parrot`, which has README.md's figure and show, or `open_with_macaw`.
 import json
 import server/scenarios { Reply, TestClient, anonymous, as_user }
 import ./main
@@ -18,12 +19,6 @@ pub fn hire(name: Str, job: Str) -> TestClient {
   signed_in(name)
 }
 
-pub const parrot = `
-  {"name":"parrot","joints":[
-    {"name":"wing","min":0,"max":90,"max_speed":10,"park":0},
-    {"name":"neck","min":-40,"max":40,"max_speed":5,"park":5}]}
-  `
-
 // A gesture that lifts the wing for `rise` ticks, and lowers it for as many.
 pub fn wave(height: Int, rise: Int) -> Text {
   `{"offsets":{"wing":[{"tick":0,"position":0},{"tick":RISE,"position":HEIGHT},{"tick":END,"position":0}]}}`
@@ -32,21 +27,46 @@ pub fn wave(height: Int, rise: Int) -> Text {
     .replace("END", "{2 * rise}")
 }
 
-// A show for the parrot, which turns its neck and waves twice. At Halloween it also flaps.
-pub const greeting = `
-  {"figure":"parrot","soundtrack":"hello","ticks":24,
+// README.md's figure and show.
+pub const parrot = `
+  {"name":"parrot","joints":[
+    {"name":"wing","min":0,"max":90,"max_speed":10,"park":0},
+    {"name":"neck","min":-40,"max":40,"max_speed":5,"park":0}]}
+  `
+
+const greeting = `
+  {"figure":"parrot","soundtrack":"hello","ticks":12,
+    "positions":{"neck":[{"tick":0,"position":10},{"tick":4,"position":30},{"tick":9,"position":10}]},
+    "layers":{"everyday":[{"gesture":"wave","start":{"pinned":1}}],
+      "halloween":[{"gesture":"wave","start":{"after":6}}]}}
+  `
+
+// The macaw's neck doesn't park at 0, so a scene can tell its parked position from no position.
+pub const macaw = `
+  {"name":"macaw","joints":[
+    {"name":"wing","min":0,"max":90,"max_speed":10,"park":0},
+    {"name":"neck","min":-40,"max":40,"max_speed":5,"park":5}]}
+  `
+
+// The macaw turns its neck and waves twice. At Halloween it also flaps, during the first wave.
+pub const medley = `
+  {"figure":"macaw","soundtrack":"hello","ticks":24,
     "positions":{"neck":[{"tick":0,"position":5},{"tick":6,"position":35},{"tick":18,"position":5}]},
     "layers":{
       "everyday":[{"gesture":"wave","start":{"after":1}},{"gesture":"wave","start":{"pinned":14}}],
       "halloween":[{"gesture":"flap","start":{"pinned":4}},{"gesture":"flap","start":{"after":0}}]}}
   `
 
-// Editions of the greeting.
+// Editions of either show.
 pub const everyday = `{"layers":["everyday"]}`
 pub const halloween = `{"layers":["everyday","halloween"]}`
 pub const without_neck = `{"layers":["everyday"],"without":["neck"]}`
+pub const halloween_without_neck = `{"layers":["everyday","halloween"],"without":["neck"]}`
 
+// The staff, and the names of the figure and the show that their methods work on.
 pub data Crew {
+  figure: Text,
+  show: Text,
   ann: TestClient,
   tess: TestClient,
   tom: TestClient,
@@ -55,8 +75,10 @@ pub data Crew {
 }
 
 // Hires two technicians, and one person for each other job.
-pub fn hire_crew() -> Crew {
+pub fn hire_crew(figure: Str, show: Str) -> Crew {
   Crew {
+    figure,
+    show,
     ann: hire("ann", "animator"),
     tess: hire("tess", "technician"),
     tom: hire("tom", "technician"),
@@ -65,44 +87,42 @@ pub fn hire_crew() -> Crew {
   }
 }
 
-// Hires the crew, and drafts the greeting, whose revision is then 3.
-pub fn open_park() -> Crew {
-  crew = hire_crew()
+// Hires a crew, adds README.md's parrot, and drafts its greeting.
+pub fn open_with_parrot() -> Crew {
+  crew = hire_crew("parrot", "greeting")
   expect crew.tess.post("/figures", parrot).status() == 201
-  expect crew.ann.put("/gestures/wave", wave(24, 4)).status() == 200
-  expect crew.ann.put("/gestures/flap", wave(4, 1)).status() == 200
-  expect crew.ann.put("/shows/greeting", greeting).int_at("revision") == 3
+  expect crew.ann.put("/gestures/wave", wave(16, 2)).status() == 200
+  expect crew.ann.put("/shows/greeting", greeting).status() == 200
   crew
 }
 
-// Hires the crew, and drafts README.md's greeting for its parrot.
-pub fn draft_first_show() -> Crew {
-  crew = hire_crew()
-  show = `
-    {"figure":"parrot","soundtrack":"hello","ticks":12,
-      "positions":{"neck":[{"tick":0,"position":10},{"tick":4,"position":30},{"tick":9,"position":10}]},
-      "layers":{"everyday":[{"gesture":"wave","start":{"pinned":1}}],
-        "halloween":[{"gesture":"wave","start":{"after":6}}]}}
-    `
-
-  expect crew.tess.post("/figures", parrot.replace(`"park":5`, `"park":0`)).status() == 201
-  expect crew.ann.put("/gestures/wave", wave(16, 2)).status() == 200
-  expect crew.ann.put("/shows/greeting", show).status() == 200
+// Hires a crew, adds the macaw, and drafts its medley, whose revision is then 3.
+pub fn open_with_macaw() -> Crew {
+  crew = hire_crew("macaw", "medley")
+  expect crew.tess.post("/figures", macaw).status() == 201
+  expect crew.ann.put("/gestures/wave", wave(24, 4)).status() == 200
+  expect crew.ann.put("/gestures/flap", wave(4, 1)).status() == 200
+  expect crew.ann.put("/shows/medley", medley).int_at("revision") == 3
   crew
 }
 
 // Returns the new release's id.
-pub fn Crew.publish(self, edition: Str, show: Str = "greeting") -> Text {
-  @sue.post("/shows/{show}/releases", edition).text_at("id")
+pub fn Crew.publish(self, edition: Str, show: Str? = none) -> Text {
+  @sue.post("/shows/{show else @show}/releases", edition).text_at("id")
 }
 
 pub fn Crew.adjust(self, joint: Str, patch: Str) {
-  expect @tess.patch("/figures/parrot/joints/{joint}", patch).status() == 200
+  expect @tess.patch("/figures/{@figure}/joints/{joint}", patch).status() == 200
 }
 
-pub const stage_path = "/figures/parrot/stage"
+pub fn Crew.stage_path(self) -> Text { "/figures/{@figure}/stage" }
 
-pub fn Crew.stage(self) -> Reply { @otto.get(stage_path) }
+pub fn Crew.stage(self) -> Reply { @otto.get(@stage_path()) }
+
+// Asks for one of the stage's steps, such as "switch" or "parked".
+pub fn Crew.step(self, by: TestClient, name: Str, body: Str) -> Reply {
+  by.post("{@stage_path()}/{name}", body)
+}
 
 // A request's body, begun with the stage's current version.
 pub fn Crew.at_version(self) -> json.Writer {
@@ -110,15 +130,17 @@ pub fn Crew.at_version(self) -> json.Writer {
 }
 
 pub fn Crew.switch(self, to: Str) -> Reply {
-  @sue.post("{stage_path}/switch", @at_version().put("to", to).finish())
+  @step(@sue, "switch", @at_version().put("to", to).finish())
 }
 
 pub fn Crew.ease(self, to: Str, leave_at: Int, ticks: Int) -> Reply {
   body = @at_version().put("to", to).put("leave_at", leave_at).put("ease", ticks)
-  @sue.post("{stage_path}/switch", body.finish())
+  @step(@sue, "switch", body.finish())
 }
 
-pub fn Crew.confirm(self) -> Reply { @otto.post("{stage_path}/switched", @at_version().finish()) }
+pub fn Crew.confirm(self) -> Reply { @step(@otto, "switched", @at_version().finish()) }
+
+pub fn Crew.follow(self) -> Reply { @step(@otto, "follow", @at_version().finish()) }
 
 pub fn Crew.play(self, to: Str) {
   expect @switch(to).status() == 200 and @confirm().status() == 200
@@ -128,17 +150,15 @@ pub fn Crew.status(self) -> Text { @stage().text_at("status") }
 
 pub fn Crew.holds(self) -> Text { @stage().json_at("holds") }
 
-pub fn Crew.report_parked(self) -> Reply {
-  @tess.post("{stage_path}/parked", @at_version().finish())
-}
+pub fn Crew.report_parked(self) -> Reply { @step(@tess, "parked", @at_version().finish()) }
 
 pub fn Crew.lift(self, by: TestClient, hold: Str) -> Reply {
-  by.post("{stage_path}/resume", @at_version().put("hold", hold).finish())
+  @step(by, "resume", @at_version().put("hold", hold).finish())
 }
 
 pub fn Crew.lift_for(self, by: TestClient, person: Str) -> Reply {
   body = @at_version().put("hold", "technician").put("person", person)
-  by.post("{stage_path}/resume", body.finish())
+  @step(by, "resume", body.finish())
 }
 
 pub fn expect_refused(reply: Reply, status: Int, code: Str) {
@@ -182,7 +202,7 @@ pub fn crossing_json(crossing: [Int; 3]) -> Text {
     .finish()
 }
 
-pub const calendar_path = "/figures/parrot/calendar"
+pub fn Crew.calendar_path(self) -> Text { "/figures/{@figure}/calendar" }
 
 // A season as it's sent. A date stands for its midnight in UTC.
 pub fn season(name: Str, begins: Str, ends: Str, releases: [Text]) -> Text {
@@ -203,14 +223,12 @@ pub fn always(releases: [Text]) -> Text { season("always", "2000-01-01", "2091-0
 pub fn calendar(seasons: [Text]) -> Text { `{"seasons":[ALL]}`.replace("ALL", seasons.join(",")) }
 
 pub fn Crew.set_seasons(self, seasons: [Text]) -> Reply {
-  @sue.put(
-    "{calendar_path}?revision={@sue.get(calendar_path).int_at("revision")}",
-    calendar(seasons),
-  )
+  path = @calendar_path()
+  @sue.put("{path}?revision={@sue.get(path).int_at("revision")}", calendar(seasons))
 }
 
-pub fn plan_path(begins: Str, ends: Str) -> Text {
-  "/figures/parrot/plan?begins={instant(begins)}&ends={instant(ends)}"
+pub fn plan_path(figure: Str, begins: Str, ends: Str) -> Text {
+  "/figures/{figure}/plan?begins={instant(begins)}&ends={instant(ends)}"
 }
 
 // Expects a plan of just these stretches. Each has its season, its release and its end.
@@ -224,5 +242,3 @@ pub fn expect_plan(reply: Reply, begins: Str, stretches: [(Text?, Text, Text)]) 
     expect reply.text_at("stretches.{at}.release") == release
   }
 }
-
-pub fn Crew.follow(self) -> Reply { @otto.post("{stage_path}/follow", @at_version().finish()) }
