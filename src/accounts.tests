@@ -61,6 +61,20 @@ test "an admin who has been replaced in the settings has no say, and can be remo
   })
 }
 
+test "a removed person's name counts as unused, so it can be a new admin's" {
+  with_server(() => {
+    root = scenes.give_every_job("root")
+    _ = hire("ann", "animator")
+    expect root.delete("/people/ann").status() == 204
+
+    start(["ADMIN_NAME=ann", "ADMIN_PASSWORD=the admin's password"])
+    expect root.get("/people/root").status() == 403
+    login = anonymous().post("/login", `{"name":"ann","password":"the admin's password"}`)
+    expect as_user("ann").with_login(login).get("/people/root").json_at("jobs")
+      == `["animator","technician","supervisor","operator"]`
+  })
+}
+
 type Setting = root | boss | chief | ann
 type Restarts = List<Setting> where it.size <= 5
 

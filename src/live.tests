@@ -1,7 +1,7 @@
 import tasks
 import server/scenarios { power_loss, set_disk_fault, start }
 import ./scenes {
-  always, everyday, expect_refused, expect_stage, halloween, halloween_without_neck,
+  always, crossing_json, everyday, expect_refused, expect_stage, halloween, halloween_without_neck,
   open_with_macaw, open_with_parrot, with_server, without_neck,
 }
 
@@ -100,6 +100,54 @@ test "a show with another soundtrack starts from the top, where the bridge is sh
     expect crew.step(crew.sue, "switch", past_the_end).text_at("error") == "no_safe_moment"
     expect crew.switch(id).json_at("switch.crossing")
       == `{"leave_at":6,"bridge_ticks":1,"enter_at":0}`
+  })
+}
+
+test "a switch to the release that's playing carries on at its next tick, and places a hold" {
+  with_server(() => {
+    crew = open_with_parrot()
+    id = crew.play_everyday()
+    begun = crew.switch(id)
+    expect_stage(begun, 5, :switching(id, [0, 0, 1]), supervisor_hold: true)
+    expect begun.json_at("switch.bridge") == `{"wing":[],"neck":[]}`
+  })
+}
+
+test "the moments keep to `max_bridge`, and are refused where a switch would be" {
+  with_server(() => {
+    crew = open_with_parrot()
+    (id, path) = (crew.play_everyday(), "/figures/parrot/moments")
+    short = crew.sue.get("{path}?to=parked&max_bridge=1")
+    crossings = [0, 9, 10, 11].map(leave_at => crossing_json([leave_at, 1, 0]))
+    expect short.text_at("entry") == "from_the_top"
+    expect short.json_at("moments") == "[{crossings.join(",")}]"
+    expect crew.sue.get("{path}?to=parked&max_bridge=0").json_at("moments") == "[]"
+    expect_refused(crew.sue.get("{path}?to=nothing"), 422, "unknown_release")
+
+    expect crew.switch("parked").status() == 200
+    expect_refused(crew.sue.get("{path}?to=parked"), 409, "switching")
+    crew.adjust("neck", `{"in_service":false}`)
+    expect_refused(crew.sue.get("{path}?to=parked"), 409, "halted")
+    expect crew.report_parked().status() == 200
+    expect_refused(crew.sue.get("{path}?to={id}"), 409, "suspended")
+  })
+}
+
+test "a much lower speed limit can leave a show that only a technician's report can park" {
+  with_server(() => {
+    crew = scenes.hire_crew("crane", "reach")
+    crane =
+      `{"name":"crane","joints":[{"name":"jib","min":0,"max":50000,"max_speed":1000,"park":0}]}`
+    reach = `{"figure":"crane","soundtrack":"hush","ticks":4,"positions":{"jib":[{"tick":0,"position":40000}]}}`
+    expect crew.tess.post("/figures", crane).status() == 201
+    expect crew.ann.put("/shows/reach", reach).status() == 200
+    id = crew.publish(`{"layers":[]}`)
+    crew.play(id)
+
+    crew.adjust("jib", `{"max_speed":1}`)
+    expect_stage(crew.stage(), 3, :playing(id), supervisor_hold: true)
+    expect_refused(crew.switch("parked"), 422, "no_safe_moment")
+    expect_stage(crew.report_parked(), 4, :parked, held_by: ["tess"], supervisor_hold: true)
   })
 }
 
@@ -616,8 +664,7 @@ test "a supervisor eases README.md's parrot into its shows, between them and out
 test "an eased switch that would be too fast is refused, even at a length that's safe when even" {
   with_server(() => {
     crew = open_with_parrot()
-    expect crew.switch(crew.publish(everyday)).status() == 200
-    expect crew.confirm().status() == 200 and crew.lift(crew.sue, "supervisor").status() == 200
+    _ = crew.play_everyday()
     expect crew.sue.get("/figures/parrot/moments?to=parked").int_at("moments.4.bridge_ticks") == 5
 
     seen = crew.stage().body

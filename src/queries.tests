@@ -43,11 +43,7 @@ test "every route refuses just the names that it doesn't take, and saves nothing
   names = "from limit revision begins ends without to max_bridge fingerprint version figure Limit"
   with_server(() => {
     _ = open_with_parrot()
-    root = scenes.signed_in("root")
-    expect root.put(
-      "/people/root/jobs",
-      `{"jobs":["animator","technician","supervisor","operator"]}`,
-    ).status() == 200
+    root = scenes.give_every_job("root")
     (routes, saved) =
       (served_routes().filter(((_, pattern)) => pattern != "/healthz"), stored_rows())
     expect routes.size > 30

@@ -1,7 +1,8 @@
 import tasks
-import server/scenarios { TestClient, power_loss, start }
+import server/scenarios { power_loss, start, TestClient }
 import ./scenes {
-  Crew, everyday, halloween, medley, open_with_macaw, wave, with_server, without_neck,
+  Crew, everyday, halloween, medley, open_with_macaw, open_with_parrot, wave, with_server,
+  without_neck,
 }
 
 with scenarios
@@ -40,6 +41,22 @@ test "layers that are safe by themselves can be too fast together" {
     expect both.json_at("publishable") == "false"
     expect both.json_at("problems.violations.0")
       == `{"joint":"wing","fault":"too_fast","first_tick":5,"last_tick":6,"worst_excess":1}`
+  })
+}
+
+test "a preview lists each of a joint's faults, with its ticks and its worst excess" {
+  with_server(() => {
+    crew = open_with_parrot()
+    _ = crew.play_everyday()
+    crew.adjust("neck", `{"max":24,"max_speed":4,"in_service":false}`)
+    violations = [
+      `{"joint":"neck","fault":"above_max","first_tick":3,"last_tick":5,"worst_excess":6}`,
+      `{"joint":"neck","fault":"too_fast","first_tick":1,"last_tick":4,"worst_excess":1}`,
+      `{"joint":"neck","fault":"not_parked","first_tick":0,"last_tick":11,"worst_excess":30}`,
+    ]
+
+    expect crew.ann.post("/shows/greeting/preview", everyday).json_at("problems.violations")
+      == "[{violations.join(",")}]"
   })
 }
 
@@ -125,6 +142,25 @@ test "a release has the previewed track, whatever happens to the drafts" {
     expect crew.ann.delete(path).status() == 403
     expect crew.sue.delete(path).status() == 204
     expect crew.otto.get("{path}/track").status() == 404
+  })
+}
+
+fn listed_ids(page: scenarios.Reply) -> List<Text> {
+  List.filled_by(page.int_at("releases.size"), at => page.text_at("releases.{at}.id"))
+}
+
+test "releases are listed 50 to a page, or up to 200 if that's asked for" {
+  with_server(() => {
+    crew = open_with_parrot()
+    ids = [crew.play_everyday()] + List.filled_by(50, _ => crew.publish(everyday))
+    path = "/figures/parrot/releases"
+    first = crew.otto.get(path)
+    last = crew.otto.get("{path}?from={first.text_at("next")}")
+    expect first.int_at("releases.size") == 50 and last.json_at("next") == "null"
+    expect (listed_ids(first) + listed_ids(last)).sorted() == ids.sorted()
+
+    expect listed_ids(crew.otto.get("{path}?limit=200")).sorted() == ids.sorted()
+    for limit in [0, 201] { expect crew.otto.get("{path}?limit={limit}").status() == 400 }
   })
 }
 

@@ -3,8 +3,8 @@ import json
 import runtime
 import server/scenarios { kill, set_disk_fault, start, TestClient }
 import ./scenes {
-  always, calendar, everyday, expect_refused, macaw, medley, open_with_macaw, season, signed_in,
-  wave, with_server,
+  always, calendar, everyday, expect_refused, give_every_job, macaw, medley, open_with_macaw,
+  season, wave, with_server,
 }
 
 with scenarios
@@ -28,9 +28,7 @@ test "a server that's short of memory starts with all of its data, even on a ful
 // Opens the park with the macaw parked and due to be, and returns someone with all four jobs.
 fn all_rounder(name: Str) -> TestClient {
   expect open_with_macaw().set_seasons([always(["parked"])]).status() == 200
-  jobs = `{"jobs":["animator","technician","supervisor","operator"]}`
-  expect signed_in("root").put("/people/{name}/jobs", jobs).status() == 200
-  signed_in(name)
+  give_every_job(name)
 }
 
 type Addition = gesture | longer_gesture | show | release | figure | calendar | poll

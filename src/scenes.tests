@@ -19,6 +19,13 @@ pub fn hire(name: Str, job: Str) -> TestClient {
   signed_in(name)
 }
 
+// Gives someone all four jobs, and signs them in.
+pub fn give_every_job(name: Str) -> TestClient {
+  jobs = `{"jobs":["animator","technician","supervisor","operator"]}`
+  expect signed_in("root").put("/people/{name}/jobs", jobs).status() == 200
+  signed_in(name)
+}
+
 // A gesture that lifts the wing for `rise` ticks, and lowers it for as many.
 pub fn wave(height: Int, rise: Int) -> Text {
   `{"offsets":{"wing":[{"tick":0,"position":0},{"tick":RISE,"position":HEIGHT},{"tick":END,"position":0}]}}`
@@ -159,6 +166,14 @@ pub fn Crew.lift(self, by: TestClient, hold: Str) -> Reply {
 pub fn Crew.lift_for(self, by: TestClient, person: Str) -> Reply {
   body = @at_version().put("hold", "technician").put("person", person)
   @step(by, "resume", body.finish())
+}
+
+// Leaves the everyday edition playing with no holds, at version 4. Returns the release's id.
+pub fn Crew.play_everyday(self) -> Text {
+  id = @publish(everyday)
+  @play(id)
+  expect_stage(@lift(@sue, "supervisor"), 4, :playing(id))
+  id
 }
 
 pub fn expect_refused(reply: Reply, status: Int, code: Str) {
