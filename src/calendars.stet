@@ -4,10 +4,10 @@ import json { Json }
 import server/http { Request, Response, SignedIn }
 import server/verbs { Verbs }
 import ./access
-import ./drafts { Replaces, Saved }
 import ./due
 import ./joint { Joint }
 import ./names { Name }
+import ./revisions { check_revision, Replaces, Saved }
 import ./room
 import ./season { Calendar, Seasons, Time }
 import ./state { database, Figure }
@@ -43,7 +43,7 @@ fn put_calendar(
     access.require_job(state, tx, :supervisor)
     if not state.figures.has(figure) { fail error.not_found() }
     current = state.calendar_of(figure).revision
-    drafts.check_revision(current, replaces)
+    check_revision(current, replaces)
     for season in new.seasons {
       for id in season.releases {
         if not state.has_act(figure, id) { fail names.unknown("release", id) }
@@ -56,20 +56,20 @@ fn put_calendar(
   })
 }
 
-pub data PlanWanted { begins: Time, ends: Time, without: Text? }
+pub data PlanQuery { begins: Time, ends: Time, without: Text? }
   where begins < ends, "must end after it begins"
 
 // An empty `without` is refused, since the full plan would hide the gaps that were asked about.
-pub PlanWanted is http.Query { null_is_none = false }
+pub PlanQuery is http.Query { null_is_none = false }
 
 data StretchReply { begins: Time, ends: Time, season: Text?, release: Text }
 StretchReply is Json { writes_null = true }
 data Plan is Json { stretches: List<StretchReply> }
 
-fn get_plan(_: SignedIn<Text>, request: Request, figure: Name, wanted: PlanWanted) -> Plan {
+fn get_plan(_: SignedIn<Text>, request: Request, figure: Name, query: PlanQuery) -> Plan {
   database.read(request, state => {
-    joints = joints_without(error.found(state.figures.get(figure)), wanted.without)
-    stretches = due.plan(state, figure, joints, wanted.begins, wanted.ends)
+    joints = joints_without(error.found(state.figures.get(figure)), query.without)
+    stretches = due.plan(state, figure, joints, query.begins, query.ends)
     Plan {
       stretches: stretches.map(it => {
         StretchReply {

@@ -4,12 +4,14 @@ import json { Json }
 import server/http { Request, Response, SignedIn }
 import server/verbs { Verbs }
 import ./access
+import ./draft { Draft }
 import ./gesture { Gesture, Offsets }
-import ./lists { Names, Wanted }
+import ./lists { Names, PageQuery }
 import ./names { Name }
+import ./revisions { check_revision, Replaces, Saved }
 import ./room
 import ./show { Show }
-import ./state { database, Draft, State }
+import ./state { database, State }
 
 pub fn add_routes(edit router: http.Router<Text>) {
   router.read("GET /gestures", list_gestures)
@@ -24,26 +26,11 @@ pub fn add_routes(edit router: http.Router<Text>) {
   })
 }
 
-// A write names the revision that it replaces, or 0 if it expects none, so that two people can't
-// overwrite each other.
-pub data Replaces { revision: Int = 0 }
-pub Replaces is http.Query
-
-pub fn check_revision(current: Int?, replaces: Replaces) {
-  claim succeeds == (current == replaces.revision or (current is none and replaces.revision == 0))
-
-  if replaces.revision != (current else 0) {
-    fail error.conflict("the current revision is {current else 0}", code: "stale")
-  }
-}
-
 data NewGesture is Json { offsets: Offsets }
 data GestureReply is Json { revision: Int, ticks: Int, offsets: Offsets }
-pub data Saved { revision: Int }
-pub Saved is Json
 
-fn list_gestures(_: SignedIn<Text>, request: Request, wanted: Wanted) -> Names {
-  database.read(request, state => lists.names(state.gestures, wanted))
+fn list_gestures(_: SignedIn<Text>, request: Request, query: PageQuery) -> Names {
+  database.read(request, state => lists.names(state.gestures, query))
 }
 
 fn get_gesture(_: SignedIn<Text>, request: Request, gesture: Name) -> GestureReply {
@@ -86,8 +73,8 @@ fn delete_gesture(
 
 data ShowReply is Json { revision: Int, show: Show }
 
-fn list_shows(_: SignedIn<Text>, request: Request, wanted: Wanted) -> Names {
-  database.read(request, state => lists.names(state.shows, wanted))
+fn list_shows(_: SignedIn<Text>, request: Request, query: PageQuery) -> Names {
+  database.read(request, state => lists.names(state.shows, query))
 }
 
 fn get_show(_: SignedIn<Text>, request: Request, show: Name) -> ShowReply {

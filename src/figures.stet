@@ -5,7 +5,7 @@ import server/http { Created, Reply, Request, Response, SignedIn }
 import server/verbs { Verbs }
 import ./access
 import ./joint { Joint, Joints }
-import ./lists { Names, Wanted }
+import ./lists { Names, PageQuery }
 import ./names { Name }
 import ./orders
 import ./room
@@ -39,8 +39,8 @@ fn add(caller: SignedIn<Text>, request: Request, new: FigureBody) -> Response {
   })
 }
 
-fn list(_: SignedIn<Text>, request: Request, wanted: Wanted) -> Names {
-  database.read(request, state => lists.names(state.figures, wanted))
+fn list(_: SignedIn<Text>, request: Request, query: PageQuery) -> Names {
+  database.read(request, state => lists.names(state.figures, query))
 }
 
 fn show(_: SignedIn<Text>, request: Request, figure: Name) -> FigureBody {

@@ -11,7 +11,8 @@ pub type Offsets = Curves
 pub data Gesture { revision: Int, offsets: Frozen<Offsets> }
 
 // The store reads a long list with up to twice the room that it needs, and doesn't trim one that's
-// in a Frozen. A copy has none to spare, so a restart needs no more memory than saving did.
+// in a Frozen. This stand-in copies the offsets as they're read, which leaves no room to spare, so
+// a restart needs no more memory than saving did.
 pub data SavedGesture { revision: Int, offsets: Frozen<Offsets> }
 
 pub Gesture is StandIn {

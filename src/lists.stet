@@ -4,8 +4,10 @@ import server/http
 import server/store
 
 pub type PageSize = Int where 1 <= it <= 200
-pub data Wanted { from: Text = "", limit: PageSize = 50 }
-pub Wanted is http.Query
+
+// Which page of a list is asked for.
+pub data PageQuery { from: Text = "", limit: PageSize = 50 }
+pub PageQuery is http.Query
 
 // `next` is the `from` of the following page.
 pub data Names { names: List<Text>, next: Text? }
@@ -13,8 +15,8 @@ pub Names is Json { writes_null = true }
 
 pub fn names<Row: Copy + Owned, By: store.Indexes<Text, Row>>(
   rows: store.Table<Text, Row, store.InMemory, By>,
-  wanted: Wanted,
+  query: PageQuery,
 ) -> Names {
-  page = rows.all().page<Text>(wanted.from, wanted.limit, (name, _) => name)
+  page = rows.all().page<Text>(query.from, query.limit, (name, _) => name)
   Names { names: page.items, next: page.next }
 }

@@ -16,7 +16,7 @@ import ./releases
 import ./room
 import ./safety { is_safe_track }
 import ./season { second_of, Time }
-import ./stage { Act, Hold, HoldKind, name_of, parked_name, Person, Stage, Switch }
+import ./stage { Act, Hold, HoldKind, name_of, parked_name, Holder, Stage, Switch }
 import ./state { database, job_of, Lanes, State }
 import ./transition { Crossing, Ease, Entry }
 
@@ -208,22 +208,17 @@ fn Ends.eased_switch_at(self, leave_at: Tick, ticks: Ease) -> Switch {
   Switch { from: @from, to: @to, crossing, pace: :eased }
 }
 
-pub data MomentsWanted { to: Text, max_bridge: Tick = max_ticks - 1 }
-pub MomentsWanted is http.Query
+pub data MomentsQuery { to: Text, max_bridge: Tick = max_ticks - 1 }
+pub MomentsQuery is http.Query
 data Moments is Json { version: Int, entry: Entry, moments: List<Crossing> }
 
-fn list_moments(
-  _: SignedIn<Text>,
-  request: Request,
-  figure: Name,
-  wanted: MomentsWanted,
-) -> Moments {
+fn list_moments(_: SignedIn<Text>, request: Request, figure: Name, query: MomentsQuery) -> Moments {
   database.read(request, state => {
-    ends = find_ends(state, figure, wanted.to)
+    ends = find_ends(state, figure, query.to)
     Moments {
       version: error.found(state.stages.get(figure)).version,
       entry: ends.entry,
-      moments: ends.moments().filter(crossing => crossing.bridge_ticks <= wanted.max_bridge),
+      moments: ends.moments().filter(crossing => crossing.bridge_ticks <= query.max_bridge),
     }
   })
 }
@@ -389,7 +384,7 @@ fn confirm_parked(caller: SignedIn<Text>, request: Request, figure: Name, seen: 
     var stage = stage_at(state, figure, seen.version)
     stage.enter(:performing(error.found(state.figures.get(figure)).parked()))
     member = tx.members.get(tx.user_id) else panic("the caller is a member")
-    stage.holds.add(:named(Person { id: tx.user_id, name: member.name }))
+    stage.holds.add(:named(Holder { id: tx.user_id, name: member.name }))
     state.stages.put(figure, stage)
   })
 }

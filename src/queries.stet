@@ -4,10 +4,10 @@ import error
 import format
 import url
 import server/http
-import ./calendars { PlanWanted }
-import ./drafts { Replaces }
-import ./lists { Wanted }
-import ./live { MomentsWanted }
+import ./calendars { PlanQuery }
+import ./lists { PageQuery }
+import ./live { MomentsQuery }
+import ./revisions { Replaces }
 
 // The library's usual order of refusals, with a check of the query once the caller is known.
 pub data KnownNamesOnly {}
@@ -45,7 +45,7 @@ table names_taken(method: Str, pattern: Str) -> [Str] {
   _                 | _                                      => []
 }
 
-const list_names = format.names_of<Wanted, http.InQuery>()
+const list_names = format.names_of<PageQuery, http.InQuery>()
 const replace_names = format.names_of<Replaces, http.InQuery>()
-const plan_names = format.names_of<PlanWanted, http.InQuery>()
-const moment_names = format.names_of<MomentsWanted, http.InQuery>()
+const plan_names = format.names_of<PlanQuery, http.InQuery>()
+const moment_names = format.names_of<MomentsQuery, http.InQuery>()

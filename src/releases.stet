@@ -6,7 +6,7 @@ import server/http { Created, Reply, Request, Response, SignedIn }
 import server/verbs { Verbs }
 import ./access
 import ./edition { Edition, NameList, Problems, Rendering }
-import ./lists { Wanted }
+import ./lists { PageQuery }
 import ./mix { Gestures, Placed }
 import ./names { Name }
 import ./release { About, Release }
@@ -172,15 +172,12 @@ fn check_publishable(rehearsal: Rehearsal, previewed: Text?) {
 data Releases { releases: List<ReleaseReply>, next: Text? }
 Releases is Json { writes_null = true }
 
-fn list(_: SignedIn<Text>, request: Request, figure: Name, wanted: Wanted) -> Releases {
+fn list(_: SignedIn<Text>, request: Request, figure: Name, query: PageQuery) -> Releases {
   database.read(request, state => {
     found = error.found(state.figures.get(figure))
     rows = state.releases.all().under(figure)
-    page = rows.page(
-      wanted.from,
-      wanted.limit,
-      ((_, id), release) => describe(figure, found, id, release),
-    )
+    page =
+      rows.page(query.from, query.limit, ((_, id), release) => describe(figure, found, id, release))
     Releases { releases: page.items, next: page.next }
   })
 }

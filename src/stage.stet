@@ -25,13 +25,14 @@ pub data Switch { from: Act, to: Act, crossing: Crossing, pace: Pace = :even }
 // A figure is halted when what it was doing is no longer safe. Its pose is then unknown.
 pub type Phase = performing(Act) | switching(Switch) | halted
 
-// A name can be given to someone new once its owner is removed, but a member's id can't.
-pub data Person { id: Text, name: Text }
+// A technician who has placed a hold. A name can be given to someone new once its owner is removed,
+// but a member's id can't.
+pub data Holder { id: Text, name: Text }
 
 // A hold keeps the calendar from undoing a supervisor's choice, or anyone from starting a figure
 // that a technician has their hands in. An `unnamed` one is a technician's from before they had
 // names.
-pub type Hold = supervisor | named(Person) | unnamed
+pub type Hold = supervisor | named(Holder) | unnamed
 pub Hold is store.Row { unnamed as "technician" }
 
 // Requests and replies call a hold by its kind. Replies list them in this order, which is
@@ -65,6 +66,6 @@ pub fn Stage.has_hold(self, kind: HoldKind) -> Bool {
 }
 
 // The technicians who have a hold, in the order that they placed them.
-pub fn Stage.holders(self) -> List<Person> {
-  @holds.filter_map(hold => if hold is :named(person) { person } else { none })
+pub fn Stage.holders(self) -> List<Holder> {
+  @holds.filter_map(hold => if hold is :named(holder) { holder } else { none })
 }

@@ -2,6 +2,7 @@
 import json { Json }
 import server/saved_state { Tx }
 import server/store
+import ./draft { Draft, DraftIndexes }
 import ./due
 import ./gesture { Gesture }
 import ./joint { Joint, Joints }
@@ -10,7 +11,6 @@ import ./orders
 import ./release { Release, Track }
 import ./safety { is_safe_loop, is_safe_track }
 import ./season { Calendar, second_of }
-import ./show { Show }
 import ./stage { Act, Hold, HoldKind, name_of, parked_name, Stage, Switch }
 import ./transition
 
@@ -60,50 +60,15 @@ pub fn Figure.name_lanes(self, take lanes: List<List<Int>>) -> Lanes {
   named
 }
 
-pub data Draft { revision: Int, show: Frozen<Show> }
-
-// This trims a show's lists as they're read, as `SavedGesture` does a gesture's.
-pub data SavedDraft { revision: Int, show: Frozen<Show> }
-
-pub Draft is StandIn {
-  fn stand_in(self) -> SavedDraft { SavedDraft { revision: @revision, show: @show } }
-
-  fn from_stand_in(take saved: SavedDraft) -> Draft? {
-    Draft { revision: saved.revision, show: Frozen.of(copy saved.show.value) }
-  }
-}
-
-pub proof fn a_draft_reads_back(draft: Draft) {
-  claim Draft.from_stand_in(draft.stand_in()) == draft
-}
-
-pub data DraftIndexes { gesture: store.Index<Text> }
-
-pub DraftIndexes is store.Indexes<Text, Draft> {
-  fn add_keys(edit self, _name: Text, draft: Draft) {
-    claim every name: Text {
-      if draft.show.gesture_names().has(name) { @gesture.has(name) }
-    }
-
-    spec used = draft.show.gesture_names().items()
-    spec var done = 0
-    for name in draft.show.gesture_names() {
-      invariant every at in 0..min(done, used.size) { @gesture.has(used[at].key) }
-
-      @gesture.add(name)
-      spec done += 1
-    }
-  }
-}
-
 pub type State {
-  pub jobs: store.Table<Text, Jobs> = store.Table(),  // by member id
-  pub figures: store.Table<Text, Figure> = store.Table(),  // by name
+  pub jobs: store.Table<Text, Jobs> = store.Table(),         // by member id
+  pub figures: store.Table<Text, Figure> = store.Table(),    // by name
   pub gestures: store.Table<Text, Gesture> = store.Table(),  // by name
-  pub shows: store.Table<Text, Draft, store.InMemory, DraftIndexes> = store.Table(),  // by name
+  // by name
+  pub shows: store.Table<Text, Draft, store.InMemory, DraftIndexes> = store.Table(),
   pub releases: store.Table<(Text, Text), Release> = store.Table(),  // by figure and id
-  pub stages: store.Table<Text, Stage> = store.Table(),  // by figure
-  pub calendars: store.Table<Text, Calendar> = store.Table(),  // by figure, once one is saved
+  pub stages: store.Table<Text, Stage> = store.Table(),              // by figure
+  pub calendars: store.Table<Text, Calendar> = store.Table(),        // by figure, once one is saved
   last_revision: Int = 0,
 }
 

@@ -5,9 +5,9 @@ import ./edition { Edition }
 import ./joint { Joint }
 import ./release { About }
 import ./season { Season }
-import ./stage { Person, Phase }
+import ./stage { Holder, Phase }
 import ./transition { Crossing }
-import ./show { Cue, Layers }
+import ./show { Cue, Layers, Show }
 
 const wing = Joint { name: "wing", min: 0, max: 90, max_speed: 10, park: 0 }
 
@@ -80,7 +80,7 @@ fn enter(edit state: State, take phase: Phase) {
   expect state.stages.update("parrot", stage => stage.enter(phase))
 }
 
-fn hold_of(user: Text) -> Hold { :named(Person { id: user, name: user }) }
+fn hold_of(user: Text) -> Hold { :named(Holder { id: user, name: user }) }
 
 // One of each kind.
 fn every_hold() -> List<Hold> { [:supervisor, hold_of("tess"), :unnamed] }
