@@ -1,5 +1,6 @@
 // The routes for planning a figure's seasons. None of them touches its stage.
 import error
+import format
 import json { Json }
 import server/http { Request, Response, SignedIn }
 import server/verbs { Verbs }
@@ -20,6 +21,12 @@ pub fn add_routes(edit router: http.Router<Text>) {
 
   // This goes through every tick of the releases that it tries.
   router.with(http.Options { cpu: 10s }, group => group.read("GET /figures/:figure/plan", get_plan))
+}
+
+pub table query_names(route: Str) -> [Str] {
+  "PUT /figures/:figure/calendar" => revisions.replaces_names
+  "GET /figures/:figure/plan"     => plan_query_names
+  else                            => []
 }
 
 fn get_calendar(_: SignedIn<Text>, request: Request, figure: Name) -> Calendar {
@@ -56,11 +63,12 @@ fn put_calendar(
   })
 }
 
-pub data PlanQuery { begins: Time, ends: Time, without: Text? }
+data PlanQuery { begins: Time, ends: Time, without: Text? }
   where begins < ends, "must end after it begins"
 
 // An empty `without` is refused, since the full plan would hide the gaps that were asked about.
-pub PlanQuery is http.Query { null_is_none = false }
+PlanQuery is http.Query { null_is_none = false }
+const plan_query_names = format.names_of<PlanQuery, http.InQuery>()
 
 data StretchReply { begins: Time, ends: Time, season: Text?, release: Text }
 StretchReply is Json { writes_null = true }

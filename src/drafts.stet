@@ -26,6 +26,13 @@ pub fn add_routes(edit router: http.Router<Text>) {
   })
 }
 
+pub table query_names(route: Str) -> [Str] {
+  "GET /gestures" or "GET /shows"             => lists.page_query_names
+  "PUT /gestures/:gesture" or "DELETE /gestures/:gesture" => revisions.replaces_names
+  "PUT /shows/:show" or "DELETE /shows/:show" => revisions.replaces_names
+  else                                        => []
+}
+
 data NewGesture is Json { offsets: Offsets }
 data GestureReply is Json { revision: Int, ticks: Int, offsets: Offsets }
 

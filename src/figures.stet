@@ -24,6 +24,11 @@ pub fn add_routes(edit router: http.Router<Text>) {
   })
 }
 
+pub table query_names(route: Str) -> [Str] {
+  "GET /figures" => lists.page_query_names
+  else           => []
+}
+
 data FigureBody is Json { name: Name, joints: Joints }
 
 fn add(caller: SignedIn<Text>, request: Request, new: FigureBody) -> Response {

@@ -1,5 +1,6 @@
 // The routes for what a figure is doing now, and for switching it to something else.
 import error
+import format
 import json { Json }
 import server/http { Request, Response, SignedIn }
 import server/saved_state { Tx }
@@ -36,6 +37,11 @@ pub fn add_routes(edit router: http.Router<Text>) {
     group.write("POST /figures/:figure/stage/parked", confirm_parked)
     group.write("POST /figures/:figure/stage/resume", resume)
   })
+}
+
+pub table query_names(route: Str) -> [Str] {
+  "GET /figures/:figure/moments" => moments_query_names
+  else                           => []
 }
 
 type Status = parked | playing | switching | halted
@@ -208,8 +214,10 @@ fn Ends.eased_switch_at(self, leave_at: Tick, ticks: Ease) -> Switch {
   Switch { from: @from, to: @to, crossing, pace: :eased }
 }
 
-pub data MomentsQuery { to: Text, max_bridge: Tick = max_ticks - 1 }
-pub MomentsQuery is http.Query
+data MomentsQuery { to: Text, max_bridge: Tick = max_ticks - 1 }
+MomentsQuery is http.Query
+const moments_query_names = format.names_of<MomentsQuery, http.InQuery>()
+
 data Moments is Json { version: Int, entry: Entry, moments: List<Crossing> }
 
 fn list_moments(_: SignedIn<Text>, request: Request, figure: Name, query: MomentsQuery) -> Moments {

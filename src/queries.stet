@@ -1,13 +1,13 @@
-// The library skips a query's unknown names, so a misspelled one would pass for one that's left
-// out.
+// Refuses a name in a query that its route doesn't take. The library would skip it, so a misspelled
+// one would pass for one that's left out.
 import error
-import format
 import url
 import server/http
-import ./calendars { PlanQuery }
-import ./lists { PageQuery }
-import ./live { MomentsQuery }
-import ./revisions { Replaces }
+import ./calendars
+import ./drafts
+import ./figures
+import ./live
+import ./releases
 
 // The library's usual order of refusals, with a check of the query once the caller is known.
 pub data KnownNamesOnly {}
@@ -19,9 +19,9 @@ pub KnownNamesOnly is http.Order<Text> {
     arrived.require_caller()
     if arrived.request().target().cut('?').1 is some(query) {
       method = if route.method == "HEAD" { "GET" } else { route.method }
-      taken = names_taken(method, arrived.pattern(route))
+      route_text = "{method} {arrived.pattern(route)}"
       for param in url.parse_query(query) {
-        if not taken.has(param.name) {
+        if not is_taken(route_text, param.name) {
           fail error.with_field(
             error.bad_request("isn't a name that this route takes", code: "unknown_name"),
             param.name,
@@ -34,18 +34,11 @@ pub KnownNamesOnly is http.Order<Text> {
   }
 }
 
-// A route that isn't listed takes no query.
-table names_taken(method: Str, pattern: Str) -> [Str] {
-  "GET"             | "/figures" or "/gestures" or "/shows"  => list_names
-  "GET"             | "/figures/:figure/releases"            => list_names
-  "PUT" or "DELETE" | "/gestures/:gesture" or "/shows/:show" => replace_names
-  "PUT"             | "/figures/:figure/calendar"            => replace_names
-  "GET"             | "/figures/:figure/plan"                => plan_names
-  "GET"             | "/figures/:figure/moments"             => moment_names
-  _                 | _                                      => []
+// A module lists its routes' names just below where it adds them. Any other route takes no query.
+fn is_taken(route: Str, name: Str) -> Bool {
+  figures.query_names(route).has(name)
+    or drafts.query_names(route).has(name)
+    or releases.query_names(route).has(name)
+    or calendars.query_names(route).has(name)
+    or live.query_names(route).has(name)
 }
-
-const list_names = format.names_of<PageQuery, http.InQuery>()
-const replace_names = format.names_of<Replaces, http.InQuery>()
-const plan_names = format.names_of<PlanQuery, http.InQuery>()
-const moment_names = format.names_of<MomentsQuery, http.InQuery>()

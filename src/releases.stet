@@ -27,6 +27,11 @@ pub fn add_routes(edit router: http.Router<Text>) {
   })
 }
 
+pub table query_names(route: Str) -> [Str] {
+  "GET /figures/:figure/releases" => lists.page_query_names
+  else                            => []
+}
+
 // One edition of a draft, worked out from a single version of the stored data.
 data Rehearsal {
   show: Frozen<Show>,

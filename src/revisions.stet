@@ -1,5 +1,6 @@
 // What the routes that replace a draft or a calendar have in common.
 import error
+import format
 import json { Json }
 import server/http
 
@@ -7,6 +8,7 @@ import server/http
 // overwrite each other.
 pub data Replaces { revision: Int = 0 }
 pub Replaces is http.Query
+pub const replaces_names = format.names_of<Replaces, http.InQuery>()
 
 pub fn check_revision(current: Int?, replaces: Replaces) {
   claim succeeds == (current == replaces.revision or (current is none and replaces.revision == 0))
