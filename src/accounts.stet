@@ -6,6 +6,7 @@ import server/http { Anyone, Created, NoLimit, Reply, Request, Response, SignedI
 import server/members
 import server/saved_state
 import server/verbs { Verbs }
+import ./room
 import ./state { admin_role, database, Job, Jobs }
 
 pub fn add_routes(edit router: http.Router<Text>) {
@@ -87,9 +88,8 @@ fn show_person(_: Staff<Text>, person: Str) -> Person {
 }
 
 fn set_jobs(admin: Staff<Text>, request: Request, person: Str, new: NewJobs) -> Response {
-  database.write(request, admin, (state, tx) => {
+  room.write_urgent(request, admin, (state, tx) => {
     member = find_person(tx.members, person)
-    tx.allow_when_full()
     state.jobs.put(member.id, new.jobs)
     http.json_of(200, Person { name: member.name, jobs: new.jobs })
   })

@@ -46,7 +46,7 @@ fn put_calendar(
   replaces: Replaces,
   new: NewCalendar,
 ) -> Response {
-  room.write(request, caller, (state, tx) => {
+  room.write_addition(request, caller, (state, tx) => {
     access.require_job(state, tx, :supervisor)
     if not state.figures.has(figure) { fail error.not_found() }
     current = state.calendar_of(figure).revision

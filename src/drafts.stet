@@ -54,7 +54,7 @@ fn put_gesture(
   replaces: Replaces,
   new: NewGesture,
 ) -> Response {
-  room.write(request, caller, is_new_draft: replaces.revision == 0, (state, tx) => {
+  room.write_draft(request, caller, replaces, (state, tx) => {
     access.require_job(state, tx, :animator)
     check_revision(state.gestures.get(gesture)?.revision, replaces)
     revision = state.next_revision()
@@ -99,7 +99,7 @@ fn put_show(
   replaces: Replaces,
   new: Show,
 ) -> Response {
-  room.write(request, caller, is_new_draft: replaces.revision == 0, (state, tx) => {
+  room.write_draft(request, caller, replaces, (state, tx) => {
     access.require_job(state, tx, :animator)
     check_revision(state.shows.get(show)?.revision, replaces)
     check_references(state, new)

@@ -32,7 +32,7 @@ pub table query_names(route: Str) -> [Str] {
 data FigureBody is Json { name: Name, joints: Joints }
 
 fn add(caller: SignedIn<Text>, request: Request, new: FigureBody) -> Response {
-  room.write(request, caller, (state, tx) => {
+  room.write_addition(request, caller, (state, tx) => {
     access.require_job(state, tx, :technician)
     if state.figures.has(new.name) { fail error.conflict("that name is in use", code: "taken") }
 
@@ -63,9 +63,8 @@ fn adjust(
   joint: Name,
   patch: http.Patch<Joint>,
 ) -> Response {
-  database.write(request, caller, (state, tx) => {
+  room.write_urgent(request, caller, (state, tx) => {
     access.require_job(state, tx, :technician)
-    tx.allow_when_full()
     var changed = error.found(state.figures.get(figure))
     at = error.found(changed.joints.find_where(each => each.name == joint))
 

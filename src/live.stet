@@ -235,27 +235,15 @@ type Step = pure fn(edit State, edit Tx) fails error.Error
 
 // Replies with the stage. A retry is refused, since the stage may have moved on.
 inline fn take_step(request: Request, caller: SignedIn<Text>, figure: Str, step: Step) -> Response {
-  lacks_room_for_key = room.is_short_for_key(request, caller)
-  response = database.write(request, caller, (state, tx) => {
-    // The store's reserve is for moving a stage on, and not for the keys of a controller's polls.
-    if moves_stage(edit state, edit tx, figure, step) {
-      tx.allow_when_full()
-    } else if lacks_room_for_key {
-      fail room.refusal()
-    }
-
-    tx.mark_response_secret()
-    describe(state, figure)
-  }) catch refusal {
-    if refusal.cause is not :no_memory or not refusal.had_no_effect() { fail refusal }
-
-    // A full store takes no more keys from someone who has many, so the stage moves on without one.
-    database.change(caller, (state, tx) => {
-      if not moves_stage(edit state, edit tx, figure, step) { fail refusal }
-      tx.allow_when_full()
+  response = room.write_step(
+    request,
+    caller,
+    (state, tx) => moves_stage(edit state, edit tx, figure, step),
+    (state, tx) => {
+      tx.mark_response_secret()
       describe(state, figure)
-    })
-  }
+    },
+  )
 
   // An earlier build may have kept its reply.
   if response.is_repeat {

@@ -16,7 +16,7 @@ import ./figures
 import ./live
 import ./queries
 import ./releases
-import ./room
+import ./startup
 import ./state { admin_role, database }
 
 fn add_routes(edit router: http.Router<Text>) {
@@ -45,7 +45,7 @@ pub fn main() {
 
   // Check the settings first, since opening the data may upgrade it, and that can't be undone.
   http_config.validate(host)
-  with saved_state.Store = room.open_store() {
+  with saved_state.Store = startup.open_store() {
     accounts.appoint_admin()
     cores.each(config.core_count(port), _ => {
       http.serve(

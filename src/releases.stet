@@ -131,7 +131,7 @@ fn publish(caller: SignedIn<Text>, request: Request, show: Name, new: NewRelease
     Prepared.refused(e)
   }
 
-  room.write(request, caller, (state, tx) => {
+  room.write_addition(request, caller, (state, tx) => {
     access.require_job(state, tx, :supervisor)
     rehearsal = match prepared {
       :ready(rehearsal) => rehearsal

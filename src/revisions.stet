@@ -10,6 +10,10 @@ pub data Replaces { revision: Int = 0 }
 pub Replaces is http.Query
 pub const replaces_names = format.names_of<Replaces, http.InQuery>()
 
+// Nothing that's saved has revision 0, so a write that names it either adds a row or is stale. That
+// can be told before the row is read.
+pub fn Replaces.is_for_new(self) -> Bool { @revision == 0 }
+
 pub fn check_revision(current: Int?, replaces: Replaces) {
   claim succeeds == (current == replaces.revision or (current is none and replaces.revision == 0))
 

@@ -1,75 +1,131 @@
-// Keeps room in memory for working a stage. The store refuses new data once memory is 75% full, and
-// has a reserve of about 2% beyond that.
+// The whole policy on what's saved when memory is short. Its aim is that a stage can always be
+// worked. The store refuses new data once memory is 75% full, and has a reserve of about 2% beyond
+// that. Each kind of write has its function here:
+//
+// - `write_addition` is refused at 75%, or at 70% if it's the admin's.
+// - `write_draft` is the same, except that anyone's new draft is refused at 70%.
+// - `write_urgent` may use the reserve.
+// - `write_step` may use the reserve if it moves the stage on.
+//
+// Deletions, and the admin's new people, use `database.write` itself.
 import error
 import serving
 import server/http { Request, Response, SignedIn }
-import server/saved_state { Edit, OpenStore }
+import server/saved_state { Author, Edit, Tx }
 import server/slots
+import ./revisions { Replaces }
 import ./state { admin_role, database, State }
 
-// The store lets the admin's changes into its reserve, so they have to stop sooner. New drafts stop
-// here too, while there's still room to read a large one and to refuse it cleanly.
 const short_percent = 70
-
-// This is well short of full, since serving takes some memory too.
-const reload_percent = 60
-
-// Replaying the journal leaves gaps in memory where rows were deleted, and those count as in use.
-// So if memory is getting short, this rewrites the journal with just today's rows, and reads that.
-pub fn open_store() -> OpenStore<State> {
-  replayed = database.open()
-  if not serving.lasts_past(reload_percent, 0) { return replayed }
-  with saved_state.Store = take replayed {
-    // A full disk mustn't keep the server from starting.
-    database.erase_removed_data() catch e { Log.line("couldn't rewrite the journal: {e}") }
-    database.close()
-  }
-
-  database.open()
-}
 
 fn is_short() -> Bool { serving.lasts_past(short_percent, 0) }
 
-// An idempotency key is data too, and the store only keeps other people's out of its reserve.
-pub fn is_short_for_key(request: Request, caller: SignedIn<Text>) -> Bool {
-  caller.role >= admin_role and request.header("idempotency-key") is not none and is_short()
-}
-
 // The same as the store's own refusal.
-pub fn refusal() -> error.Error {
+fn no_room() -> error.Error {
   error.new_with_cause(507, "memory is short, so nothing was saved", :no_memory, code: "memory")
 }
 
-// Use this in place of `database.write` for a change that adds data.
-pub inline fn write(
+// The store lets the admin's changes into its reserve, so this has to keep them out.
+fn is_admin(caller: SignedIn<Text>) -> Bool { caller.role >= admin_role }
+
+pub inline fn write_addition(
   request: Request,
   caller: SignedIn<Text>,
-  is_new_draft: Bool = false,
   change: Edit<State, Response>,
 ) -> Response {
-  if caller.role < admin_role {
-    return write_unless(is_new_draft and is_short(), request, caller, change)
-  }
+  if not is_admin(caller) { return database.write(request, caller, change) }
 
   // A change can't measure memory. These take turns, so that two can't count on the same room.
   slots.run_when_free(
     "admin",
     () => 1,
     30s,
-    () => write_unless(is_short(), request, caller, change),
+    () => run_and_save_if(not is_short(), request, caller, change),
   ) else fail error.unavailable("the admin's other changes are taking too long")
 }
 
-// It refuses last, so that a retry gets its first reply, and a wrong request its own error.
-inline fn write_unless(
-  is_refused: Bool,
+// New drafts stop early, while there's still room to read a large one and to refuse it cleanly.
+// Those that are there can still be edited.
+pub inline fn write_draft(
+  request: Request,
+  caller: SignedIn<Text>,
+  replaces: Replaces,
+  change: Edit<State, Response>,
+) -> Response {
+  if replaces.is_for_new() and not is_admin(caller) {
+    run_and_save_if(not is_short(), request, caller, change)
+  } else {
+    write_addition(request, caller, change)
+  }
+}
+
+// The change runs even with no room, so that a wrong request gets its own error and not 507. A
+// retry gets its first reply, too.
+inline fn run_and_save_if(
+  has_room: Bool,
   request: Request,
   caller: SignedIn<Text>,
   change: Edit<State, Response>,
 ) -> Response {
   database.write(request, caller, (state, tx) => {
     response = change(edit state, edit tx)
-    if is_refused { fail refusal() }
+    if not has_room { fail no_room() }
     response
   })
+}
+
+// This is for a small change that mustn't wait for room, such as a new limit or a job taken away.
+pub inline fn write_urgent(
+  request: Request,
+  caller: any Author,
+  change: Edit<State, Response>,
+) -> Response {
+  database.write(request, caller, (state, tx) => {
+    tx.allow_when_full()
+    change(edit state, edit tx)
+  })
+}
+
+// Makes a step's change, and then its reply. `step` returns whether it moved the stage on, and one
+// that didn't is a poll.
+pub inline fn write_step(
+  request: Request,
+  caller: SignedIn<Text>,
+  step: Edit<State, Bool>,
+  reply: Edit<State, Response>,
+) -> Response {
+  poll_refusal = refusal_of_key(request, caller)
+  database.write(
+    request,
+    caller,
+    (state, tx) => run_step(edit state, edit tx, step, reply, poll_refusal),
+  ) catch refusal {
+    if refusal.cause is not :no_memory or not refusal.had_no_effect() { fail refusal }
+
+    // A full store takes no more keys from someone who has many, so the stage moves on without one.
+    database.change(caller, (state, tx) => run_step(edit state, edit tx, step, reply, refusal))
+  }
+}
+
+// The reserve is for moving a stage on, and not for the idempotency keys of a controller's polls.
+inline fn run_step(
+  edit state: State,
+  edit tx: Tx,
+  step: Edit<State, Bool>,
+  reply: Edit<State, Response>,
+  poll_refusal: error.Error?,
+) -> Response {
+  if step(edit state, edit tx) {
+    tx.allow_when_full()
+  } else if poll_refusal is some(refusal) {
+    fail refusal
+  }
+
+  reply(edit state, edit tx)
+}
+
+// A key is data too. Returns none if there's room for it, or if that's left to the store.
+fn refusal_of_key(request: Request, caller: SignedIn<Text>) -> error.Error? {
+  has_key = request.header("idempotency-key") is not none
+  if has_key and is_admin(caller) and is_short() { no_room() } else { none }
 }

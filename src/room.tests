@@ -1,29 +1,13 @@
 // A scene can only pretend that memory is short. The scripts in test/ really fill it.
 import json
 import runtime
-import server/scenarios { kill, set_disk_fault, start, TestClient }
+import server/scenarios { TestClient }
 import ./scenes {
   always, calendar, everyday, expect_refused, give_every_job, macaw, medley, open_with_macaw,
   season, wave, with_server,
 }
 
 with scenarios
-
-test "a server that's short of memory starts with all of its data, even on a full disk" {
-  is_disk_full = each(false, true)
-  with_server(() => {
-    crew = open_with_macaw()
-    crew.play(crew.publish(everyday))
-    paths = ["/gestures/wave", "/shows/medley", "/figures/macaw/releases", "/figures/macaw/stage"]
-    seen = paths.map(path => crew.otto.get(path).body)
-
-    kill()
-    runtime.simulate_memory_shortage(true)
-    if is_disk_full { set_disk_fault(:full) }
-    start([])
-    expect paths.map(path => crew.otto.get(path).body) == seen
-  })
-}
 
 // Opens the park with the macaw parked and due to be, and returns someone with all four jobs.
 fn all_rounder(name: Str) -> TestClient {
