@@ -294,10 +294,10 @@ restarts, crashes and disk faults; that a change of limits which gets 507 has no
 from before revisions of joints, calendars, eased bridges or named holds still opens.
 src/controller.tests plays every tick of two figures and three shows through random days of edits, and
 works out for itself which switches, suspensions, halts, holds and plans there should be.
-test/largest.py runs the largest inputs through the built server, and test/full.py takes each step of
+test/largest.py runs the largest inputs through the built server, and test/stage_when_full.py takes each step of
 a stage with its memory full. The size of bridge that fits then was measured by hand. Nothing about
-memory is proved: test/admin.py has the admin fill it, and test/restart.py, test/reload.py and
-test/churn.py restart a server that's full of large gestures, of each kind of row, and of replacements.
+memory is proved: test/stage_when_admin_filled.py has the admin fill it, and test/restart_full_of_gestures.py, test/restart_full_of_each_row.py and
+test/restart_after_deletions.py restart a server that's full of large gestures, of each kind of row, and of replacements.
 
 **Not checked:** a change of a person's jobs, or one that only restricts a joint, needs no revision,
 so the later of two wins (NOTES.md, rule 6).

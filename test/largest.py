@@ -1,37 +1,19 @@
 #!/usr/bin/env python3
 """Runs the largest figure, gesture, show, bridge and calendar through the built server, and prints the times."""
 import datetime
-import json
 import math
-import os
-import subprocess
-import time
-import urllib.request
 from fractions import Fraction
+from functools import partial
+
+from support import server
 
 JOINTS = [f"joint-{n}" for n in range(64)]
 TICKS, GESTURE_TICKS, CUES = 30_000, 3_000, 1_000
 SEASONS, CHOICES = 500, 8
 SPEED = 60
 EASE = 1_000
-token = ""
 
-
-def start():
-    admin = {"ADMIN_NAME": "root", "ADMIN_PASSWORD": "a long password"}
-    server = subprocess.Popen([os.environ["PROGRAM"]], env=os.environ | admin, stdout=subprocess.PIPE)
-    assert server.stdout.readline(), "the server didn't start"
-    return server
-
-
-def call(method, path, body=None):
-    data = None if body is None else json.dumps(body, separators=(",", ":")).encode()
-    headers = {"content-type": "application/json"} | ({"authorization": f"Bearer {token}"} if token else {})
-    began = time.monotonic()
-    with urllib.request.urlopen(urllib.request.Request(os.environ["URL"] + path, data, headers, method=method)) as reply:
-        text = reply.read()
-    print(f"{time.monotonic() - began:5.2f} s  {len(data or ''):>8} bytes in  {len(text):>8} out  {method} {path}")
-    return json.loads(text) if text else None
+call = partial(server.call, "root")
 
 
 def curves(ticks, position_at):
@@ -51,10 +33,6 @@ def publish(name, level):
 
 
 def run_through():
-    global token
-    token = call("POST", "/login", {"name": "root", "password": "a long password"})["token"]
-    call("PUT", "/people/root/jobs", {"jobs": ["animator", "technician", "supervisor", "operator"]})
-
     # Only the last joint is slow, so the search for a bridge has to look at them all.
     joints = [{"name": name, "min": -10**6, "max": 10**6, "max_speed": 1000, "park": 0} for name in JOINTS]
     joints[-1]["max_speed"] = SPEED
@@ -127,22 +105,20 @@ def ease(old, new):
     assert call("GET", "/figures/dragon/stage")["status"] == "halted"
 
 
-server = start()
+server.is_verbose = True
+server.start()
 try:
+    server.sign_in_admin()
     stage, release, track = run_through()
 
     # It's all really on the disk.
-    server.kill()
-    server.wait()
-    server = start()
+    server.restart()
     assert call("GET", "/figures/dragon/stage") == stage
     assert [joint["revision"] for joint in call("GET", "/figures/dragon")["joints"]] == [3] + [1] * 63
     assert call("GET", f"/figures/dragon/releases/{release}/track")["positions"] == track
 
     follow_calendar(stage["switch"]["from"])
     ease(stage["switch"]["from"], release)
-
-    server.terminate()
-    assert server.wait(20) == 0, "the server didn't stop cleanly"
+    server.stop()
 finally:
     server.kill()

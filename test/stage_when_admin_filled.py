@@ -1,17 +1,13 @@
 #!/usr/bin/env python3
-"""Has the admin, whom the store lets into its reserve, fill the built server's memory."""
+"""Has the admin, whom the store lets into its reserve, fill the built server's memory, and then works a stage."""
 from concurrent.futures import ThreadPoolExecutor
 
-from support.park import STAGE, call, draft_hold, fill, park_by_calendar, park_by_hand, report_parked, restart, run, send, step
-
-
-def publish(_number):
-    return send("root", "POST", "/shows/hold-2000/releases", {"layers": []})
+from support.memory import STAGE, fill, park_by_calendar, park_by_hand, publisher, report_parked, run, step
+from support.server import call, restart, send
 
 
 def fill_with_releases():
-    draft_hold(2_000)
-    accepted = fill(publish, refusals=[507])
+    accepted = fill(publisher("root", 2_000), refusals=[507])
     assert accepted >= 300, f"only {accepted} were accepted"
 
 
@@ -47,7 +43,7 @@ def restrict_and_remove(_full):
 
 def publish_all_at_once(_full):
     """Requests that each found room mustn't take more than there is between them."""
-    draft_hold(2_000)
+    publish = publisher("root", 2_000)
     fill(publish, most=370)
     with ThreadPoolExecutor(100) as pool:
         list(pool.map(lambda _: fill(publish), range(100)))

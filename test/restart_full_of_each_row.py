@@ -2,7 +2,8 @@
 """Fills a small server with each kind of row, in many shapes. Whatever it accepts, it has to work with after a restart."""
 import random
 
-from support.park import call, draft_hold, fill, park_by_hand, putter, report_parked, restart, run, send, zigzags
+from support.memory import drafter, fill, park_by_hand, publisher, report_parked, run, zigzags
+from support.server import call, restart, send
 
 CUE = {"gesture": "wave", "start": {"pinned": 0}}
 SHOW = {"figure": "dragon", "soundtrack": "roar", "ticks": 30_000}
@@ -13,20 +14,19 @@ def layers(count, cues):
 
 
 def gestures(joints, size):
-    return putter("ann", "gestures", {"offsets": zigzags(joints, size)})
+    return drafter("ann", "gestures", {"offsets": zigzags(joints, size)})
 
 
 def keyed_shows(joints, size):
-    return putter("ann", "shows", SHOW | {"positions": zigzags(joints, size)})
+    return drafter("ann", "shows", SHOW | {"positions": zigzags(joints, size)})
 
 
 def cued_shows(count, cues):
-    return putter("ann", "shows", SHOW | {"layers": layers(count, cues)})
+    return drafter("ann", "shows", SHOW | {"layers": layers(count, cues)})
 
 
 def tracks(ticks):
-    draft_hold(ticks)
-    return lambda _: send("sue", "POST", f"/shows/hold-{ticks}/releases", {"layers": []})
+    return publisher("sue", ticks)
 
 
 def cued_releases(cues):

@@ -1,12 +1,13 @@
 #!/usr/bin/env python3
 """Fills the built server's memory with large gestures, and starts it again with no more."""
-from support.park import call, fill, park_by_hand, putter, report_parked, restart, run, send, zigzags
+from support.memory import drafter, fill, park_by_hand, report_parked, run, zigzags
+from support.server import call, restart, send
 
 LARGE = {"offsets": zigzags(64, 300)}
 
 
 def fill_and_restart(who, cleanly):
-    accepted = fill(putter(who, "gestures", LARGE), refusals=[507])
+    accepted = fill(drafter(who, "gestures", LARGE), refusals=[507])
     assert accepted >= 500, f"only {accepted} were accepted"
     assert send(who, "GET", f"/gestures/{accepted}")[0] == 404
 
@@ -22,14 +23,14 @@ def killed_when_full(_full):
 
 
 def other_work_goes_on(_full):
-    fill(putter("ann", "gestures", LARGE))
+    fill(drafter("ann", "gestures", LARGE))
     revision = call("ann", "GET", "/gestures/0")["revision"]
     call("ann", "PUT", f"/gestures/0?revision={revision}", {"offsets": zigzags(64, 600)})
     call("sue", "POST", "/shows/greeting/releases", {"layers": ["everyday"], "without": ["neck"]})
 
 
 def killed_when_nearly_full(_full):
-    fill(putter("ann", "gestures", LARGE), most=900)
+    fill(drafter("ann", "gestures", LARGE), most=900)
     restart()
     report_parked()
 

@@ -1,26 +1,23 @@
 #!/usr/bin/env python3
 """Fills the built server's memory with one figure's releases, and then works another's stage."""
-from support.park import STAGE, call, draft_hold, make_due, park_by_calendar, park_by_hand, run, send, step
+from support.memory import ANY_REFUSAL, STAGE, fill, make_due, park_by_calendar, park_by_hand, publisher, run, step
+from support.server import call, send
 
-LENGTHS = [30_000, 2_000, 100]
+LONGEST = 30_000
 
 
 def fill_memory():
-    for ticks in LENGTHS:
-        draft_hold(ticks)
+    """Returns a function that takes up any room that has come free since."""
+    longest, middling, shortest = [publisher("sue", ticks) for ticks in (LONGEST, 2_000, 100)]
 
-    for ticks in LENGTHS:
-        publish_until_refused(ticks)
+    def top_up():
+        fill(shortest, refusals=[507])
 
-
-def publish_until_refused(ticks):
-    for _ in range(10_000):
-        status, _ = send("sue", "POST", f"/shows/hold-{ticks}/releases", {"layers": []})
-        if status != 201:
-            break
-
-    # Mixing the longest can be stopped for lack of memory before there's anything to save.
-    assert status == 507 or (status in (500, 503) and ticks == LENGTHS[0]), f"publishing {ticks} ticks got {status}"
+    # Only the longest can be stopped for lack of memory while it's being mixed.
+    fill(longest, refusals=ANY_REFUSAL)
+    fill(middling, refusals=[507])
+    top_up()
+    return top_up
 
 
 def switch_to_parked(_full):
@@ -61,20 +58,20 @@ def take_every_step(full):
         ("sue", "resume", {"hold": "supervisor"}),
         ("otto", "switched", {}),
     ]
-    fill_memory()
+    top_up = fill_memory()
     for has_keys in [True, False]:
         for number, (who, name, body) in enumerate(steps):
-            publish_until_refused(LENGTHS[-1])
+            top_up()
             step(who, name, f"step-{number}" if has_keys else None, **body)
 
-    publish_until_refused(LENGTHS[-1])
+    top_up()
     call("tess", "PATCH", "/figures/parrot/joints/neck", {"in_service": False}, key="neck")
     assert call("otto", "GET", STAGE)["status"] == "halted"
 
     # The longest track needs no more room, and a bridge of 64,000 positions has enough.
-    longest = next(it for it in call("sue", "GET", "/figures/dragon/releases")["releases"] if it["ticks"] == LENGTHS[0])
+    longest = next(it for it in call("sue", "GET", "/figures/dragon/releases")["releases"] if it["ticks"] == LONGEST)
     for version, to in [(1, longest["id"]), (3, "parked")]:
-        publish_until_refused(LENGTHS[-1])
+        top_up()
         begun = call("sue", "POST", "/figures/dragon/stage/switch", {"version": version, "to": to})
         assert begun["switch"]["crossing"]["bridge_ticks"] == 999
         call("otto", "POST", "/figures/dragon/stage/switched", {"version": version + 1})

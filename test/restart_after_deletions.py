@@ -4,7 +4,8 @@ import json
 import os
 import random
 
-from support.park import JOINTS, call, draft_hold, fill, keys, park_by_hand, putter, report_parked, restart, run, send, zigzags
+from support.memory import JOINTS, drafter, fill, keys, park_by_hand, publisher, report_parked, run, zigzags
+from support.server import call, restart, send
 
 
 def journal():
@@ -25,7 +26,7 @@ def edit_until_rewritten():
 
 
 def replace_and_restart(_full):
-    draft_hold(100)
+    small_release = publisher("sue", 100)
     small = json.dumps({"offsets": zigzags(16, 10)}).encode()
     paths = [f"/gestures/small-{n}" for n in range(100_000)]
     random.Random(1).shuffle(paths)
@@ -42,8 +43,8 @@ def replace_and_restart(_full):
     # The oldest are together in memory, so deleting them makes room for large gestures. In the
     # journal they're scattered among the rest, so replaying it leaves only small gaps.
     delete(range(saved * 72 // 100))
-    assert fill(putter("ann", "gestures", {"offsets": zigzags(16, 1_000)})) > 100
-    fill(lambda _: send("sue", "POST", "/shows/hold-100/releases", {"layers": []}))
+    assert fill(drafter("ann", "gestures", {"offsets": zigzags(16, 1_000)})) > 100
+    fill(small_release)
     restart()
     park_by_hand()
     report_parked()

@@ -1,72 +1,31 @@
 """What the scripts about memory share. Each scene gets a new server, with a limit on its memory."""
 import json
-import os
 import shutil
-import subprocess
 import sys
-import urllib.error
-import urllib.request
+
+from . import server
+from .server import call, send
 
 STAGE = "/figures/parrot/stage"
 CALENDAR = "/figures/parrot/calendar"
 JOINTS = [f"joint-{n}" for n in range(64)]
-tokens = {}
-settings = {"ADMIN_NAME": "root", "ADMIN_PASSWORD": "a long password", "DATA": "data"}
-server = None
-
-
-def start():
-    global server
-    server = subprocess.Popen([os.environ["PROGRAM"]], env=os.environ | settings, stdout=subprocess.PIPE, stderr=subprocess.DEVNULL)
-    assert server.stdout.readline(), "the server didn't start"
-
-
-def kill():
-    server.kill()
-    server.wait()
-
-
-def restart(cleanly=False):
-    if cleanly:
-        server.terminate()
-        assert server.wait(20) == 0, "the server didn't stop cleanly"
-    kill()
-    start()
 
 
 def run(scenes, memory="600M"):
     """Calls each scene with the id of the release that the parrot is playing, and exits with their failures."""
-    settings["STET_MEMORY"] = memory
+    server.settings["STET_MEMORY"] = memory
     failures = []
     for scene in scenes:
         try:
-            start()
-            scene(open_park())
+            server.start()
+            scene(set_up_parrot_and_dragon())
         except (AssertionError, OSError) as failure:
             failures.append(f"{scene.__name__}: {failure}")
         finally:
-            kill()
-            shutil.rmtree(settings["DATA"])
+            server.kill()
+            shutil.rmtree(server.settings["DATA"])
 
     sys.exit("\n".join(failures) or 0)
-
-
-def send(who, method, path, body=None, key=None):
-    data = body if body is None or isinstance(body, bytes) else json.dumps(body).encode()
-    headers = {"content-type": "application/json"}
-    headers |= {"authorization": f"Bearer {tokens[who]}"} if who else {}
-    headers |= {"idempotency-key": key} if key else {}
-    try:
-        with urllib.request.urlopen(urllib.request.Request(os.environ["URL"] + path, data, headers, method=method)) as reply:
-            return reply.status, json.loads(reply.read() or "null")
-    except urllib.error.HTTPError as refusal:
-        return refusal.code, json.load(refusal)
-
-
-def call(who, method, path, body=None, key=None):
-    status, reply = send(who, method, path, body, key)
-    assert status < 300, f"{method} {path} got {status} {reply}"
-    return reply
 
 
 def step(who, name, key=None, **body):
@@ -83,21 +42,32 @@ def zigzags(joints, size):
     return {name: keys(*((tick, tick % 2) for tick in range(size))) for name in JOINTS[:joints]}
 
 
-def putter(who, kind, body):
+def drafter(who, kind, body):
     """Returns a function that saves this draft under a number."""
     data = json.dumps(body).encode()
     return lambda number: send(who, "PUT", f"/{kind}/{number}", data)
 
 
+def publisher(who, ticks):
+    """Drafts a show that keeps all of the dragon's joints at 1,000,000, and returns a function that publishes it."""
+    positions = {name: keys((0, 10**6)) for name in JOINTS}
+    call("ann", "PUT", f"/shows/pose-{ticks}", {"figure": "dragon", "soundtrack": "roar", "ticks": ticks, "positions": positions})
+    return lambda _number: send(who, "POST", f"/shows/pose-{ticks}/releases", {"layers": []})
+
+
 # The library can stop a large request for lack of memory before there's anything to save.
-def fill(add, most=100_000, refusals=(500, 503, 507)):
-    """Calls `add` with 0, 1, 2 and so on until it's refused for lack of memory, and returns how many were accepted."""
-    for number in range(most):
+ANY_REFUSAL = (500, 503, 507)
+
+
+def fill(add, most=None, refusals=ANY_REFUSAL):
+    """Calls `add` with 0, 1, 2 and so on until it's refused for lack of memory, or `most` are accepted. Returns how many were."""
+    for number in range(most or 100_000):
         status, reply = add(number)
         if status >= 300:
             assert status in refusals, f"number {number} got {status} {reply}"
             return number
 
+    assert most, "memory never filled"
     return most
 
 
@@ -107,14 +77,13 @@ def make_due(release):
     call("sue", "PUT", f"{CALENDAR}?revision={revision}", {"seasons": [always]})
 
 
-def open_park():
-    """Has README.md's parrot playing with no holds, and "parked" due. There's a dragon too."""
-    tokens["root"] = call(None, "POST", "/login", {"name": "root", "password": "a long password"})["token"]
-    call("root", "PUT", "/people/root/jobs", {"jobs": ["animator", "technician", "supervisor", "operator"]})
+def set_up_parrot_and_dragon():
+    """Has README.md's parrot playing with no holds, and "parked" due. The dragon is there to fill memory."""
+    server.sign_in_admin()
     for name, job in [("ann", "animator"), ("tess", "technician"), ("sue", "supervisor"), ("otto", "operator")]:
         login = {"name": name, "password": f"{name} password"}
         call("root", "POST", "/people", login | {"jobs": [job]})
-        tokens[name] = call(None, "POST", "/login", login)["token"]
+        server.sign_in(login)
 
     call("tess", "POST", "/figures", {"name": "parrot", "joints": [
         {"name": "wing", "min": 0, "max": 90, "max_speed": 10, "park": 0},
@@ -133,12 +102,6 @@ def open_park():
     joints = [{"name": name, "min": 0, "max": 10**6, "max_speed": 1000, "park": 0} for name in JOINTS]
     call("tess", "POST", "/figures", {"name": "dragon", "joints": joints})
     return full
-
-
-def draft_hold(ticks):
-    """Drafts a show that holds all of the dragon's joints at 1,000,000."""
-    positions = {name: keys((0, 10**6)) for name in JOINTS}
-    call("ann", "PUT", f"/shows/hold-{ticks}", {"figure": "dragon", "soundtrack": "roar", "ticks": ticks, "positions": positions})
 
 
 def park_by_hand():
