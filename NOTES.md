@@ -67,8 +67,6 @@
   confirms again without replaying the bridge.
 - An idempotency key lasts a day. A later repeat is a new request, so it's `stale` if the stage has
   moved on.
-- Once memory is 70% full, there's no room for the keys of anyone but the admin who has used 1,000 in
-  a day, as a controller that polls soon has.
 
 ### Holds
 - A hold can be lifted during a halt or a switch.
@@ -86,14 +84,7 @@
 ### People and requests
 - Only the admin manages people. They have no job until they give themselves one, and can't remove
   themselves.
-- To replace the admin, restart with an `ADMIN_NAME` that nobody has. A removed person's name counts
-  as unused. The old admin becomes an ordinary person, who keeps their jobs until the new one takes
-  those or removes them. Any other name changes nothing.
 - A sign-in lasts 30 days, even if it's in use, and a person's 21st ends their least recently used.
   So each controller needs to sign in again when it gets 401.
 - A query's unknown name is refused after 401, and after the 403 of an admin's route, but before the
   caller's job or the body is looked at. Only the first is named.
-- On a full server, the largest tracks and bridges are refused for lack of memory. On a full disk, a
-  switch or a change of limits can be refused too.
-- Once memory is 70% full, the admin can't save a draft or a calendar even if it's smaller than the
-  one that it replaces. Someone else with that job can.
